@@ -1,0 +1,131 @@
+// Everything that the case manager has entered. Other files can read it, but can change it only
+// through the methods here, each of which has to keep the claims below.
+import json { Json }
+import time { Date, YearMonth }
+import ./cutoffs { QueueId, Table, Tables }
+import ./families { Family, FamilyId, Filing, Opening, Paperwork, Place }
+import ./firm { Firm }
+
+pub type Office {
+  pub readonly queues: Map<QueueId, Text> = Map(),
+  pub readonly tables: Tables = Tables {},
+  pub readonly families: Map<FamilyId, Family> = Map(),
+  pub readonly firm: Firm = Firm {},
+  next_id: Int = 1,
+}
+  claim every id, _ in @families { id < @next_id }
+  claim every id, _ in @queues { id < @next_id }
+  // Every family stands in at least one line, and only in lines that exist.
+  // allow(slow-guard): a family has only a few places.
+  claim every _, family in @families { are_known(family.places, @queues) }
+  // Only a person who asks for just that can take a filing away, or change a place in line.
+  claim every method except [remove_family] { keeps_filings(old self, self) }
+  claim every method except [correct_family, remove_family] { keeps_places(old self, self) }
+
+pub Office is Json
+
+pub type Refusal =
+  | no_such_family
+  | no_such_queue
+  | queue_in_use
+  | already_filed
+  | in_the_future
+  | not_open
+  | papers_missing
+
+fn are_known(places: [Place], queues: Map<QueueId, Text>) -> Bool {
+  not places.is_empty() and places.all(place => queues.has(place.queue))
+}
+
+spec fn keeps_filings(was: Office, now: Office) -> Bool {
+  every id, family in was.families {
+    family.filing is none or (now.families.get(id) is some(kept) and kept.filing == family.filing)
+  }
+}
+
+spec fn keeps_places(was: Office, now: Office) -> Bool {
+  every id, family in was.families {
+    now.families.get(id) is some(kept) and kept.places == family.places
+  }
+}
+
+pub fn Office.new() -> Office { Office {} }
+
+pub fn Office.queue_name(self, queue: QueueId) -> Text {
+  @queues.get(queue) else panic("a family's queues can't be removed")
+}
+
+pub fn Office.add_queue(edit self, name: Str) -> QueueId {
+  @queues[@next_id] = name
+  @next_id += 1
+  @next_id - 1
+}
+
+pub fn Office.rename_queue(edit self, queue: QueueId, name: Str) {
+  if not @queues.has(queue) { fail Refusal.no_such_queue }
+  @queues[queue] = name
+}
+
+// The queue's cutoffs go with it, and so does any table that held nothing else.
+pub fn Office.remove_queue(edit self, queue: QueueId) {
+  if @families.any((_, family) => family.is_in(queue)) { fail Refusal.queue_in_use }
+  @queues.retain((id, _) => id != queue)
+  for _, edit table in @tables.by_month { table.retain((id, _) => id != queue) }
+  @tables.by_month.retain((_, table) => not table.is_empty())
+}
+
+// Replaces a month's table. An empty one removes it.
+pub fn Office.enter_table(edit self, month: YearMonth, table: Table) {
+  claim identical(@families, old @families)
+  claim every queue: QueueId { @tables.cutoff(month, queue) == table.get(queue) }
+  claim every other: YearMonth {
+    other == month or @tables.by_month.get(other) == old @tables.by_month.get(other)
+  }
+
+  if table.is_empty() {
+    _ = @tables.by_month.swap_remove(month)
+  } else {
+    @tables.by_month[month] = table
+  }
+}
+
+pub fn Office.set_firm(edit self, firm: Firm) { @firm = firm }
+
+pub fn Office.add_family(edit self, name: Str, places: List<Place>, notes: Str = "") -> FamilyId {
+  if not are_known(places, @queues) { fail Refusal.no_such_queue }
+  @families[@next_id] = Family { name, places, notes }
+  @next_id += 1
+  @next_id - 1
+}
+
+// Once a family has filed, its places in line are part of the record and can't be corrected.
+pub fn Office.correct_family(edit self, id: FamilyId, name: Str, places: List<Place>, notes: Str) {
+  claim every other, family in old @families {
+    if other != id or family.filing is not none {
+      @families.get(other) is some(kept) and kept.places == family.places
+    }
+  }
+
+  if not are_known(places, @queues) { fail Refusal.no_such_queue }
+  edit family = @families.get(id) else fail Refusal.no_such_family
+  if family.filing is not none and family.places != places { fail Refusal.already_filed }
+  family.name = name
+  family.places = places
+  family.notes = notes
+}
+
+pub fn Office.remove_family(edit self, id: FamilyId) {
+  claim every other, family in old @families { other == id or @families.get(other) == family }
+
+  _ = @families.swap_remove(id) else fail Refusal.no_such_family
+}
+
+pub fn Office.set_started(edit self, id: FamilyId, is_started: Bool) {
+  edit family = @families.get(id) else fail Refusal.no_such_family
+  family.paperwork.is_started = is_started
+}
+
+pub fn Office.tick_paper(edit self, id: FamilyId, paper: Str, is_gathered: Bool) {
+  edit family = @families.get(id) else fail Refusal.no_such_family
+  family.paperwork.tick(paper, is_gathered)
+}

@@ -1,0 +1,52 @@
+import ./fixtures { before, day, month, place, skilled, small_office, spouses, table_of }
+
+test "a family needs a place in a queue that exists" {
+  var office = small_office()
+  expect office.add_family("Okafor", []) fails Refusal.no_such_queue
+  expect office.add_family("Okafor", [place(99, "2020-01-01")]) fails Refusal.no_such_queue
+  expect office.families.is_empty()
+}
+
+test "a queue can be removed only when nobody stands in it, and its cutoffs go too" {
+  var office = small_office()
+  _ = office.add_family("Okafor", [place(spouses, "2020-01-01")])
+  office.enter_table(month("2026-12"), table_of([(skilled, :current)]))
+  office.enter_table(month("2027-01"), table_of([(spouses, :current), (skilled, :current)]))
+  expect office.remove_queue(spouses) fails Refusal.queue_in_use
+
+  office.remove_queue(skilled)
+  expect office.queues.keys() == [spouses]
+  expect office.tables.months() == [month("2027-01")]
+  expect office.tables.cutoff(month("2027-01"), skilled) is none
+}
+
+test "entering a month again replaces its whole table" {
+  var office = small_office()
+  january = month("2027-01")
+  office.enter_table(january, table_of([(spouses, :current), (skilled, :current)]))
+  office.enter_table(january, table_of([(spouses, before("2020-01-01"))]))
+  expect office.tables.cutoff(january, spouses) == before("2020-01-01")
+  expect office.tables.cutoff(january, skilled) is none
+
+  office.enter_table(january, table_of([]))
+  expect not office.tables.has(january)
+}
+
+test "gathering a paper starts the paperwork, and a paper counts once" {
+  var office = small_office()
+  id = office.add_family("Okafor", [place(spouses, "2020-01-01")])
+  office.tick_paper(id, "Passports", true)
+  office.tick_paper(id, "Passports", true)
+  office.tick_paper(id, "Medical exam", true)
+  office.tick_paper(id, "Medical exam", false)
+  expect office.families[id].paperwork == Paperwork { is_started: true, papers: ["Passports"] }
+}
+
+test "an office reads back from JSON, unless it has been made inconsistent" {
+  var office = small_office()
+  _ = office.add_family("Okafor", [place(skilled, "2020-01-01")])
+  office.enter_table(month("2027-01"), table_of([(spouses, before("2020-01-01"))]))
+  saved = json.encode(office)
+  expect json.try_decode<Office>(saved) == office
+  expect json.try_decode<Office>(saved.replace(`"queue":2`, `"queue":7`)) is none
+}
