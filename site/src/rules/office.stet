@@ -3,6 +3,7 @@
 import json { Json }
 import time { Date, YearMonth }
 import ./cutoffs { QueueId, Table, Tables }
+import ./eligibility
 import ./families { Family, FamilyId, Filing, Opening, Paperwork, Place }
 import ./firm { Firm }
 
@@ -19,7 +20,7 @@ pub type Office {
   // allow(slow-guard): a family has only a few places.
   claim every _, family in @families { are_known(family.places, @queues) }
   // Only a person who asks for just that can take a filing away, or change a place in line.
-  claim every method except [remove_family] { keeps_filings(old self, self) }
+  claim every method except [withdraw_filing, remove_family] { keeps_filings(old self, self) }
   claim every method except [correct_family, remove_family] { keeps_places(old self, self) }
 
 pub Office is Json
@@ -128,4 +129,43 @@ pub fn Office.set_started(edit self, id: FamilyId, is_started: Bool) {
 pub fn Office.tick_paper(edit self, id: FamilyId, paper: Str, is_gathered: Bool) {
   edit family = @families.get(id) else fail Refusal.no_such_family
   family.paperwork.tick(paper, is_gathered)
+}
+
+// A filing rests on the table of the month that it's dated in, whichever month is on the screen.
+pub fn Office.record_filing(edit self, id: FamilyId, queue: QueueId, date: Date, today: Date) {
+  claim succeeds
+    == (old @families.get(id) is some(family)
+      and family.filing is none
+      and date <= today
+      and @firm.lets_file(family.paperwork)
+      and any place in family.places {
+        place.queue == queue and eligibility.is_through(place, @tables, date.year_month())
+      })
+
+  claim if succeeds {
+    @families.get(id) is some(family)
+      and family.filing is some(filing)
+      and filing.date == date
+      and filing.opening.place.queue == queue
+      and family.places.has(filing.opening.place)
+      and @tables.cutoff(date.year_month(), queue) == filing.opening.cutoff
+  }
+
+  claim if fails { self == old self }
+
+  edit family = @families.get(id) else fail Refusal.no_such_family
+  if family.filing is not none { fail Refusal.already_filed }
+  if date > today { fail Refusal.in_the_future }
+  openings = eligibility.openings(family, @tables, date.year_month())
+  opening = openings.first_where(open => open.place.queue == queue) else fail Refusal.not_open
+  if not @firm.lets_file(family.paperwork) { fail Refusal.papers_missing }
+  family.filing = Filing { date, opening }
+}
+
+// This is for a filing that was recorded by mistake.
+pub fn Office.withdraw_filing(edit self, id: FamilyId) {
+  claim every other, family in old @families { other == id or @families.get(other) == family }
+
+  edit family = @families.get(id) else fail Refusal.no_such_family
+  family.filing = none
 }
