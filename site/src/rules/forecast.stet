@@ -1,0 +1,110 @@
+// Guesses at how long a place has to wait, from how its queue has moved. A guess can put a family
+// on a to-do list, but eligibility.stet never reads one.
+import time { Date, YearMonth }
+import ./cutoffs { Cutoff, QueueId, Tables }
+import ./families { Place }
+import ./months
+
+// Cutoffs move in fits and starts, so two that are closer than this say little about the pace.
+pub const shortest_stretch = 3
+const fewest_stretches = 3
+
+// A dated cutoff. `at` counts months from the month that the forecast is made in.
+pub data Reading { at: Int, date: Date }
+
+// How many days a cutoff gains in a year. It's negative for one that's losing ground.
+pub data Pace { slow: Int, typical: Int, fast: Int } where slow <= typical <= fast
+
+// What's known of one queue in a given month, which includes next month's table if that's out.
+pub data Trend {
+  next_cutoff: Cutoff?,
+  // The newest cutoff that isn't U, which is where the queue would pick up again.
+  last_offered: Cutoff?,
+  last_reading: Reading?,
+  pace: Pace?,
+}
+
+// Months from now. An end is none if the cutoff would never get there at that pace.
+pub type Range { pub readonly soonest: Int, pub readonly likely: Int?, pub readonly latest: Int? }
+  claim @soonest >= 1
+  claim if @likely is some(likely) { @soonest <= likely }
+  claim if @latest is some(latest) { @likely is some(likely) and likely <= latest }
+
+// When a place will next be let through, after this month.
+pub type Wait =
+  | next_month  // This isn't a guess, since next month's table says so.
+  | on_return   // It cleared the last cutoff on offer, and there's been only U or nothing since.
+  | within(Range)
+  | stalled  // Even the faster stretches gained no ground.
+  | unknown  // There are too few dated cutoffs to go by.
+
+pub fn trend(tables: Tables, queue: QueueId, month: YearMonth, history_months: Int) -> Trend {
+  claim result.next_cutoff == tables.cutoff(months.after(month), queue)
+
+  var readings = List<Reading>(), last_offered: Cutoff? = none
+  for at in -history_months..=1 {
+    cutoff = tables.cutoff(months.after(month, at), queue) else continue
+    if cutoff != :unavailable { last_offered = cutoff }
+    if cutoff is :before(date) { readings.push(Reading { at, date }) }
+  }
+
+  next_cutoff = tables.cutoff(months.after(month), queue)
+  Trend { next_cutoff, last_offered, last_reading: readings.last(), pace: pace(readings) }
+}
+
+// Measures every stretch between two readings, and takes the quartiles. So retreats count as much
+// as advances do, and no single leap sets the pace.
+fn pace(readings: [Reading]) -> Pace? {
+  var rates = List<Int>()
+  for from in readings {
+    for to in readings {
+      if to.at - from.at < shortest_stretch { continue }
+      rates.push(time.days_between(from.date, to.date) * 12 / (to.at - from.at))
+    }
+  }
+
+  if rates.size < fewest_stretches { return none }
+  rates.sort()
+  quarter = rates.size / 4
+  Pace {
+    slow: rates[quarter],
+    typical: rates[rates.size / 2],
+    fast: rates[rates.size - 1 - quarter],
+  }
+}
+
+pub fn Trend.wait_for(self, date: Date) -> Wait {
+  claim (result == :next_month) == (@next_cutoff is some(cutoff) and cutoff.admits(date))
+
+  // No estimate contradicts a table that's already out.
+  claim if result is :within(range) and @next_cutoff is not none { range.soonest >= 2 }
+
+  if @next_cutoff is some(cutoff) and cutoff.admits(date) { return :next_month }
+  if @last_offered is some(cutoff) and cutoff.admits(date) { return :on_return }
+  reading = @last_reading else return :unknown
+  pace = @pace else return :unknown
+
+  first_unknown = if @next_cutoff is none { 1 } else { 2 }
+  soonest = months_to_pass(date, reading, pace.fast, first_unknown) else return :stalled
+  likely = months_to_pass(date, reading, pace.typical, soonest)
+  latest = months_to_pass(date, reading, pace.slow, likely else soonest)
+  :within(Range { soonest, likely, latest })
+}
+
+// The cutoff has to go one day past the date.
+fn months_to_pass(date: Date, from: Reading, days_a_year: Int, at_least: Int) -> Int? {
+  if days_a_year <= 0 { return none }
+  days = time.days_between(from.date, date) + 1
+  max(at_least, from.at + (days * 12).ceil_div(days_a_year))
+}
+
+// Sorts the nearest waits first.
+pub fn Wait.rank(self) -> (Int, Int, Int) {
+  match self {
+    :next_month => (0, 0, 0)
+    :on_return => (1, 0, 0)
+    :within(range) => (2, range.soonest, range.likely else Int.max_value())
+    :stalled => (3, 0, 0)
+    :unknown => (4, 0, 0)
+  }
+}

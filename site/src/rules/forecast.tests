@@ -1,0 +1,71 @@
+import ./fixtures { day, month, table_of }
+
+const queue = 1
+
+// Enters one cutoff a month, each given as days after 2020-01-01, with the last in January 2027.
+fn tables_ending_now(days: [Int]) -> Tables {
+  var tables = Tables {}
+  for i, count in days {
+    at = months.after(month("2027-01"), i + 1 - days.size)
+    tables.by_month[at] = table_of([(queue, :before(day_number(count)))])
+  }
+
+  tables
+}
+
+fn day_number(count: Int) -> Date {
+  day("2020-01-01").plus_days(count) else panic("it's in range")
+}
+
+fn wait_in(tables: Tables, days: Int, history_months: Int = 24) -> Wait {
+  trend(tables, queue, month("2027-01"), history_months).wait_for(day_number(days))
+}
+
+fn exactly(count: Int) -> Wait {
+  :within(Range { soonest: count, likely: count, latest: count })
+}
+
+test "a steady queue gives one answer, and the cutoff has to pass the date" {
+  tables = tables_ending_now([0, 30, 60, 90, 120])
+  expect wait_in(tables, 209) == exactly(3)
+  expect wait_in(tables, 210) == exactly(4)
+}
+
+test "an uneven queue gives a range" {
+  // The six stretches gain 240, 240, 270, 288, 360 and 360 days a year.
+  tables = tables_ending_now([0, 0, 60, 60, 90, 120])
+  expect trend(tables, queue, month("2027-01"), 24).pace
+    == Pace { slow: 240, typical: 288, fast: 360 }
+  expect wait_in(tables, 479) == :within(Range { soonest: 12, likely: 15, latest: 18 })
+}
+
+test "a queue that has lost ground has no latest date, or no estimate at all" {
+  expect wait_in(tables_ending_now([0, 100, 100, 90, 90]), 179)
+    == :within(Range { soonest: 3, likely: 4, latest: none })
+  expect wait_in(tables_ending_now([50, 50, 50, 20, 20]), 60) == :stalled
+}
+
+test "too little history gives no estimate, and older history than the firm allows isn't used" {
+  expect wait_in(Tables {}, 500) == :unknown
+  expect wait_in(tables_ending_now([0, 30, 60, 90]), 500) == :unknown
+
+  tables = tables_ending_now([0, 100, 200, 300, 300, 300, 300, 300, 300, 300])
+  expect wait_in(tables, 400, history_months: 6) == :stalled
+  expect wait_in(tables, 400) is :within(_)
+}
+
+test "next month's table is a fact, and is where an estimate starts from" {
+  var tables = tables_ending_now([0, 30, 60, 90, 120])
+  tables.by_month[month("2027-02")] = table_of([(queue, :before(day_number(150)))])
+  expect wait_in(tables, 149) == :next_month
+  expect wait_in(tables, 150) == exactly(2)
+
+  tables.by_month[month("2027-02")] = table_of([(queue, :unavailable)])
+  expect wait_in(tables, 119) == :on_return
+  expect wait_in(tables, 120) == exactly(2)
+}
+
+test "a later place never gets a sooner estimate" (steps: List<u8>, first: u16, gap: u8) {
+  tables = tables_ending_now(steps[..min(steps.size, 30)].map(step => Int(step)))
+  expect wait_in(tables, first).rank() <= wait_in(tables, Int(first) + gap).rank()
+}
