@@ -1,0 +1,161 @@
+// What the board shows for one month: a card for each family, and the lists that are made of them.
+import time { YearMonth }
+import ./cutoffs { Cutoff }
+import ./eligibility { Stage, has_way_through, is_through }
+import ./families { Family, FamilyId, Opening, Place }
+import ./firm { Firm }
+import ./forecast { Trend, Wait }
+import ./office { Office }
+import ./risk { Risk }
+
+// One of the queues that a family stands in.
+pub data Route { place: Place, queue_name: Text, cutoff: Cutoff?, is_open: Bool, wait: Wait }
+
+pub data Card {
+  key id: FamilyId,
+  family: Family,
+  stage: Stage,
+  routes: List<Route>,
+  // These two are none for a family that has filed.
+  risk: Risk?,
+  lost: Opening?,
+}
+
+// A card may be in Eligible only with a named queue that this month's own table opens, and the
+// other way around.
+spec fn is_true_to(card: Card, office: Office, month: YearMonth) -> Bool {
+  office.families.get(card.id) == card.family
+    and (card.stage == :filed) == (card.family.filing is not none)
+    and (card.stage == :eligible)
+      == (card.family.filing is none and has_way_through(card.family, office.tables, month))
+    and (card.stage != :eligible or card.routes.any(route => route.is_open))
+    and card.routes.map(route => route.place) == card.family.places
+    and every route in card.routes {
+      route.is_open == is_through(route.place, office.tables, month)
+        and office.queues.get(route.place.queue) == route.queue_name
+    }
+}
+
+pub fn deal(office: Office, month: YearMonth) -> List<Card> {
+  claim result.map(card => card.id) == office.families.keys()
+  claim every card in result { is_true_to(card, office, month) }
+
+  trends = Map.of(
+    office.queues.keys(),
+    queue => (queue, forecast.trend(office.tables, queue, month, office.firm.history_months)),
+  )
+  office.families.keys().map(id => card_for(office, id, month, trends))
+}
+
+fn card_for(office: Office, id: FamilyId, month: YearMonth, trends: Map<Int, Trend>) -> Card {
+  claim result.id == id and is_true_to(result, office, month)
+
+  (family, tables) = (office.families[id], office.tables)
+  is_filed = family.filing is not none
+  Card {
+    id,
+    family,
+    stage: eligibility.stage(family, tables, month),
+    routes: family.places.map(place => route_for(office, place, month, trends[place.queue])),
+    risk: if is_filed {
+      none
+    } else {
+      risk.risk(family, tables, month, office.firm.thin_margin_days)
+    },
+    lost: if is_filed { none } else { risk.lost_opening(family, tables, month) },
+  }
+}
+
+fn route_for(office: Office, place: Place, month: YearMonth, trend: Trend) -> Route {
+  claim result.place == place and office.queues.get(place.queue) == result.queue_name
+  claim result.is_open == is_through(place, office.tables, month)
+
+  Route {
+    place,
+    queue_name: office.queue_name(place.queue),
+    cutoff: office.tables.cutoff(month, place.queue),
+    is_open: eligibility.opening_for(place, office.tables, month) is not none,
+    wait: trend.wait_for(place.date),
+  }
+}
+
+// The queues that an eligible card names.
+pub fn Card.open_queues(self) -> List<Text> {
+  @routes.filter(route => route.is_open).map(route => route.queue_name)
+}
+
+fn Route.rank(self) -> (Bool, (Int, Int, Int)) { (not @is_open, @wait.rank()) }
+
+// The route that's open, or else the one that could open first.
+pub fn Card.best_route(self) -> Route {
+  @routes.min_by(route => route.rank()) else panic("every family has a place")
+}
+
+// Sorts the cards that need attention first, and the newest filings.
+fn Card.urgency(self) -> (Int, Int, Int) {
+  if @family.filing is some(filing) { return (-filing.date.day_number(), 0, 0) }
+  match @risk {
+    some(:closing) => (-4, 0, 0)
+    some(:thin(days)) => (-3, days, 0)
+    some(:unconfirmed) => (-2, 0, 0)
+    some(:holds) => (-1, 0, 0)
+    none => @best_route().wait.rank()
+  }
+}
+
+fn by_urgency(cards: [Card]) -> List<Card> {
+  claim is_permutation(result, cards)
+
+  cards.sorted_by(card => (card.urgency(), card.id))
+}
+
+pub fn lane(cards: [Card], stage: Stage) -> List<Card> {
+  claim is_permutation(result, cards.filter(card => card.stage == stage))
+
+  by_urgency(cards.filter(card => card.stage == stage))
+}
+
+// The families who are about to lose their opening, or could from a small retreat.
+pub fn at_risk(cards: [Card]) -> List<Card> {
+  claim every card in cards {
+    if card.risk == some(:closing) { result.has(card) }
+  }
+
+  by_urgency(cards.filter(card => card.risk is some(:closing | :thin(_))))
+}
+
+fn Route.is_due(self, firm: Firm) -> Bool {
+  if @is_open { return true }
+  match @wait {
+    :next_month | :on_return => true
+    :within(range) => match firm.planning {
+      :soonest => range.soonest <= firm.lead_months
+      :likely => range.likely is some(likely) and likely <= firm.lead_months
+    }
+    :stalled | :unknown => false
+  }
+}
+
+// The route that calls for this family's paperwork to begin, if it hasn't yet.
+pub fn Card.reason_to_start(self, firm: Firm) -> Route? {
+  if @family.filing is not none or @family.paperwork.is_started { return none }
+  @routes.filter(route => route.is_due(firm)).min_by(route => route.rank())
+}
+
+// The families whose paperwork should start now.
+pub fn to_start(cards: [Card], firm: Firm) -> List<Card> {
+  claim every card in result {
+    card.family.filing is none and not card.family.paperwork.is_started
+  }
+
+  // Whatever the firm's rules, nobody whose turn has come, or comes next month, is overlooked.
+  claim every card in cards {
+    if card.family.filing is none
+        and not card.family.paperwork.is_started
+        and card.routes.any(route => route.is_open or route.wait == :next_month) {
+      result.has(card)
+    }
+  }
+
+  by_urgency(cards.filter(card => card.reason_to_start(firm) is not none))
+}
