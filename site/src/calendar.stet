@@ -1,0 +1,40 @@
+// Today's date, and the month whose table the board is showing.
+import locale
+import time { Date, YearMonth }
+
+pub var today = read_today()
+
+// While this is none the board follows the calendar, even if it's left open past a month's end.
+var chosen: YearMonth? = none
+
+pub live this_month = @today.year_month()
+pub live month = @chosen else @this_month
+pub live is_this_month = @month == @this_month
+
+fn read_today() -> Date {
+  locale.local_date(Clock.now()) else panic("the clock is far off")
+}
+
+fn until_midnight(today: Date) -> Duration? {
+  midnight = try locale.moment_at(try today.plus_days(1), time.TimeOfDay.from_ms_since_midnight(0))
+  midnight - Clock.now()
+}
+
+// Timers stop while a laptop sleeps, so this never trusts one for long.
+task follow_the_clock {
+  loop {
+    await sleep(max(1s, min(until_midnight(@today) else 10m, 10m)))
+    @today = read_today()
+  }
+}
+
+task catch_up_on_return {
+  loop {
+    await Window.wait_for(["focus", "visibilitychange"])
+    @today = read_today()
+  }
+}
+
+pub fn show(month: YearMonth) {
+  @chosen = if month == @this_month { none } else { month }
+}

@@ -1,0 +1,54 @@
+// A small office for page tests, whose answers can be worked out by hand. In a test, today is
+// March 1, 2027.
+import json
+import test_tabs { BrowserTab, css, open_tab }
+import ./rules/fixtures { before, day, month, place, skilled, small_office, spouses, table_of }
+import ./rules/months
+import ./rules/office { Office }
+
+// Spouses gains 30 days a month, from Jan 1, 2020 in November to Apr 30, 2020 in March. Skilled
+// stood at Jun 1, 2015 until March, when it retreated to Jan 1, 2015. April isn't entered.
+pub fn office() -> Office {
+  var office = small_office()
+  for i in 0..5 {
+    steady = day("2020-01-01").plus_days(30 * i) else panic("it's in range")
+    skilled_cutoff = before(if i < 4 { "2015-06-01" } else { "2015-01-01" })
+    table = table_of([(spouses, :before(steady)), (skilled, skilled_cutoff)])
+    office.enter_table(months.after(month("2026-11"), i), table)
+  }
+
+  add_families(edit office) catch _ { panic("the scene breaks a rule") }
+  office
+}
+
+fn add_families(edit office: Office) {
+  _ = office.add_family("Abara", [place(spouses, "2020-04-20")])
+  _ = office.add_family("Baek", [place(spouses, "2021-04-24"), place(skilled, "2014-01-01")])
+  _ = office.add_family("Cruz", [place(spouses, "2020-06-15")])
+  _ = office.add_family("Diaz", [place(spouses, "2021-04-24")])
+  ekwe = office.add_family("Ekwe", [place(skilled, "2015-03-01")])
+  office.tick_paper(ekwe, "Passports", true)
+  faro = office.add_family("Faro", [place(skilled, "2015-03-01")])
+  office.record_filing(faro, skilled, day("2027-02-10"), day("2027-02-10"))
+}
+
+pub fn open_with(office: Office) -> BrowserTab {
+  tab = open_tab("/")
+  tab.store(:unsent, "office", `{"is_sample":false,"office":` + json.encode(office) + "}")
+  tab.reload()
+  tab
+}
+
+pub fn open() -> BrowserTab { open_with(office()) }
+
+// The names in Waiting, Preparing, Eligible and Filed.
+pub fn lanes(tab: BrowserTab) -> List<Text> {
+  ["waiting", "preparing", "eligible", "filed"].map(
+    lane => tab.texts(css("[data-lane={lane}] h3")).join(" ")
+  )
+}
+
+// The lines on a family's card that say why it's there.
+pub fn standing(tab: BrowserTab, name: Str) -> List<Text> {
+  tab.texts(test_tabs.in_row(name, css(".standing, .flag")))
+}

@@ -1,0 +1,78 @@
+// A family's card on the board.
+import icons { Icon }
+import locale
+import ../calendar
+import ../desk
+import ../rules/cards { Card, Route }
+import ../rules/months
+import ../rules/risk { Risk }
+import ./words
+
+pub view FamilyCard(card: Card) {
+  <article class="family" data-stage={card.stage} class.closing={card.risk is some(:closing)}>
+    <h3>{card.family.name}</h3>
+    <Standing card={card}/>
+    <ul class="routes">
+      for route in card.routes key route.place.queue {
+        <RouteLine route={route} is_filed={card.stage == :filed}/>
+      }
+    </ul>
+    if card.stage != :filed and card.family.paperwork.is_started { <PaperCount card={card}/> }
+  </article>
+}
+
+// Says why the card is in its column, and what's about to change.
+pub view Standing(card: Card) {
+  if card.family.filing is some(filing) {
+    queue = desk.office.queue_name(filing.opening.place.queue)
+    <p class="standing">"Filed {words.date(filing.date)} in {queue}"</p>
+  } else if card.stage == :eligible {
+    <p class="standing success">"Eligible through {locale.list(card.open_queues())}"</p>
+  } else {
+    <p class="standing">{words.wait(card.best_route().wait, calendar.month)}</p>
+  }
+  if card.risk is some(risk) { <RiskFlag risk={risk}/> }
+  if card.lost is some(lost) {
+    <p class="flag danger">
+      <Icon name={icons.undo_2}/>
+      "Pulled back: {desk.office.queue_name(lost.place.queue)} retreated"
+    </p>
+  }
+}
+
+view RiskFlag(risk: Risk) {
+  live next = words.month_name(months.after(calendar.month))
+
+  match risk {
+    :closing => <p class="flag danger">
+      <Icon name={icons.alarm_clock}/>
+      "Closes after {locale.date(calendar.month.last_day(), :month_and_day)}"
+    </p>
+    :thin(days) => <p class="flag warning">
+      <Icon name={icons.triangle_alert}/>
+      "Only {words.days(days)} clear"
+    </p>
+    :unconfirmed => <p class="flag">"Not yet confirmed for {@next}"</p>
+    :holds => <p class="flag"><Icon name={icons.check}/>"Still eligible in {@next}"</p>
+  }
+}
+
+view RouteLine(route: Route, is_filed: Bool) {
+  <li class.open={route.is_open and not is_filed}>
+    <b>{route.queue_name}</b>
+    if not is_filed { <span class="distance">{words.distance(route)}</span> }
+    <small>"In line since {words.date(route.place.date)}"</small>
+  </li>
+}
+
+view PaperCount(card: Card) {
+  live total = desk.office.firm.checklist.size
+  live gathered = @total - desk.office.firm.missing_papers(card.family.paperwork).size
+
+  if @total > 0 {
+    <p class="papers">
+      <progress aria-hidden="true" max={@total} value={@gathered}></progress>
+      "{@gathered} of {@total} papers"
+    </p>
+  }
+}

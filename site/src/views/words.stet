@@ -1,0 +1,67 @@
+// How dates, cutoffs and waits are put into words.
+import locale
+import time { Date, YearMonth }
+import ../rules/cards { Route }
+import ../rules/cutoffs { Cutoff }
+import ../rules/forecast { Range, Wait }
+import ../rules/months
+
+// Past this, a count of months would claim a precision that no estimate has.
+const longest_in_months = 36
+
+pub fn month_name(month: YearMonth) -> Text { locale.month_name(month.month) }
+
+pub fn month(month: YearMonth) -> Text { "{month_name(month)} {month.year}" }
+
+pub fn short_month(month: YearMonth) -> Text {
+  "{locale.month_name(month.month, short: true)} {month.year}"
+}
+
+pub fn date(date: Date) -> Text { locale.date(date) }
+
+pub fn days(count: Int) -> Text { count.with_noun("day", "days") }
+
+pub fn families(count: Int) -> Text { count.with_noun("family", "families") }
+
+pub fn cutoff(cutoff: Cutoff?) -> Text {
+  match cutoff {
+    some(:before(limit)) => date(limit)
+    some(:current) => "Current"
+    some(:unavailable) => "Unavailable"
+    none => "Not entered"
+  }
+}
+
+// Says how far a place is from its cutoff, on either side.
+pub fn distance(route: Route) -> Text {
+  some(:before(limit)) = route.cutoff else return cutoff(route.cutoff)
+  gap = time.days_between(route.place.date, limit)
+  if gap > 0 { "{days(gap)} clear" } else { "{days(1 - gap)} short" }
+}
+
+// A range in years is rounded outward.
+pub fn range(range: Range) -> Text {
+  if range.soonest > longest_in_months {
+    return span(range.soonest / 12, range.latest.map(count => count.ceil_div(12)), "year", "years")
+  }
+
+  span(range.soonest, range.latest, "month", "months")
+}
+
+fn span(low: Int, high: Int?, one: Str, many: Str) -> Text {
+  match high {
+    none => "{low.with_noun(one, many)} or more"
+    some(end) if end == low => "about {low.with_noun(one, many)}"
+    some(end) => "{low}–{end} {many}"
+  }
+}
+
+pub fn wait(wait: Wait, now: YearMonth) -> Text {
+  match wait {
+    :next_month => "Opens in {month_name(months.after(now))}"
+    :on_return => "Cleared the last cutoff offered"
+    :within(estimate) => "Estimate: {range(estimate)}"
+    :stalled => "No estimate: the queue isn't gaining"
+    :unknown => "No estimate: too little history"
+  }
+}
