@@ -1,8 +1,9 @@
+import ./views/departures { Departures }
 import ./views/lanes { Lanes }
 
 view Page() {
   <main>
-    <h1>"Cutoff Board"</h1>
+    <Departures/>
     <Lanes/>
   </main>
 }

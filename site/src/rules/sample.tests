@@ -4,6 +4,6 @@ test "the sample tells the same story on any day" (days: u16) {
   today = shifted(Date { year: 2000, month: 1, day: 1 }, days)
   dealt = cards.deal(office(today), today.year_month())
   expect dealt.count(card => card.stage == :eligible) == 4
-  expect dealt.count(card => card.risk == some(:closing)) == 2
+  expect dealt.count(card => card.risk is some(:closing)) == 2
   expect dealt.count(card => card.lost is not none) == 1
 }

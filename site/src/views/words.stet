@@ -2,7 +2,7 @@
 import locale
 import time { Date, YearMonth }
 import ../rules/cards { Route }
-import ../rules/cutoffs { Cutoff }
+import ../rules/cutoffs { Cutoff, Movement }
 import ../rules/forecast { Range, Wait }
 import ../rules/months
 
@@ -63,5 +63,15 @@ pub fn wait(wait: Wait, now: YearMonth) -> Text {
     :within(estimate) => "Estimate: {range(estimate)}"
     :stalled => "No estimate: the queue isn't gaining"
     :unknown => "No estimate: too little history"
+  }
+}
+
+pub fn movement(movement: Movement) -> Text {
+  match movement {
+    :advanced(some(count)) => "Forward {days(count)}"
+    :advanced(none) => "Opened up"
+    :held => "No change"
+    :retreated(some(count)) => "Back {days(count)}"
+    :retreated(none) => "Retreated"
   }
 }

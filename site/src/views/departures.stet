@@ -1,0 +1,120 @@
+// The dark panel at the top of the board, which shows a month's cutoffs like a station's
+// departures.
+import icons { Icon }
+import ../calendar
+import ../desk
+import ../rules/bulletin_text
+import ../rules/cutoffs { QueueId }
+import ../rules/months
+import ./movement { MovementTag }
+import ./words
+
+pub view Departures() {
+  <section class="departures dark" aria-label="The month's cutoffs">
+    <div class="top">
+      <Headline/>
+      <MonthStepper/>
+    </div>
+    <ul class="tiles">
+      for queue, name in desk.office.queues { <Tile queue={queue} name={name}/> }
+    </ul>
+  </section>
+}
+
+view Headline() {
+  live name = words.month_name(calendar.month)
+  live eligible = words.families(desk.cards.count(card => card.stage == :eligible))
+  live closing = desk.cards.count(card => card.risk is some(:closing))
+  live pulled_back = desk.cards.count(card => card.lost is not none)
+
+  <hgroup>
+    if not desk.office.tables.has(calendar.month) {
+      <h1>"No cutoffs are entered for {@name}"</h1>
+      <p>"Nobody is eligible until they are. Another month's table never stands in."</p>
+    } else if calendar.is_this_month {
+      <h1>"{@eligible} may file in {@name}"</h1>
+      <p>{summary(@closing, @pulled_back)}</p>
+    } else {
+      <h1>"{@eligible} eligible under {@name}'s table"</h1>
+      <p>
+        "These are today's cases, held against another month. {summary(@closing, @pulled_back)}"
+      </p>
+    }
+  </hgroup>
+}
+
+fn summary(closing: Int, pulled_back: Int) -> Text {
+  next = months.after(calendar.month)
+  ahead = if not desk.office.tables.has(next) {
+    "{words.month_name(next)}'s cutoffs aren't entered yet."
+  } else if closing == 0 {
+    "Nothing entered for {words.month_name(next)} closes an opening."
+  } else {
+    "{words.month_name(next)}'s cutoffs shut out {closing} of them."
+  }
+
+  if pulled_back == 0 { return ahead }
+  "{ahead} A retreat has pulled back {words.families(pulled_back)}."
+}
+
+// It goes back to the first table, and forward to next month, whose table comes out early.
+view MonthStepper() {
+  live first = desk.office.tables.months().first() else calendar.this_month
+
+  <div class="stepper">
+    if not calendar.is_this_month {
+      <button class="small" on.click={calendar.show(calendar.this_month)}>
+        "Back to this month"
+      </button>
+    }
+    <button
+      class="icon ghost"
+      aria-label="Previous month"
+      disabled={calendar.month <= min(@first, calendar.this_month)}
+      on.click={calendar.show(months.before(calendar.month))}
+    >
+      <Icon name={icons.chevron_left}/>
+    </button>
+    <output aria-label="Month shown">{words.month(calendar.month)}</output>
+    <button
+      class="icon ghost"
+      aria-label="Next month"
+      disabled={calendar.month > calendar.this_month}
+      on.click={calendar.show(months.after(calendar.month))}
+    >
+      <Icon name={icons.chevron_right}/>
+    </button>
+  </div>
+}
+
+view Tile(queue: QueueId, name: Str) {
+  live tables = desk.office.tables
+  live cutoff = @tables.cutoff(calendar.month, queue)
+  live next = months.after(calendar.month)
+
+  <li class="tile">
+    <b>{name}</b>
+    <Flaps text={@cutoff.map(bulletin_text.write) else "–"} label={words.cutoff(@cutoff)}/>
+    if @tables.movement_into(calendar.month, queue) is some(movement) {
+      <MovementTag movement={movement}/>
+    } else {
+      <small>
+        if @cutoff is none { "Not entered" } else { "Nothing to compare" }
+      </small>
+    }
+    <small class="next" class.danger={@tables.movement_into(@next, queue) is some(:retreated(_))}>
+      "{words.month_name(@next)}: {@tables.cutoff(@next, queue).map(bulletin_text.write) else "not entered"}"
+    </small>
+  </li>
+}
+
+// Each flap is keyed by its letter, so only those that change flip over.
+view Flaps(text: Str, label: Str) {
+  live letters = text.pad_end(7 + text.size - text.char_count()).chars.list()
+
+  <span class="flaps" role="img" aria-label={label}>
+    for at, letter in @letters key (at, letter) {
+      <span style.animation-delay="{at * 40}ms">"{letter}"</span>
+    }
+  </span>
+}
