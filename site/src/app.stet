@@ -1,9 +1,36 @@
+import widgets/shortcuts
+import widgets/toasts
+import widgets/tooltips
+import ./desk
+import ./views/agenda { Agenda }
 import ./views/departures { Departures }
 import ./views/lanes { Lanes }
+import ./views/masthead { Masthead }
+
+type Shortcut = undo | redo
+
+const commands: List<shortcuts.Command<Shortcut>> = [
+  shortcuts.Command { id: Shortcut.undo, label: "Undo", keys: "mod+z" },
+  shortcuts.Command { id: Shortcut.redo, label: "Redo", keys: "mod+shift+z" },
+]
 
 view Page() {
-  <main>
-    <Departures/>
-    <Lanes/>
-  </main>
+  var listener = shortcuts.Listener()
+
+  <div
+    on.keydown={match @listener.press(event, commands) {
+      some(:undo) => desk.undo()
+      some(:redo) => desk.redo()
+      none => {}
+    }}
+  >
+    <Masthead/>
+    <main>
+      <Departures/>
+      <Agenda/>
+      <Lanes/>
+    </main>
+    <toasts.ToastList/>
+    <tooltips.Tooltips/>
+  </div>
 }

@@ -1,18 +1,69 @@
-// The office as it's saved in this browser. Every change goes through `change`.
+// The office as it's saved in this browser. Every change goes through `change`, and can be undone.
 import json { Json }
 import storage
+import extra/undo
+import widgets/toasts
 import ./calendar
-import ./rules/cards
-import ./rules/office { Office }
+import ./rules/cards { Card }
+import ./rules/families { FamilyId }
+import ./rules/office { Office, Refusal }
 import ./rules/sample
 
 data Saved { office: Office, is_sample: Bool }
 Saved is Json
 
-var first_visit = Saved { office: sample.office(calendar.today), is_sample: true }
+// What was saved at some point, and the change that led to it.
+data Version { saved: Saved, deed: Text }
 
-live store = storage.slot("office", @first_visit, area: :unsent)
+var first_visit = Saved { office: sample.office(calendar.today), is_sample: true }
+var history = undo.History<Version>.new(max_steps: 50)
+var last_deed = ""
+
+// Undoing across another tab's save would erase that tab's work.
+live store =
+  storage.slot("office", @first_visit, area: :unsent, on.outside_change: @history.clear())
 
 pub live office = @store.value.office
 pub live is_sample = @store.value.is_sample
 pub live cards = cards.deal(@office, calendar.month)
+pub live can_undo = @history.can_undo()
+pub live can_redo = @history.can_redo()
+
+pub fn card(id: FamilyId) -> Card? { @cards.first_where(card => card.id == id) }
+
+// `deed` says what was done, as in "Added Okafor". It's shown now, and again if it's undone.
+pub fn change(deed: Str, make_change: pure fn(edit Office) fails Refusal) {
+  before = @store.change(saved => {
+    was = copy saved
+    make_change(edit saved.office)
+    was
+  })
+
+  remember(before, deed)
+}
+
+fn remember(before: Saved, deed: Str) {
+  if before == @store.value { return }
+  @history.record(Version { saved: before, deed: @last_deed })
+  @last_deed = deed
+  toasts.show(deed, kind: :success, duration: 3s)
+}
+
+pub fn undo() {
+  var version = Version { saved: @store.value, deed: @last_deed }
+  if not @history.undo(edit version) { return }
+  toasts.show("Undone: {@last_deed}")
+  go_to(version)
+}
+
+pub fn redo() {
+  var version = Version { saved: @store.value, deed: @last_deed }
+  if not @history.redo(edit version) { return }
+  toasts.show("Redone: {version.deed}")
+  go_to(version)
+}
+
+fn go_to(version: Version) {
+  @store.set(version.saved)
+  @last_deed = version.deed
+}

@@ -5,6 +5,7 @@ import ../rules/cards { Route }
 import ../rules/cutoffs { Cutoff, Movement }
 import ../rules/forecast { Range, Wait }
 import ../rules/months
+import ../rules/office { Refusal }
 
 // Past this, a count of months would claim a precision that no estimate has.
 const longest_in_months = 36
@@ -74,4 +75,14 @@ pub fn movement(movement: Movement) -> Text {
     :retreated(some(count)) => "Back {days(count)}"
     :retreated(none) => "Retreated"
   }
+}
+
+pub table refusal(refusal: Refusal) -> Str {
+  :no_such_family => "That family is no longer on the board."
+  :no_such_queue  => "That queue no longer exists."
+  :queue_in_use   => "A queue can't be removed while a family stands in it."
+  :already_filed  => "This family has already filed."
+  :in_the_future  => "A filing can't be dated in the future."
+  :not_open       => "The cutoff entered for that month doesn't let this family through."
+  :papers_missing => "Your firm's rules call for every paper before a filing."
 }

@@ -1,0 +1,80 @@
+// The two lists that say what to do today.
+import icons { Icon }
+import locale
+import time
+import ../calendar
+import ../desk
+import ../rules/cards { Card, Route }
+import ../rules/months
+import ./deeds
+import ./words
+
+pub view Agenda() {
+  live at_risk = cards.at_risk(desk.cards)
+  live to_start = cards.to_start(desk.cards, desk.office.firm)
+
+  <div class="agenda">
+    <section id="at-risk" class.urgent={not @at_risk.is_empty()}>
+      <h2><Icon name={icons.alarm_clock}/>"About to lose their opening"</h2>
+      if @at_risk.is_empty() {
+        <p>"No opening is known to be closing, and none has a thin margin."</p>
+      }
+      <ul tabindex="-1">
+        for card in @at_risk { <AtRisk card={card}/> }
+      </ul>
+    </section>
+    <section id="to-start">
+      <h2><Icon name={icons.folder_open}/>"Start paperwork now"</h2>
+      if @to_start.is_empty() {
+        lead = desk.office.firm.lead_months.with_noun("month", "months")
+        <p>"Nobody who has yet to start is expected to reach a cutoff within {lead}."</p>
+      }
+      <ul tabindex="-1">
+        for card in @to_start { <ToStart card={card}/> }
+      </ul>
+    </section>
+  </div>
+}
+
+view AtRisk(card: Card) {
+  <li>
+    <div><b>{card.family.name}</b><small>{warning(card)}</small></div>
+    if card.risk is some(:closing) and calendar.is_this_month {
+      <span class="badge danger">{time_left()}</span>
+    }
+  </li>
+}
+
+fn warning(card: Card) -> Text {
+  queues = locale.list(card.open_queues())
+  if card.risk is some(:thin(days)) {
+    return "A retreat of {words.days(days)} would close {queues}."
+  }
+
+  "{queues} will be closed to them in {words.month_name(months.after(calendar.month))}."
+}
+
+// Today counts, since there's still time to file.
+fn time_left() -> Text {
+  days = time.days_between(calendar.today, calendar.this_month.last_day()) + 1
+  if days == 1 { "Last day" } else { "{days} days left" }
+}
+
+view ToStart(card: Card) {
+  route = card.reason_to_start(desk.office.firm) else return
+
+  <li>
+    <div><b>{card.family.name}</b><small>"{route.queue_name} · {reason(route)}"</small></div>
+    <button
+      class="small"
+      aria-label="Start paperwork for {card.family.name}"
+      on.click={deeds.set_started(card, true)}
+    >
+      "Start"
+    </button>
+  </li>
+}
+
+fn reason(route: Route) -> Text {
+  if route.is_open { "Already open" } else { words.wait(route.wait, calendar.month) }
+}

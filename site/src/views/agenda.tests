@@ -1,0 +1,45 @@
+import test_tabs { css, open_tab, wait }
+import ../rules/fixtures { month, skilled, table_of }
+import ../scene { lanes }
+
+with test_tabs
+
+test "the lists say who is at risk and whose paperwork is due" {
+  var office = scene.office()
+  office.enter_table(month("2027-04"), table_of([(skilled, :unavailable)]))
+  tab = scene.open_with(office)
+  expect tab.texts(css("#at-risk b")) == ["Baek", "Abara"]
+  expect tab.texts(css("#at-risk small"))
+    == ["Skilled will be closed to them in April.", "A retreat of 10 days would close Spouses."]
+  expect tab.texts(css("#at-risk .badge")) == ["31 days left"]
+  expect tab.texts(css("#to-start b")) == ["Baek", "Abara", "Cruz"]
+  expect tab.texts(css("#to-start small"))
+    == ["Skilled · Already open", "Spouses · Already open", "Spouses · Estimate: about 2 months"]
+
+  wait(30 * 24h)
+  expect tab.texts(css("#at-risk .badge")) == ["Last day"]
+}
+
+test "starting paperwork moves a card, is saved, and can be undone and redone" {
+  tab = scene.open()
+  tab.click("Start paperwork for Cruz")
+  expect lanes(tab)[..2] == ["Diaz", "Cruz Ekwe"]
+  expect tab.texts(css("#to-start b")) == ["Abara", "Baek"]
+
+  tab.press("ctrl+z")
+  expect tab.is_visible("Undone: Started the paperwork for Cruz")
+  expect lanes(tab)[..2] == ["Cruz Diaz", "Ekwe"] and tab.is_disabled("Undo")
+
+  tab.click("Redo")
+  tab.reload()
+  expect lanes(tab)[..2] == ["Diaz", "Cruz Ekwe"]
+}
+
+test "two tabs keep each other's changes, and Undo can't erase the other's" {
+  tab = scene.open()
+  other = open_tab("/")
+  tab.click("Start paperwork for Cruz")
+  other.click("Start paperwork for Abara")
+  expect tab.texts(css("#to-start b")) == ["Baek"] and other.texts(css("#to-start b")) == ["Baek"]
+  expect tab.is_disabled("Undo")
+}

@@ -1,0 +1,28 @@
+import icons { Icon }
+import ../desk
+
+pub view Masthead() {
+  <header>
+    <p class="name"><Icon name={icons.ticket}/>"Visa Queue Cutoff Board"</p>
+    <div class="tools">
+      <button
+        class="icon ghost"
+        aria-label="Undo"
+        data-tip="Undo"
+        disabled={not desk.can_undo}
+        on.click={desk.undo()}
+      >
+        <Icon name={icons.undo_2}/>
+      </button>
+      <button
+        class="icon ghost"
+        aria-label="Redo"
+        data-tip="Redo"
+        disabled={not desk.can_redo}
+        on.click={desk.redo()}
+      >
+        <Icon name={icons.redo_2}/>
+      </button>
+    </div>
+  </header>
+}
