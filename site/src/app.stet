@@ -4,6 +4,7 @@ import widgets/tooltips
 import ./desk
 import ./views/agenda { Agenda }
 import ./views/departures { Departures }
+import ./views/forms { Forms }
 import ./views/lanes { Lanes }
 import ./views/masthead { Masthead }
 
@@ -30,6 +31,7 @@ view Page() {
       <Agenda/>
       <Lanes/>
     </main>
+    <Forms/>
     <toasts.ToastList/>
     <tooltips.Tooltips/>
   </div>

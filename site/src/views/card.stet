@@ -6,6 +6,7 @@ import ../desk
 import ../rules/cards { Card, Route }
 import ../rules/months
 import ../rules/risk { Risk }
+import ../screen
 import ./words
 
 pub view FamilyCard(card: Card) {
@@ -18,6 +19,15 @@ pub view FamilyCard(card: Card) {
       }
     </ul>
     if card.stage != :filed and card.family.paperwork.is_started { <PaperCount card={card}/> }
+    if card.stage == :eligible and calendar.is_this_month {
+      <button
+        class="small"
+        aria-label="Record filing for {card.family.name}"
+        on.click={screen.open_form(:filing(card.id))}
+      >
+        "Record filing"
+      </button>
+    }
   </article>
 }
 

@@ -12,6 +12,7 @@
 [data-lane=filed] { --stage: var(--chart-1) }
 
 h2 { display: flex; justify-content: space-between; align-items: baseline; margin: 0 0.2rem; font-size: 1.15rem }
+.hint { margin: -0.55rem 0.2rem 0; font-size: 0.78rem; color: var(--muted-foreground) }
 .count { font: 600 0.85rem var(--font-sans); color: var(--muted-foreground) }
 
 .cards { flex: 1; display: flex; flex-direction: column; gap: 0.6rem; min-height: 3rem; margin: 0; padding: 0; list-style: none }

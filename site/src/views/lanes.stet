@@ -1,20 +1,60 @@
-// The board's four columns.
+// The board's four columns, and what it means to drop a card in one.
+import locale
+import extra/sortable
+import widgets/toasts
+import ../calendar
 import ../desk
-import ../rules/cards
+import ../rules/cards { Card }
 import ../rules/eligibility { Stage }
+import ../screen
 import ./card { FamilyCard }
+import ./deeds
+import ./words
 
 pub view Lanes() {
   live lanes = Stage.all.map(stage => cards.lane(desk.cards, stage))
+  live board = sortable.board(
+    @lanes,
+    card => card.id,
+    card => card.family.name,
+    on.move: if desk.card(value.id) is some(card) { drop(card, Stage.all[value.to.list]) },
+  )
 
   <div class="lanes">
     for at, stage in Stage.all key stage {
       <section class="lane" data-lane={stage}>
         <h2>{stage.label} <span class="count">"{@lanes[at].size}"</span></h2>
-        <ul class="cards">
-          for card in @lanes[at] { <li><FamilyCard card={card}/></li> }
-        </ul>
+        <p class="hint">{hint(stage)}</p>
+        <sortable.Column board={@board} index={at} label={stage.label} class="cards">
+          view row(card) { <FamilyCard card={card}/> }
+        </sortable.Column>
       </section>
     }
   </div>
 }
+
+fn hint(stage: Stage) -> Text {
+  match stage {
+    :waiting => "In line, with nothing started"
+    :preparing => "Paperwork is under way"
+    :eligible => "Let through by the table for {words.month(calendar.month)}"
+    :filed => "No retreat moves these"
+  }
+}
+
+fn drop(card: Card, to: Stage) {
+  name = card.family.name
+  match (card.stage, to) {
+    (from, _) if from == to =>
+      toasts.show("Cards keep their own order, with the most urgent first.")
+    (:filed, _) =>
+      refuse("A filing stays on record. If it was a mistake, open {name} and withdraw it.")
+    (_, :filed) => screen.open_form(:filing(card.id))
+    (:eligible, _) => refuse("{name} stays eligible through {locale.list(card.open_queues())}.")
+    (_, :eligible) =>
+      refuse("No cutoff entered for {words.month(calendar.month)} lets {name} through.")
+    else => deeds.set_started(card, to == :preparing)
+  }
+}
+
+fn refuse(why: Str) { toasts.show(why, kind: :warning, duration: 8s) }

@@ -1,4 +1,4 @@
-import test_tabs { css, in_row, open_tab, wait }
+import test_tabs { BrowserTab, css, in_row, open_tab, wait }
 import ../scene { lanes, standing }
 
 with test_tabs
@@ -25,4 +25,43 @@ test "a board that's left open doesn't carry March's cutoffs into April" {
 
 test "the first visit has a sample with a card in every column" {
   expect lanes(open_tab("/")).all(names => not names.is_empty())
+}
+
+fn drag(tab: BrowserTab, name: Str, lane: Str) {
+  tab.drag(in_row(name, css(".standing")), css("[data-lane={lane}] .cards"))
+}
+
+test "a card can be dragged between Waiting and Preparing" {
+  tab = scene.open()
+  drag(tab, "Diaz", "preparing")
+  drag(tab, "Ekwe", "waiting")
+  expect lanes(tab) == ["Cruz Ekwe", "Diaz", "Abara Baek", "Faro"]
+}
+
+test "no drag makes a card eligible, hides one that is, or takes back a filing" {
+  tab = scene.open()
+  drag(tab, "Cruz", "eligible")
+  expect tab.is_visible("No cutoff entered for March 2027 lets Cruz through.")
+  drag(tab, "Abara", "preparing")
+  expect tab.is_visible("Abara stays eligible through Spouses.")
+  drag(tab, "Faro", "waiting")
+  expect tab.has_text(css(".toasts"), "A filing stays on record.")
+  expect lanes(tab) == ["Cruz Diaz", "Ekwe", "Abara Baek", "Faro"]
+}
+
+test "a drop in Filed asks first, and changes nothing if it's canceled" {
+  tab = scene.open()
+  drag(tab, "Abara", "filed")
+  tab.click("Cancel")
+  expect lanes(tab)[2..] == ["Abara Baek", "Faro"]
+}
+
+test "a late filing can be recorded, by the table of the month that it was made in" {
+  tab = scene.open()
+  drag(tab, "Ekwe", "filed")
+  expect tab.is_visible("No cutoff entered for March 2027 lets this family through.")
+  expect tab.is_disabled("Mark as filed")
+  tab.type("Filed on", "2027-02-28")
+  tab.click("Mark as filed")
+  expect standing(tab, "Ekwe") == ["Filed Feb 28, 2027 in Skilled"]
 }

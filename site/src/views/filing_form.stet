@@ -1,0 +1,85 @@
+import icons { Icon }
+import locale
+import time { Date }
+import widgets/dialog
+import ../calendar
+import ../desk
+import ../rules/cutoffs { QueueId }
+import ../rules/eligibility
+import ../rules/families { Family, FamilyId, Opening }
+import ../screen
+import ./deeds
+import ./words
+
+pub view FilingForm(id: FamilyId, family: Family) {
+  var date: Date? = calendar.today
+  var picked: QueueId? = none
+
+  live openings = if @date is some(day) {
+    eligibility.openings(family, desk.office.tables, day.year_month())
+  } else {
+    []
+  }
+
+  // A queue that was picked for one date may be shut on another.
+  live chosen = @openings.first_where(
+    opening => @picked is some(queue) and opening.place.queue == queue
+  ) else @openings.first()
+  live missing = desk.office.firm.missing_papers(family.paperwork)
+  live problem = problem_with(family, @date, @openings)
+
+  fn save() {
+    (some(day), some(opening)) = (@date, @chosen) else return
+    (family_id, queue, today) = (id, opening.place.queue, calendar.today)
+    deed = "Recorded the filing for {family.name}"
+    if deeds.attempt(deed, office => office.record_filing(family_id, queue, day, today)) {
+      screen.close_form()
+    }
+  }
+
+  <dialog.AlertDialog aria-label="Record a filing" on.close={screen.close_form()}>
+    <form on.submit={save()}>
+      <h2>"Record a filing for {family.name}"</h2>
+      <label>"Filed on" <input type="date" value={edit @date}/></label>
+      if not @openings.is_empty() {
+        <fieldset>
+          <legend>"Queue"</legend>
+          for opening in @openings key opening.place.queue {
+            <label>
+              <input
+                type="radio"
+                name="queue"
+                checked={@chosen?.place.queue == opening.place.queue}
+                on.change={@picked = opening.place.queue}
+              />
+              "{desk.office.queue_name(opening.place.queue)}, cutoff {words.cutoff(opening.cutoff)}"
+            </label>
+          }
+        </fieldset>
+      }
+      if not @missing.is_empty() {
+        <p class="alert warning">
+          <Icon name={icons.files}/>"Not yet gathered: {locale.list(@missing)}."
+        </p>
+      }
+      if @problem is some(message) { <p class="alert danger" role="alert">{message}</p> }
+      <footer>
+        <button type="button" on.click={screen.close_form()}>"Cancel"</button>
+        <button class="primary" disabled={@problem is not none}>"Mark as filed"</button>
+      </footer>
+    </form>
+  </dialog.AlertDialog>
+}
+
+// The office refuses all of these too. Saying so early saves a wasted press.
+fn problem_with(family: Family, date: Date?, openings: [Opening]) -> Text? {
+  day = date else return "Enter the date of the filing."
+  if family.filing is not none { return words.refusal(:already_filed) }
+  if day > calendar.today { return words.refusal(:in_the_future) }
+  if openings.is_empty() {
+    return "No cutoff entered for {words.month(day.year_month())} lets this family through."
+  }
+
+  if not desk.office.firm.lets_file(family.paperwork) { return words.refusal(:papers_missing) }
+  none
+}
