@@ -1,9 +1,12 @@
+import widgets/dialog
 import widgets/shortcuts
 import widgets/toasts
 import widgets/tooltips
 import ./desk
 import ./views/agenda { Agenda }
 import ./views/departures { Departures }
+import ./screen
+import ./views/family_sheet { FamilySheet }
 import ./views/forms { Forms }
 import ./views/lanes { Lanes }
 import ./views/masthead { Masthead }
@@ -31,7 +34,11 @@ view Page() {
       <Agenda/>
       <Lanes/>
     </main>
+    if screen.family is some(id) and desk.card(id) is some(card) {
+      <FamilySheet key={id} card={card}/>
+    }
     <Forms/>
+    <dialog.ConfirmDialog/>
     <toasts.ToastList/>
     <tooltips.Tooltips/>
   </div>

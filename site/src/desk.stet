@@ -31,7 +31,7 @@ pub live can_redo = @history.can_redo()
 
 pub fn card(id: FamilyId) -> Card? { @cards.first_where(card => card.id == id) }
 
-// `deed` says what was done, as in "Added Okafor". It's shown now, and again if it's undone.
+// `deed` says what was done, as in "Added Okafor". It's shown if the change is undone.
 pub fn change(deed: Str, make_change: pure fn(edit Office) fails Refusal) {
   before = @store.change(saved => {
     was = copy saved
@@ -46,7 +46,6 @@ fn remember(before: Saved, deed: Str) {
   if before == @store.value { return }
   @history.record(Version { saved: before, deed: @last_deed })
   @last_deed = deed
-  toasts.show(deed, kind: :success, duration: 3s)
 }
 
 pub fn undo() {

@@ -8,3 +8,10 @@ pub var form: Form? = none
 pub fn open_form(form: Form) { @form = form }
 
 pub fn close_form() { @form = none }
+
+// The family whose sheet is open.
+pub var family: FamilyId? = none
+
+pub fn open_family(id: FamilyId) { @family = id }
+
+pub fn close_family() { @family = none }

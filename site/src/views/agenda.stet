@@ -7,6 +7,7 @@ import ../desk
 import ../rules/cards { Card, Route }
 import ../rules/months
 import ./deeds
+import ./family_link { FamilyLink }
 import ./words
 
 pub view Agenda() {
@@ -38,7 +39,9 @@ pub view Agenda() {
 
 view AtRisk(card: Card) {
   <li>
-    <div><b>{card.family.name}</b><small>{warning(card)}</small></div>
+    <div>
+      <b><FamilyLink id={card.id} name={card.family.name}/></b><small>{warning(card)}</small>
+    </div>
     if card.risk is some(:closing) and calendar.is_this_month {
       <span class="badge danger">{time_left()}</span>
     }
@@ -64,7 +67,10 @@ view ToStart(card: Card) {
   route = card.reason_to_start(desk.office.firm) else return
 
   <li>
-    <div><b>{card.family.name}</b><small>"{route.queue_name} · {reason(route)}"</small></div>
+    <div>
+      <b><FamilyLink id={card.id} name={card.family.name}/></b>
+      <small>"{route.queue_name} · {reason(route)}"</small>
+    </div>
     <button
       class="small"
       aria-label="Start paperwork for {card.family.name}"

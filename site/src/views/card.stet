@@ -7,11 +7,12 @@ import ../rules/cards { Card, Route }
 import ../rules/months
 import ../rules/risk { Risk }
 import ../screen
+import ./family_link { FamilyLink }
 import ./words
 
 pub view FamilyCard(card: Card) {
   <article class="family" data-stage={card.stage} class.closing={card.risk is some(:closing)}>
-    <h3>{card.family.name}</h3>
+    <h3><FamilyLink id={card.id} name={card.family.name}/></h3>
     <Standing card={card}/>
     <ul class="routes">
       for route in card.routes key route.place.queue {

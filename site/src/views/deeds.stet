@@ -6,12 +6,17 @@ import ../rules/office { Office, Refusal }
 import ./words
 
 // Returns false if the change was refused, as it may be when another tab got there first.
-pub fn attempt(deed: Str, make_change: pure fn(edit Office) fails Refusal) -> ignorable Bool {
+pub fn attempt(
+  deed: Str,
+  make_change: pure fn(edit Office) fails Refusal,
+  is_quiet: Bool = false,
+) -> ignorable Bool {
   desk.change(deed, make_change) catch refusal {
     toasts.show(words.refusal(refusal), kind: :error)
     return false
   }
 
+  if not is_quiet { toasts.show(deed, kind: :success, duration: 3s) }
   true
 }
 

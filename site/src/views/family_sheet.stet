@@ -1,0 +1,156 @@
+// Everything about one family, in a drawer.
+import icons { Icon }
+import widgets/dialog
+import ../calendar
+import ../desk
+import ../rules/cards { Card, Route }
+import ../rules/eligibility
+import ../rules/families { Filing }
+import ../rules/months
+import ../screen
+import ./card { Standing }
+import ./deeds
+import ./words
+
+pub view FamilySheet(card: Card) {
+  <dialog.Sheet
+    side={:right}
+    class="family-sheet"
+    aria-label={card.family.name}
+    on.close={screen.close_family()}
+  >
+    <header>
+      <h2>{card.family.name}</h2>
+      <button class="icon ghost" aria-label="Close" on.click={screen.close_family()}>
+        <Icon name={icons.x}/>
+      </button>
+    </header>
+    <div class="row"><Standing card={card}/></div>
+    <Buttons card={card}/>
+    if not card.family.notes.is_empty() { <p class="notes">{card.family.notes}</p> }
+    if card.family.filing is some(filing) { <FilingRecord filing={filing}/> }
+    <h3>"Places in line"</h3>
+    for route in card.routes key route.place.queue {
+      <RouteDetails route={route} is_filed={card.stage == :filed}/>
+    }
+    <Papers card={card}/>
+  </dialog.Sheet>
+}
+
+view Buttons(card: Card) {
+  <div class="row">
+    if card.stage == :filed {
+      <button on.click={withdraw(card)}>"Withdraw filing"</button>
+    } else {
+      <button class.primary={card.stage == :eligible} on.click={screen.open_form(:filing(card.id))}>
+        "Record filing"
+      </button>
+    }
+    <button class="ghost end" on.click={remove(card)}><Icon name={icons.trash}/>"Remove"</button>
+  </div>
+}
+
+action withdraw(card: Card) {
+  skip if running
+
+  (id, name) = (card.id, card.family.name)
+  detail = "Do this only if it was recorded by mistake. A retreating cutoff is no reason to."
+  if await dialog.confirm(
+    "Withdraw the filing for {name}?",
+    detail: detail,
+    accept: "Withdraw",
+    is_destructive: true,
+  ) {
+    deeds.attempt("Withdrew the filing for {name}", office => office.withdraw_filing(id))
+  }
+}
+
+action remove(card: Card) {
+  skip if running
+
+  (id, name) = (card.id, card.family.name)
+  detail = "Their places in line, paperwork and any filing go too."
+  if await dialog.confirm(
+    "Remove {name}?",
+    detail: detail,
+    accept: "Remove family",
+    is_destructive: true,
+  ) {
+    screen.close_family()
+    deeds.attempt("Removed {name}", office => office.remove_family(id))
+  }
+}
+
+view FilingRecord(filing: Filing) {
+  live month = filing.date.year_month()
+  live place = filing.opening.place
+
+  <p class="record">
+    "It was recorded against the cutoff for {words.month(@month)}: {words.cutoff(filing.opening.cutoff)}."
+  </p>
+  if eligibility.opening_for(@place, desk.office.tables, @month) is none {
+    <p class="alert warning">
+      "That month's table has since been changed, and no longer covers this filing. The filing stands, but check both."
+    </p>
+  }
+}
+
+view RouteDetails(route: Route, is_filed: Bool) {
+  live next = months.after(calendar.month)
+
+  <section class="route" class.open={route.is_open and not is_filed}>
+    <h4>
+      {route.queue_name} if not is_filed { <span>{words.distance(route)}</span> }
+    </h4>
+    <dl>
+      <dt>"In line since"</dt>
+      <dd>{words.date(route.place.date)}</dd>
+      <dt>"{words.month_name(calendar.month)} cutoff"</dt>
+      <dd>{words.cutoff(route.cutoff)}</dd>
+      <dt>"{words.month_name(@next)} cutoff"</dt>
+      <dd>{words.cutoff(desk.office.tables.cutoff(@next, route.place.queue))}</dd>
+      if not is_filed and outlook(route) is some((term, text)) {
+        <dt>{term}</dt>
+        <dd>{text}</dd>
+      }
+    </dl>
+  </section>
+}
+
+// An open place has a wait worth telling only if next month shuts it.
+fn outlook(route: Route) -> (Text, Text)? {
+  wait = words.wait(route.wait, calendar.month)
+  if not route.is_open { return ("Wait", wait) }
+  next = try desk.office.tables.cutoff(months.after(calendar.month), route.place.queue)
+  if next.admits(route.place.date) { none } else { ("If they miss it", wait) }
+}
+
+view Papers(card: Card) {
+  <h3>"Paperwork"</h3>
+  <label>
+    <input
+      type="checkbox"
+      role="switch"
+      checked={card.family.paperwork.is_started}
+      on.change={deeds.set_started(card, checked)}
+    />
+    "Started"
+  </label>
+  <div class="checklist">
+    for paper in desk.office.firm.checklist {
+      <label>
+        <input
+          type="checkbox"
+          checked={card.family.paperwork.papers.has(paper)}
+          on.change={tick(card, paper, checked)}
+        />
+        {paper}
+      </label>
+    }
+  </div>
+}
+
+fn tick(card: Card, paper: Str, is_gathered: Bool) {
+  deed = "{if is_gathered { "Ticked" } else { "Unticked" }} {paper} for {card.family.name}"
+  deeds.attempt(deed, office => office.tick_paper(card.id, paper, is_gathered), is_quiet: true)
+}

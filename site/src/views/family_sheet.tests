@@ -1,0 +1,68 @@
+import test_tabs { css, open_tab }
+import ../rules/fixtures { before, month, spouses, table_of }
+import ../scene { lanes, standing }
+
+with test_tabs
+
+test "the sheet has every queue's date, cutoffs and wait" {
+  tab = scene.open()
+  tab.click(css(".lane button", text: "Baek"))
+  expect tab.texts(css(".route dd")) == [
+    "Apr 24, 2021", "Apr 30, 2020", "Not entered", "Estimate: about 12 months",
+    "Jan 1, 2014", "Jan 1, 2015", "Not entered",
+  ]
+}
+
+test "a family that's about to be shut out is told how long the wait would be" {
+  var office = scene.office()
+  office.enter_table(month("2027-04"), table_of([(spouses, before("2020-04-10"))]))
+  tab = scene.open_with(office)
+  tab.click(css("#at-risk button", text: "Abara"))
+  expect tab.texts(css(".route dt")).last() == "If they miss it"
+  expect tab.texts(css(".route dd")).last() == "Estimate: about 2 months"
+}
+
+test "ticking a paper starts the paperwork, and the card counts it" {
+  tab = scene.open()
+  tab.click("Open Diaz")
+  tab.click("Passports")
+  tab.click("Medical exam")
+  expect tab.is_checked("Started")
+  tab.click("Close")
+  expect lanes(tab)[1] == "Diaz Ekwe"
+  expect tab.texts(css(".papers")) == ["2 of 5 papers", "1 of 5 papers"]
+}
+
+test "a filing is withdrawn only after a yes, and the card then goes where the cutoff puts it" {
+  tab = scene.open()
+  tab.click("Open Faro")
+  expect tab.is_visible("It was recorded against the cutoff for February 2027: Jun 1, 2015.")
+  tab.click("Withdraw filing")
+  tab.click("Cancel")
+  expect lanes(tab)[3] == "Faro"
+
+  tab.click("Withdraw filing")
+  tab.click("Withdraw")
+  tab.click("Close")
+  expect lanes(tab) == ["Cruz Diaz Faro", "Ekwe", "Abara Baek", ""]
+}
+
+test "a filing outlasts the removal of its month's table, with a warning" {
+  var office = scene.office()
+  office.enter_table(month("2027-02"), table_of([]))
+  tab = scene.open_with(office)
+  expect standing(tab, "Faro") == ["Filed Feb 10, 2027 in Skilled"]
+  tab.click("Open Faro")
+  expect tab.has_text(css(".family-sheet .alert"), "no longer covers this filing")
+}
+
+test "a family can be removed while another tab is filing for it" {
+  tab = scene.open()
+  other = open_tab("/")
+  other.click("Record filing for Baek")
+  tab.click(css(".lane button", text: "Baek"))
+  tab.click("Remove")
+  tab.click("Remove family")
+  expect lanes(tab)[2] == "Abara"
+  expect other.is_visible("That family is no longer on the board.")
+}
