@@ -1,7 +1,7 @@
 // What's open on the screen. None of it is saved.
 import ./rules/families { FamilyId }
 
-pub type Form = filing(FamilyId)
+pub type Form = new_family | family(FamilyId) | filing(FamilyId)
 
 pub var form: Form? = none
 

@@ -16,9 +16,9 @@ pub type Office {
 }
   claim every id, _ in @families { id < @next_id }
   claim every id, _ in @queues { id < @next_id }
-  // Every family stands in at least one line, and only in lines that exist.
+  // Every family stands in at least one line, only in lines that exist, and once in each.
   // allow(slow-guard): a family has only a few places.
-  claim every _, family in @families { are_known(family.places, @queues) }
+  claim every _, family in @families { are_valid(family.places, @queues) }
   // Only a person who asks for just that can take a filing away, or change a place in line.
   claim every method except [withdraw_filing, remove_family] { keeps_filings(old self, self) }
   claim every method except [correct_family, remove_family] { keeps_places(old self, self) }
@@ -28,14 +28,18 @@ pub Office is Json
 pub type Refusal =
   | no_such_family
   | no_such_queue
+  | bad_places
   | queue_in_use
   | already_filed
   | in_the_future
   | not_open
   | papers_missing
 
-fn are_known(places: [Place], queues: Map<QueueId, Text>) -> Bool {
-  not places.is_empty() and places.all(place => queues.has(place.queue))
+fn are_valid(places: [Place], queues: Map<QueueId, Text>) -> Bool {
+  not places.is_empty()
+    and places.all(
+      place => queues.has(place.queue) and places.count(other => other.queue == place.queue) == 1
+    )
 }
 
 spec fn keeps_filings(was: Office, now: Office) -> Bool {
@@ -93,7 +97,7 @@ pub fn Office.enter_table(edit self, month: YearMonth, table: Table) {
 pub fn Office.set_firm(edit self, firm: Firm) { @firm = firm }
 
 pub fn Office.add_family(edit self, name: Str, places: List<Place>, notes: Str = "") -> FamilyId {
-  if not are_known(places, @queues) { fail Refusal.no_such_queue }
+  if not are_valid(places, @queues) { fail Refusal.bad_places }
   @families[@next_id] = Family { name, places, notes }
   @next_id += 1
   @next_id - 1
@@ -107,7 +111,7 @@ pub fn Office.correct_family(edit self, id: FamilyId, name: Str, places: List<Pl
     }
   }
 
-  if not are_known(places, @queues) { fail Refusal.no_such_queue }
+  if not are_valid(places, @queues) { fail Refusal.bad_places }
   edit family = @families.get(id) else fail Refusal.no_such_family
   if family.filing is not none and family.places != places { fail Refusal.already_filed }
   family.name = name

@@ -1,9 +1,11 @@
 import ./fixtures { before, day, month, place, skilled, small_office, spouses, table_of }
 
-test "a family needs a place in a queue that exists" {
+test "a family needs a place, only in queues that exist, and just one in each" {
   var office = small_office()
-  expect office.add_family("Okafor", []) fails Refusal.no_such_queue
-  expect office.add_family("Okafor", [place(99, "2020-01-01")]) fails Refusal.no_such_queue
+  expect office.add_family("Okafor", []) fails Refusal.bad_places
+  expect office.add_family("Okafor", [place(99, "2020-01-01")]) fails Refusal.bad_places
+  twice: List<Place> = [place(spouses, "2020-01-01"), place(spouses, "2021-01-01")]
+  expect office.add_family("Okafor", twice) fails Refusal.bad_places
   expect office.families.is_empty()
 }
 

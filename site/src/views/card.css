@@ -1,5 +1,5 @@
 .family { display: grid; gap: 0.45rem; min-width: 0; flex: 1; font-size: 0.85rem }
-h3 { margin: 0; font-size: 1.08rem; overflow-wrap: anywhere }
+h3 { margin: 0; padding-inline-end: 1.5rem; font-size: 1.08rem; overflow-wrap: anywhere }
 p { margin: 0 }
 .standing { font-weight: 600; overflow-wrap: anywhere }
 

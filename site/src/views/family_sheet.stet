@@ -46,6 +46,7 @@ view Buttons(card: Card) {
         "Record filing"
       </button>
     }
+    <button on.click={screen.open_form(:family(card.id))}><Icon name={icons.pencil}/>"Edit"</button>
     <button class="ghost end" on.click={remove(card)}><Icon name={icons.trash}/>"Remove"</button>
   </div>
 }

@@ -1,18 +1,32 @@
 import widgets/dialog
 import ../desk
+import ../rules/family_draft { FamilyDraft }
 import ../screen
+import ./family_form { FamilyForm }
 import ./filing_form { FilingForm }
 import ./words
 
 // Draws whichever form is open.
 pub view Forms() {
-  match screen.form {
-    some(:filing(id)) => if desk.office.families.get(id) is some(family) {
+  form = screen.form else return
+
+  match form {
+    :new_family => <FamilyForm id={none} start={FamilyDraft {}}/>
+    :family(id) => if desk.office.families.get(id) is some(family) {
+      <FamilyForm
+        key={id}
+        id={id}
+        start={family_draft.of(family)}
+        has_filed={family.filing is not none}
+      />
+    } else {
+      <Gone/>
+    }
+    :filing(id) => if desk.office.families.get(id) is some(family) {
       <FilingForm key={id} id={id} family={family}/>
     } else {
       <Gone/>
     }
-    none => {}
   }
 }
 

@@ -22,3 +22,7 @@ h2 { display: flex; justify-content: space-between; align-items: baseline; margi
   box-shadow: 0 1px 2px rgb(0 0 0 / 0.06);
 }
 .cards > :global(li:has(.closing)) { border-color: var(--destructive) }
+
+/* The handle sits in the corner, so that it doesn't narrow the card. */
+.cards > :global(li) { position: relative }
+.cards > :global(li > button) { position: absolute; inset-block-start: 0.45rem; inset-inline-end: 0.3rem }

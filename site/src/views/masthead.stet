@@ -1,5 +1,6 @@
 import icons { Icon }
 import ../desk
+import ../screen
 
 pub view Masthead() {
   <header>
@@ -22,6 +23,13 @@ pub view Masthead() {
         on.click={desk.redo()}
       >
         <Icon name={icons.redo_2}/>
+      </button>
+      <button
+        class="primary"
+        disabled={desk.office.queues.is_empty()}
+        on.click={screen.open_form(:new_family)}
+      >
+        <Icon name={icons.plus}/>"Add family"
       </button>
     </div>
   </header>

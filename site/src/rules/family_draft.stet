@@ -1,0 +1,46 @@
+// A family as it's being typed, and what's wrong with it.
+import time { Date }
+import unicode
+import ./cutoffs { QueueId }
+import ./families { Family, Place }
+
+// An earlier date is a slip, such as 1021 for 2021, and would put a family at the front of the
+// line.
+pub const earliest_year = 1950
+
+pub data PlaceDraft { queue: QueueId? = none, date: Date? = none }
+
+pub data FamilyDraft {
+  name: Text = "",
+  places: List<PlaceDraft> = [PlaceDraft {}],
+  notes: Text = "",
+}
+
+// Rows are counted from 1.
+pub type Problem =
+  | no_name
+  | no_queue(row: Int)
+  | repeated_queue(row: Int)
+  | no_date(row: Int)
+  | impossible_date(row: Int)
+
+pub fn of(family: Family) -> FamilyDraft {
+  places = family.places.map(place => PlaceDraft { queue: place.queue, date: place.date })
+  FamilyDraft { name: family.name, places, notes: family.notes }
+}
+
+pub fn FamilyDraft.finish(self, today: Date) -> Family {
+  name = unicode.trim(@name)
+  if name.is_empty() { fail Problem.no_name }
+
+  var places = List<Place>()
+  for i, draft in @places {
+    queue = draft.queue else fail Problem.no_queue(i + 1)
+    if places.any(place => place.queue == queue) { fail Problem.repeated_queue(i + 1) }
+    date = draft.date else fail Problem.no_date(i + 1)
+    if date > today or date.year < earliest_year { fail Problem.impossible_date(i + 1) }
+    places.push(Place { queue, date })
+  }
+
+  Family { name, places, notes: unicode.trim(@notes) }
+}

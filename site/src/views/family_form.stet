@@ -1,0 +1,98 @@
+// Adds a family, or corrects one.
+import icons { Icon }
+import widgets/dialog
+import ../calendar
+import ../desk
+import ../rules/families { Family, FamilyId }
+import ../rules/family_draft { FamilyDraft, PlaceDraft, Problem }
+import ../screen
+import ./deeds
+
+// `id` is none for a new family.
+pub view FamilyForm(id: FamilyId?, start: FamilyDraft, has_filed: Bool = false) {
+  var draft = start
+  var problem: Text? = none
+
+  live title = if id is none { "Add a family" } else { "Edit {start.name}" }
+
+  fn submit() {
+    family = @draft.finish(calendar.today) catch problem {
+      @problem = explain(problem)
+      return
+    }
+
+    if save(id, family) { screen.close_form() }
+  }
+
+  <dialog.AlertDialog aria-label={@title} class="family-form" on.close={screen.close_form()}>
+    <form on.submit={submit()} on.input={@problem = none}>
+      <h2>{@title}</h2>
+      <label>"Name" <input autofocus autocomplete="off" value={edit @draft.name}/></label>
+      <fieldset disabled={has_filed}>
+        <legend>"Every queue that they qualify for"</legend>
+        if has_filed {
+          <small>"These are locked, since the family has filed."</small>
+        }
+        <Places places={edit @draft.places}/>
+      </fieldset>
+      <label>"Notes" <textarea value={edit @draft.notes}></textarea></label>
+      if @problem is some(message) { <p class="alert danger" role="alert">{message}</p> }
+      <footer>
+        <button type="button" on.click={screen.close_form()}>"Cancel"</button>
+        <button class="primary">"Save family"</button>
+      </footer>
+    </form>
+  </dialog.AlertDialog>
+}
+
+view Places(edit places: List<PlaceDraft>) {
+  for i, _ in @places key i {
+    <div class="place">
+      <label>
+        "Queue {i + 1}"
+        <select value={edit @places[i].queue}>
+          <option value="">"Choose…"</option>
+          for queue, name in desk.office.queues { <option value="{queue}">{name}</option> }
+        </select>
+      </label>
+      <label>"Place-in-line date {i + 1}" <input type="date" value={edit @places[i].date}/></label>
+      <button
+        type="button"
+        class="icon ghost"
+        aria-label="Remove queue {i + 1}"
+        disabled={@places.size == 1}
+        on.click={_ = @places.remove(i)}
+      >
+        <Icon name={icons.x}/>
+      </button>
+    </div>
+  }
+  if @places.size < desk.office.queues.size {
+    <button type="button" class="small another" on.click={@places.push(PlaceDraft {})}>
+      <Icon name={icons.plus}/>"Another queue"
+    </button>
+  }
+}
+
+fn save(id: FamilyId?, family: Family) -> Bool {
+  (name, places, notes) = (family.name, family.places, family.notes)
+  if id is some(known) {
+    return deeds.attempt(
+      "Updated {name}",
+      office => office.correct_family(known, name, places, notes),
+    )
+  }
+
+  deeds.attempt("Added {name}", office => _ = office.add_family(name, places, notes: notes))
+}
+
+fn explain(problem: Problem) -> Text {
+  match problem {
+    :no_name => "Give the family a name."
+    :no_queue(row) => "Choose queue {row}."
+    :repeated_queue(row) => "Queue {row} is already listed. Keep just the earlier date."
+    :no_date(row) => "Enter place-in-line date {row}."
+    :impossible_date(row) =>
+      "Place-in-line date {row} has to be between {family_draft.earliest_year} and today."
+  }
+}
