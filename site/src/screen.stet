@@ -1,7 +1,8 @@
 // What's open on the screen. None of it is saved.
+import time { YearMonth }
 import ./rules/families { FamilyId }
 
-pub type Form = new_family | family(FamilyId) | filing(FamilyId)
+pub type Form = new_family | family(FamilyId) | filing(FamilyId) | cutoffs(YearMonth)
 
 pub var form: Form? = none
 

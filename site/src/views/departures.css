@@ -8,6 +8,8 @@ hgroup { flex: 1 1 22rem; margin: 0 }
 h1 { margin: 0; font-size: clamp(1.45rem, 3vw, 2rem) }
 hgroup p { margin: 0.25rem 0 0; color: #b9c3d3 }
 
+.controls { display: grid; justify-items: end; gap: 0.3rem }
+.controls .row { --gap: 0.4rem }
 .stepper { display: flex; flex-wrap: wrap; align-items: center; gap: 0.25rem }
 .stepper output { min-width: 8.2rem; text-align: center; font-weight: 600 }
 

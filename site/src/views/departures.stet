@@ -1,11 +1,13 @@
 // The dark panel at the top of the board, which shows a month's cutoffs like a station's
 // departures.
 import icons { Icon }
+import time { YearMonth }
 import ../calendar
 import ../desk
 import ../rules/bulletin_text
 import ../rules/cutoffs { QueueId }
 import ../rules/months
+import ../screen
 import ./movement { MovementTag }
 import ./words
 
@@ -13,12 +15,26 @@ pub view Departures() {
   <section class="departures dark" aria-label="The month's cutoffs">
     <div class="top">
       <Headline/>
-      <MonthStepper/>
+      <div class="controls">
+        <MonthStepper/>
+        <div class="row">
+          <TableButton month={calendar.month}/>
+          if calendar.is_this_month { <TableButton month={months.after(calendar.month)}/> }
+        </div>
+      </div>
     </div>
     <ul class="tiles">
       for queue, name in desk.office.queues { <Tile queue={queue} name={name}/> }
     </ul>
   </section>
+}
+
+view TableButton(month: YearMonth) {
+  live is_entered = desk.office.tables.has(month)
+
+  <button class="small" class.primary={not @is_entered} disabled={desk.office.queues.is_empty()} on.click={screen.open_form(:cutoffs(month))}>
+    "{if @is_entered { "Edit" } else { "Enter" }} {words.month_name(month)}"
+  </button>
 }
 
 view Headline() {

@@ -4,6 +4,7 @@ import ../rules/family_draft { FamilyDraft }
 import ../screen
 import ./family_form { FamilyForm }
 import ./filing_form { FilingForm }
+import ./table_form { TableForm }
 import ./words
 
 // Draws whichever form is open.
@@ -11,6 +12,7 @@ pub view Forms() {
   form = screen.form else return
 
   match form {
+    :cutoffs(month) => <TableForm key={month} month={month}/>
     :new_family => <FamilyForm id={none} start={FamilyDraft {}}/>
     :family(id) => if desk.office.families.get(id) is some(family) {
       <FamilyForm

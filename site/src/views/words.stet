@@ -1,6 +1,8 @@
 // How dates, cutoffs and waits are put into words.
 import locale
 import time { Date, YearMonth }
+import ../rules/bulletin_text { Entry }
+import ../rules/family_draft { earliest_year }
 import ../rules/cards { Route }
 import ../rules/cutoffs { Cutoff, Movement }
 import ../rules/forecast { Range, Wait }
@@ -86,4 +88,13 @@ pub table refusal(refusal: Refusal) -> Str {
   :in_the_future  => "A filing can't be dated in the future."
   :not_open       => "The cutoff entered for that month doesn't let this family through."
   :papers_missing => "Your firm's rules call for every paper before a filing."
+}
+
+pub fn mistake(entry: Entry) -> Text? {
+  match entry {
+    :blank | :cutoff(_) => none
+    :unreadable => "That isn't a date, C or U."
+    :too_early => "That's before {earliest_year}."
+    :too_late => "That's later than the month itself."
+  }
 }

@@ -1,0 +1,62 @@
+import test_tabs { css }
+import ../scene { lanes, standing }
+
+with test_tabs
+
+test "a new month starts blank, and says whom it will affect before it's saved" {
+  tab = scene.open()
+  tab.click("Enter April")
+  expect tab.value("Spouses") == "" and tab.is_disabled("Save cutoffs")
+  expect tab.texts(css(".preview p"))
+    == ["No card moves so far.", "2 queues are blank, and a blank lets nobody through."]
+
+  tab.type("Spouses", "16jun20")
+  tab.type("Skilled", "u")
+  expect tab.texts(css(".reading > span"))
+    == ["Jun 16, 2020", "Forward 47 days", "Unavailable", "Retreated"]
+  expect tab.texts(css(".preview p")) == ["Shuts out Baek.", "Opens for Cruz."]
+
+  tab.click("Save cutoffs")
+  expect lanes(tab) == ["Cruz Diaz", "Ekwe", "Baek Abara", "Faro"]
+  expect standing(tab, "Baek")[1] == "Closes after Mar 31"
+}
+
+test "a retreat in this month's table pulls back the unfiled, and touches no filing or date" {
+  tab = scene.open()
+  tab.click("Record filing for Abara")
+  tab.click("Mark as filed")
+  dates = tab.texts(css(".routes small")).sorted()
+
+  tab.click("Edit March")
+  expect tab.value("Spouses") == "30APR20"
+  tab.type("Spouses", "U")
+  tab.type("Skilled", "01JAN14")
+  expect tab.texts(css(".preview p")) == ["Shuts out Baek."]
+  tab.click("Save cutoffs")
+  expect lanes(tab)[2..] == ["", "Abara Faro"]
+  expect standing(tab, "Baek")[1] == "Pulled back: Skilled retreated"
+  expect tab.texts(css(".routes small")).sorted() == dates
+}
+
+test "a cutoff that can't be right stops the whole table from being saved" {
+  tab = scene.open()
+  tab.click("Enter April")
+  tab.click("Repeat last month for Skilled")
+  expect tab.value("Skilled") == "01JAN15"
+  tab.type("Spouses", "15MAR32")
+  expect tab.is_visible("That's later than the month itself.")
+  tab.click("Save cutoffs")
+  expect tab.is_visible("Correct or clear the cutoffs that are marked in red.")
+  tab.click("Cancel")
+  expect tab.is_disabled("Undo")
+}
+
+test "clearing every cutoff removes the month's table" {
+  tab = scene.open()
+  tab.click("Edit March")
+  tab.type("Spouses", "")
+  tab.type("Skilled", "")
+  expect tab.texts(css(".preview p"))[0] == "Shuts out Abara and Baek."
+  tab.click("Save cutoffs")
+  expect tab.texts(css("h1")) == ["No cutoffs are entered for March"]
+}
