@@ -5,8 +5,11 @@ import ./cutoffs { Cutoff, QueueId, Tables }
 import ./families { Place }
 import ./months
 
-// Cutoffs move in fits and starts, so two that are closer than this say little about the pace.
+// Cutoffs move in fits and starts, so a stretch of fewer months than this says little about the
+// pace. Stretches of over a year all come out near the average, and would make a range look too
+// sure.
 pub const shortest_stretch = 3
+pub const longest_stretch = 12
 const fewest_stretches = 3
 
 // A dated cutoff. `at` counts months from the month that the forecast is made in.
@@ -58,7 +61,7 @@ fn pace(readings: [Reading]) -> Pace? {
   var rates = List<Int>()
   for from in readings {
     for to in readings {
-      if to.at - from.at < shortest_stretch { continue }
+      if not (shortest_stretch <= to.at - from.at <= longest_stretch) { continue }
       rates.push(time.days_between(from.date, to.date) * 12 / (to.at - from.at))
     }
   }

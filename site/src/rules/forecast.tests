@@ -54,6 +54,12 @@ test "too little history gives no estimate, and older history than the firm allo
   expect wait_in(tables, 400) is :within(_)
 }
 
+test "cutoffs that are over a year apart aren't compared" {
+  readings = [0, 13, 26, 39].map(at => Reading { at, date: day_number(30 * at) })
+  expect pace(readings) is none
+  expect pace([0, 12, 24, 36].map(at => Reading { at, date: day_number(30 * at) }))?.typical == 360
+}
+
 test "next month's table is a fact, and is where an estimate starts from" {
   var tables = tables_ending_now([0, 30, 60, 90, 120])
   tables.by_month[month("2027-02")] = table_of([(queue, :before(day_number(150)))])
