@@ -5,6 +5,7 @@
 :root {
   --radius: 0.55rem;
   --font-heading: "Iowan Old Style", Charter, Georgia, "Liberation Serif", serif;
+  --font-code: ui-monospace, "DejaVu Sans Mono", monospace;
   --page-width: 84rem;
   --page-margin: clamp(0.8rem, 2.5vw, 2rem);
   --paper: light-dark(#f8f5ee, #141619);
@@ -12,7 +13,16 @@
 }
 
 body { background: var(--paper) }
-main {
+main > [role=tabpanel] {
   display: grid; grid-template-columns: minmax(0, 1fr); gap: 0.9rem;
   max-width: var(--page-width); margin-inline: auto; padding: 0.7rem var(--page-margin) 3rem;
 }
+
+.panel {
+  display: grid; grid-template-columns: minmax(0, 1fr); align-content: start; gap: 0.8rem;
+  margin: 0; padding: 1rem 1.2rem 1.2rem;
+  border: 1px solid var(--border); border-radius: var(--radius); background: var(--card);
+}
+.panel > header { display: flex; flex-wrap: wrap; align-items: center; gap: 0.5rem; margin: 0 }
+.panel h2 { flex: 1; margin: 0; font: 700 1.35rem var(--font-heading); white-space: nowrap }
+.panel > p { margin: 0 }

@@ -1,5 +1,6 @@
 import widgets/dialog
 import widgets/shortcuts
+import widgets/tabs
 import widgets/toasts
 import widgets/tooltips
 import ./desk
@@ -8,6 +9,7 @@ import ./views/departures { Departures }
 import ./screen
 import ./views/family_sheet { FamilySheet }
 import ./views/forms { Forms }
+import ./views/history { History }
 import ./views/lanes { Lanes }
 import ./views/masthead { Masthead }
 
@@ -30,9 +32,7 @@ view Page() {
   >
     <Masthead/>
     <main>
-      <Departures/>
-      <Agenda/>
-      <Lanes/>
+      <tabs.Panel id="tabs"><OpenTab/></tabs.Panel>
     </main>
     if screen.family is some(id) and desk.card(id) is some(card) {
       <FamilySheet key={id} card={card}/>
@@ -42,4 +42,15 @@ view Page() {
     <toasts.ToastList/>
     <tooltips.Tooltips/>
   </div>
+}
+
+view OpenTab() {
+  match screen.tab {
+    :board => {
+      <Departures/>
+      <Agenda/>
+      <Lanes/>
+    }
+    :cutoffs => <History/>
+  }
 }

@@ -1,6 +1,20 @@
 // What's open on the screen. None of it is saved.
 import time { YearMonth }
+import ./calendar
 import ./rules/families { FamilyId }
+
+pub table Tab | label: Str {
+  board | "Board"
+  cutoffs | "Cutoffs"
+}
+
+pub var tab = Tab.board
+
+// Only the board can be held against another month, so the other tabs always speak of today.
+pub fn open_tab(tab: Tab) {
+  @tab = tab
+  calendar.show(calendar.this_month)
+}
 
 pub type Form = new_family | family(FamilyId) | filing(FamilyId) | cutoffs(YearMonth)
 

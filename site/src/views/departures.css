@@ -23,7 +23,7 @@ hgroup p { margin: 0.25rem 0 0; color: #b9c3d3 }
 .flaps { display: grid; grid-auto-flow: column; grid-auto-columns: 1fr; gap: 2px; perspective: 20rem }
 .flaps span {
   height: 2.15rem; border-radius: 3px; text-align: center; color: #ffcf6b;
-  font: 700 1.25rem/2.15rem ui-monospace, "DejaVu Sans Mono", monospace;
+  font: 700 1.25rem/2.15rem var(--font-code);
   background: linear-gradient(#2a3446 calc(50% - 0.5px), #0b1019 0 calc(50% + 0.5px), #222b3b 0);
 }
 @media (prefers-reduced-motion: no-preference) { .flaps span { animation: flip 0.28s ease-out backwards } }

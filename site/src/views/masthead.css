@@ -4,3 +4,9 @@ header {
 }
 .name { display: flex; align-items: center; gap: 0.5rem; margin: 0; font: 700 1.2rem var(--font-heading) }
 .tools { display: flex; flex-wrap: wrap; align-items: center; gap: 0.4rem; margin-inline-start: auto }
+header :global([role=tablist]) { margin: 0; border: 0; box-shadow: none }
+@media (width < 56rem) {
+  header { column-gap: 0.5rem }
+  header :global([role=tablist]) { order: 1; flex-basis: 100% }
+}
+@media (width < 36rem) { .name { flex: 1; font-size: 1rem; line-height: 1.1 } }

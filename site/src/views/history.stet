@@ -1,0 +1,73 @@
+// Every month's table, newest first.
+import fields
+import icons { Icon }
+import time { Date, YearMonth }
+import extra/data_table
+import ../calendar
+import ../desk
+import ../rules/bulletin_text
+import ../rules/cutoffs { QueueId }
+import ../rules/months
+import ../screen
+import ./movement { MovementTag }
+import ./words
+
+pub data MonthRow { first_day: Date }
+pub MonthRow is fields.Fields
+
+pub view History() {
+  // Months that were skipped get a row too, so that a gap shows and can be filled.
+  live entered =
+    desk.office.tables.months() + [calendar.this_month, months.after(calendar.this_month)]
+  live first = @entered.min() else calendar.this_month
+  live rows = @first.through(@entered.max() else @first)
+    .reversed()
+    .map(month => MonthRow { first_day: month.first_day() })
+  live columns = [data_table.column("first_day", "Month", sortable: false)]
+    + desk.office.queues.map((queue, name) => data_table.column("{queue}", name, has_data: false))
+  live table = data_table.table(@rows, row => "{row.first_day}", @columns)
+
+  <section class="panel" id="history">
+    <header>
+      <h2>"Month by month"</h2>
+      <button on.click={screen.open_form(:cutoffs(months.before(@first)))}>
+        <Icon name={icons.plus}/>"Add {words.month(months.before(@first))}"
+      </button>
+    </header>
+    <data_table.Table table={@table} label="Cutoffs by month" cards={false} class="pin-first">
+      view cell(row, field) {
+        month = row.first_day.year_month()
+        if field.to_int() is some(queue) {
+          <CutoffCell month={month} queue={queue}/>
+        } else {
+          <MonthCell month={month}/>
+        }
+      }
+    </data_table.Table>
+    <data_table.Footer table={@table}/>
+  </section>
+}
+
+view MonthCell(month: YearMonth) {
+  <button
+    class="link"
+    aria-label="Edit {words.month(month)}"
+    on.click={screen.open_form(:cutoffs(month))}
+  >
+    {words.short_month(month)}
+  </button>
+  if month == calendar.this_month { " " <span class="badge primary">"Now"</span> }
+}
+
+view CutoffCell(month: YearMonth, queue: QueueId) {
+  if desk.office.tables.cutoff(month, queue) is some(cutoff) {
+    <div class="cutoff">
+      <b>{bulletin_text.write(cutoff)}</b>
+      if desk.office.tables.movement_into(month, queue) is some(movement) {
+        <MovementTag movement={movement}/>
+      }
+    </div>
+  } else {
+    <span class="muted">"Not entered"</span>
+  }
+}
