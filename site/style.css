@@ -26,3 +26,6 @@ main > [role=tabpanel] {
 .panel > header { display: flex; flex-wrap: wrap; align-items: center; gap: 0.5rem; margin: 0 }
 .panel h2 { flex: 1; margin: 0; font: 700 1.35rem var(--font-heading); white-space: nowrap }
 .panel > p { margin: 0 }
+
+.name-link { display: inline; width: auto; padding: 0; font: inherit; color: inherit; text-align: start; white-space: normal; cursor: pointer }
+.name-link:hover { background: none; color: var(--primary-text); text-decoration: underline }

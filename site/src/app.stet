@@ -12,6 +12,7 @@ import ./views/forms { Forms }
 import ./views/history { History }
 import ./views/lanes { Lanes }
 import ./views/masthead { Masthead }
+import ./views/queue_story { QueueStory }
 
 type Shortcut = undo | redo
 
@@ -51,6 +52,9 @@ view OpenTab() {
       <Agenda/>
       <Lanes/>
     }
-    :cutoffs => <History/>
+    :cutoffs => {
+      <QueueStory/>
+      <History/>
+    }
   }
 }

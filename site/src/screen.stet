@@ -1,6 +1,7 @@
 // What's open on the screen. None of it is saved.
 import time { YearMonth }
 import ./calendar
+import ./rules/cutoffs { QueueId }
 import ./rules/families { FamilyId }
 
 pub table Tab | label: Str {
@@ -14,6 +15,14 @@ pub var tab = Tab.board
 pub fn open_tab(tab: Tab) {
   @tab = tab
   calendar.show(calendar.this_month)
+}
+
+// The queue whose chart was last asked for.
+pub var queue: QueueId? = none
+
+pub fn open_queue(queue: QueueId) {
+  @queue = queue
+  open_tab(:cutoffs)
 }
 
 pub type Form = new_family | family(FamilyId) | filing(FamilyId) | cutoffs(YearMonth)

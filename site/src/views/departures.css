@@ -16,7 +16,7 @@ hgroup p { margin: 0.25rem 0 0; color: #b9c3d3 }
 .tiles { display: grid; grid-template-columns: repeat(auto-fill, minmax(10.5rem, 1fr)); gap: 1rem 1.2rem; margin: 0; padding: 0; list-style: none }
 .tiles:empty { display: none }
 .tile { display: grid; align-content: start; gap: 0.25rem; margin: 0; min-width: 0 }
-.tile b { font-size: 0.8rem; font-weight: 600; letter-spacing: 0.03em; overflow-wrap: anywhere }
+.tile button { justify-self: start; font-size: 0.8rem; font-weight: 600; letter-spacing: 0.03em; overflow-wrap: anywhere }
 .tile small { font-size: 0.78rem; color: #9aa6b8 }
 .tile small.danger { color: var(--destructive); font-weight: 600 }
 

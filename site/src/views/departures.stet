@@ -109,7 +109,7 @@ view Tile(queue: QueueId, name: Str) {
   live next = months.after(calendar.month)
 
   <li class="tile">
-    <b>{name}</b>
+    <button class="plain name-link" aria-label="Chart {name}" on.click={screen.open_queue(queue)}>{name}</button>
     <Flaps text={@cutoff.map(bulletin_text.write) else "–"} label={words.cutoff(@cutoff)}/>
     if @tables.movement_into(calendar.month, queue) is some(movement) {
       <MovementTag movement={movement}/>

@@ -3,7 +3,7 @@ import ../screen
 
 // A family's name, which opens its sheet.
 pub view FamilyLink(id: FamilyId, name: Str) {
-  <button class="plain family-link" aria-label="Open {name}" on.click={screen.open_family(id)}>
+  <button class="plain name-link" aria-label="Open {name}" on.click={screen.open_family(id)}>
     {name}
   </button>
 }

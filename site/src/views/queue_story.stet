@@ -1,0 +1,73 @@
+// One queue's chart, with a way to choose the queue and a key to what's drawn.
+import locale
+import ../calendar
+import ../desk
+import ../rules/cutoffs { QueueId }
+import ../rules/forecast { Pace }
+import ../rules/plot
+import ../screen
+import ./chart { Chart }
+import ./words
+
+pub view QueueStory() {
+  live queues = desk.office.queues
+  live chosen = if screen.queue is some(queue) and @queues.has(queue) {
+    some(queue)
+  } else {
+    @queues.keys().first()
+  }
+
+  queue = @chosen else return
+
+  <section class="panel">
+    <header>
+      <h2>"How the line has moved"</h2>
+      <div class="row choices" role="group" aria-label="Queue to chart">
+        for id, name in @queues {
+          <button
+            class="small"
+            class.primary={id == queue}
+            aria-pressed={id == queue}
+            on.click={screen.open_queue(id)}
+          >
+            {name}
+          </button>
+        }
+      </div>
+    </header>
+    <Story key={queue} queue={queue} name={@queues.get(queue) else ""}/>
+  </section>
+}
+
+view Story(queue: QueueId, name: Str) {
+  live trend =
+    forecast.trend(desk.office.tables, queue, calendar.this_month, desk.office.firm.history_months)
+  live drawn = plot.of(desk.office, queue, calendar.this_month)
+
+  <p id="pace">{describe(name, @trend.pace)}</p>
+  if @drawn is some(shown) {
+    <Chart plot={shown} queue_name={name}/>
+    <ul class="key">
+      <li class="cutoff">"Entered cutoff"</li>
+      <li class="retreat">"Retreat"</li>
+      <li class="range">"Estimate, which never makes anyone eligible"</li>
+      <li class="waiter">"An unfiled family's date. The cutoff has to rise above it"</li>
+    </ul>
+    if not shown.off_chart.is_empty() {
+      names = shown.off_chart.map(
+        waiter => "{waiter.name} ({words.short_month(waiter.date.year_month())})"
+      )
+      <p class="muted" id="off-chart">"Off the chart: {locale.list(names)}."</p>
+    }
+  }
+}
+
+fn describe(name: Str, known: Pace?) -> Text {
+  pace = known
+    else return "{name} has too few dated cutoffs to estimate from. Five months in a row are enough."
+  "{name} typically {gain(pace.typical)} a year. In its slower stretches it {gain(pace.slow)} a year, and in its faster ones it {gain(pace.fast)}."
+}
+
+fn gain(days: Int) -> Text {
+  if days < 0 { "loses {words.days(-days)}" } else { "gains {words.days(days)}" }
+}
