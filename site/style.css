@@ -25,6 +25,7 @@ main > [role=tabpanel] {
 }
 .panel > header { display: flex; flex-wrap: wrap; align-items: center; gap: 0.5rem; margin: 0 }
 .panel h2 { flex: 1; margin: 0; font: 700 1.35rem var(--font-heading); white-space: nowrap }
+.panel tr:not(:hover) { --row-background: var(--card) }
 .panel > p { margin: 0 }
 
 .name-link { display: inline; width: auto; padding: 0; font: inherit; color: inherit; text-align: start; white-space: normal; cursor: pointer }

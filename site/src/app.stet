@@ -13,6 +13,7 @@ import ./views/history { History }
 import ./views/lanes { Lanes }
 import ./views/masthead { Masthead }
 import ./views/queue_story { QueueStory }
+import ./views/waits { Waits }
 
 type Shortcut = undo | redo
 
@@ -52,6 +53,7 @@ view OpenTab() {
       <Agenda/>
       <Lanes/>
     }
+    :waits => <Waits/>
     :cutoffs => {
       <QueueStory/>
       <History/>

@@ -6,6 +6,7 @@ import ./rules/families { FamilyId }
 
 pub table Tab | label: Str {
   board | "Board"
+  waits | "Waits"
   cutoffs | "Cutoffs"
 }
 

@@ -103,7 +103,7 @@ fn Card.urgency(self) -> (Int, Int, Int) {
   }
 }
 
-fn by_urgency(cards: [Card]) -> List<Card> {
+pub fn by_urgency(cards: [Card]) -> List<Card> {
   claim is_permutation(result, cards)
 
   cards.sorted_by(card => (card.urgency(), card.id))
