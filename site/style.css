@@ -30,3 +30,9 @@ main > [role=tabpanel] {
 
 .name-link { display: inline; width: auto; padding: 0; font: inherit; color: inherit; text-align: start; white-space: normal; cursor: pointer }
 .name-link:hover { background: none; color: var(--primary-text); text-decoration: underline }
+
+.add-row { display: flex; flex-flow: row nowrap; align-items: center; gap: 0.5rem; margin: 0 }
+.add-row input { flex: 1; min-width: 0 }
+.add-row button { flex: none }
+
+.settings { display: grid; grid-template-columns: repeat(auto-fit, minmax(min(100%, 21rem), 1fr)); gap: 0.9rem }

@@ -8,11 +8,13 @@ import ./views/agenda { Agenda }
 import ./views/departures { Departures }
 import ./screen
 import ./views/family_sheet { FamilySheet }
+import ./views/firm_rules { Checklist, FirmRules }
 import ./views/forms { Forms }
 import ./views/history { History }
 import ./views/lanes { Lanes }
 import ./views/masthead { Masthead }
 import ./views/queue_story { QueueStory }
+import ./views/queues { Queues }
 import ./views/waits { Waits }
 
 type Shortcut = undo | redo
@@ -54,6 +56,11 @@ view OpenTab() {
       <Lanes/>
     }
     :waits => <Waits/>
+    :rules => <div class="settings">
+      <FirmRules/>
+      <Queues/>
+      <Checklist/>
+    </div>
     :cutoffs => {
       <QueueStory/>
       <History/>

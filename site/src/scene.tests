@@ -17,7 +17,7 @@ pub fn office() -> Office {
     office.enter_table(months.after(month("2026-11"), i), table)
   }
 
-  add_families(edit office) catch _ { panic("the scene breaks a rule") }
+  add_families(edit office)
   office
 }
 

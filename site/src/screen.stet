@@ -5,9 +5,10 @@ import ./rules/cutoffs { QueueId }
 import ./rules/families { FamilyId }
 
 pub table Tab | label: Str {
-  board | "Board"
-  waits | "Waits"
-  cutoffs | "Cutoffs"
+  board       | "Board"
+  waits       | "Waits"
+  cutoffs     | "Cutoffs"
+  rules       | "Rules"
 }
 
 pub var tab = Tab.board

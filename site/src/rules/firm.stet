@@ -5,6 +5,7 @@ import ./families { Paperwork }
 pub type LeadMonths = Int where 1 <= it <= 36, "Enter 1 to 36 months."
 pub type HistoryMonths = Int where 6 <= it <= 120, "Enter 6 to 120 months."
 pub type MarginDays = Int where 0 <= it <= 730, "Enter 0 to 730 days."
+pub type Checklist = List<Text> where Set.of(it).size == it.size, "No paper may be listed twice."
 
 // Which end of an estimated range the firm plans its paperwork by.
 pub type Planning = soonest | likely
@@ -15,7 +16,7 @@ pub data Firm {
   history_months: HistoryMonths = 24,
   // A family that clears its cutoff by no more than this is at risk from a small retreat.
   thin_margin_days: MarginDays = 45,
-  checklist: List<Text> = [
+  checklist: Checklist = [
     "Passports",
     "Birth and marriage records",
     "Medical exam",

@@ -2,6 +2,7 @@
 // through the methods here, each of which has to keep the claims below.
 import json { Json }
 import time { Date, YearMonth }
+import unicode
 import ./cutoffs { QueueId, Table, Tables }
 import ./eligibility
 import ./families { Family, FamilyId, Filing, Opening, Paperwork, Place }
@@ -28,6 +29,7 @@ pub Office is Json
 pub type Refusal =
   | no_such_family
   | no_such_queue
+  | bad_name
   | bad_places
   | queue_in_use
   | already_filed
@@ -60,7 +62,13 @@ pub fn Office.queue_name(self, queue: QueueId) -> Text {
   @queues.get(queue) else panic("a family's queues can't be removed")
 }
 
+pub fn Office.queue_named(self, name: Str) -> QueueId? {
+  @queues.keys().first_where(queue => unicode.name_key(@queues[queue]) == unicode.name_key(name))
+}
+
+// A card names its queue, so no name may be blank or look like another.
 pub fn Office.add_queue(edit self, name: Str) -> QueueId {
+  if name.is_blank() or @queue_named(name) is not none { fail Refusal.bad_name }
   @queues[@next_id] = name
   @next_id += 1
   @next_id - 1
@@ -68,6 +76,7 @@ pub fn Office.add_queue(edit self, name: Str) -> QueueId {
 
 pub fn Office.rename_queue(edit self, queue: QueueId, name: Str) {
   if not @queues.has(queue) { fail Refusal.no_such_queue }
+  if name.is_blank() or (@queue_named(name) else queue) != queue { fail Refusal.bad_name }
   @queues[queue] = name
 }
 

@@ -82,12 +82,14 @@ const people: List<Person> = [
 ]
 
 pub fn office(today: Date) -> Office {
+  build(today) catch _ { panic("the sample breaks a rule") }
+}
+
+fn build(today: Date) -> Office {
   var office = Office()
   for line in lines { _ = office.add_queue(line.name) }
   enter_history(edit office, today.year_month())
-  for person in people {
-    add_person(edit office, person, today) catch _ { panic("the sample breaks a rule") }
-  }
+  for person in people { add_person(edit office, person, today) }
 
   office
 }

@@ -27,13 +27,21 @@ fn y(plot: Plot, date: Date) -> F64 { y_of_day(plot, date.day_number()) }
 
 pub view Chart(plot: Plot, queue_name: Str) {
   <div class="scroller">
-    <svg viewBox="0 0 {width} {height}" role="img" aria-label="The cutoff for {queue_name}, month by month">
+    <svg
+      viewBox="0 0 {width} {height}"
+      role="img"
+      aria-label="The cutoff for {queue_name}, month by month"
+    >
       <Axes plot={plot}/>
       if plot.fan is some(fan) { <Forecast plot={plot} fan={fan}/> }
       <Waiters plot={plot}/>
       for step in plot.steps key step.at { <Stair plot={plot} step={step}/> }
       for mark in plot.marks key mark.at {
-        <text class="mark" x={(x(plot, mark.at) + x(plot, mark.at + 1)) / 2.0} y={if mark.is_current { top + 12.0 } else { bottom - 6.0 }}>
+        <text
+          class="mark"
+          x={(x(plot, mark.at) + x(plot, mark.at + 1)) / 2.0}
+          y={if mark.is_current { top + 12.0 } else { bottom - 6.0 }}
+        >
           if mark.is_current { "C" } else { "U" }
         </text>
       }
@@ -48,7 +56,9 @@ view Axes(plot: Plot) {
   <text class="across" x={(x(plot, 0) + x(plot, 1)) / 2.0} y={top - 7.0}>"This month"</text>
   for date in plot.date_ticks() key date {
     <line class="grid" x1={left} x2={right} y1={y(plot, date)} y2={y(plot, date)}/>
-    <text class="up" x={left - 8.0} y={y(plot, date) + 4.0}>{words.short_month(date.year_month())}</text>
+    <text class="up" x={left - 8.0} y={y(plot, date) + 4.0}>
+      {words.short_month(date.year_month())}
+    </text>
   }
   <line class="axis" x1={left} x2={right} y1={bottom} y2={bottom}/>
   for at in plot.first_at..months_ahead if at % @spacing == 0 {
@@ -63,8 +73,12 @@ view Stair(plot: Plot, step: Step) {
   live level = y(plot, step.date)
 
   <g class="step" class.retreat={step.from is some(from) and from > step.date}>
-    <title>"{words.month(months.after(calendar.this_month, step.at))}: {words.date(step.date)}"</title>
-    if step.from is some(from) { <line x1={@start} x2={@start} y1={y(plot, from)} y2={@level}/> }
+    <title>
+      "{words.month(months.after(calendar.this_month, step.at))}: {words.date(step.date)}"
+    </title>
+    if step.from is some(from) {
+      <line x1={@start} x2={@start} y1={y(plot, from)} y2={@level}/>
+    }
     <line class="tread" x1={@start} x2={x(plot, step.at + 1)} y1={@level} y2={@level}/>
   </g>
 }
@@ -73,7 +87,10 @@ view Forecast(plot: Plot, fan: Fan) {
   live start_x = x(plot, fan.start.at)
   live start_y = y(plot, fan.start.date)
 
-  <polygon class="fan" points="{@start_x},{@start_y} {right},{y_of_day(plot, fan.fast)} {right},{y_of_day(plot, fan.slow)}"/>
+  <polygon
+    class="fan"
+    points="{@start_x},{@start_y} {right},{y_of_day(plot, fan.fast)} {right},{y_of_day(plot, fan.slow)}"
+  />
   <line class="typical" x1={@start_x} y1={@start_y} x2={right} y2={y_of_day(plot, fan.typical)}/>
 }
 
@@ -93,4 +110,6 @@ view Waiters(plot: Plot) {
   }
 }
 
-fn shortened(name: Str) -> Text { if name.size <= 22 { name } else { "{name.first_bytes(20)}…" } }
+fn shortened(name: Str) -> Text {
+  if name.size <= 22 { name } else { "{name.first_bytes(20)}…" }
+}

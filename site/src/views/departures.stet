@@ -32,7 +32,12 @@ pub view Departures() {
 view TableButton(month: YearMonth) {
   live is_entered = desk.office.tables.has(month)
 
-  <button class="small" class.primary={not @is_entered} disabled={desk.office.queues.is_empty()} on.click={screen.open_form(:cutoffs(month))}>
+  <button
+    class="small"
+    class.primary={not @is_entered}
+    disabled={desk.office.queues.is_empty()}
+    on.click={screen.open_form(:cutoffs(month))}
+  >
     "{if @is_entered { "Edit" } else { "Enter" }} {words.month_name(month)}"
   </button>
 }
@@ -109,7 +114,9 @@ view Tile(queue: QueueId, name: Str) {
   live next = months.after(calendar.month)
 
   <li class="tile">
-    <button class="plain name-link" aria-label="Chart {name}" on.click={screen.open_queue(queue)}>{name}</button>
+    <button class="plain name-link" aria-label="Chart {name}" on.click={screen.open_queue(queue)}>
+      {name}
+    </button>
     <Flaps text={@cutoff.map(bulletin_text.write) else "–"} label={words.cutoff(@cutoff)}/>
     if @tables.movement_into(calendar.month, queue) is some(movement) {
       <MovementTag movement={movement}/>

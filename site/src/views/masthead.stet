@@ -6,7 +6,13 @@ import ../screen
 pub view Masthead() {
   <header>
     <p class="name"><Icon name={icons.ticket}/>"Visa Queue Cutoff Board"</p>
-    <tabs.Tabs id="tabs" aria-label="Views" items={screen.Tab.all} selected={screen.tab} on.select={screen.open_tab(value)}>
+    <tabs.Tabs
+      id="tabs"
+      aria-label="Views"
+      items={screen.Tab.all}
+      selected={screen.tab}
+      on.select={screen.open_tab(value)}
+    >
       view label(tab) { {tab.label} }
     </tabs.Tabs>
     <div class="tools">

@@ -1,0 +1,1 @@
+small { flex: none; width: 4.6rem; text-align: end }

@@ -1,0 +1,32 @@
+import test_tabs { css }
+import ../scene { standing }
+
+with test_tabs
+
+test "a renamed queue keeps its cutoffs, and can't take another's name or none" {
+  tab = scene.open()
+  tab.click("Rules")
+  for name in ["SKILLED", " "] {
+    tab.type("Name of Spouses", name)
+    tab.press("enter")
+    expect tab.value("Name of Spouses") == "Spouses"
+  }
+
+  expect tab.has_text(css(".toasts"), "Each queue needs a name of its own.")
+  tab.type("Name of Spouses", "F2A")
+  tab.click("Board")
+  expect standing(tab, "Abara")[0] == "Eligible through F2A"
+}
+
+test "only a queue that nobody stands in can be removed" {
+  tab = scene.open()
+  tab.click("Rules")
+  tab.type("New queue", "Siblings")
+  tab.click("Add queue")
+  expect tab.texts(css("#queues small")) == ["4 families", "3 families", "0 families"]
+  tab.click("Remove Skilled")
+  expect tab.is_visible("A queue can't be removed while a family stands in it.")
+  tab.click("Remove Siblings")
+  tab.click("Remove queue")
+  expect tab.count(css("#queues small")) == 2
+}
