@@ -9,8 +9,10 @@ import ./views/departures { Departures }
 import ./screen
 import ./views/family_sheet { FamilySheet }
 import ./views/firm_rules { Checklist, FirmRules }
+import ./views/first_steps { FirstSteps }
 import ./views/forms { Forms }
 import ./views/history { History }
+import ./views/keeping { Keeping, Notice }
 import ./views/lanes { Lanes }
 import ./views/masthead { Masthead }
 import ./views/queue_story { QueueStory }
@@ -36,7 +38,7 @@ view Page() {
   >
     <Masthead/>
     <main>
-      <tabs.Panel id="tabs"><OpenTab/></tabs.Panel>
+      <tabs.Panel id="tabs"><Notice/><OpenTab/></tabs.Panel>
     </main>
     if screen.family is some(id) and desk.card(id) is some(card) {
       <FamilySheet key={id} card={card}/>
@@ -52,14 +54,17 @@ view OpenTab() {
   match screen.tab {
     :board => {
       <Departures/>
-      <Agenda/>
-      <Lanes/>
+      if desk.cards.is_empty() { <FirstSteps/> } else {
+        <Agenda/>
+        <Lanes/>
+      }
     }
     :waits => <Waits/>
     :rules => <div class="settings">
       <FirmRules/>
       <Queues/>
       <Checklist/>
+      <Keeping/>
     </div>
     :cutoffs => {
       <QueueStory/>

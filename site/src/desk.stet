@@ -15,19 +15,25 @@ Saved is Json
 // What was saved at some point, and the change that led to it.
 data Version { saved: Saved, deed: Text }
 
-var first_visit = Saved { office: sample.office(calendar.today), is_sample: true }
+const storage_key = "office"
+
+var first_visit = sample_for_today()
 var history = undo.History<Version>.new(max_steps: 50)
 var last_deed = ""
 
 // Undoing across another tab's save would erase that tab's work.
 live store =
-  storage.slot("office", @first_visit, area: :unsent, on.outside_change: @history.clear())
+  storage.slot(storage_key, @first_visit, area: :unsent, shows_notice: false, on.outside_change: @history.clear())
 
 pub live office = @store.value.office
 pub live is_sample = @store.value.is_sample
+pub live is_unreadable = @store.is_unreadable
+pub live has_save_failed = @store.has_failed
 pub live cards = cards.deal(@office, calendar.month)
 pub live can_undo = @history.can_undo()
 pub live can_redo = @history.can_redo()
+
+fn sample_for_today() -> Saved { Saved { office: sample.office(calendar.today), is_sample: true } }
 
 pub fn card(id: FamilyId) -> Card? { @cards.first_where(card => card.id == id) }
 
@@ -65,4 +71,24 @@ pub fn redo() {
 fn go_to(version: Version) {
   @store.set(version.saved)
   @last_deed = version.deed
+}
+
+pub fn start_empty() { replace_all(Saved { office: Office(), is_sample: false }, "Started an empty board") }
+
+pub fn load_sample() { replace_all(sample_for_today(), "Loaded the sample") }
+
+// Text that couldn't be read is given as it stands, so that it can be mended by hand.
+pub fn backup() -> Text {
+  if @store.is_unreadable and Storage.get(:unsent, storage_key) is some(text) { return text }
+  json.encode(@store.value)
+}
+
+// Returns false, and changes nothing, unless the text is a backup that keeps the office's rules.
+pub fn restore(text: Str) -> Bool {
+  replace_all(json.try_decode<Saved>(text) else return false, "Restored a backup")
+  true
+}
+
+fn replace_all(saved: Saved, deed: Str) {
+  remember(@store.change(it => replace(edit it, copy saved)), deed)
 }

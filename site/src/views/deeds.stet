@@ -16,7 +16,7 @@ pub fn attempt(
     return false
   }
 
-  if not is_quiet { toasts.show(deed, kind: :success, duration: 3s) }
+  if not is_quiet and not desk.has_save_failed { toasts.show(deed, kind: :success, duration: 3s) }
   true
 }
 

@@ -1,0 +1,77 @@
+import test_tabs { BrowserTab, css, open_tab }
+import ../scene { lanes, standing }
+
+with test_tabs
+
+test "a board can be built from nothing" {
+  tab = open_tab("/")
+  expect tab.count(css(".sample")) == 1
+  tab.click("Start my own board")
+  tab.click("Start empty")
+  expect tab.count(css(".sample")) == 0 and tab.is_disabled("Add family")
+  for name in ["Waits", "Cutoffs", "Board"] { tab.click(name) }
+
+  tab.click("Add queues")
+  tab.type("New queue", "F3 Mexico")
+  tab.click("Add queue")
+  tab.click("Board")
+  tab.click("Enter March 2027")
+  tab.type("F3 Mexico", "C")
+  tab.click("Save cutoffs")
+  expect tab.count(css(".done")) == 2
+
+  tab.click("Add the first family")
+  tab.type("Name", "Luna")
+  tab.type("Queue 1", "F3 Mexico")
+  tab.type("Place-in-line date 1", "2026-01-01")
+  tab.click("Save family")
+  tab.reload()
+  expect standing(tab, "Luna") == ["Eligible through F3 Mexico", "Not yet confirmed for April"]
+}
+
+fn upload(tab: BrowserTab, text: Str) {
+  tab.click("Rules")
+  tab.add_file("backup.json", "application/json", text.bytes)
+  tab.type(css("input[type=file]"), "backup.json")
+  tab.click("Replace")
+}
+
+fn backup_of(tab: BrowserTab) -> Text {
+  tab.click("Rules")
+  tab.click("Download a backup")
+  tab.downloads()[0].text()
+}
+
+test "a backup restores the board in another browser, and that can be undone" {
+  text = backup_of(scene.open())
+  other = open_tab("/", browser: "other")
+  upload(other, text)
+  expect lanes(other) == ["Cruz Diaz", "Ekwe", "Abara Baek", "Faro"]
+  other.click("Undo")
+  expect other.count(css(".sample")) == 1
+}
+
+test "a file that isn't a backup, or has a filing that no cutoff allowed, changes nothing" {
+  tab = scene.open()
+  forged = backup_of(tab).replace(`"cutoff":{"before":"2015-06-01"}`, `"cutoff":"unavailable"`)
+  for text in ["", "\{}", forged] {
+    upload(tab, text)
+    expect tab.has_text(css(".toasts"), "nothing was changed") and tab.is_disabled("Undo")
+  }
+}
+
+test "saved text that can't be read is reported, and can be downloaded" {
+  tab = open_tab("/")
+  tab.store(:unsent, "office", "half a board")
+  tab.reload()
+  tab.click("Download the saved text")
+  expect tab.downloads()[0].text() == "half a board"
+}
+
+test "a save that fails isn't reported as done" {
+  tab = scene.open()
+  tab.set_storage_full(true)
+  tab.click("Start paperwork for Cruz")
+  expect tab.has_text(css(".notice"), "couldn't save your latest changes")
+  expect not tab.is_visible("Started the paperwork for Cruz")
+}
