@@ -67,8 +67,10 @@ view OpenTab() {
       <Keeping/>
     </div>
     :cutoffs => {
-      <QueueStory/>
-      <History/>
+      if desk.office.queues.is_empty() { <FirstSteps/> } else {
+        <QueueStory/>
+        <History/>
+      }
     }
   }
 }

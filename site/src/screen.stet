@@ -27,7 +27,7 @@ pub fn open_queue(queue: QueueId) {
   open_tab(:cutoffs)
 }
 
-pub type Form = new_family | family(FamilyId) | filing(FamilyId) | cutoffs(YearMonth)
+pub type Form = new_family | family(FamilyId) | filing(FamilyId) | cutoffs(YearMonth) | paste
 
 pub var form: Form? = none
 

@@ -27,12 +27,13 @@ pub fn read(typed: Str) -> Cutoff? {
   match text {
     "C" | "CURRENT" => :current
     "U" | "UNAVAILABLE" => :unavailable
-    else =>
-      :before(try (time.Date.parse(text) else read_date(text.replace(" ", "").replace("-", ""))))
+    else => :before(try (time.Date.parse(text) else read_date(text)))
   }
 }
 
-fn read_date(text: Str) -> time.Date? {
+// Reads a day, three letters of a month and a year, however they're spaced.
+pub fn read_date(typed: Str) -> time.Date? {
+  text = typed.upper_ascii().replace(" ", "").replace("-", "")
   for month in 1..=12 {
     (day, some(year)) = text.cut_text(month_code(month)) else continue
     if day.size > 2 { return none }

@@ -4,6 +4,7 @@ import ../rules/family_draft { FamilyDraft }
 import ../screen
 import ./family_form { FamilyForm }
 import ./filing_form { FilingForm }
+import ./paste_form { PasteForm }
 import ./table_form { TableForm }
 import ./words
 
@@ -13,6 +14,7 @@ pub view Forms() {
 
   match form {
     :cutoffs(month) => <TableForm key={month} month={month}/>
+    :paste => <PasteForm/>
     :new_family => <FamilyForm id={none} start={FamilyDraft {}}/>
     :family(id) => if desk.office.families.get(id) is some(family) {
       <FamilyForm

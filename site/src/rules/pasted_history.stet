@@ -1,0 +1,86 @@
+// Reads many months of cutoffs at once, as copied from a spreadsheet. The first row names the
+// queues, and each later one has a month and then its cutoffs.
+import csv
+import time { YearMonth }
+import unicode
+import ./bulletin_text { Entry }
+import ./cutoffs { Cutoff, QueueId }
+import ./family_draft { earliest_year }
+import ./office { Office }
+
+pub data Pasted { month: YearMonth, queue: QueueId, cutoff: Cutoff }
+
+pub type Problem =
+  | not_a_table
+  | unknown_queue(name: Text)
+  | repeated(name: Text)
+  | bad_month(text: Text)
+  | too_many_cells(month: YearMonth)
+  | bad_cutoff(month: YearMonth, queue: QueueId, entry: Entry)
+
+// Nothing is read unless all of it can be. `latest` is the last month whose table could be out.
+pub fn read(text: Str, office: Office, latest: YearMonth) -> List<Pasted> {
+  rows = csv.rows(text, if text.has('\t') { '\t' } else { ',' }) catch _ {
+    fail Problem.not_a_table
+  }
+
+  if rows.size < 2 or rows[0].size < 2 { fail Problem.not_a_table }
+  queues = read_queues(rows[0][1..], office)
+
+  var pasted = List<Pasted>(), seen = Set<YearMonth>()
+  for row in rows[1..] {
+    if row.all(cell => cell.is_blank()) { continue }
+    month = read_month(row[0], latest) else fail Problem.bad_month(row[0])
+    if seen.has(month) { fail Problem.repeated(row[0]) }
+    seen.add(month)
+    pasted.extend(read_cutoffs(row[1..], month, queues))
+  }
+
+  pasted
+}
+
+fn read_queues(names: [Text], office: Office) -> List<QueueId> {
+  var queues = List<QueueId>()
+  for name in names {
+    queue = office.queue_named(unicode.trim(name)) else fail Problem.unknown_queue(name)
+    if queues.has(queue) { fail Problem.repeated(name) }
+    queues.push(queue)
+  }
+
+  queues
+}
+
+// Reads 2026-03 or Mar 2026.
+fn read_month(cell: Str, latest: YearMonth) -> YearMonth? {
+  month = try (YearMonth.parse(cell.trim()) else bulletin_text.read_date("1 {cell}")?.year_month())
+  if month.year >= earliest_year and month <= latest { month } else { none }
+}
+
+fn read_cutoffs(cells: [Text], month: YearMonth, queues: [QueueId]) -> List<Pasted> {
+  var pasted = List<Pasted>()
+  for i, cell in cells {
+    entry = bulletin_text.entry(cell, month)
+    if entry is :blank { continue }
+    queue = queues.get(i) else fail Problem.too_many_cells(month)
+    :cutoff(cutoff) = entry else fail Problem.bad_cutoff(month, queue, entry)
+    pasted.push(Pasted { month, queue, cutoff })
+  }
+
+  pasted
+}
+
+// How many saved cutoffs these would replace with a different one.
+pub fn count_changes(pasted: [Pasted], office: Office) -> Int {
+  pasted.count(
+    new => office.tables.cutoff(new.month, new.queue) is some(saved) and saved != new.cutoff
+  )
+}
+
+// A blank cell, or a queue that wasn't pasted, leaves what's saved alone.
+pub fn enter(pasted: [Pasted], edit office: Office) {
+  for new in pasted {
+    var table = copy (office.tables.by_month.get(new.month) else Map())
+    table[new.queue] = new.cutoff
+    office.enter_table(new.month, table)
+  }
+}

@@ -1,0 +1,35 @@
+import ./fixtures { before, month, skilled, small_office, spouses, table_of }
+
+fn read_small(text: Str) -> List<Pasted> { read(text, small_office(), month("2027-02")) }
+
+test "columns are matched by name, and blanks leave what's saved alone" {
+  var office = small_office()
+  office.enter_table(month("2026-12"), table_of([(spouses, :current), (skilled, :current)]))
+  pasted =
+    read_small("\tskilled\tSpouses\r\n2026-11\tU\t01JAN20\r\nDec 2026\t2015-06-01\t\r\n\t\t\r\n")
+  expect pasted.size == 3 and count_changes(pasted, office) == 1
+
+  enter(pasted, edit office)
+  expect office.tables.cutoff(month("2026-11"), spouses) == before("2020-01-01")
+  expect office.tables.cutoff(month("2026-11"), skilled) == :unavailable
+  expect office.tables.cutoff(month("2026-12"), skilled) == before("2015-06-01")
+  expect office.tables.cutoff(month("2026-12"), spouses) == :current
+}
+
+test "each kind of mistake is named" {
+  expect read_small("Month,Spouses") fails Problem.not_a_table
+  expect read_small("Month,Cousins\n2026-11,C") fails Problem.unknown_queue("Cousins")
+  expect read_small("Month,Spouses,spouses\n2026-11,C,U") fails Problem.repeated("spouses")
+  expect read_small("Month,Spouses\n2026-11,C\nNov 2026,U") fails Problem.repeated("Nov 2026")
+  expect read_small("Month,Spouses\n2027-03,C") fails Problem.bad_month("2027-03")
+  expect read_small("Month,Spouses\n2026-11,C,U") fails Problem.too_many_cells(month("2026-11"))
+  expect read_small("Month,Spouses\n2026-11,01DEC26") fails Problem.bad_cutoff(
+    month("2026-11"),
+    spouses,
+    :too_late,
+  )
+}
+
+test "no text makes it panic" (text: Text) {
+  _ = read_small("Month,Spouses\n{text}") catch _ { return }
+}

@@ -1,0 +1,2 @@
+.paste-form { width: min(40rem, calc(100vw - 2rem)) }
+textarea { min-height: 10rem; max-height: 45vh; font-family: var(--font-code); white-space: pre }

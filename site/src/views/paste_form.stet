@@ -1,0 +1,85 @@
+import widgets/dialog
+import ../calendar
+import ../desk
+import ../rules/months
+import ../rules/pasted_history { Pasted, Problem }
+import ../screen
+import ./deeds
+import ./words
+
+type Reading = cutoffs(List<Pasted>) | mistake(Text)
+
+pub view PasteForm() {
+  var text = ""
+
+  live reading = if @text.is_blank() { Reading.cutoffs([]) } else { read(@text) }
+  live pasted = if @reading is :cutoffs(found) { found } else { [] }
+
+  <dialog.AlertDialog
+    aria-label="Paste past cutoffs"
+    class="paste-form"
+    on.close={screen.close_form()}
+  >
+    <form on.submit={if save(@pasted) { screen.close_form() }}>
+      <h2>"Paste past cutoffs"</h2>
+      <p class="muted">
+        "Copy them from a spreadsheet, or separate them with commas. Put your queues' names across the top, and a month at the start of each row."
+      </p>
+      <textarea
+        aria-label="Rows"
+        autofocus
+        spellcheck="false"
+        placeholder={example()}
+        value={edit @text}
+      ></textarea>
+      <p role="status" class.danger={@reading is :mistake(_)}>
+        if @reading is :mistake(message) { {message} } else { {summary(@pasted)} }
+      </p>
+      <footer>
+        <button type="button" on.click={screen.close_form()}>"Cancel"</button>
+        <button class="primary" disabled={@pasted.is_empty()}>"Save cutoffs"</button>
+      </footer>
+    </form>
+  </dialog.AlertDialog>
+}
+
+fn example() -> Text {
+  name = desk.office.queues.values().first() else ""
+  "Month, {name}\n2026-01, 15MAR22\nFeb 2026, C"
+}
+
+fn read(text: Str) -> Reading {
+  pasted = pasted_history.read(text, desk.office, months.after(calendar.this_month)) catch problem {
+    return :mistake(explain(problem))
+  }
+
+  :cutoffs(pasted)
+}
+
+fn summary(pasted: [Pasted]) -> Text {
+  month_count = Set.of(pasted.map(new => new.month)).size
+  found = "Found {pasted.size.with_noun("cutoff", "cutoffs")} in {month_count.with_noun("month", "months")}."
+  changes = pasted_history.count_changes(pasted, desk.office)
+  if changes == 0 {
+    found
+  } else {
+    "{found} This will change {changes} that you've already saved."
+  }
+}
+
+fn explain(problem: Problem) -> Text {
+  match problem {
+    :not_a_table => "It needs a row of queue names, and at least one month below that."
+    :unknown_queue(name) => "No queue is named “{name.trim()}”. Add it under Rules first."
+    :repeated(name) => "“{name.trim()}” appears twice."
+    :bad_month(text) => "“{text}” has to be a month such as 2026-01, and no later than next month."
+    :too_many_cells(month) => "{words.month(month)} has more cutoffs than there are queue names."
+    :bad_cutoff(month, queue, entry) =>
+      "{desk.office.queue_name(queue)}, {words.month(month)}: {words.mistake(entry) else ""}"
+  }
+}
+
+fn save(pasted: [Pasted]) -> Bool {
+  deed = "Saved {pasted.size.with_noun("pasted cutoff", "pasted cutoffs")}"
+  deeds.attempt(deed, office => pasted_history.enter(pasted, edit office))
+}

@@ -1,0 +1,24 @@
+import test_tabs { css }
+import ../scene
+
+with test_tabs
+
+test "pasted months are checked, counted, saved and undone as one" {
+  tab = scene.open()
+  tab.click("Cutoffs")
+  tab.click("Paste history")
+  tab.type("Rows", "Month, Spouses\nOct 2026, soon")
+  expect tab.is_visible("Spouses, October 2026: That isn't a date, C or U.")
+  expect tab.is_disabled("Save cutoffs")
+
+  tab.type("Rows", "Month, Spouses, Skilled\nOct 2026, 01DEC19\n2026-11, 01JAN20, U")
+  expect tab.is_visible(
+    "Found 3 cutoffs in 2 months. This will change 1 that you've already saved."
+  )
+  tab.click("Save cutoffs")
+  expect tab.texts(css("#history tbody tr"))[5..]
+    == ["Nov 2026 01JAN20 Forward 31 days U", "Oct 2026 01DEC19 Not entered"]
+
+  tab.click("Undo")
+  expect tab.texts(css("#history tbody tr"))[5..] == ["Nov 2026 01JAN20 01JUN15"]
+}
