@@ -54,7 +54,9 @@ view OpenTab() {
   match screen.tab {
     :board => {
       <Departures/>
-      if desk.cards.is_empty() { <FirstSteps/> } else {
+      if desk.cards.is_empty() {
+        <FirstSteps/>
+      } else {
         <Agenda/>
         <Lanes/>
       }
@@ -67,7 +69,9 @@ view OpenTab() {
       <Keeping/>
     </div>
     :cutoffs => {
-      if desk.office.queues.is_empty() { <FirstSteps/> } else {
+      if desk.office.queues.is_empty() {
+        <FirstSteps/>
+      } else {
         <QueueStory/>
         <History/>
       }
