@@ -8,15 +8,17 @@
   --font-code: ui-monospace, "DejaVu Sans Mono", monospace;
   --page-width: 84rem;
   --page-margin: clamp(0.8rem, 2.5vw, 2rem);
-  --paper: light-dark(#f8f5ee, #141619);
-  --lane: light-dark(#eee9dd, #1c1f24);
+  --paper: light-dark(#f8f5ee, #110f0c);
+  --lane: light-dark(#eee9dd, #1b1814);
+  --card: light-dark(#fff, #25221d);
 }
 
-body { background: var(--paper) }
+html, body { background: var(--paper) }
 main > [role=tabpanel] {
   display: grid; grid-template-columns: minmax(0, 1fr); gap: 0.9rem;
-  max-width: var(--page-width); margin-inline: auto; padding: 0.7rem var(--page-margin) 3rem;
+  max-width: var(--page-width); margin-inline: auto; padding: 0.7rem var(--page-margin) 1.2rem;
 }
+.small-print { margin: 0; padding: 0 var(--page-margin) 2rem; text-align: center; font-size: 0.8rem; color: var(--muted-foreground) }
 
 .panel {
   display: grid; grid-template-columns: minmax(0, 1fr); align-content: start; gap: 0.8rem;

@@ -40,6 +40,7 @@ view Page() {
     <main>
       <tabs.Panel id="tabs"><Notice/><OpenTab/></tabs.Panel>
     </main>
+    <footer class="small-print">"The board knows only what you enter. Check each cutoff against the official bulletin before filing."</footer>
     if screen.family is some(id) and desk.card(id) is some(card) {
       <FamilySheet key={id} card={card}/>
     }

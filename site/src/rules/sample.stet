@@ -94,8 +94,9 @@ fn build(today: Date) -> Office {
   office
 }
 
+// Bulletins favor the 1st, 8th, 15th and 22nd.
 fn cutoff_now(line: Line, month: YearMonth) -> Date {
-  months.after(month, -line.months_behind).first_day()
+  months.after(month, -line.months_behind).first_day().with_day(1 + line.months_behind % 4 * 7)
 }
 
 fn shifted(date: Date, days: Int) -> Date { date.plus_days(days) else panic("it's near today") }

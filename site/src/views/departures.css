@@ -1,4 +1,5 @@
 .departures {
+  --secondary: #2a3446; --accent: #36425a;
   display: grid; gap: 1rem; margin: 0; padding: 1.1rem 1.3rem 1.2rem;
   border: 1px solid #26303f; border-radius: calc(var(--radius) * 1.5);
   background: linear-gradient(160deg, #182335, #0f1622); color: var(--foreground);
@@ -26,11 +27,14 @@ hgroup p { margin: 0.25rem 0 0; color: #b9c3d3 }
   font: 700 1.25rem/2.15rem var(--font-code);
   background: linear-gradient(#2a3446 calc(50% - 0.5px), #0b1019 0 calc(50% + 0.5px), #222b3b 0);
 }
+.flaps span:nth-child(n + 3):nth-child(-n + 5) { color: #fff6e3 }
 @media (prefers-reduced-motion: no-preference) { .flaps span { animation: flip 0.28s ease-out backwards } }
 @keyframes flip { from { transform: rotateX(90deg) } }
 
 @media (width < 36rem) {
   .departures { padding: 0.9rem }
+  .controls { flex: 1; justify-items: center }
+  .stepper { justify-content: center }
   .tiles { grid-template-columns: repeat(2, minmax(0, 1fr)); gap: 0.8rem }
 }
-@media print { .departures, .flaps span { background: none; color: black } }
+@media print { .departures, .departures * { background: none !important; color: black !important } }
