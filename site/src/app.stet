@@ -3,6 +3,7 @@ import widgets/shortcuts
 import widgets/tabs
 import widgets/toasts
 import widgets/tooltips
+import ./calendar
 import ./desk
 import ./views/agenda { Agenda }
 import ./views/departures { Departures }
@@ -58,7 +59,8 @@ view OpenTab() {
       if desk.cards.is_empty() {
         <FirstSteps/>
       } else {
-        <Agenda/>
+        // The lists are about today, so they step aside while another month is shown.
+        if calendar.is_this_month { <Agenda/> }
         <Lanes/>
       }
     }

@@ -159,3 +159,8 @@ pub fn to_start(cards: [Card], firm: Firm) -> List<Card> {
 
   by_urgency(cards.filter(card => card.reason_to_start(firm) is not none))
 }
+
+// How many families might belong on that list, if there were enough history to tell.
+pub fn count_unjudged(cards: [Card], firm: Firm) -> Int {
+  cards.count(card => card.stage == :waiting and card.reason_to_start(firm) is none and card.routes.any(route => route.wait is :unknown))
+}

@@ -13,6 +13,7 @@ import ./words
 pub view Agenda() {
   live at_risk = cards.at_risk(desk.cards)
   live to_start = cards.to_start(desk.cards, desk.office.firm)
+  live unjudged = cards.count_unjudged(desk.cards, desk.office.firm)
 
   <div class="agenda">
     <section id="at-risk" class.urgent={not @at_risk.is_empty()}>
@@ -33,6 +34,11 @@ pub view Agenda() {
       <ul tabindex="-1">
         for card in @to_start { <ToStart card={card}/> }
       </ul>
+      if @unjudged > 0 {
+        <p id="unjudged">
+          "This leaves out {words.families(@unjudged)} in a queue with too little history to estimate from."
+        </p>
+      }
     </section>
   </div>
 }
@@ -42,7 +48,7 @@ view AtRisk(card: Card) {
     <div>
       <b><FamilyLink id={card.id} name={card.family.name}/></b><small>{warning(card)}</small>
     </div>
-    if card.risk is some(:closing) and calendar.is_this_month {
+    if card.risk is some(:closing) {
       <span class="badge danger">{time_left()}</span>
     }
   </li>

@@ -43,3 +43,11 @@ test "two tabs keep each other's changes, and Undo can't erase the other's" {
   expect tab.texts(css("#to-start b")) == ["Baek"] and other.texts(css("#to-start b")) == ["Baek"]
   expect tab.is_disabled("Undo")
 }
+
+test "the list owns up to the families that it can't judge" {
+  var office = scene.office()
+  office.enter_table(month("2026-11"), table_of([]))
+  tab = scene.open_with(office)
+  expect tab.texts(css("#to-start b")) == ["Abara", "Baek"]
+  expect tab.has_text(css("#unjudged"), "This leaves out 2 families")
+}

@@ -38,7 +38,8 @@ pub view Standing(card: Card) {
     queue = desk.office.queue_name(filing.opening.place.queue)
     <p class="standing">"Filed {words.date(filing.date)} in {queue}"</p>
   } else if card.stage == :eligible {
-    <p class="standing success">"Eligible through {locale.list(card.open_queues())}"</p>
+    when = if calendar.is_this_month { "" } else { " in {words.short_month(calendar.month)}" }
+    <p class="standing success">"Eligible{when} through {locale.list(card.open_queues())}"</p>
   } else {
     <p class="standing">{words.wait(card.best_route().wait, calendar.month)}</p>
   }

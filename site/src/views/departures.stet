@@ -69,7 +69,7 @@ fn summary(closing: Int, pulled_back: Int) -> Text {
   ahead = if not desk.office.tables.has(next) {
     "{words.month_name(next)}'s cutoffs aren't entered yet."
   } else if closing == 0 {
-    "Nothing entered for {words.month_name(next)} closes an opening."
+    "Nothing entered for {words.month_name(next)} shuts anyone out."
   } else {
     "{words.month_name(next)}'s cutoffs shut out {closing} of them."
   }

@@ -29,10 +29,12 @@ test "next month's table warns now, and pulls cards back only in its own month" 
   tab.click("Next month")
   expect tab.texts(css("h1")) == ["2 families eligible under April's table"]
   expect lanes(tab) == ["Baek Diaz", "Ekwe", "Cruz Abara", "Faro"]
-  expect tab.is_disabled("Next month")
+  expect standing(tab, "Cruz")[0] == "Eligible in Apr 2027 through Spouses"
+  expect tab.count(css(".family > button, .agenda")) == 0 and tab.is_disabled("Next month")
 
   tab.click("Back to this month")
   expect tab.texts(css("output")) == ["March 2027"]
+  expect tab.count(css(".family > button, .agenda")) == 3
 }
 
 test "a month with no table makes nobody eligible, and says so" {
@@ -40,7 +42,7 @@ test "a month with no table makes nobody eligible, and says so" {
   tab.click("Next month")
   expect tab.texts(css("h1")) == ["No cutoffs are entered for April"]
   expect lanes(tab)[2..] == ["", "Faro"]
-  expect standing(tab, "Abara") == ["Cleared the last cutoff offered"]
+  expect standing(tab, "Abara") == ["No cutoff to go by, but cleared the last one"]
 }
 
 test "the months go back as far as the first table" {

@@ -62,7 +62,7 @@ fn span(low: Int, high: Int?, one: Str, many: Str) -> Text {
 pub fn wait(wait: Wait, now: YearMonth) -> Text {
   match wait {
     :next_month => "Opens in {month_name(months.after(now))}"
-    :on_return => "Cleared the last cutoff offered"
+    :on_return => "No cutoff to go by, but cleared the last one"
     :within(estimate) => "Estimate: {range(estimate)}"
     :stalled => "No estimate: the queue isn't gaining"
     :unknown => "No estimate: too little history"
