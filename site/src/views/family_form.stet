@@ -7,10 +7,12 @@ import ../rules/families { Family, FamilyId }
 import ../rules/family_draft { FamilyDraft, PlaceDraft, Problem }
 import ../screen
 import ./deeds
+import ./words
 
-// `id` is none for a new family.
+// `id` is none for a new family. `start` follows what's saved, which another tab may change.
 pub view FamilyForm(id: FamilyId?, start: FamilyDraft, has_filed: Bool = false) {
   var draft = start
+  var last_seen = start
   var problem: Text? = none
 
   live title = if id is none { "Add a family" } else { "Edit {start.name}" }
@@ -18,6 +20,11 @@ pub view FamilyForm(id: FamilyId?, start: FamilyDraft, has_filed: Bool = false) 
   fn submit() {
     family = @draft.finish(calendar.today) catch problem {
       @problem = explain(problem)
+      return
+    }
+
+    if start != @last_seen {
+      (@last_seen, @problem) = (start, words.changed_elsewhere)
       return
     }
 

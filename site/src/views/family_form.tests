@@ -75,3 +75,19 @@ test "a filed family can be renamed, but its places are locked" {
   tab.click("Close")
   expect lanes(tab)[3] == "Faro-Lind"
 }
+
+test "a form that was left open doesn't quietly put back a date that another tab corrected" {
+  tab = scene.open()
+  other = test_tabs.open_tab("/")
+  for each_tab in [tab, other] {
+    each_tab.click("Open Diaz")
+    each_tab.click("Edit")
+  }
+
+  other.type("Place-in-line date 1", "2021-05-05")
+  other.click("Save family")
+  tab.type("Notes", "Called today.")
+  tab.click("Save family")
+  expect tab.is_visible(words.changed_elsewhere)
+  expect other.texts(css(".route dd"))[0] == "May 5, 2021"
+}

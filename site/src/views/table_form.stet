@@ -15,7 +15,8 @@ import ./words
 pub view TableForm(month: YearMonth) {
   // A new month starts blank, so that last month's cutoffs can't slip into it unread.
   var typed = saved_texts(month)
-  var has_tried = false
+  var last_seen = saved_texts(month)
+  var problem: Text? = none
 
   live entries = desk.office.queues.map(
     (queue, _) => (queue, bulletin_text.entry(@typed.get(queue) else "", month))
@@ -25,8 +26,13 @@ pub view TableForm(month: YearMonth) {
   live has_mistake = @table.size + @blanks < @entries.size
 
   fn submit() {
-    @has_tried = true
-    if not @has_mistake and save(month, @table) { screen.close_form() }
+    if @has_mistake {
+      @problem = "Correct or clear the cutoffs that are marked in red."
+    } else if saved_texts(month) != @last_seen {
+      (@last_seen, @problem) = (saved_texts(month), words.changed_elsewhere)
+    } else if save(month, @table) {
+      screen.close_form()
+    }
   }
 
   <dialog.AlertDialog
@@ -34,7 +40,7 @@ pub view TableForm(month: YearMonth) {
     class="table-form"
     on.close={screen.close_form()}
   >
-    <form on.submit={submit()}>
+    <form on.submit={submit()} on.input={@problem = none}>
       <h2>"Cutoffs for {words.month(month)}"</h2>
       <p class="muted">
         "Type a date such as 15MAR22 or 2022-03-15, C for current, or U for unavailable."
@@ -49,11 +55,7 @@ pub view TableForm(month: YearMonth) {
         />
       }
       <Preview month={month} table={@table} blanks={@blanks}/>
-      if @has_tried and @has_mistake {
-        <p class="alert danger" role="alert">
-          "Correct or clear the cutoffs that are marked in red."
-        </p>
-      }
+      if @problem is some(message) { <p class="alert danger" role="alert">{message}</p> }
       <footer>
         <button type="button" on.click={screen.close_form()}>"Cancel"</button>
         <button

@@ -60,3 +60,17 @@ test "clearing every cutoff removes the month's table" {
   tab.click("Save cutoffs")
   expect tab.texts(css("h1")) == ["No cutoffs are entered for March"]
 }
+
+test "a form that was left open doesn't quietly undo another tab's retreat" {
+  tab = scene.open()
+  other = test_tabs.open_tab("/")
+  tab.click("Edit March")
+  other.click("Edit March")
+  other.type("Spouses", "U")
+  other.click("Save cutoffs")
+
+  tab.click("Save cutoffs")
+  expect tab.is_visible(words.changed_elsewhere) and lanes(other)[2] == "Baek"
+  tab.click("Save cutoffs")
+  expect lanes(other)[2] == "Abara Baek"
+}
