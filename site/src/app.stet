@@ -1,3 +1,4 @@
+import site
 import widgets/dialog
 import widgets/shortcuts
 import widgets/tabs
@@ -20,6 +21,9 @@ import ./views/queue_story { QueueStory }
 import ./views/queues { Queues }
 import ./views/waits { Waits }
 
+// The built site works from any folder.
+const config = site.Config { base: "./" }
+
 type Shortcut = undo | redo
 
 const commands: List<shortcuts.Command<Shortcut>> = [
@@ -41,7 +45,9 @@ view Page() {
     <main>
       <tabs.Panel id="tabs"><Notice/><OpenTab/></tabs.Panel>
     </main>
-    <footer class="small-print">"The board knows only what you enter. Check each cutoff against the official bulletin before filing."</footer>
+    <footer class="small-print">
+      "The board knows only what you enter. Check each cutoff against the official bulletin before filing."
+    </footer>
     if screen.family is some(id) and desk.card(id) is some(card) {
       <FamilySheet key={id} card={card}/>
     }
