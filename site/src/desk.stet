@@ -22,8 +22,13 @@ var history = undo.History<Version>.new(max_steps: 50)
 var last_deed = ""
 
 // Undoing across another tab's save would erase that tab's work.
-live store =
-  storage.slot(storage_key, @first_visit, area: :unsent, shows_notice: false, on.outside_change: @history.clear())
+live store = storage.slot(
+  storage_key,
+  @first_visit,
+  area: :unsent,
+  shows_notice: false,
+  on.outside_change: @history.clear(),
+)
 
 pub live office = @store.value.office
 pub live is_sample = @store.value.is_sample
@@ -33,7 +38,9 @@ pub live cards = cards.deal(@office, calendar.month)
 pub live can_undo = @history.can_undo()
 pub live can_redo = @history.can_redo()
 
-fn sample_for_today() -> Saved { Saved { office: sample.office(calendar.today), is_sample: true } }
+fn sample_for_today() -> Saved {
+  Saved { office: sample.office(calendar.today), is_sample: true }
+}
 
 pub fn card(id: FamilyId) -> Card? { @cards.first_where(card => card.id == id) }
 
@@ -73,7 +80,9 @@ fn go_to(version: Version) {
   @last_deed = version.deed
 }
 
-pub fn start_empty() { replace_all(Saved { office: Office(), is_sample: false }, "Started an empty board") }
+pub fn start_empty() {
+  replace_all(Saved { office: Office(), is_sample: false }, "Started an empty board")
+}
 
 pub fn load_sample() { replace_all(sample_for_today(), "Loaded the sample") }
 

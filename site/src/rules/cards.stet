@@ -5,6 +5,7 @@ import ./eligibility { Stage, has_way_through, is_through }
 import ./families { Family, FamilyId, Opening, Place }
 import ./firm { Firm }
 import ./forecast { Trend, Wait }
+import ./months
 import ./office { Office }
 import ./risk { Risk }
 
@@ -36,9 +37,25 @@ spec fn is_true_to(card: Card, office: Office, month: YearMonth) -> Bool {
     }
 }
 
+// A card that's eligible now and won't be next month has to be marked as closing, once next month's
+// cutoffs for its queues are entered.
+spec fn gives_warning(card: Card, office: Office, month: YearMonth) -> Bool {
+  next = months.after(month)
+  is_decided = every place in card.family.places {
+    office.tables.cutoff(next, place.queue) is not none
+  }
+
+  if card.stage == :eligible
+      and is_decided
+      and not has_way_through(card.family, office.tables, next) {
+    card.risk is some(:closing)
+  }
+}
+
 pub fn deal(office: Office, month: YearMonth) -> List<Card> {
   claim result.map(card => card.id) == office.families.keys()
   claim every card in result { is_true_to(card, office, month) }
+  claim every card in result { gives_warning(card, office, month) }
 
   trends = Map.of(
     office.queues.keys(),
@@ -49,6 +66,7 @@ pub fn deal(office: Office, month: YearMonth) -> List<Card> {
 
 fn card_for(office: Office, id: FamilyId, month: YearMonth, trends: Map<Int, Trend>) -> Card {
   claim result.id == id and is_true_to(result, office, month)
+  claim gives_warning(result, office, month)
 
   (family, tables) = (office.families[id], office.tables)
   is_filed = family.filing is not none
@@ -118,7 +136,7 @@ pub fn lane(cards: [Card], stage: Stage) -> List<Card> {
 // The families who are about to lose their opening, or could from a small retreat.
 pub fn at_risk(cards: [Card]) -> List<Card> {
   claim every card in cards {
-    if card.risk == some(:closing) { result.has(card) }
+    if card.risk is some(:closing) { result.has(card) }
   }
 
   by_urgency(cards.filter(card => card.risk is some(:closing | :thin(_))))
@@ -162,5 +180,9 @@ pub fn to_start(cards: [Card], firm: Firm) -> List<Card> {
 
 // How many families might belong on that list, if there were enough history to tell.
 pub fn count_unjudged(cards: [Card], firm: Firm) -> Int {
-  cards.count(card => card.stage == :waiting and card.reason_to_start(firm) is none and card.routes.any(route => route.wait is :unknown))
+  cards.count(
+    card => card.stage == :waiting
+      and card.reason_to_start(firm) is none
+      and card.routes.any(route => route.wait is :unknown)
+  )
 }

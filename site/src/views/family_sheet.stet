@@ -42,7 +42,10 @@ view Buttons(card: Card) {
     if card.stage == :filed {
       <button on.click={withdraw(card)}>"Withdraw filing"</button>
     } else {
-      <button class.primary={card.stage == :eligible and calendar.is_this_month} on.click={screen.open_form(:filing(card.id))}>
+      <button
+        class.primary={card.stage == :eligible and calendar.is_this_month}
+        on.click={screen.open_form(:filing(card.id))}
+      >
         "Record filing"
       </button>
     }

@@ -16,14 +16,21 @@ pub view FirstSteps() {
         <button on.click={screen.open_tab(:rules)}>"Add queues"</button>
       </Step>
       <Step is_done={desk.office.tables.has(calendar.this_month)} title="Enter the cutoffs">
-        <p>"Use the chart that governs filing. Earlier months, under Cutoffs, give you estimates."</p>
-        <button disabled={not @has_queues} on.click={screen.open_form(:cutoffs(calendar.this_month))}>
+        <p>
+          "Use the chart that governs filing. Earlier months, under Cutoffs, give you estimates."
+        </p>
+        <button
+          disabled={not @has_queues}
+          on.click={screen.open_form(:cutoffs(calendar.this_month))}
+        >
           "Enter {words.month(calendar.this_month)}"
         </button>
       </Step>
       <Step is_done={false} title="Add a family">
         <p>"Give its place-in-line date in every queue that it qualifies for."</p>
-        <button disabled={not @has_queues} on.click={screen.open_form(:new_family)}>"Add the first family"</button>
+        <button disabled={not @has_queues} on.click={screen.open_form(:new_family)}>
+          "Add the first family"
+        </button>
       </Step>
     </ol>
   </section>
@@ -31,7 +38,11 @@ pub view FirstSteps() {
 
 view Step(is_done: Bool, title: Str, children: view()) {
   <li class.done={is_done}>
-    <h3>{title} if is_done { <Icon name={icons.circle_check}/> <span class="sr-only">" (done)"</span> }</h3>
+    <h3>
+      {title} if is_done {
+        <Icon name={icons.circle_check}/> <span class="sr-only">" (done)"</span>
+      }
+    </h3>
     children()
   </li>
 }

@@ -33,7 +33,9 @@ pub view History() {
       <button on.click={screen.open_form(:cutoffs(months.before(@first)))}>
         <Icon name={icons.plus}/>"Add {words.month(months.before(@first))}"
       </button>
-      <button on.click={screen.open_form(:paste)}><Icon name={icons.clipboard_paste}/>"Paste history"</button>
+      <button on.click={screen.open_form(:paste)}>
+        <Icon name={icons.clipboard_paste}/>"Paste history"
+      </button>
     </header>
     <data_table.Table table={@table} label="Cutoffs by month" cards={false} class="pin-first">
       view cell(row, field) {

@@ -9,7 +9,8 @@ import ../rules/forecast { Range, Wait }
 import ../rules/months
 import ../rules/office { Refusal }
 
-pub const changed_elsewhere = "Another tab has changed this since you opened it. Save again to replace that change."
+pub const changed_elsewhere =
+  "Another tab has changed this since you opened it. Save again to replace that change."
 
 // Past this, a count of months would claim a precision that no estimate has.
 const longest_in_months = 36
