@@ -53,3 +53,11 @@ test "a card names every queue that's open to it, and no other" {
   expect deal(office, month("2027-01")).map(card => card.open_queues())
     == [["Spouses", "Skilled"], ["Skilled"]]
 }
+
+test "estimates use only as much history as the firm allows" {
+  var office = steady_office()
+  _ = office.add_family("Gill", [place(spouses, "2021-01-01")])
+  expect deal(office, month("2027-06"))[0].best_route().wait is :within(_)
+  office.set_firm(Firm { history_months: 6 })
+  expect deal(office, month("2027-06"))[0].best_route().wait == :unknown
+}

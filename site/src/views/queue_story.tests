@@ -1,14 +1,19 @@
 import test_tabs { BrowserTab, css }
-import ../rules/fixtures { place, spouses }
+import ../rules/fixtures { before, month, place, spouses, table_of }
 import ../scene
 
 with test_tabs
 
-// Turns a height in the chart back into days after Jan 1, 2020. Spouses' chart runs from 30 days
-// before that to 30 days past its estimate for a year from now, which is day 480.
+// Turns a height in Spouses' chart back into days after Jan 1, 2020. The chart starts 30 days
+// before that, and ends 30 days past its fastest estimate.
+fn to_day(height: Str?, last_day: F64) -> Text {
+  y = height?.to_float() else panic("it has a height")
+  ((350.0 - y) / 328.0 * (last_day + 30.0) - 30.0).to_fixed(0)
+}
+
+// In the plain scene, the estimate reaches day 480.
 fn day_at(tab: BrowserTab, selector: Str, attribute: Str) -> Text {
-  y = tab.attribute(css(selector), attribute)?.to_float() else panic("it has a height")
-  ((350.0 - y) / 328.0 * 540.0 - 30.0).to_fixed(0)
+  to_day(tab.attribute(css(selector), attribute), 510.0)
 }
 
 test "the chart draws the cutoffs, the estimate and the families at their own dates" {
@@ -35,4 +40,17 @@ test "a tile on the board opens its queue's chart, where a retreat stands out" {
   ]
   expect tab.count(css("svg .retreat")) == 1
   expect tab.texts(css("svg .waiter text")) == ["Baek", "Ekwe"]
+}
+
+test "the estimate fans out from next month's cutoff, between the slower and the faster pace" {
+  // With April at day 180, the paces are 360, 432 and 450 days a year. Eleven months of those reach
+  // days 510, 576 and 592, so the chart ends at day 622.
+  var office = scene.office()
+  office.enter_table(month("2027-04"), table_of([(spouses, before("2020-06-29"))]))
+  tab = scene.open_with(office)
+  tab.click("Cutoffs")
+  corners = tab.attribute(css("svg .fan"), "points") else ""
+  days = corners.split(' ').list().map(corner => to_day(corner.cut(',').1, 622.0))
+  expect days == ["180", "592", "510"]
+  expect to_day(tab.attribute(css("svg .typical"), "y2"), 622.0) == "576"
 }
