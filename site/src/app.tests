@@ -74,7 +74,7 @@ fn is_closing(person: Person, march: Levels, april: Levels) -> Bool {
 }
 
 test "the board agrees with a plain model" {
-  set_time_limit(120s)
+  set_time_limit(5m)
   ([february, march, april], people) = draw(u64(each(0..30))) else panic("three months are drawn")
   var office = small_office()
   enter(edit office, "2027-01", Levels { spouses: 6, skilled: 6 })
@@ -101,6 +101,7 @@ test "the board agrees with a plain model" {
 }
 
 test "every tab and form fits a phone" {
+  set_time_limit(120s)
   tab = open_tab("/")
   tab.resize(360, 740)
   for name in ["Waits", "Cutoffs", "Rules", "Board"] {

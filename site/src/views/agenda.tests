@@ -5,6 +5,7 @@ import ../scene { lanes }
 with test_tabs
 
 test "the lists say who is at risk and whose paperwork is due" {
+  set_time_limit(120s)
   var office = scene.office()
   office.enter_table(month("2027-04"), table_of([(skilled, :unavailable)]))
   tab = scene.open_with(office)

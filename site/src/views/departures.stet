@@ -117,7 +117,7 @@ view Tile(queue: QueueId, name: Str) {
     <button class="plain name-link" aria-label="Chart {name}" on.click={screen.open_queue(queue)}>
       {name}
     </button>
-    <Flaps text={@cutoff.map(bulletin_text.write) else "–"} label={words.cutoff(@cutoff)}/>
+    <Flaps text={@cutoff.map(bulletin_text.write) else ""} label={words.cutoff(@cutoff)}/>
     if @tables.movement_into(calendar.month, queue) is some(movement) {
       <MovementTag movement={movement}/>
     } else {
@@ -133,7 +133,7 @@ view Tile(queue: QueueId, name: Str) {
 
 // Each flap is keyed by its letter, so only those that change flip over.
 view Flaps(text: Str, label: Str) {
-  live letters = text.pad_end(7 + text.size - text.char_count()).chars.list()
+  live letters = text.pad_end(7).chars.list()
 
   <span class="flaps" role="img" aria-label={label}>
     for at, letter in @letters key (at, letter) {

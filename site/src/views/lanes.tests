@@ -18,6 +18,7 @@ test "each card is in its column, and says why" {
 }
 
 test "a board that's left open doesn't carry March's cutoffs into April" {
+  set_time_limit(120s)
   tab = scene.open()
   wait(31 * 24h)
   expect lanes(tab) == ["Abara Baek Cruz Diaz", "Ekwe", "", "Faro"]

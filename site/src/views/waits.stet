@@ -62,8 +62,11 @@ pub view Waits() {
   <section class="panel">
     <header><h2>"How long each family may wait"</h2></header>
     <p class="muted">
-      "A bar runs from the queue's faster pace to its slower one, and the dot is its typical pace. "
-      "The shaded months are your firm's lead time. These are guesses from the past, and cutoffs can move backward."
+      "Estimates are guesses from the past, and cutoffs can move backward. "
+      <span class="wide-only">
+        "A bar runs from the queue's faster pace to its slower one, and the dot is its typical pace. "
+        "The shaded months are your firm's lead time."
+      </span>
     </p>
     <DataTable table={@table} label="Waits" empty="There are no families yet.">
       view cell(row, field) {
