@@ -127,10 +127,11 @@ pub fn by_urgency(cards: [Card]) -> List<Card> {
   cards.sorted_by(card => (card.urgency(), card.id))
 }
 
+// A card that has just been pulled back goes to the top, where it will be noticed.
 pub fn lane(cards: [Card], stage: Stage) -> List<Card> {
   claim is_permutation(result, cards.filter(card => card.stage == stage))
 
-  by_urgency(cards.filter(card => card.stage == stage))
+  by_urgency(cards.filter(card => card.stage == stage)).sorted_by(card => card.lost is none)
 }
 
 // The families who are about to lose their opening, or could from a small retreat.

@@ -24,7 +24,7 @@ test "the lists say who is at risk and whose paperwork is due" {
 test "starting paperwork moves a card, is saved, and can be undone and redone" {
   tab = scene.open()
   tab.click("Start paperwork for Cruz")
-  expect lanes(tab)[..2] == ["Diaz", "Cruz Ekwe"]
+  expect lanes(tab)[..2] == ["Diaz", "Ekwe Cruz"]
   expect tab.texts(css("#to-start b")) == ["Abara", "Baek"]
 
   tab.press("ctrl+z")
@@ -33,7 +33,7 @@ test "starting paperwork moves a card, is saved, and can be undone and redone" {
 
   tab.click("Redo")
   tab.reload()
-  expect lanes(tab)[..2] == ["Diaz", "Cruz Ekwe"]
+  expect lanes(tab)[..2] == ["Diaz", "Ekwe Cruz"]
 }
 
 test "two tabs keep each other's changes, and Undo can't erase the other's" {

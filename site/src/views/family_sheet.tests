@@ -29,8 +29,8 @@ test "ticking a paper starts the paperwork, and the card counts it" {
   tab.click("Medical exam")
   expect tab.is_checked("Started")
   tab.click("Close")
-  expect lanes(tab)[1] == "Diaz Ekwe"
-  expect tab.texts(css(".papers")) == ["2 of 5 papers", "1 of 5 papers"]
+  expect lanes(tab)[1] == "Ekwe Diaz"
+  expect tab.texts(css(".papers")) == ["1 of 5 papers", "2 of 5 papers"]
 }
 
 test "a filing is withdrawn only after a yes, and the card then goes where the cutoff puts it" {
@@ -44,7 +44,7 @@ test "a filing is withdrawn only after a yes, and the card then goes where the c
   tab.click("Withdraw filing")
   tab.click("Withdraw")
   tab.click("Close")
-  expect lanes(tab) == ["Cruz Diaz Faro", "Ekwe", "Abara Baek", ""]
+  expect lanes(tab) == ["Faro Cruz Diaz", "Ekwe", "Abara Baek", ""]
 }
 
 test "a filing outlasts the removal of its month's table, with a warning" {

@@ -36,7 +36,7 @@ test "a card can be dragged between Waiting and Preparing" {
   tab = scene.open()
   drag(tab, "Diaz", "preparing")
   drag(tab, "Ekwe", "waiting")
-  expect lanes(tab) == ["Cruz Ekwe", "Diaz", "Abara Baek", "Faro"]
+  expect lanes(tab) == ["Ekwe Cruz", "Diaz", "Abara Baek", "Faro"]
 }
 
 test "no drag makes a card eligible, hides one that is, or takes back a filing" {
