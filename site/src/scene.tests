@@ -32,9 +32,14 @@ fn add_families(edit office: Office) {
   office.record_filing(faro, skilled, day("2027-02-10"), day("2027-02-10"))
 }
 
+// What the page keeps in storage, and puts in a backup.
+pub fn saved_text(office: Office) -> Text {
+  `{"is_sample":false,"office":` + json.encode(office) + "}"
+}
+
 pub fn open_with(office: Office) -> BrowserTab {
   tab = open_tab("/")
-  tab.store(:unsent, "office", `{"is_sample":false,"office":` + json.encode(office) + "}")
+  tab.store(:unsent, "office", saved_text(office))
   tab.reload()
   tab
 }

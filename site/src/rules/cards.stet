@@ -102,6 +102,24 @@ pub fn Card.open_queues(self) -> List<Text> {
   @routes.filter(route => route.is_open).map(route => route.queue_name)
 }
 
+// From the office to the names that are printed: an eligible card has at least one, each is the
+// name of a queue that this month's table opens to the family, and no such queue is left out.
+pub proof fn eligible_cards_name_their_queues(office: Office, month: YearMonth, card: Card) {
+  require deal(office, month).has(card)
+  claim if card.stage == :eligible { not card.open_queues().is_empty() }
+  claim every name in card.open_queues() {
+    not name.is_blank() and any place in card.family.places {
+      is_through(place, office.tables, month) and office.queues.get(place.queue) == name
+    }
+  }
+
+  claim every place in card.family.places {
+    if is_through(place, office.tables, month) {
+      card.open_queues().has(office.queues[place.queue])
+    }
+  }
+}
+
 fn Route.rank(self) -> (Bool, (Int, Int, Int)) { (not @is_open, @wait.rank()) }
 
 // The route that's open, or else the one that could open first.

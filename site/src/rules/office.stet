@@ -17,6 +17,12 @@ pub type Office {
 }
   claim every id, _ in @families { id < @next_id }
   claim every id, _ in @queues { id < @next_id }
+  // A card names its queue, so no name may be blank or pass for another.
+  claim every _, name in @queues { not name.is_blank() }
+  // allow(slow-guard): bulletins have only some dozens of queues.
+  claim every id, name in @queues {
+    every other, other_name in @queues { id == other or not is_same_name(name, other_name) }
+  }
   // Every family stands in at least one line, only in lines that exist, and once in each.
   // allow(slow-guard): a family has only a few places.
   claim every _, family in @families { are_valid(family.places, @queues) }
@@ -44,6 +50,8 @@ fn are_valid(places: [Place], queues: Map<QueueId, Text>) -> Bool {
     )
 }
 
+fn is_same_name(one: Str, other: Str) -> Bool { unicode.name_key(one) == unicode.name_key(other) }
+
 spec fn keeps_filings(was: Office, now: Office) -> Bool {
   every id, family in was.families {
     family.filing is none or (now.families.get(id) is some(kept) and kept.filing == family.filing)
@@ -63,10 +71,9 @@ pub fn Office.queue_name(self, queue: QueueId) -> Text {
 }
 
 pub fn Office.queue_named(self, name: Str) -> QueueId? {
-  @queues.keys().first_where(queue => unicode.name_key(@queues[queue]) == unicode.name_key(name))
+  @queues.keys().first_where(queue => is_same_name(@queues[queue], name))
 }
 
-// A card names its queue, so no name may be blank or look like another.
 pub fn Office.add_queue(edit self, name: Str) -> QueueId {
   if name.is_blank() or @queue_named(name) is not none { fail Refusal.bad_name }
   @queues[@next_id] = name

@@ -52,3 +52,11 @@ test "an office reads back from JSON, unless it has been made inconsistent" {
   expect json.try_decode<Office>(saved) == office
   expect json.try_decode<Office>(saved.replace(`"queue":2`, `"queue":7`)) is none
 }
+
+test "a saved office is refused if a queue has no name, or has another's" {
+  saved = json.encode(small_office())
+  expect json.try_decode<Office>(saved.replace("Spouses", "F2A")) is not none
+  for name in ["", " ", "\u{a0}\u{200b}", "Skilled", " SKILLED"] {
+    expect json.try_decode<Office>(saved.replace("Spouses", name)) is none
+  }
+}

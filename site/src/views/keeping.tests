@@ -75,3 +75,19 @@ test "a save that fails isn't reported as done" {
   expect tab.has_text(css(".notice"), "couldn't save your latest changes")
   expect not tab.is_visible("Started the paperwork for Cruz")
 }
+
+// Neither the browser's storage nor a backup file may bring this text onto the board.
+fn expect_refused(forged: Str) {
+  tab = scene.open()
+  upload(tab, forged)
+  expect tab.has_text(css(".toasts"), "nothing was changed") and tab.is_disabled("Undo")
+
+  tab.store(:unsent, "office", forged)
+  tab.reload()
+  tab.click("Download the saved text")
+  expect tab.downloads()[0].text() == forged
+}
+
+test "a board with a nameless queue isn't loaded" {
+  expect_refused(scene.saved_text(scene.office()).replace("Spouses", ""))
+}
