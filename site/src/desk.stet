@@ -6,7 +6,7 @@ import widgets/toasts
 import ./calendar
 import ./rules/cards { Card }
 import ./rules/families { FamilyId }
-import ./rules/office { Office, Refusal }
+import ./rules/office { Office, Refusal, is_legible }
 import ./rules/sample
 
 data Saved { office: Office, is_sample: Bool }
@@ -25,6 +25,7 @@ var last_deed = ""
 live store = storage.slot(
   storage_key,
   @first_visit,
+  from_text: read_saved,
   area: :unsent,
   shows_notice: false,
   on.outside_change: @history.clear(),
@@ -40,6 +41,18 @@ pub live can_redo = @history.can_redo()
 
 fn sample_for_today() -> Saved {
   Saved { office: sample.office(calendar.today), is_sample: true }
+}
+
+// The first release let a queue have a name that draws nothing. Such a board is somebody's work, so
+// the queue is given a name and the board isn't refused.
+fn read_saved(text: Str) -> Saved? {
+  var saved = try json.try_decode<Saved>(text)
+  for queue, name in copy saved.office.queues {
+    if is_legible(name) { continue }
+    saved.office.rename_queue(queue, "Unnamed queue {queue}") catch _ { return none }
+  }
+
+  saved
 }
 
 pub fn card(id: FamilyId) -> Card? { @cards.first_where(card => card.id == id) }
@@ -94,7 +107,7 @@ pub fn backup() -> Text {
 
 // Returns false, and changes nothing, unless the text is a backup that keeps the office's rules.
 pub fn restore(text: Str) -> Bool {
-  replace_all(json.try_decode<Saved>(text) else return false, "Restored a backup")
+  replace_all(read_saved(text) else return false, "Restored a backup")
   true
 }
 

@@ -29,6 +29,10 @@ pub type Office {
   // Only a person who asks for just that can take a filing away, or change a place in line.
   claim every method except [withdraw_filing, remove_family] { keeps_filings(old self, self) }
   claim every method except [correct_family, remove_family] { keeps_places(old self, self) }
+  // Nothing else can put one queue's name on another's cards.
+  claim every method except [add_queue, rename_queue, remove_queue] {
+    identical(@queues, old @queues)
+  }
 
 pub Office is Json
 
@@ -51,6 +55,16 @@ fn are_valid(places: [Place], queues: Map<QueueId, Text>) -> Bool {
 }
 
 fn is_same_name(one: Str, other: Str) -> Bool { unicode.name_key(one) == unicode.name_key(other) }
+
+// Some text isn't blank and yet draws nothing, such as a direction mark that was copied by mistake.
+pub fn is_legible(name: Str) -> Bool {
+  not name.is_blank()
+    and name.chars.list().any(
+      char => unicode.is_printable(char)
+        and not char.is_space()
+        and not unicode.is_default_ignorable(char)
+    )
+}
 
 spec fn keeps_filings(was: Office, now: Office) -> Bool {
   every id, family in was.families {
@@ -75,15 +89,35 @@ pub fn Office.queue_named(self, name: Str) -> QueueId? {
 }
 
 pub fn Office.add_queue(edit self, name: Str) -> QueueId {
-  if name.is_blank() or @queue_named(name) is not none { fail Refusal.bad_name }
+  claim succeeds
+    == (is_legible(name) and every _, other in old @queues { not is_same_name(other, name) })
+  claim if succeeds {
+    not (old @queues).has(result) and @queues.get(result) == name
+  }
+
+  claim every id: QueueId {
+    (succeeds and id == result) or @queues.get(id) == (old @queues).get(id)
+  }
+
+  if not is_legible(name) or @queue_named(name) is not none { fail Refusal.bad_name }
   @queues[@next_id] = name
   @next_id += 1
   @next_id - 1
 }
 
 pub fn Office.rename_queue(edit self, queue: QueueId, name: Str) {
+  claim succeeds
+    == ((old @queues).has(queue)
+      and is_legible(name)
+      and every id, other in old @queues { id == queue or not is_same_name(other, name) })
+
+  claim if succeeds { @queues.get(queue) == name }
+  claim every id: QueueId {
+    (succeeds and id == queue) or @queues.get(id) == (old @queues).get(id)
+  }
+
   if not @queues.has(queue) { fail Refusal.no_such_queue }
-  if name.is_blank() or (@queue_named(name) else queue) != queue { fail Refusal.bad_name }
+  if not is_legible(name) or (@queue_named(name) else queue) != queue { fail Refusal.bad_name }
   @queues[queue] = name
 }
 

@@ -60,3 +60,15 @@ test "a saved office is refused if a queue has no name, or has another's" {
     expect json.try_decode<Office>(saved.replace("Spouses", name)) is none
   }
 }
+
+test "a queue's name has to draw something, in any script" {
+  var office = small_office()
+  for name in ["", " ", "\u{200e}", "\u{ad} \u{202a}", "\u{3164}", "\u{1}"] {
+    expect office.add_queue(name) fails Refusal.bad_name
+    expect office.rename_queue(spouses, name) fails Refusal.bad_name
+  }
+
+  for name in ["4", "*", "配偶", "\u{200f}أزواج", "SPOUSES"] {
+    expect office.rename_queue(spouses, name) succeeds
+  }
+}

@@ -91,3 +91,16 @@ fn expect_refused(forged: Str) {
 test "a board with a nameless queue isn't loaded" {
   expect_refused(scene.saved_text(scene.office()).replace("Spouses", ""))
 }
+
+test "a queue that was saved with an invisible name is given one that can be read" {
+  text = scene.saved_text(scene.office()).replace("Spouses", "\u{200e}")
+  tab = open_tab("/")
+  upload(tab, text)
+  expect standing(tab, "Abara")[0] == "Eligible through Unnamed queue 1"
+
+  tab.store(:unsent, "office", text)
+  tab.reload()
+  tab.click("Start paperwork for Cruz")
+  expect standing(tab, "Abara")[0] == "Eligible through Unnamed queue 1"
+  expect lanes(tab) == ["Diaz", "Ekwe Cruz", "Abara Baek", "Faro"]
+}
