@@ -26,7 +26,14 @@ pub type Office {
   // Every family stands in at least one line, only in lines that exist, and once in each.
   // allow(slow-guard): a family has only a few places.
   claim every _, family in @families { are_valid(family.places, @queues) }
-  // Only a person who asks for just that can take a filing away, or change a place in line.
+  // A filing was made from one of its family's own places, and so in a queue that has a name.
+  // allow(slow-guard): a family has only a few places.
+  claim every _, family in @families {
+    if family.filing is some(filing) { family.places.has(filing.opening.place) }
+  }
+  // Only a person who asks for just that can make a filing, take one away, or change a place in
+  // line.
+  claim every method except [record_filing] { adds_no_filing(old self, self) }
   claim every method except [withdraw_filing, remove_family] { keeps_filings(old self, self) }
   claim every method except [correct_family, remove_family] { keeps_places(old self, self) }
   // Nothing else can put one queue's name on another's cards.
@@ -66,6 +73,12 @@ pub fn is_legible(name: Str) -> Bool {
     )
 }
 
+spec fn adds_no_filing(was: Office, now: Office) -> Bool {
+  every id, family in now.families {
+    family.filing is none or (was.families.get(id) is some(had) and had.filing == family.filing)
+  }
+}
+
 spec fn keeps_filings(was: Office, now: Office) -> Bool {
   every id, family in was.families {
     family.filing is none or (now.families.get(id) is some(kept) and kept.filing == family.filing)
@@ -75,6 +88,12 @@ spec fn keeps_filings(was: Office, now: Office) -> Bool {
 spec fn keeps_places(was: Office, now: Office) -> Bool {
   every id, family in was.families {
     now.families.get(id) is some(kept) and kept.places == family.places
+  }
+}
+
+spec fn changes_only(id: FamilyId, was: Office, now: Office) -> Bool {
+  every other: FamilyId {
+    other == id or now.families.get(other) == was.families.get(other)
   }
 }
 
@@ -206,6 +225,7 @@ pub fn Office.record_filing(edit self, id: FamilyId, queue: QueueId, date: Date,
   }
 
   claim if fails { self == old self }
+  claim changes_only(id, old self, self)
 
   edit family = @families.get(id) else fail Refusal.no_such_family
   if family.filing is not none { fail Refusal.already_filed }
@@ -218,7 +238,12 @@ pub fn Office.record_filing(edit self, id: FamilyId, queue: QueueId, date: Date,
 
 // This is for a filing that was recorded by mistake.
 pub fn Office.withdraw_filing(edit self, id: FamilyId) {
-  claim every other, family in old @families { other == id or @families.get(other) == family }
+  claim succeeds == (old @families).has(id)
+  claim if (old @families).get(id) is some(family) {
+    @families.get(id) == Family { ..family, filing: none }
+  }
+
+  claim changes_only(id, old self, self)
 
   edit family = @families.get(id) else fail Refusal.no_such_family
   family.filing = none

@@ -72,3 +72,20 @@ test "a queue's name has to draw something, in any script" {
     expect office.rename_queue(spouses, name) succeeds
   }
 }
+
+test "a saved office is refused if a filing isn't in one of its family's own places" {
+  var office = small_office()
+  id = office.add_family("Okafor", [place(spouses, "2020-01-01")])
+  office.enter_table(month("2027-01"), table_of([(spouses, :current), (skilled, :current)]))
+  office.record_filing(id, spouses, day("2027-01-08"), day("2027-01-08"))
+  saved = json.encode(office)
+  expect json.try_decode<Office>(saved) == office
+
+  // These are a queue that doesn't exist, one that the family isn't in, and another date.
+  own = `"place":` + `{"queue":1,"date":"2020-01-01"}`
+  for forged in [
+    own.replace(":1,", ":9,"), own.replace(":1,", ":2,"), own.replace("2020", "2019"),
+  ] {
+    expect json.try_decode<Office>(saved.replace(own, forged)) is none
+  }
+}

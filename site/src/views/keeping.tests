@@ -104,3 +104,8 @@ test "a queue that was saved with an invisible name is given one that can be rea
   expect standing(tab, "Abara")[0] == "Eligible through Unnamed queue 1"
   expect lanes(tab) == ["Diaz", "Ekwe Cruz", "Abara Baek", "Faro"]
 }
+
+test "a board with a filing in a queue that doesn't exist isn't loaded" {
+  text = scene.saved_text(scene.office())
+  expect_refused(text.replace(`"place":{"queue":2`, `"place":{"queue":9`))
+}
