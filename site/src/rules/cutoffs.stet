@@ -35,6 +35,22 @@ pub fn Tables.cutoff(self, month: YearMonth, queue: QueueId) -> Cutoff? {
 
 pub fn Tables.has(self, month: YearMonth) -> Bool { @by_month.has(month) }
 
+// Drops a queue's cutoffs, and any table that held nothing else.
+pub fn Tables.forget(edit self, queue: QueueId) {
+  claim forgets_only(queue, old self, self)
+
+  for _, edit table in @by_month { table.retain((id, _) => id != queue) }
+  @by_month.retain((_, table) => not table.is_empty())
+}
+
+pub spec fn forgets_only(gone: QueueId, was: Tables, now: Tables) -> Bool {
+  every month: YearMonth {
+    every queue: QueueId {
+      now.cutoff(month, queue) == if queue == gone { none } else { was.cutoff(month, queue) }
+    }
+  }
+}
+
 // The months that have a table, oldest first.
 pub fn Tables.months(self) -> List<YearMonth> { @by_month.keys().sorted() }
 

@@ -3,7 +3,7 @@
 import json { Json }
 import time { Date, YearMonth }
 import unicode
-import ./cutoffs { QueueId, Table, Tables }
+import ./cutoffs { QueueId, Table, Tables, forgets_only }
 import ./eligibility
 import ./families { Family, FamilyId, Filing, Opening, Paperwork, Place }
 import ./firm { Firm }
@@ -36,6 +36,10 @@ pub type Office {
   claim every method except [record_filing] { adds_no_filing(old self, self) }
   claim every method except [withdraw_filing, remove_family] { keeps_filings(old self, self) }
   claim every method except [correct_family, remove_family] { keeps_places(old self, self) }
+  // Only enter_table can put a cutoff in. The other two can just take out one queue's.
+  claim every method except [enter_table, add_queue, remove_queue] {
+    identical(@tables, old @tables)
+  }
   // Nothing else can put one queue's name on another's cards.
   claim every method except [add_queue, rename_queue, remove_queue] {
     identical(@queues, old @queues)
@@ -107,6 +111,7 @@ pub fn Office.queue_named(self, name: Str) -> QueueId? {
   @queues.keys().first_where(queue => is_same_name(@queues[queue], name))
 }
 
+// A new queue starts with no cutoffs, even if a saved board had stray ones under its id.
 pub fn Office.add_queue(edit self, name: Str) -> QueueId {
   claim succeeds
     == (is_legible(name) and every _, other in old @queues { not is_same_name(other, name) })
@@ -118,7 +123,10 @@ pub fn Office.add_queue(edit self, name: Str) -> QueueId {
     (succeeds and id == result) or @queues.get(id) == (old @queues).get(id)
   }
 
+  claim if fails { identical(self, old self) } else { forgets_only(result, old @tables, @tables) }
+
   if not is_legible(name) or @queue_named(name) is not none { fail Refusal.bad_name }
+  @tables.forget(@next_id)
   @queues[@next_id] = name
   @next_id += 1
   @next_id - 1
@@ -142,10 +150,20 @@ pub fn Office.rename_queue(edit self, queue: QueueId, name: Str) {
 
 // The queue's cutoffs go with it, and so does any table that held nothing else.
 pub fn Office.remove_queue(edit self, queue: QueueId) {
+  claim fails == any _, family in @families {
+    any place in family.places { place.queue == queue }
+  }
+
+  claim if fails { identical(self, old self) } else { forgets_only(queue, old @tables, @tables) }
+  claim if succeeds {
+    every id: QueueId {
+      @queues.get(id) == if id == queue { none } else { (old @queues).get(id) }
+    }
+  }
+
   if @families.any((_, family) => family.is_in(queue)) { fail Refusal.queue_in_use }
   @queues.retain((id, _) => id != queue)
-  for _, edit table in @tables.by_month { table.retain((id, _) => id != queue) }
-  @tables.by_month.retain((_, table) => not table.is_empty())
+  @tables.forget(queue)
 }
 
 // Replaces a month's table. An empty one removes it.

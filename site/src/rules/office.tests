@@ -89,3 +89,12 @@ test "a saved office is refused if a filing isn't in one of its family's own pla
     expect json.try_decode<Office>(saved.replace(own, forged)) is none
   }
 }
+
+test "a new queue doesn't inherit a stray cutoff that was saved under its id" {
+  var office = small_office()
+  january = month("2027-01")
+  office.enter_table(january, table_of([(spouses, :unavailable), (3, :current)]))
+  siblings = office.add_queue("Siblings")
+  expect siblings == 3 and office.tables.cutoff(january, siblings) is none
+  expect office.tables.cutoff(january, spouses) == :unavailable
+}
