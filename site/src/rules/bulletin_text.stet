@@ -57,6 +57,9 @@ pub type Entry = blank | cutoff(Cutoff) | unreadable | too_early | too_late
 
 // A cutoff that's later than its own month is a slip, and one that would let everybody through.
 pub fn entry(typed: Str, month: time.YearMonth) -> Entry {
+  claim if result is :cutoff(cutoff) { read(typed) == cutoff }
+  claim if result is :cutoff(:before(date)) { date <= month.last_day() }
+
   if unicode.trim(typed).is_empty() { return :blank }
   match read(typed) {
     none => :unreadable

@@ -40,6 +40,7 @@ pub type Office {
   claim every method except [enter_table, add_queue, remove_queue] {
     identical(@tables, old @tables)
   }
+  claim every method except [set_firm] { identical(@firm, old @firm) }
   // Nothing else can put one queue's name on another's cards.
   claim every method except [add_queue, rename_queue, remove_queue] {
     identical(@queues, old @queues)
@@ -181,7 +182,11 @@ pub fn Office.enter_table(edit self, month: YearMonth, table: Table) {
   }
 }
 
-pub fn Office.set_firm(edit self, firm: Firm) { @firm = firm }
+pub fn Office.set_firm(edit self, firm: Firm) {
+  claim identical(self, Office { ..old self, firm })
+
+  @firm = firm
+}
 
 pub fn Office.add_family(edit self, name: Str, places: List<Place>, notes: Str = "") -> FamilyId {
   if not are_valid(places, @queues) { fail Refusal.bad_places }

@@ -4,7 +4,7 @@ import csv
 import time { YearMonth }
 import unicode
 import ./bulletin_text { Entry }
-import ./cutoffs { Cutoff, QueueId }
+import ./cutoffs { Cutoff, QueueId, Tables }
 import ./family_draft { earliest_year }
 import ./office { Office }
 
@@ -76,9 +76,36 @@ pub fn count_changes(pasted: [Pasted], office: Office) -> Int {
   )
 }
 
+spec fn changes_only_tables(was: Office, now: Office) -> Bool {
+  identical(now.families, was.families)
+    and identical(now.queues, was.queues)
+    and identical(now.firm, was.firm)
+}
+
+// A cell that was pasted holds what was pasted for it, and every other is as it was.
+spec fn is_laid_over(pasted: [Pasted], was: Tables, now: Tables) -> Bool {
+  every month: YearMonth {
+    every queue: QueueId {
+      if any new in pasted { new.month == month and new.queue == queue } {
+        any new in pasted {
+          new.month == month and new.queue == queue and now.cutoff(month, queue) == new.cutoff
+        }
+      } else {
+        now.cutoff(month, queue) == was.cutoff(month, queue)
+      }
+    }
+  }
+}
+
 // A blank cell, or a queue that wasn't pasted, leaves what's saved alone.
 pub fn enter(pasted: [Pasted], edit office: Office) {
-  for new in pasted {
+  claim changes_only_tables(old office, office)
+  claim is_laid_over(pasted, old office.tables, office.tables)
+
+  for at, new in pasted {
+    invariant changes_only_tables(old office, office)
+    invariant is_laid_over(pasted[..at], old office.tables, office.tables)
+
     var table = copy (office.tables.by_month.get(new.month) else Map())
     table[new.queue] = new.cutoff
     office.enter_table(new.month, table)

@@ -1,4 +1,4 @@
-import ./fixtures { before, month, skilled, small_office, spouses, table_of }
+import ./fixtures { before, day, month, skilled, small_office, spouses, table_of }
 
 fn read_small(text: Str) -> List<Pasted> { read(text, small_office(), month("2027-02")) }
 
@@ -32,4 +32,32 @@ test "each kind of mistake is named" {
 
 test "no text makes it panic" (text: Text) {
   _ = read_small("Month,Spouses\n{text}") catch _ { return }
+}
+
+type Cell = blank | current | unavailable | dated(u8)
+type Sheet = List<(Cell, Cell)> where 1 <= it.size <= 12
+
+fn cutoff_in(cell: Cell) -> Cutoff? {
+  match cell {
+    :blank => none
+    :current => :current
+    :unavailable => :unavailable
+    :dated(days) => :before(try day("2020-01-01").plus_days(days))
+  }
+}
+
+fn text_of(cell: Cell) -> Text { cutoff_in(cell).map(bulletin_text.write) else "" }
+
+test "every cell is read into its own month and queue" (sheet: Sheet, is_tabbed: Bool) {
+  // The columns are in the other order from the office's queues.
+  var text = "Month,Skilled,Spouses\n", expected = List<Pasted>()
+  for i, (first, second) in sheet {
+    name = "2026-{(12 - i).zero_pad(2)}"
+    text.add("{name},{text_of(first)},{text_of(second)}\n")
+    for (queue, cell) in [(skilled, first), (spouses, second)] {
+      expected.push(Pasted { month: month(name), queue, cutoff: cutoff_in(cell) else continue })
+    }
+  }
+
+  expect read_small(if is_tabbed { text.replace(",", "\t") } else { text }) == expected
 }
