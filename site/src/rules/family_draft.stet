@@ -30,6 +30,12 @@ pub fn of(family: Family) -> FamilyDraft {
 }
 
 pub fn FamilyDraft.finish(self, today: Date) -> Family {
+  // The dates that are saved are the ones that were typed, each in its own queue.
+  claim if succeeds { of(result).places == @places }
+  claim if succeeds {
+    every place in result.places { place.date <= today }
+  }
+
   name = unicode.trim(@name)
   if name.is_empty() { fail Problem.no_name }
 

@@ -36,6 +36,11 @@ pub type Office {
   claim every method except [record_filing] { adds_no_filing(old self, self) }
   claim every method except [withdraw_filing, remove_family] { keeps_filings(old self, self) }
   claim every method except [correct_family, remove_family] { keeps_places(old self, self) }
+  // A retreat sends a card back by its paperwork, which only these two may touch.
+  claim every method except [set_started, tick_paper] { keeps_paperwork(old self, self) }
+  claim every method except [add_family] {
+    every id, _ in @families { (old @families).has(id) }
+  }
   // Only enter_table can put a cutoff in. The other two can just take out one queue's.
   claim every method except [enter_table, add_queue, remove_queue] {
     identical(@tables, old @tables)
@@ -60,6 +65,11 @@ pub type Refusal =
   | papers_missing
 
 fn are_valid(places: [Place], queues: Map<QueueId, Text>) -> Bool {
+  claim result
+    == (places.size > 0 and every i, place in places {
+      queues.has(place.queue) and every j in 0..i { places[j].queue != place.queue }
+    })
+
   not places.is_empty()
     and places.all(
       place => queues.has(place.queue) and places.count(other => other.queue == place.queue) == 1
@@ -93,6 +103,12 @@ spec fn keeps_filings(was: Office, now: Office) -> Bool {
 spec fn keeps_places(was: Office, now: Office) -> Bool {
   every id, family in was.families {
     now.families.get(id) is some(kept) and kept.places == family.places
+  }
+}
+
+spec fn keeps_paperwork(was: Office, now: Office) -> Bool {
+  every id, family in was.families {
+    if now.families.get(id) is some(kept) { kept.paperwork == family.paperwork }
   }
 }
 
@@ -189,6 +205,14 @@ pub fn Office.set_firm(edit self, firm: Firm) {
 }
 
 pub fn Office.add_family(edit self, name: Str, places: List<Place>, notes: Str = "") -> FamilyId {
+  claim succeeds == are_valid(places, @queues)
+  claim if fails { identical(self, old self) }
+  claim if succeeds {
+    not (old @families).has(result)
+      and @families.get(result) == Family { name, places, notes }
+      and changes_only(result, old self, self)
+  }
+
   if not are_valid(places, @queues) { fail Refusal.bad_places }
   @families[@next_id] = Family { name, places, notes }
   @next_id += 1
@@ -203,6 +227,18 @@ pub fn Office.correct_family(edit self, id: FamilyId, name: Str, places: List<Pl
     }
   }
 
+  claim succeeds
+    == (are_valid(places, @queues)
+      and old @families.get(id) is some(family)
+      and (family.filing is none or family.places == places))
+
+  claim if fails { self == old self }
+  claim if succeeds {
+    @families.get(id) == Family { ..old @families[id], name, places, notes }
+  }
+
+  claim changes_only(id, old self, self)
+
   if not are_valid(places, @queues) { fail Refusal.bad_places }
   edit family = @families.get(id) else fail Refusal.no_such_family
   if family.filing is not none and family.places != places { fail Refusal.already_filed }
@@ -212,17 +248,23 @@ pub fn Office.correct_family(edit self, id: FamilyId, name: Str, places: List<Pl
 }
 
 pub fn Office.remove_family(edit self, id: FamilyId) {
-  claim every other, family in old @families { other == id or @families.get(other) == family }
+  claim not @families.has(id) and changes_only(id, old self, self)
 
   _ = @families.swap_remove(id) else fail Refusal.no_such_family
 }
 
 pub fn Office.set_started(edit self, id: FamilyId, is_started: Bool) {
+  claim if @families.get(id) is some(family) { family.paperwork.is_started == is_started }
+  claim changes_only(id, old self, self)
+
   edit family = @families.get(id) else fail Refusal.no_such_family
   family.paperwork.is_started = is_started
 }
 
 pub fn Office.tick_paper(edit self, id: FamilyId, paper: Str, is_gathered: Bool) {
+  claim if @families.get(id) is some(family) { family.paperwork.papers.has(paper) == is_gathered }
+  claim changes_only(id, old self, self)
+
   edit family = @families.get(id) else fail Refusal.no_such_family
   family.paperwork.tick(paper, is_gathered)
 }
