@@ -1,13 +1,13 @@
 // What the board shows for one month: a card for each family, and the lists that are made of them.
 import time { YearMonth }
-import ./cutoffs { Cutoff }
+import ./cutoffs { Cutoff, QueueId }
 import ./eligibility { Stage, has_way_through, is_through }
 import ./families { Family, FamilyId, Opening, Place }
 import ./firm { Firm }
 import ./forecast { Trend, Wait }
 import ./months
 import ./office { Office }
-import ./risk { Risk }
+import ./risk { Risk, is_loss_of, is_risk_of }
 
 // One of the queues that a family stands in.
 pub data Route { place: Place, queue_name: Text, cutoff: Cutoff?, is_open: Bool, wait: Wait }
@@ -29,12 +29,36 @@ spec fn is_true_to(card: Card, office: Office, month: YearMonth) -> Bool {
     and (card.stage == :filed) == (card.family.filing is not none)
     and (card.stage == :eligible)
       == (card.family.filing is none and has_way_through(card.family, office.tables, month))
+    and (card.stage != :preparing or card.family.paperwork.is_started)
+    and (card.stage != :waiting or not card.family.paperwork.is_started)
     and (card.stage != :eligible or card.routes.any(route => route.is_open))
     and card.routes.map(route => route.place) == card.family.places
-    and every route in card.routes {
-      route.is_open == is_through(route.place, office.tables, month)
-        and office.queues.get(route.place.queue) == route.queue_name
+    and every route in card.routes { is_true_route(route, office, month) }
+}
+
+// All that a route states as a fact, "Opens in" included, comes from its own queue's entered
+// cutoffs.
+spec fn is_true_route(route: Route, office: Office, month: YearMonth) -> Bool {
+  office.queues.get(route.place.queue) == route.queue_name
+    and route.cutoff == office.tables.cutoff(month, route.place.queue)
+    and route.is_open == is_through(route.place, office.tables, month)
+    and if month.plus_months(1) is some(next) {
+      (route.wait is :next_month) == is_through(route.place, office.tables, next)
     }
+}
+
+// "Closes after", a thin margin and "Pulled back" are shown just when they're so.
+spec fn has_true_flags(card: Card, office: Office, month: YearMonth) -> Bool {
+  if card.family.filing is not none { return card.risk is none and card.lost is none }
+  is_risk_of(card.risk, card.family, office.tables, month, office.firm.thin_margin_days)
+    and is_loss_of(card.lost, card.family, office.tables, month)
+}
+
+// An estimate is made from its own queue's history, for its own place's date.
+spec fn has_own_estimates(card: Card, office: Office, month: YearMonth) -> Bool {
+  every route in card.routes {
+    route.wait == trend_in(office, route.place.queue, month).wait_for(route.place.date)
+  }
 }
 
 // A card that's eligible now and won't be next month has to be marked as closing, once next month's
@@ -55,17 +79,41 @@ spec fn gives_warning(card: Card, office: Office, month: YearMonth) -> Bool {
 pub fn deal(office: Office, month: YearMonth) -> List<Card> {
   claim result.map(card => card.id) == office.families.keys()
   claim every card in result { is_true_to(card, office, month) }
+  claim every card in result { has_true_flags(card, office, month) }
+  claim every card in result { has_own_estimates(card, office, month) }
   claim every card in result { gives_warning(card, office, month) }
 
-  trends = Map.of(
-    office.queues.keys(),
-    queue => (queue, forecast.trend(office.tables, queue, month, office.firm.history_months)),
-  )
+  // Nobody is hurried into filing who can still file next month, or told that they can when they
+  // can't.
+  claim every card in result {
+    if has_way_through(card.family, office.tables, months.after(month)) {
+      card.risk is none or card.risk is some(:holds)
+    } else {
+      card.risk is not some(:holds)
+    }
+  }
+
+  trends = Map.of(office.queues.keys(), queue => (queue, trend_in(office, queue, month)))
   office.families.keys().map(id => card_for(office, id, month, trends))
 }
 
+spec fn knows_next(trend: Trend, office: Office, queue: QueueId, month: YearMonth) -> Bool {
+  if month.plus_months(1) is some(next) { trend.next_cutoff == office.tables.cutoff(next, queue) }
+}
+
+fn trend_in(office: Office, queue: QueueId, month: YearMonth) -> Trend {
+  claim knows_next(result, office, queue, month)
+
+  forecast.trend(office.tables, queue, month, office.firm.history_months)
+}
+
 fn card_for(office: Office, id: FamilyId, month: YearMonth, trends: Map<Int, Trend>) -> Card {
+  proved require every queue, trend in trends {
+    trend == trend_in(office, queue, month) and knows_next(trend, office, queue, month)
+  }
+
   claim result.id == id and is_true_to(result, office, month)
+  claim has_true_flags(result, office, month) and has_own_estimates(result, office, month)
   claim gives_warning(result, office, month)
 
   (family, tables) = (office.families[id], office.tables)
@@ -85,8 +133,9 @@ fn card_for(office: Office, id: FamilyId, month: YearMonth, trends: Map<Int, Tre
 }
 
 fn route_for(office: Office, place: Place, month: YearMonth, trend: Trend) -> Route {
-  claim result.place == place and office.queues.get(place.queue) == result.queue_name
-  claim result.is_open == is_through(place, office.tables, month)
+  proved require knows_next(trend, office, place.queue, month)
+  claim result.place == place and is_true_route(result, office, month)
+  claim result.wait == trend.wait_for(place.date)
 
   Route {
     place,

@@ -2,7 +2,7 @@
 import time { YearMonth }
 import ./cutoffs { Tables }
 import ./eligibility { has_way_through, is_through }
-import ./families { Family, Opening }
+import ./families { Family, Opening, Place }
 import ./months
 
 // What next month holds for a family that has an opening now.
@@ -16,6 +16,56 @@ pub type Risk =
 pub fn margin(opening: Opening) -> Int? {
   :before(limit) = opening.cutoff else return none
   time.days_between(opening.place.date, limit)
+}
+
+// A place that's through this month, in a queue whose cutoff for next month isn't entered.
+spec fn is_undecided(place: Place, tables: Tables, month: YearMonth) -> Bool {
+  is_through(place, tables, month) and tables.cutoff(months.after(month), place.queue) is none
+}
+
+// The cutoff is a date, and a retreat of this many days would reach the place's own.
+spec fn is_within(days: Int, place: Place, tables: Tables, month: YearMonth) -> Bool {
+  tables.cutoff(month, place.queue) is some(:before(limit))
+    and limit.day_number() - days <= place.date.day_number()
+}
+
+// Says just when each warning is given, so that none is missed and none is false.
+pub spec fn is_risk_of(
+  given: Risk?,
+  family: Family,
+  tables: Tables,
+  month: YearMonth,
+  thin_days: Int,
+) -> Bool {
+  is_open = has_way_through(family, tables, month)
+  stays_open = has_way_through(family, tables, months.after(month))
+  is_decided = every place in family.places { not is_undecided(place, tables, month) }
+  is_thin = every place in family.places {
+    if is_undecided(place, tables, month) { is_within(thin_days, place, tables, month) }
+  }
+
+  match given {
+    none => not is_open
+    some(:holds) => is_open and stays_open
+    some(:closing) => is_open and not stays_open and is_decided
+    some(:unconfirmed) => is_open and not stays_open and not is_decided and not is_thin
+    some(:thin(days)) => is_open
+      and not stays_open
+      and not is_decided
+      and is_thin
+      and is_least_retreat(days, family, tables, month)
+  }
+}
+
+// A retreat of this many days would shut every undecided place, and one of a day less wouldn't.
+spec fn is_least_retreat(days: Int, family: Family, tables: Tables, month: YearMonth) -> Bool {
+  shuts_all = every place in family.places {
+    if is_undecided(place, tables, month) { is_within(days, place, tables, month) }
+  }
+
+  shuts_all and any place in family.places {
+    is_undecided(place, tables, month) and not is_within(days - 1, place, tables, month)
+  }
 }
 
 // It's none for a family that has no opening this month.
@@ -32,24 +82,60 @@ pub fn risk(family: Family, tables: Tables, month: YearMonth, thin_days: Int) ->
       if is_through(place, tables, month) { tables.cutoff(next_month, place.queue) is not none }
     })
 
+  claim is_risk_of(result, family, tables, month, thin_days)
+
   next = months.after(month)
   openings = eligibility.openings(family, tables, month)
   if openings.is_empty() { return none }
   if not eligibility.openings(family, tables, next).is_empty() { return :holds }
 
   undecided = openings.filter(opening => tables.cutoff(next, opening.place.queue) is none)
+  prove every opening in undecided {
+    family.places.has(opening.place)
+      and is_undecided(opening.place, tables, month)
+      and tables.cutoff(month, opening.place.queue) == opening.cutoff
+  }
+
+  prove every place in family.places {
+    if is_undecided(place, tables, month) {
+      any opening in undecided { opening.place == place }
+    }
+  }
+
   if undecided.is_empty() { return :closing }
   if undecided.any(opening => margin(opening) is none) { return :unconfirmed }
   widest = undecided.filter_map(margin).max() else panic("each of them has a margin")
+  prove every opening in undecided { margin(opening) is some(days) and days <= widest }
+  prove any opening in undecided { margin(opening) == widest }
+  prove is_least_retreat(widest, family, tables, month)
   if widest <= thin_days { :thin(widest) } else { :unconfirmed }
+}
+
+// A place that was through last month, and that a cutoff entered for this month shuts.
+spec fn is_cut_off(place: Place, tables: Tables, month: YearMonth) -> Bool {
+  is_through(place, tables, months.before(month))
+    and tables.cutoff(month, place.queue) is not none
+    and not is_through(place, tables, month)
+}
+
+// Says just when a family counts as pulled back, and from which place.
+pub spec fn is_loss_of(given: Opening?, family: Family, tables: Tables, month: YearMonth) -> Bool {
+  is_open = has_way_through(family, tables, month)
+  if given is some(lost) {
+    not is_open and family.places.has(lost.place) and is_cut_off(lost.place, tables, month)
+  } else {
+    is_open or every place in family.places { not is_cut_off(place, tables, month) }
+  }
 }
 
 // The opening that this month's table took away, for a family that's left with none. A cutoff that
 // simply hasn't been entered isn't a retreat.
 pub fn lost_opening(family: Family, tables: Tables, month: YearMonth) -> Opening? {
+  claim is_loss_of(result, family, tables, month)
+
+  // The queue that a card blames really did retreat.
   claim if result is some(lost) {
-    is_through(lost.place, tables, months.before(month))
-      and not has_way_through(family, tables, month)
+    tables.movement_into(month, lost.place.queue) is some(:retreated(_))
   }
 
   if not eligibility.openings(family, tables, month).is_empty() { return none }
