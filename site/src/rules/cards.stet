@@ -173,6 +173,12 @@ fn Route.rank(self) -> (Bool, (Int, Int, Int)) { (not @is_open, @wait.rank()) }
 
 // The route that's open, or else the one that could open first.
 pub fn Card.best_route(self) -> Route {
+  claim @routes.has(result)
+  claim result.is_open == @routes.any(route => route.is_open)
+  claim if not result.is_open {
+    (result.wait is :next_month) == @routes.any(route => route.wait is :next_month)
+  }
+
   @routes.min_by(route => route.rank()) else panic("every family has a place")
 }
 
@@ -207,7 +213,23 @@ pub fn at_risk(cards: [Card]) -> List<Card> {
     if card.risk is some(:closing) { result.has(card) }
   }
 
+  claim is_permutation(result, cards.filter(card => card.risk is some(:closing | :thin(_))))
+
   by_urgency(cards.filter(card => card.risk is some(:closing | :thin(_))))
+}
+
+// A turn has come, is known to be near, or is estimated within the firm's lead time.
+spec fn calls_for_paperwork(route: Route, firm: Firm) -> Bool {
+  if route.is_open or route.wait is :next_month | :on_return { return true }
+  :within(range) = route.wait else return false
+  planned = if firm.planning is :likely { range.likely } else { some(range.soonest) }
+  planned is some(count) and count <= firm.lead_months
+}
+
+spec fn should_start(card: Card, firm: Firm) -> Bool {
+  card.family.filing is none
+    and not card.family.paperwork.is_started
+    and any route in card.routes { calls_for_paperwork(route, firm) }
 }
 
 fn Route.is_due(self, firm: Firm) -> Bool {
@@ -224,12 +246,16 @@ fn Route.is_due(self, firm: Firm) -> Bool {
 
 // The route that calls for this family's paperwork to begin, if it hasn't yet.
 pub fn Card.reason_to_start(self, firm: Firm) -> Route? {
+  claim (result is not none) == should_start(self, firm)
+  claim if result is some(route) { @routes.has(route) and calls_for_paperwork(route, firm) }
+
   if @family.filing is not none or @family.paperwork.is_started { return none }
   @routes.filter(route => route.is_due(firm)).min_by(route => route.rank())
 }
 
 // The families whose paperwork should start now.
 pub fn to_start(cards: [Card], firm: Firm) -> List<Card> {
+  claim is_permutation(result, cards.filter(card => should_start(card, firm)))
   claim every card in result {
     card.family.filing is none and not card.family.paperwork.is_started
   }
