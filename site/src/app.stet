@@ -6,6 +6,13 @@ import widgets/toasts
 import widgets/tooltips
 import ./calendar
 import ./desk
+import ./rules/office { Office }
+import ./rules/pasted_history
+import ./rules/sample
+import ./views/family_form
+import ./views/filing_form
+import ./views/paste_form
+import ./views/table_form
 import ./views/agenda { Agenda }
 import ./views/departures { Departures }
 import ./screen
@@ -20,6 +27,21 @@ import ./views/masthead { Masthead }
 import ./views/queue_story { QueueStory }
 import ./views/queues { Queues }
 import ./views/waits { Waits }
+
+// These cover every handler on the page, including any that's added later. The office's own claims
+// say what its methods do, and these say who may call them.
+
+// A cutoff gets in only from the two forms where it's typed, and a filing only from its own.
+claim never uses Office.enter_table except [table_form.save, pasted_history.enter, sample.office]
+claim never uses pasted_history.enter except [paste_form.save]
+claim never uses Office.record_filing except [filing_form.record, sample.office]
+claim never uses Office.correct_family except [family_form.save]
+
+// No filing goes, and no board is replaced, without a yes.
+claim before Office.withdraw_filing { dialog.confirm returned true }
+claim before Office.remove_family { dialog.confirm returned true }
+claim before desk.replace_all { dialog.confirm returned true }
+claim never uses Office.new except [desk.start_empty, sample.office]
 
 // The built site works from any folder.
 const config = site.Config { base: "./" }

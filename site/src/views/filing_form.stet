@@ -30,11 +30,7 @@ pub view FilingForm(id: FamilyId, family: Family) {
 
   fn save() {
     (some(day), some(opening)) = (@date, @chosen) else return
-    (family_id, queue, today) = (id, opening.place.queue, calendar.today)
-    deed = "Recorded the filing for {family.name}"
-    if deeds.attempt(deed, office => office.record_filing(family_id, queue, day, today)) {
-      screen.close_form()
-    }
+    if record(id, family.name, opening.place.queue, day) { screen.close_form() }
   }
 
   <dialog.AlertDialog aria-label="Record a filing" on.close={screen.close_form()}>
@@ -69,6 +65,14 @@ pub view FilingForm(id: FamilyId, family: Family) {
       </footer>
     </form>
   </dialog.AlertDialog>
+}
+
+fn record(id: FamilyId, name: Str, queue: QueueId, date: Date) -> Bool {
+  today = calendar.today
+  deeds.attempt(
+    "Recorded the filing for {name}",
+    office => office.record_filing(id, queue, date, today),
+  )
 }
 
 // The office refuses all of these too. Saying so early saves a wasted press.
