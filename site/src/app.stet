@@ -38,8 +38,14 @@ claim never uses Office.record_filing except [filing_form.record, sample.office]
 claim never uses Office.correct_family except [family_form.save]
 
 // No filing goes, and no board is replaced, without a yes.
-claim before Office.withdraw_filing { dialog.confirm returned true }
-claim before Office.remove_family { dialog.confirm returned true }
+claim before Office.withdraw_filing(_, id) {
+  dialog.confirm returned true and Office.check_unchanged(_, id) returned _
+}
+
+claim before Office.remove_family(_, id) {
+  dialog.confirm returned true and Office.check_unchanged(_, id) returned _
+}
+
 claim before desk.replace_all { dialog.confirm returned true }
 claim never uses Office.new except [desk.start_empty, sample.office]
 

@@ -63,6 +63,7 @@ pub type Refusal =
   | in_the_future
   | not_open
   | papers_missing
+  | changed_meanwhile
 
 fn are_valid(places: [Place], queues: Map<QueueId, Text>) -> Bool {
   claim result
@@ -122,6 +123,15 @@ pub fn Office.new() -> Office { Office {} }
 
 pub fn Office.queue_name(self, queue: QueueId) -> Text {
   @queues.get(queue) else panic("a family's queues can't be removed")
+}
+
+// A yes is about the family as it was when the question was asked. Another tab may since have
+// recorded a filing for it, or restored a board in which its id is somebody else's.
+pub fn Office.check_unchanged(self, id: FamilyId, seen: Family) {
+  claim succeeds == (@families.get(id) == seen)
+
+  family = @families.get(id) else fail Refusal.no_such_family
+  if family != seen { fail Refusal.changed_meanwhile }
 }
 
 pub fn Office.queue_named(self, name: Str) -> QueueId? {

@@ -57,7 +57,7 @@ view Buttons(card: Card) {
 action withdraw(card: Card) {
   skip if running
 
-  (id, name) = (card.id, card.family.name)
+  (id, name, seen) = (card.id, card.family.name, card.family)
   detail = "Do this only if it was recorded by mistake. A retreating cutoff is no reason to."
   if await dialog.confirm(
     "Withdraw the filing for {name}?",
@@ -65,14 +65,17 @@ action withdraw(card: Card) {
     accept: "Withdraw",
     is_destructive: true,
   ) {
-    deeds.attempt("Withdrew the filing for {name}", office => office.withdraw_filing(id))
+    deeds.attempt("Withdrew the filing for {name}", office => {
+      office.check_unchanged(id, seen)
+      office.withdraw_filing(id)
+    })
   }
 }
 
 action remove(card: Card) {
   skip if running
 
-  (id, name) = (card.id, card.family.name)
+  (id, name, seen) = (card.id, card.family.name, card.family)
   detail = "Their places in line, paperwork and any filing go too."
   if await dialog.confirm(
     "Remove {name}?",
@@ -81,7 +84,10 @@ action remove(card: Card) {
     is_destructive: true,
   ) {
     screen.close_family()
-    deeds.attempt("Removed {name}", office => office.remove_family(id))
+    deeds.attempt("Removed {name}", office => {
+      office.check_unchanged(id, seen)
+      office.remove_family(id)
+    })
   }
 }
 

@@ -66,3 +66,32 @@ test "a family can be removed while another tab is filing for it" {
   expect lanes(tab)[2] == "Abara"
   expect other.is_visible("That family is no longer on the board.")
 }
+
+test "a yes can't take a filing that another tab recorded while the question was open" {
+  (button, yes) = each(("Withdraw filing", "Withdraw"), ("Remove", "Remove family"))
+  tab = scene.open()
+  other = open_tab("/")
+  tab.click("Open Faro")
+  tab.click(button)
+
+  for step in ["Open Faro", "Withdraw filing", "Withdraw", "Record filing"] { other.click(step) }
+  other.type("Filed on", "2027-02-11")
+  other.click("Mark as filed")
+  other.click("Close")
+
+  tab.click(yes)
+  expect lanes(other)[3] == "Faro"
+  expect standing(other, "Faro") == ["Filed Feb 11, 2027 in Skilled"]
+  expect tab.has_text(css(".toasts"), "so nothing was done")
+}
+
+test "a yes about one family doesn't fall on another, after a backup has been restored elsewhere" {
+  (button, yes) = each(("Withdraw filing", "Withdraw"), ("Remove", "Remove family"))
+  tab = scene.open()
+  tab.click("Open Faro")
+  tab.click(button)
+  tab.store(:unsent, "office", scene.saved_text(scene.office()).replace("Faro", "Gill"))
+  tab.click(yes)
+  tab.reload()
+  expect lanes(tab)[3] == "Gill"
+}

@@ -4,6 +4,7 @@ import unicode
 import widgets/dialog
 import ../desk
 import ../rules/cutoffs { QueueId }
+import ../rules/office { Refusal }
 import ./deeds
 import ./words
 
@@ -59,6 +60,9 @@ action remove(queue: QueueId, name: Text, families: Int) {
         accept: "Remove queue",
         is_destructive: true,
       ) {
-    deeds.attempt("Removed the queue {name}", office => office.remove_queue(queue))
+    deeds.attempt("Removed the queue {name}", office => {
+      if (office.queues.get(queue) else name) != name { fail Refusal.changed_meanwhile }
+      office.remove_queue(queue)
+    })
   }
 }

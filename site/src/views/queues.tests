@@ -30,3 +30,14 @@ test "only a queue that nobody stands in can be removed" {
   tab.click("Remove queue")
   expect tab.count(css("#queues small")) == 2
 }
+
+test "a yes about one queue doesn't fall on another, after a backup has been restored elsewhere" {
+  var office = scene.office()
+  _ = office.add_queue("Siblings")
+  tab = scene.open_with(office)
+  tab.click("Rules")
+  tab.click("Remove Siblings")
+  tab.store(:unsent, "office", scene.saved_text(office).replace("Siblings", "Parents"))
+  tab.click("Remove queue")
+  expect tab.is_visible("Remove Parents")
+}

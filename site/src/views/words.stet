@@ -92,6 +92,7 @@ pub table refusal(refusal: Refusal) -> Str {
   :in_the_future  => "A filing can't be dated in the future."
   :not_open       => "The cutoff entered for that month doesn't let this family through."
   :papers_missing => "Your firm's rules call for every paper before a filing."
+  :changed_meanwhile => "Another tab changed this while you were deciding, so nothing was done."
 }
 
 pub fn mistake(entry: Entry) -> Text? {
