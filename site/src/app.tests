@@ -1,103 +1,130 @@
 // Tests of the whole page. The first compares what it shows with a plain model that shares no code
 // with the rules, so it covers the views and the browser's build of the rules, as no proof does.
-import random
-import test_tabs { css, open_tab }
+import test_tabs { BrowserTab, css, open_tab }
+import time { Date }
+import ./model { Cell, World, april }
+import ./rules/bulletin_text
 import ./rules/cutoffs { Cutoff }
+import ./rules/months
 import ./rules/families { Place }
+import ./rules/firm { Firm }
 import ./rules/fixtures { day, month, small_office }
 import ./rules/office { Office }
 import ./scene
 
 with test_tabs
 
-// Dates are the first five days of one month, so that ties with a cutoff are common. In a table, 0
-// is a blank, 1 is U and 6 is C, which makes "a date is let through" the same as "it's less".
-data Levels { spouses: Int, skilled: Int }
-data Person { spouses: Int, skilled: Int?, is_started: Bool, filed_in_january: Bool }
+// Opening a page is slow, so each story has many families and there are few stories.
+const story_count = 30
 
-// Opening a page is slow, so each run draws many families and there are few runs.
-fn draw(seed: u64) -> (List<Levels>, List<Person>) {
-  var rng = random.new(seed)
-  levels = List.filled_by(3, _ => Levels { spouses: rng.below(7), skilled: rng.below(7) })
-  people = List.filled_by(12, _ => Person {
-    spouses: 1 + rng.below(5),
-    skilled: if rng.below(3) > 0 { 1 + rng.below(5) } else { none },
-    is_started: rng.below(2) == 0,
-    filed_in_january: rng.below(5) == 0,
+fn date_of(days: Int) -> Date {
+  day("2020-01-01").plus_days(days) else panic("it's in range")
+}
+
+fn text_of(cell: Cell) -> Text {
+  match cell {
+    :blank => ""
+    :unavailable => "U"
+    :current => "C"
+    :dated(days) => "{date_of(days)}"
+  }
+}
+
+fn office_of(world: World) -> Office {
+  var office = small_office()
+  for at, row in world.cells {
+    var table = Map<Int, Cutoff>()
+    for queue, cell in row {
+      table[queue + 1] = bulletin_text.read(text_of(cell)) else continue
+    }
+
+    office.enter_table(months.after(month("2026-07"), at), table)
+  }
+
+  for person in world.people {
+    places = person.spots.map(spot => Place { queue: spot.queue + 1, date: date_of(spot.day) })
+    id = office.add_family(person.name, places)
+    office.set_started(id, person.is_started)
+    filed = day("2026-07-15")
+    if person.has_filed { office.record_filing(id, places[0].queue, filed, filed) }
+  }
+
+  office.set_firm(Firm {
+    lead_months: world.policy.lead,
+    thin_margin_days: world.policy.margin,
+    history_months: world.policy.history,
+    planning: if world.policy.plans_by_typical { :likely } else { :soonest },
   })
 
-  (levels, people)
+  office
 }
 
-fn enter(edit office: Office, name: Str, levels: Levels) {
-  var table = Map<Int, Cutoff>()
-  for i, level in [levels.spouses, levels.skilled] {
-    match level {
-      0 => {}
-      1 => table[i + 1] = :unavailable
-      6 => table[i + 1] = :current
-      else => table[i + 1] = :before(day("2020-01-0{level}"))
-    }
+// Each name on one of the two to-do lists, with what's said of it.
+fn listed(tab: BrowserTab, id: Str) -> List<(Text, Text)> {
+  (names, notes) = (tab.texts(css("#{id} b")), tab.texts(css("#{id} small")))
+  List.filled_by(names.size, i => (names[i], notes[i])).sorted()
+}
+
+fn expect_to_show(tab: BrowserTab, world: World) {
+  people = world.people
+  for lane in ["waiting", "preparing", "eligible", "filed"] {
+    expect tab.texts(css("[data-lane={lane}] h3")).sorted()
+      == people.filter(person => world.lane(person) == lane).map(person => person.name).sorted()
   }
 
-  office.enter_table(month(name), table)
-}
-
-fn add(edit office: Office, name: Str, person: Person) {
-  var places: List<Place> = [fixtures.place(1, "2020-01-0{person.spouses}")]
-  if person.skilled is some(date) { places.push(fixtures.place(2, "2020-01-0{date}")) }
-  id = office.add_family(name, places)
-  office.set_started(id, person.is_started)
-  if person.filed_in_january {
-    office.record_filing(id, 1, day("2027-01-15"), day("2027-01-15"))
-  }
-}
-
-fn open_to(person: Person, levels: Levels) -> List<Text> {
-  var names = List<Text>()
-  if person.spouses < levels.spouses { names.push("Spouses") }
-  if person.skilled is some(date) and date < levels.skilled { names.push("Skilled") }
-  names
-}
-
-fn lane_of(person: Person, march: Levels) -> Str {
-  if person.filed_in_january { return "filed" }
-  if not open_to(person, march).is_empty() { return "eligible" }
-  if person.is_started { "preparing" } else { "waiting" }
-}
-
-fn is_closing(person: Person, march: Levels, april: Levels) -> Bool {
-  lane_of(person, march) == "eligible"
-    and open_to(person, april).is_empty()
-    and open_to(person, march)
-      .all(name => (if name == "Spouses" { april.spouses } else { april.skilled }) != 0)
-}
-
-test "the board agrees with a plain model" {
-  set_time_limit(5m)
-  ([february, march, april], people) = draw(u64(each(0..30))) else panic("three months are drawn")
-  var office = small_office()
-  enter(edit office, "2027-01", Levels { spouses: 6, skilled: 6 })
-  for i, person in people { add(edit office, "Family {i}", person) }
-  enter(edit office, "2027-02", february)
-  enter(edit office, "2027-03", march)
-  enter(edit office, "2027-04", april)
-
-  tab = scene.open_with(office)
-  for i, person in people {
-    lane = lane_of(person, march)
-    expect tab.count(css("[data-lane={lane}] h3", text: "Family {i}")) == 1
-    lines = tab.texts(css(".family:has([aria-label='Open Family {i}']) :is(.standing, .flag)"))
-    if lane == "eligible" {
-      expect lines[0] == "Eligible through {open_to(person, march).join(" and ")}"
-    }
-
-    expect lines.has("Closes after Mar 31") == is_closing(person, march, april)
+  for person in people {
+    card = ".family:has([aria-label='Open {person.name}'])"
+    expect tab.texts(css("{card} :is(.standing, .flag)")) == world.lines(person)
   }
 
   expect tab.count(css(".family")) == people.size
   expect tab.count(css("#at-risk .badge"))
-    == people.count(person => is_closing(person, march, april))
+    == people.count(person => world.lines(person).has("Closes after Mar 31"))
+  expect listed(tab, "at-risk")
+    == people.filter_map(person => some((person.name, try world.warning(person)))).sorted()
+  expect listed(tab, "to-start")
+    == people.filter_map(person => some((person.name, try world.reason_to_start(person)))).sorted()
+}
+
+test "the board agrees with a plain model" {
+  set_time_limit(5m)
+  story = model.draw(u64(each(0..story_count)))
+  var world = copy story.start
+  expect_to_show(scene.open_with(office_of(world)), world)
+
+  world.cells[april] = story.april
+  expect_to_show(scene.open_with(office_of(world)), world)
+}
+
+test "between them, the stories have every kind of line on a card" {
+  var lines = List<Text>()
+  for seed in 0..story_count {
+    story = model.draw(u64(seed))
+    var world = copy story.start
+    for row in [world.cells[april], story.april] {
+      world.cells[april] = row
+      lines.extend(world.people.flat_map(person => world.lines(person)))
+    }
+  }
+
+  for words in [
+    "Filed",
+    "Spouses and Skilled",
+    "Still eligible",
+    "Closes after",
+    "Only 1 day",
+    "Not yet confirmed",
+    "Pulled back",
+    "Opens in",
+    "cleared the last",
+    "about",
+    "–",
+    "or more",
+    "isn't gaining",
+    "too little",
+  ] {
+    expect lines.count(line => line.contains(words)) >= 3
+  }
 }
 
 test "every tab and form fits a phone" {

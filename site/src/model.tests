@@ -1,0 +1,199 @@
+// A plain model of what the board should say in March 2027, written from README.md. It must import
+// nothing from rules/ or views/, or a slip there would be made here too.
+import random
+
+// Months are counted from July 2026, and days from January 1, 2020.
+pub const february = 7
+pub const march = 8
+pub const april = 9
+pub const queue_names: List<Text> = ["Spouses", "Skilled"]
+
+pub type Cell = blank | unavailable | current | dated(Int)
+pub data Spot { queue: Int, day: Int }
+pub data Person { name: Text, spots: List<Spot>, is_started: Bool, has_filed: Bool }
+pub data Policy { lead: Int, margin: Int, history: Int, plans_by_typical: Bool }
+
+// `cells` has a row for each month, with a cell for each queue.
+pub data World { cells: List<List<Cell>>, people: List<Person>, policy: Policy }
+
+// The world that the page opens on, and then what's typed for April and over March.
+pub data Story { start: World, april: List<Cell>, new_march: List<Cell> }
+
+// Cutoffs and margins come in tens, and dates within a day of those, so that ties are common.
+pub fn draw(seed: u64) -> Story {
+  var rng = random.new(seed), levels: List<Int> = [200, 200]
+
+  // Every queue was current in July, which is when those who have filed did so.
+  var cells: List<List<Cell>> = [[:current, :current]]
+  for _ in 1..=march {
+    for edit level in levels { level += 10 * (rng.below(6) - 2) }
+    cells.push(levels.map(level => draw_cell(edit rng, level)))
+  }
+
+  cells.push([:blank, :blank])
+  people = List.filled_by(12, i => draw_person(edit rng, "Family {i}", levels))
+  policy = Policy {
+    lead: 1 + rng.below(6),
+    margin: 10 * rng.below(4),
+    history: if rng.below(2) == 0 { 6 } else { 24 },
+    plans_by_typical: rng.below(2) == 0,
+  }
+
+  Story {
+    start: World { cells, people, policy },
+    april: levels.map(level => draw_cell(edit rng, level + 10 * (rng.below(5) - 2))),
+    new_march: levels.map(level => draw_cell(edit rng, level + 10 * (rng.below(5) - 3))),
+  }
+}
+
+fn draw_cell(edit rng: random.Rng, level: Int) -> Cell {
+  match rng.below(9) {
+    0 => :blank
+    1 => :unavailable
+    2 => :current
+    else => :dated(level)
+  }
+}
+
+fn draw_person(edit rng: random.Rng, name: Str, levels: [Int]) -> Person {
+  first = rng.below(2)
+  queues: List<Int> = if rng.below(3) == 0 { [first] } else { [first, 1 - first] }
+  spots = queues.map(
+    queue => Spot { queue, day: levels[queue] + 10 * (rng.below(9) - 3) + rng.below(3) - 1 }
+  )
+  Person { name, spots, is_started: rng.below(2) == 0, has_filed: rng.below(6) == 0 }
+}
+
+fn lets_through(cell: Cell, day: Int) -> Bool {
+  cell is :current or (cell is :dated(limit) and day < limit)
+}
+
+fn World.open_spots(self, person: Person, month: Int) -> List<Spot> {
+  person.spots.filter(spot => lets_through(@cells[month][spot.queue], spot.day))
+}
+
+pub fn World.is_eligible(self, person: Person, month: Int) -> Bool {
+  not person.has_filed and not @open_spots(person, month).is_empty()
+}
+
+pub fn World.lane(self, person: Person) -> Str {
+  if person.has_filed { return "filed" }
+  if @is_eligible(person, march) { return "eligible" }
+  if person.is_started { "preparing" } else { "waiting" }
+}
+
+// The lines on a card that say why it's in its column, and what's about to change.
+pub fn World.lines(self, person: Person) -> List<Text> {
+  if person.has_filed { return ["Filed Jul 15, 2026 in {queue_names[person.spots[0].queue]}"] }
+  if @is_eligible(person, march) {
+    return ["Eligible through {@open_names(person)}", @flag(person)]
+  }
+
+  nearest = person.spots.map(spot => @outlook(spot)).min_by(outlook => outlook.order)
+  var lines: List<Text> = [nearest?.text else panic("everyone has a spot")]
+  was_open = @open_spots(person, february)
+  if was_open.first_where(spot => @cells[march][spot.queue] is not :blank) is some(spot) {
+    lines.push("Pulled back: {queue_names[spot.queue]} retreated")
+  }
+
+  lines
+}
+
+fn World.open_names(self, person: Person) -> Text {
+  @open_spots(person, march).map(spot => queue_names[spot.queue]).join(" and ")
+}
+
+fn World.flag(self, person: Person) -> Text {
+  if @is_eligible(person, april) { return "Still eligible in April" }
+  match @fatal_retreat(person) {
+    some(0) => "Closes after Mar 31"
+    some(days) => "Only {days.with_noun("day", "days")} clear"
+    none => "Not yet confirmed for April"
+  }
+}
+
+// Tries each retreat up to the firm's margin, in the queues that April doesn't have yet.
+fn World.fatal_retreat(self, person: Person) -> Int? {
+  if not @is_eligible(person, march) or @is_eligible(person, april) { return none }
+  undecided = person.spots.filter(spot => @cells[april][spot.queue] is :blank)
+  for days in 0..=@policy.margin {
+    if not undecided.any(spot => lets_through(@cells[march][spot.queue], spot.day + days)) {
+      return days
+    }
+  }
+
+  none
+}
+
+// What the list of those about to lose their opening says of this person.
+pub fn World.warning(self, person: Person) -> Text? {
+  days = try @fatal_retreat(person)
+  if days == 0 { return "{@open_names(person)} will be closed to them in April." }
+  "A retreat of {days.with_noun("day", "days")} would close {@open_names(person)}."
+}
+
+// What the list of paperwork to start says of this person.
+pub fn World.reason_to_start(self, person: Person) -> Text? {
+  if person.has_filed or person.is_started { return none }
+  open = @open_spots(person, march)
+  due = if open.is_empty() { person.spots.filter(spot => @outlook(spot).is_due) } else { open }
+  spot = try due.min_by(each_spot => @outlook(each_spot).order)
+  "{queue_names[spot.queue]} · {if open.is_empty() { @outlook(spot).text } else { "Already open" }}"
+}
+
+// Of a person's outlooks, the one with the lowest `order` is shown.
+data Outlook { order: (Int, Int, Int), text: Text, is_due: Bool = false }
+
+fn World.outlook(self, spot: Spot) -> Outlook {
+  if lets_through(@cells[april][spot.queue], spot.day) {
+    return Outlook { order: (0, 0, 0), text: "Opens in April", is_due: true }
+  }
+
+  var offered = Cell.blank, dated = List<(Int, Int)>()
+  for month in max(0, march - @policy.history)..=april {
+    cell = @cells[month][spot.queue]
+    if cell is :current | :dated(_) { offered = cell }
+    if cell is :dated(day) { dated.push((month, day)) }
+  }
+
+  if lets_through(offered, spot.day) {
+    text = "No cutoff to go by, but cleared the last one"
+    return Outlook { order: (1, 0, 0), text, is_due: true }
+  }
+
+  @estimate(spot, dated)
+}
+
+fn World.estimate(self, spot: Spot, dated: [(Int, Int)]) -> Outlook {
+  paces = dated.flat_map(
+    from => dated.filter(to => to.0 - from.0 >= 3).map(to => (to.1 - from.1) * 12 / (to.0 - from.0))
+  ).sorted()
+  if paces.size < 3 { return Outlook { order: (4, 0, 0), text: "No estimate: too little history" } }
+
+  middle = paces[paces.size / 4..paces.size - paces.size / 4]
+  newest = dated[dated.size - 1]
+  soonest = @months_until(spot, newest, middle[middle.size - 1])
+    else return Outlook { order: (3, 0, 0), text: "No estimate: the queue isn't gaining" }
+  typical = @months_until(spot, newest, paces[paces.size / 2]) else 1_000_000
+  Outlook {
+    order: (2, soonest, typical),
+    text: "Estimate: {range_text(soonest, @months_until(spot, newest, middle[0]))}",
+    is_due: (if @policy.plans_by_typical { typical } else { soonest }) <= @policy.lead,
+  }
+}
+
+// Walks on from the first month that isn't entered, until the cutoff has gone a day past the date.
+fn World.months_until(self, spot: Spot, newest: (Int, Int), days_a_year: Int) -> Int? {
+  if days_a_year <= 0 { return none }
+  var month = if @cells[april][spot.queue] is :blank { april } else { april + 1 }
+  while newest.1 + days_a_year * (month - newest.0) / 12 <= spot.day { month += 1 }
+  month - march
+}
+
+fn range_text(soonest: Int, latest: Int?) -> Text {
+  (size, unit) = if soonest > 36 { (12, "year") } else { (1, "month") }
+  low = soonest / size
+  counted = low.with_noun(unit, "{unit}s")
+  high = ((latest else return "{counted} or more") + size - 1) / size
+  if high == low { "about {counted}" } else { "{low}–{high} {unit}s" }
+}
