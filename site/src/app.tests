@@ -1,8 +1,9 @@
 // Tests of the whole page. The first compares what it shows with a plain model that shares no code
 // with the rules, so it covers the views and the browser's build of the rules, as no proof does.
+import json { Json }
 import test_tabs { BrowserTab, css, open_tab }
 import time { Date }
-import ./model { Cell, World, april }
+import ./model { Cell, World, april, march, queue_names }
 import ./rules/bulletin_text
 import ./rules/cutoffs { Cutoff }
 import ./rules/months
@@ -16,6 +17,9 @@ with test_tabs
 
 // Opening a page is slow, so each story has many families and there are few stories.
 const story_count = 30
+
+data Stored { office: Office }
+Stored is Json
 
 fn date_of(days: Int) -> Date {
   day("2020-01-01").plus_days(days) else panic("it's in range")
@@ -86,14 +90,52 @@ fn expect_to_show(tab: BrowserTab, world: World) {
     == people.filter_map(person => some((person.name, try world.reason_to_start(person)))).sorted()
 }
 
-test "the board agrees with a plain model" {
-  set_time_limit(5m)
-  story = model.draw(u64(each(0..story_count)))
-  var world = copy story.start
-  expect_to_show(scene.open_with(office_of(world)), world)
+// Types a month's table into its form, checks the preview, and saves it.
+fn type_table(tab: BrowserTab, button: Str, edit world: World, at: Int, row: List<Cell>) {
+  tab.click(button)
+  for queue, cell in row { tab.type(queue_names[queue], text_of(cell)) }
+  expect tab.texts(css(".preview :is(.danger, .success)")) == world.preview(at, row)
 
-  world.cells[april] = story.april
-  expect_to_show(scene.open_with(office_of(world)), world)
+  is_news = (row + world.cells[at]).any(cell => cell is not :blank)
+  tab.click(if is_news { "Save cutoffs" } else { "Cancel" })
+  world.cells[at] = row
+}
+
+// In a paste, a blank leaves the saved cutoff alone.
+fn paste_march(tab: BrowserTab, edit world: World, row: List<Cell>) {
+  tab.click("Cutoffs")
+  tab.click("Paste history")
+  tab.type("Rows", "Month,Skilled,Spouses\nMar 2027,{text_of(row[1])},{text_of(row[0])}")
+  tab.click(if row.any(cell => cell is not :blank) { "Save cutoffs" } else { "Cancel" })
+  tab.click("Board")
+  for queue, cell in row {
+    if cell is not :blank { world.cells[march][queue] = cell }
+  }
+}
+
+test "the board agrees with a plain model, as tables are typed and pasted" {
+  set_time_limit(5m)
+  seed = each(0..story_count)
+  story = model.draw(u64(seed))
+  var world = copy story.start
+  tab = scene.open_with(office_of(world))
+  expect_to_show(tab, world)
+
+  type_table(tab, "Enter April", edit world, april, story.april)
+  expect_to_show(tab, world)
+
+  if seed % 2 == 0 {
+    paste_march(tab, edit world, story.new_march)
+  } else {
+    button = if tab.is_visible("Edit March") { "Edit March" } else { "Enter March" }
+    type_table(tab, button, edit world, march, story.new_march)
+  }
+
+  expect_to_show(tab, world)
+
+  // What's saved has those cutoffs, and every date and filing as it was at the start.
+  saved = tab.stored(:unsent, "office") else ""
+  expect json.try_decode<Stored>(saved)?.office == office_of(world)
 }
 
 test "between them, the stories have every kind of line on a card" {

@@ -3,7 +3,7 @@
 import random
 
 // Months are counted from July 2026, and days from January 1, 2020.
-pub const february = 7
+const february = 7
 pub const march = 8
 pub const april = 9
 pub const queue_names: List<Text> = ["Spouses", "Skilled"]
@@ -72,7 +72,7 @@ fn World.open_spots(self, person: Person, month: Int) -> List<Spot> {
   person.spots.filter(spot => lets_through(@cells[month][spot.queue], spot.day))
 }
 
-pub fn World.is_eligible(self, person: Person, month: Int) -> Bool {
+fn World.is_eligible(self, person: Person, month: Int) -> Bool {
   not person.has_filed and not @open_spots(person, month).is_empty()
 }
 
@@ -139,6 +139,35 @@ pub fn World.reason_to_start(self, person: Person) -> Text? {
   due = if open.is_empty() { person.spots.filter(spot => @outlook(spot).is_due) } else { open }
   spot = try due.min_by(each_spot => @outlook(each_spot).order)
   "{queue_names[spot.queue]} · {if open.is_empty() { @outlook(spot).text } else { "Already open" }}"
+}
+
+// What a month's form says that this row would do. A correction is held against what it replaces,
+// and a new table against the month before, where a queue that's still blank is no news.
+pub fn World.preview(self, month: Int, row: List<Cell>) -> List<Text> {
+  is_new = @cells[month].all(cell => cell is :blank)
+  baseline = if is_new { month - 1 } else { month }
+  var proposed = copy self
+  proposed.cells[month] = row
+
+  let_in = @people.filter(
+    person => proposed.is_eligible(person, month) and not @is_eligible(person, baseline)
+  )
+  shut_out = @people.filter(
+    person => @is_eligible(person, baseline)
+      and not proposed.is_eligible(person, month)
+      and @open_spots(person, baseline).any(spot => not is_new or row[spot.queue] is not :blank)
+  )
+  [sentence("Shuts out", shut_out), sentence("Opens for", let_in)].filter_map(line => line)
+}
+
+fn sentence(start: Str, people: [Person]) -> Text? {
+  last = (try people.last()).name
+  others = people[..people.size - 1].map(person => person.name)
+  match others.size {
+    0 => "{start} {last}."
+    1 => "{start} {others[0]} and {last}."
+    else => "{start} {others.join(", ")}, and {last}."
+  }
 }
 
 // Of a person's outlooks, the one with the lowest `order` is shown.
