@@ -37,7 +37,15 @@ Undo takes back the last 50 changes, until the page is reloaded or another tab s
 - **A filing is judged by the table for its own date,** so one can be recorded late. It keeps a copy
   of that cutoff, and locks the family's dates. One that was a mistake can be withdrawn.
 - **"About to lose their opening"** means that next month's table shuts the family out. Until that's
-  entered, it means that the family clears its cutoff by no more than the firm's thin margin.
+  entered, it means that the family clears its cutoff by no more than the firm's thin margin. A card
+  says "Closes after" once the queues that are open to it are entered, even if another of its queues
+  is still blank.
+- **"Pulled back"** means that last month's table let the family through, this month's doesn't, and
+  the queue has an entered cutoff. It goes by the tables, even for a family that was only just added.
+- **A queue's name has to be visible.** A saved queue whose name has only invisible marks, which the
+  page once allowed, is loaded as "Unnamed queue" and its number.
+- **A yes goes stale.** If another tab changes a family while you're being asked whether to withdraw
+  its filing or remove it, nothing is done. The same goes for a queue that's renamed before it's removed.
 - **An estimate** measures the pace over every stretch of 3 to 12 months in the firm's history
   window, retreats included, and carries the middle half of those paces forward from the newest dated
   cutoff. It needs three such stretches, and C and U give none. It's a guide, not a probability, and
@@ -45,30 +53,86 @@ Undo takes back the last 50 changes, until the page is reloaded or another tab s
 
 ## The rules, and how they're kept
 
-The rules are in site/src/rules, which has no vars or views. These are **proved** there, for every
-input on which the call returns:
+### Proved
 
-- A card is Eligible exactly when the family hasn't filed and that month's own table lets one of its
-  places through. No other month, estimate or rule of the firm's has a say.
-- Every family gets one card, which carries each of its queues by name and marks those that are
-  open. An eligible card has at least one.
-- Entering a table changes no family, and no other month's table.
-- Nothing that's done to an office removes or alters a filing, except withdrawing it or removing its
-  family. Nothing changes a place-in-line date, except correcting an unfiled family or removing one.
-  Undo, restoring a backup and starting over swap the whole office, and are outside this proof.
-- A filing is accepted exactly when the family has none yet, it isn't dated in the future, the
-  firm's checklist rule is met, and the table for its date opens the queue that it names.
-- Once next month's cutoffs for its queues are entered, an eligible card that they shut out is
-  marked as closing, and a card that's marked so is on the at-risk list.
-- An unfiled family with nothing started, whose card has a queue that's open now or marked as opening
-  next month, is on the list to start. Nobody who has started or filed is.
+These are proved in site/src/rules, which has no vars or views, for every input on which the call
+returns.
+
+**Eligibility comes only from an entered cutoff.**
+
+- Every family gets one card. It's Filed if the family has filed, and otherwise Eligible exactly when
+  that month's own table lets one of its places through. No other month, estimate or rule of the
+  firm's has a say. Any other card is Preparing if its paperwork was started, or else Waiting.
+- Only entering a table puts a cutoff in, and it changes no other month's. A paste sets the cells
+  that were read from it, and no others.
+- A new queue starts with no cutoffs. Adding or removing a queue leaves the other queues' cutoffs
+  alone, and nothing else touches the tables.
+
+**A retreat never erases a filing or changes a date.**
+
+- Entering or pasting cutoffs changes no family.
+- Only withdrawing a filing or removing its family takes it away, and nothing alters one. Only
+  correcting an unfiled family or removing one changes a place-in-line date. A change to one family
+  leaves the others alone.
+- Only recording a filing makes one. It's accepted exactly when the family has none yet, it isn't
+  dated in the future, the firm's checklist rule is met, and the table for its date opens the queue
+  that it names. Every filing is in one of its family's own places.
+
+**Each eligible card names its queue.**
+
+- The names on an eligible card are those of the family's queues that the month's table opens. There's
+  at least one, none is left out, and none is blank.
+- No two queues have the same name, whatever its capitals or the spaces around it.
+
+**The warnings and lists are true, and miss nobody.**
+
+- "Closes after", "Still eligible", "Not yet confirmed", a thin margin with its number of days, and
+  "Pulled back" are each given exactly when they apply, and never to a family that has filed. The
+  queue that a pulled-back card blames did retreat.
+- A queue is marked "Opens in" exactly when next month's cutoff for that same queue lets the place
+  through.
+- The at-risk list has exactly the cards that are closing or have a thin margin.
+- The list to start has exactly the unfiled families with nothing started that have a queue which is
+  open, opens next month, is marked as having cleared its last cutoff, or is estimated to open within
+  the firm's lead time. Working out those last two is only tested.
 - An estimated range is in order, and starts no sooner than next month, or the month after if next
   month's cutoff is entered.
 
-These are **only tested:** the estimates' numbers, thin margins, the rest of the list to start,
-reading typed and pasted cutoffs, stepping between months, following the clock, saving, Undo,
-backups, two tabs at once, and everything that's drawn, including the queue names on a card. One
-test compares the page with a plain model on random boards.
+**For every handler on the page** (site/src/app.stet; such claims are experimental in Stet):
+
+- Apart from the sample's, a table is entered only by the month's form or the paste form, a filing is
+  recorded only by the filing form, and a date is corrected only by the family's form.
+- Withdrawing a filing, removing a family, restoring a backup, loading the sample and starting over
+  each come after a yes. The first two also come after a check that the family hasn't changed.
+
+### Where the proofs stop
+
+- Undo, Redo, restoring a backup, loading the sample, starting over and another tab's save each swap
+  the whole office, and so can change any filing, date or cutoff.
+- The claims about what may change cover the methods of `Office`. A plain function in office.stet, or
+  a handler that assigns a whole office, could go around them.
+- No proof says what's drawn, which month and date the page passes to the rules, what a form passes
+  on, or what the question before a yes said.
+- The claims take `is_same_name` and `is_legible` as they're written. Those two are only tested.
+
+### Checked at run time
+
+A saved board or a backup is checked each time that it's read. It's refused if a queue's name is
+blank or repeated, a family has no place, has two in one queue or has one in a queue that doesn't
+exist, or a filing isn't in its family's own place or isn't let through by the cutoff that it keeps.
+The page then says so, and offers the saved text for download or leaves the board as it was. A filing
+isn't checked against the tables, since they may have been corrected since.
+
+### Only tested
+
+The estimates' numbers, the order of cards, the preview of a table, reading typed and pasted cutoffs,
+stepping between months, following the clock and the time zone, saving, Undo, backups, two tabs at
+once, and everything that's drawn.
+
+One test compares the page with a plain model (site/src/model.tests) on 30 random boards. It reads the
+columns, the lines that say why each card is where it is, and both to-do lists. It then types next
+month's table and types or pastes over this month's, and reads them again each time. It also checks
+the form's preview, and what was saved.
 
 ## For whoever changes it
 

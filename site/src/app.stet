@@ -37,7 +37,7 @@ claim never uses pasted_history.enter except [paste_form.save]
 claim never uses Office.record_filing except [filing_form.record, sample.office]
 claim never uses Office.correct_family except [family_form.save]
 
-// No filing goes, and no board is replaced, without a yes.
+// Apart from Undo and Redo, no filing goes and no board is replaced without a yes.
 claim before Office.withdraw_filing(_, id) {
   dialog.confirm returned true and Office.check_unchanged(_, id) returned _
 }

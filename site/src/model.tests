@@ -58,9 +58,11 @@ fn draw_cell(edit rng: random.Rng, level: Int) -> Cell {
 fn draw_person(edit rng: random.Rng, name: Str, levels: [Int]) -> Person {
   first = rng.below(2)
   queues: List<Int> = if rng.below(3) == 0 { [first] } else { [first, 1 - first] }
-  spots = queues.map(
-    queue => Spot { queue, day: levels[queue] + 10 * (rng.below(9) - 3) + rng.below(3) - 1 }
-  )
+  spots = queues.map(queue => Spot {
+    queue,
+    day: levels[queue] + 10 * (rng.below(9) - 3) + rng.below(3) - 1,
+  })
+
   Person { name, spots, is_started: rng.below(2) == 0, has_filed: rng.below(6) == 0 }
 }
 
@@ -84,7 +86,10 @@ pub fn World.lane(self, person: Person) -> Str {
 
 // The lines on a card that say why it's in its column, and what's about to change.
 pub fn World.lines(self, person: Person) -> List<Text> {
-  if person.has_filed { return ["Filed Jul 15, 2026 in {queue_names[person.spots[0].queue]}"] }
+  if person.has_filed {
+    return ["Filed Jul 15, 2026 in {queue_names[person.spots[0].queue]}"]
+  }
+
   if @is_eligible(person, march) {
     return ["Eligible through {@open_names(person)}", @flag(person)]
   }
@@ -128,7 +133,10 @@ fn World.fatal_retreat(self, person: Person) -> Int? {
 // What the list of those about to lose their opening says of this person.
 pub fn World.warning(self, person: Person) -> Text? {
   days = try @fatal_retreat(person)
-  if days == 0 { return "{@open_names(person)} will be closed to them in April." }
+  if days == 0 {
+    return "{@open_names(person)} will be closed to them in April."
+  }
+
   "A retreat of {days.with_noun("day", "days")} would close {@open_names(person)}."
 }
 
@@ -194,10 +202,16 @@ fn World.outlook(self, spot: Spot) -> Outlook {
 }
 
 fn World.estimate(self, spot: Spot, dated: [(Int, Int)]) -> Outlook {
-  paces = dated.flat_map(
-    from => dated.filter(to => to.0 - from.0 >= 3).map(to => (to.1 - from.1) * 12 / (to.0 - from.0))
-  ).sorted()
-  if paces.size < 3 { return Outlook { order: (4, 0, 0), text: "No estimate: too little history" } }
+  paces = dated
+    .flat_map(
+      from => dated
+        .filter(to => to.0 - from.0 >= 3)
+        .map(to => (to.1 - from.1) * 12 / (to.0 - from.0))
+    )
+    .sorted()
+  if paces.size < 3 {
+    return Outlook { order: (4, 0, 0), text: "No estimate: too little history" }
+  }
 
   middle = paces[paces.size / 4..paces.size - paces.size / 4]
   newest = dated[dated.size - 1]

@@ -90,6 +90,8 @@ pub fn risk(family: Family, tables: Tables, month: YearMonth, thin_days: Int) ->
   if not eligibility.openings(family, tables, next).is_empty() { return :holds }
 
   undecided = openings.filter(opening => tables.cutoff(next, opening.place.queue) is none)
+
+  // These openings are the claim's undecided places, no more and no fewer.
   prove every opening in undecided {
     family.places.has(opening.place)
       and is_undecided(opening.place, tables, month)

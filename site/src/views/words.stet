@@ -83,15 +83,15 @@ pub fn movement(movement: Movement) -> Text {
 }
 
 pub table refusal(refusal: Refusal) -> Str {
-  :no_such_family => "That family is no longer on the board."
-  :no_such_queue  => "That queue no longer exists."
-  :bad_name       => "Each queue needs a name of its own."
-  :bad_places     => "One of those queues no longer exists, or is listed twice."
-  :queue_in_use   => "A queue can't be removed while a family stands in it."
-  :already_filed  => "This family has already filed."
-  :in_the_future  => "A filing can't be dated in the future."
-  :not_open       => "The cutoff entered for that month doesn't let this family through."
-  :papers_missing => "Your firm's rules call for every paper before a filing."
+  :no_such_family    => "That family is no longer on the board."
+  :no_such_queue     => "That queue no longer exists."
+  :bad_name          => "Each queue needs a name of its own."
+  :bad_places        => "One of those queues no longer exists, or is listed twice."
+  :queue_in_use      => "A queue can't be removed while a family stands in it."
+  :already_filed     => "This family has already filed."
+  :in_the_future     => "A filing can't be dated in the future."
+  :not_open          => "The cutoff entered for that month doesn't let this family through."
+  :papers_missing    => "Your firm's rules call for every paper before a filing."
   :changed_meanwhile => "Another tab changed this while you were deciding, so nothing was done."
 }
 
