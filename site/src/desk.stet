@@ -77,20 +77,29 @@ fn remember(before: Saved, deed: Str) {
 pub fn undo() {
   var version = Version { saved: @store.value, deed: @last_deed }
   if not @history.undo(edit version) { return }
-  toasts.show("Undone: {@last_deed}")
-  go_to(version)
+  go_to(version, "Undone: {@last_deed}")
 }
 
 pub fn redo() {
   var version = Version { saved: @store.value, deed: @last_deed }
   if not @history.redo(edit version) { return }
-  toasts.show("Redone: {version.deed}")
-  go_to(version)
+  go_to(version, "Redone: {version.deed}")
 }
 
-fn go_to(version: Version) {
-  @store.set(version.saved)
+// The store's `set` would write over a save that this tab hasn't taken in, as `change` never does.
+fn go_to(version: Version, report: Text) {
+  shown = copy @store.value
+  @store.change(saved => {
+    if saved != shown { fail Refusal.changed_meanwhile }
+    saved = copy version.saved
+  }) catch _ {
+    @history.clear()
+    toasts.show("Another tab has saved since, so nothing was undone or redone.", kind: :error)
+    return
+  }
+
   @last_deed = version.deed
+  toasts.show(report)
 }
 
 pub fn start_empty() {

@@ -47,3 +47,16 @@ test "whatever a tab does next, and however far behind it is, another tab's fili
   tab.reload()
   expect lanes(tab)[3] == "Abara Faro"
 }
+
+test "a change that couldn't be saved can be undone, and a Redo is saved once there's room" {
+  tab = scene.open()
+  tab.set_storage_full(true)
+  tab.click("Start paperwork for Cruz")
+  tab.click("Undo")
+  expect lanes(tab)[1] == "Ekwe"
+
+  tab.set_storage_full(false)
+  tab.click("Redo")
+  tab.reload()
+  expect lanes(tab)[1] == "Ekwe Cruz"
+}
