@@ -22,3 +22,12 @@ test "pasted months are checked, counted, saved and undone as one" {
   tab.click("Undo")
   expect tab.texts(css("#history tbody tr"))[5..] == ["Nov 2026 01JAN20 01JUN15"]
 }
+
+test "a top row with only the queues' names doesn't give one queue's cutoff to the next" {
+  tab = scene.open()
+  tab.click("Cutoffs")
+  tab.click("Paste history")
+  tab.type("Rows", "Spouses, Skilled\nMar 2027, 30MAY20, ")
+  expect tab.is_disabled("Save cutoffs")
+  expect tab.is_visible("Start the top row with “Month”, since “Spouses” is now above the months.")
+}
