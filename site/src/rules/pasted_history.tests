@@ -61,3 +61,24 @@ test "every cell is read into its own month and queue" (sheet: Sheet, is_tabbed:
 
   expect read_small(if is_tabbed { text.replace(",", "\t") } else { text }) == expected
 }
+
+test "however the top row begins, no cutoff is read into another queue" (
+  cells: (Cell, Cell),
+  is_tabbed: Bool,
+  drops_last_blank: Bool,
+) {
+  corner = each("Month,", ",", "")
+  var row = "2026-12,{text_of(cells.0)},{text_of(cells.1)}"
+  if drops_last_blank and cells.1 is :blank { row = "2026-12,{text_of(cells.0)}" }
+  text = "{corner}Skilled,Spouses\n{row}"
+
+  pasted = read_small(if is_tabbed { text.replace(",", "\t") } else { text }) catch _ {
+    expect corner.is_empty()
+    return
+  }
+
+  expect pasted.size == [cells.0, cells.1].count(cell => cell is not :blank)
+  for new in pasted {
+    expect new.cutoff == cutoff_in(if new.queue == skilled { cells.0 } else { cells.1 })
+  }
+}
