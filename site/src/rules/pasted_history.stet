@@ -1,5 +1,5 @@
-// Reads many months of cutoffs at once, as copied from a spreadsheet. The first row names the
-// queues, and each later one has a month and then its cutoffs.
+// Reads many months of cutoffs at once, as copied from a spreadsheet. The first row has any
+// heading and then the queues' names, and each later one has a month and then its cutoffs.
 import csv
 import time { YearMonth }
 import unicode
@@ -12,6 +12,7 @@ pub data Pasted { month: YearMonth, queue: QueueId, cutoff: Cutoff }
 
 pub type Problem =
   | not_a_table
+  | queue_above_months(name: Text)
   | unknown_queue(name: Text)
   | repeated(name: Text)
   | bad_month(text: Text)
@@ -25,6 +26,9 @@ pub fn read(text: Str, office: Office, latest: YearMonth) -> List<Pasted> {
   }
 
   if rows.size < 2 or rows[0].size < 2 { fail Problem.not_a_table }
+
+  // With no heading for the months, every name would stand above its neighbor's cutoffs.
+  if office.queue_named(rows[0][0]) is not none { fail Problem.queue_above_months(rows[0][0]) }
   queues = read_queues(rows[0][1..], office)
 
   var pasted = List<Pasted>(), seen = Set<YearMonth>()

@@ -23,7 +23,7 @@ pub view PasteForm() {
     <form on.submit={if save(@pasted) { screen.close_form() }}>
       <h2>"Paste past cutoffs"</h2>
       <p class="muted">
-        "Copy them from a spreadsheet, or separate them with commas. Put your queues' names across the top, and a month at the start of each row."
+        "Copy them from a spreadsheet, or separate them with commas. Put “Month” and then your queues' names across the top, and a month at the start of each row."
       </p>
       <textarea
         aria-label="Rows"
@@ -70,6 +70,8 @@ fn summary(pasted: [Pasted]) -> Text {
 fn explain(problem: Problem) -> Text {
   match problem {
     :not_a_table => "It needs a row of queue names, and at least one month below that."
+    :queue_above_months(name) =>
+      "Start the top row with “Month”, since “{name.trim()}” is now above the months."
     :unknown_queue(name) => "No queue is named “{name.trim()}”. Add it under Rules first."
     :repeated(name) => "“{name.trim()}” appears twice."
     :bad_month(text) => "“{text}” has to be a month such as 2026-01, and no later than next month."
