@@ -1,4 +1,5 @@
 import test_tabs { css }
+import ../rules/fixtures { before, month, spouses }
 import ../scene { lanes, standing }
 
 with test_tabs
@@ -73,4 +74,15 @@ test "a form that was left open doesn't quietly undo another tab's retreat" {
   expect tab.is_visible(words.changed_elsewhere) and lanes(other)[2] == "Baek"
   tab.click("Save cutoffs")
   expect lanes(other)[2] == "Abara Baek"
+}
+
+test "filling in the rest of a half-entered month says whom that shuts out" {
+  var office = scene.office()
+  office.enter_table(month("2027-04"), fixtures.table_of([(spouses, before("2020-05-30"))]))
+  tab = scene.open_with(office)
+  tab.click("Edit April")
+  tab.type("Skilled", "U")
+  expect tab.texts(css(".preview p")) == ["Shuts out Baek."]
+  tab.click("Save cutoffs")
+  expect standing(tab, "Baek")[1] == "Closes after Mar 31"
 }
