@@ -150,7 +150,8 @@ pub fn World.reason_to_start(self, person: Person) -> Text? {
 }
 
 // What a month's form says that this row would do. A correction is held against what it replaces,
-// and a new table against the month before, where a queue that's still blank is no news.
+// and a new table against the month before. So is any queue that's filled in for the first time,
+// as to whom it shuts out.
 pub fn World.preview(self, month: Int, row: List<Cell>) -> List<Text> {
   is_new = @cells[month].all(cell => cell is :blank)
   baseline = if is_new { month - 1 } else { month }
@@ -161,9 +162,13 @@ pub fn World.preview(self, month: Int, row: List<Cell>) -> List<Text> {
     person => proposed.is_eligible(person, month) and not @is_eligible(person, baseline)
   )
   shut_out = @people.filter(
-    person => @is_eligible(person, baseline)
+    person => not person.has_filed
       and not proposed.is_eligible(person, month)
-      and @open_spots(person, baseline).any(spot => not is_new or row[spot.queue] is not :blank)
+      and person.spots.any(spot => match @cells[month][spot.queue] {
+        :blank =>
+          row[spot.queue] is not :blank and lets_through(@cells[month - 1][spot.queue], spot.day)
+        else => lets_through(@cells[month][spot.queue], spot.day)
+      })
   )
   [sentence("Shuts out", shut_out), sentence("Opens for", let_in)].filter_map(line => line)
 }

@@ -9,7 +9,15 @@ import ./risk { is_loss_of, is_risk_of }
 
 pub data Impact { opens_for: List<Text> = [], shuts_out: List<Text> = [] }
 
+spec fn differ_only_in(month: YearMonth, was: Tables, now: Tables) -> Bool {
+  every other: YearMonth {
+    other == month or now.by_month.get(other) == was.by_month.get(other)
+  }
+}
+
 fn with_table(tables: Tables, month: YearMonth, table: Table) -> Tables {
+  claim differ_only_in(month, tables, result) and result.by_month.get(month) == table
+
   var proposed = copy tables
   proposed.by_month[month] = table
   proposed
@@ -25,7 +33,8 @@ spec fn gets_bad_news(family: Family, was: Tables, now: Tables, month: YearMonth
       and not is_risk_of(some(:closing), family, was, last, 0))
 }
 
-// A correction is compared with the table that it replaces, and a new table with the month before.
+// A correction opens for those whom the saved table didn't, and a new table for those whom the
+// month before didn't.
 pub fn of(office: Office, month: YearMonth, table: Table) -> Impact {
   spec saved = with_table(office.tables, month, table)
   claim every _, family in office.families {
@@ -40,21 +49,35 @@ pub fn of(office: Office, month: YearMonth, table: Table) -> Impact {
     }
   }
 
-  is_correction = office.tables.has(month)
-  baseline = if is_correction { month } else { months.before(month) }
-  proposed = with_table(office.tables, month, table)
-
-  var impact = Impact {}
-  for _, family in office.families {
-    if family.filing is not none { continue }
-    had = eligibility.openings(family, office.tables, baseline)
-    has = eligibility.openings(family, proposed, month)
-
-    // A new table starts out blank, which isn't yet news about anybody.
-    is_decided = is_correction or had.any(opening => table.has(opening.place.queue))
-    if had.is_empty() and not has.is_empty() { impact.opens_for.push(family.name) }
-    if has.is_empty() and not had.is_empty() and is_decided { impact.shuts_out.push(family.name) }
+  (was, now) = (office.tables, with_table(office.tables, month, table))
+  last = months.before(month)
+  baseline = if was.has(month) { month } else { last }
+  unfiled = office.families.values().filter(family => family.filing is none)
+  let_in =
+    unfiled.filter(family => is_open(family, now, month) and not is_open(family, was, baseline))
+  shut_out = unfiled.filter(family => is_shut_out(family, was, now, month))
+  Impact {
+    opens_for: let_in.map(family => family.name),
+    shuts_out: shut_out.map(family => family.name),
   }
+}
 
-  impact
+fn is_open(family: Family, tables: Tables, month: YearMonth) -> Bool {
+  not eligibility.openings(family, tables, month).is_empty()
+}
+
+// A blank isn't yet news about anybody, so a queue's first cutoff for a month is held against the
+// month before, whenever it's typed.
+fn is_shut_out(family: Family, was: Tables, now: Tables, month: YearMonth) -> Bool {
+  claim if differ_only_in(month, was, now) and gets_bad_news(family, was, now, month) { result }
+  claim if result { not has_way_through(family, now, month) }
+
+  last = months.before(month)
+  prove last != month and months.after(last) == month
+  if is_open(family, now, month) { return false }
+  is_open(family, was, month)
+    or eligibility.openings(family, was, last).any(
+      opening => was.cutoff(month, opening.place.queue) is none
+        and now.cutoff(month, opening.place.queue) is not none
+    )
 }
