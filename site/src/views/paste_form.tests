@@ -31,3 +31,13 @@ test "a top row with only the queues' names doesn't give one queue's cutoff to t
   expect tab.is_disabled("Save cutoffs")
   expect tab.is_visible("Start the top row with “Month”, since “Spouses” is now above the months.")
 }
+
+test "a name that was copied with a no-break space still finds its queue" {
+  var office = scene.office()
+  office.rename_queue(1, "F2A Mexico")
+  tab = scene.open_with(office)
+  tab.click("Cutoffs")
+  tab.click("Paste history")
+  tab.type("Rows", "Month, F2A\u{a0}Mexico\nOct 2026, C")
+  expect tab.is_visible("Found 1 cutoff in 1 month.")
+}

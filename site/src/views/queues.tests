@@ -41,3 +41,14 @@ test "a yes about one queue doesn't fall on another, after a backup has been res
   tab.click("Remove queue")
   expect tab.is_visible("Remove Parents")
 }
+
+test "a queue can't be added twice under names that look the same" {
+  tab = scene.open()
+  tab.click("Rules")
+  for name in ["F2A Mexico", "F2A\u{a0}Mexico"] {
+    tab.type("New queue", name)
+    tab.click("Add queue")
+  }
+
+  expect tab.count(css("#queues small")) == 3
+}
