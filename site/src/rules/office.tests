@@ -98,3 +98,44 @@ test "a new queue doesn't inherit a stray cutoff that was saved under its id" {
   expect siblings == 3 and office.tables.cutoff(january, siblings) is none
   expect office.tables.cutoff(january, spouses) == :unavailable
 }
+
+type Gap = space | no_break | thin | tab
+type Mark = left_to_right | soft_hyphen | zero_width
+
+// A page draws any run of gaps as one space, and draws no mark at all.
+fn respelled(gap: Gap, more_gaps: [Gap], marks: [Mark]) -> Text {
+  spaces = ([gap] + more_gaps).map(each_gap => match each_gap {
+    :space => " "
+    :no_break => "\u{a0}"
+    :thin => "\u{202f}"
+    :tab => "\t"
+  })
+
+  unseen = marks
+    .map(mark => match mark {
+      :left_to_right => "\u{200e}"
+      :soft_hyphen => "\u{ad}"
+      :zero_width => "\u{200b}"
+    })
+    .join("")
+  "{unseen}f2a{spaces.join(unseen)}Mex{unseen}ico{unseen}"
+}
+
+test "a name is its queue's however it's spaced or marked, and no other queue may take it" (
+  gap: Gap,
+  more_gaps: List<Gap>,
+  marks: List<Mark>,
+) {
+  var office = small_office()
+  office.rename_queue(skilled, "F2A Mexico")
+  name = respelled(gap, more_gaps, marks)
+  expect office.queue_named(name) == skilled
+  expect office.add_queue(name) fails Refusal.bad_name
+  expect office.rename_queue(spouses, name) fails Refusal.bad_name
+
+  office.rename_queue(skilled, name)
+  expect office.queue_named("F2A Mexico") == skilled
+  for other in ["F2AMexico", "F2 A Mexico", "F2A México"] {
+    expect office.add_queue(other) succeeds
+  }
+}
