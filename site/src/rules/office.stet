@@ -79,6 +79,17 @@ fn are_valid(places: [Place], queues: Map<QueueId, Text>) -> Bool {
 
 fn is_same_name(one: Str, other: Str) -> Bool { unicode.name_key(one) == unicode.name_key(other) }
 
+// This is the test for a new name. A saved board is held only to `is_same_name`, since it may have
+// been made when nothing more was asked.
+pub fn looks_alike(one: Str, other: Str) -> Bool {
+  is_same_name(one, other) or is_same_name(as_drawn(one), as_drawn(other))
+}
+
+// A page draws any run of spaces as one, and some marks not at all.
+fn as_drawn(name: Str) -> Text {
+  unicode.words(unicode.split_where(name, unicode.is_default_ignorable).join("")).join(" ")
+}
+
 // Some text isn't blank and yet draws nothing, such as a direction mark that was copied by mistake.
 pub fn is_legible(name: Str) -> Bool {
   not name.is_blank()
@@ -134,14 +145,18 @@ pub fn Office.check_unchanged(self, id: FamilyId, seen: Family) {
   if family != seen { fail Refusal.changed_meanwhile }
 }
 
+// A saved board may have two queues that look alike, so the one that's spelled this way comes
+// first.
 pub fn Office.queue_named(self, name: Str) -> QueueId? {
-  @queues.keys().first_where(queue => is_same_name(@queues[queue], name))
+  queues = @queues.keys()
+  queues.first_where(queue => is_same_name(@queues[queue], name))
+    else queues.first_where(queue => looks_alike(@queues[queue], name))
 }
 
 // A new queue starts with no cutoffs, even if a saved board had stray ones under its id.
 pub fn Office.add_queue(edit self, name: Str) -> QueueId {
   claim succeeds
-    == (is_legible(name) and every _, other in old @queues { not is_same_name(other, name) })
+    == (is_legible(name) and every _, other in old @queues { not looks_alike(other, name) })
   claim if succeeds {
     not (old @queues).has(result) and @queues.get(result) == name
   }
@@ -152,7 +167,8 @@ pub fn Office.add_queue(edit self, name: Str) -> QueueId {
 
   claim if fails { identical(self, old self) } else { forgets_only(result, old @tables, @tables) }
 
-  if not is_legible(name) or @queue_named(name) is not none { fail Refusal.bad_name }
+  is_taken = @queues.any((_, other) => looks_alike(other, name))
+  if not is_legible(name) or is_taken { fail Refusal.bad_name }
   @tables.forget(@next_id)
   @queues[@next_id] = name
   @next_id += 1
@@ -163,7 +179,7 @@ pub fn Office.rename_queue(edit self, queue: QueueId, name: Str) {
   claim succeeds
     == ((old @queues).has(queue)
       and is_legible(name)
-      and every id, other in old @queues { id == queue or not is_same_name(other, name) })
+      and every id, other in old @queues { id == queue or not looks_alike(other, name) })
 
   claim if succeeds { @queues.get(queue) == name }
   claim every id: QueueId {
@@ -171,7 +187,8 @@ pub fn Office.rename_queue(edit self, queue: QueueId, name: Str) {
   }
 
   if not @queues.has(queue) { fail Refusal.no_such_queue }
-  if not is_legible(name) or (@queue_named(name) else queue) != queue { fail Refusal.bad_name }
+  is_taken = @queues.any((id, other) => id != queue and looks_alike(other, name))
+  if not is_legible(name) or is_taken { fail Refusal.bad_name }
   @queues[queue] = name
 }
 

@@ -139,3 +139,12 @@ test "a name is its queue's however it's spaced or marked, and no other queue ma
     expect office.add_queue(other) succeeds
   }
 }
+
+test "a board that was saved with two queues that look alike still loads, and keeps them apart" {
+  saved =
+    json.encode(small_office()).replace("Spouses", "F2A Mexico").replace("Skilled", "F2A  Mexico")
+  var office = json.decode<Office>(saved)
+  expect office.queue_named("F2A Mexico") == spouses
+    and office.queue_named("F2A  Mexico") == skilled
+  expect office.rename_queue(skilled, "F2B Mexico") succeeds
+}
