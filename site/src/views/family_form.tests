@@ -91,3 +91,12 @@ test "a form that was left open doesn't quietly put back a date that another tab
   expect tab.is_visible(words.changed_elsewhere)
   expect other.texts(css(".route dd"))[0] == "May 5, 2021"
 }
+
+test "a family's name has to draw something" {
+  tab = scene.open()
+  tab.click("Add family")
+  tab.type("Name", "\u{200e}")
+  tab.type("Queue 1", "Spouses")
+  tab.type("Place-in-line date 1", "2020-04-01")
+  expect complaint(tab) == "Give the family a name."
+}

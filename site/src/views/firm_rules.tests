@@ -58,3 +58,12 @@ test "cards count the papers that are on the checklist now" {
   tab.click("Record filing for Abara")
   expect tab.is_disabled("Mark as filed")
 }
+
+test "a paper can't be invisible, or look like one that's listed" {
+  tab = scene.open()
+  tab.click("Rules")
+  for name in ["\u{200e}", "Medical\u{a0}exam", "Medical  exam"] {
+    tab.type("New paper", name)
+    expect tab.is_disabled("Add paper")
+  }
+}
