@@ -3,6 +3,7 @@ import time { Date }
 import unicode
 import ./cutoffs { QueueId }
 import ./families { Family, Place }
+import ./office { is_legible }
 
 // An earlier date is a slip, such as 1021 for 2021, and would put a family at the front of the
 // line.
@@ -32,6 +33,7 @@ pub fn of(family: Family) -> FamilyDraft {
 pub fn FamilyDraft.finish(self, today: Date) -> Family {
   // The dates that are saved are the ones that were typed, each in its own queue.
   claim if succeeds { of(result).places == @places }
+  claim if succeeds { is_legible(result.name) }
   claim if succeeds {
     every place in result.places { place.date <= today }
   }
