@@ -39,7 +39,7 @@ pub fn FamilyDraft.finish(self, today: Date) -> Family {
   }
 
   name = unicode.trim(@name)
-  if name.is_empty() { fail Problem.no_name }
+  if not is_legible(name) { fail Problem.no_name }
 
   var places = List<Place>()
   for i, draft in @places {

@@ -5,6 +5,7 @@ import extra/sortable { Sortable }
 import ../desk
 import ../rules/firm { Firm, HistoryMonths, LeadMonths, MarginDays, Planning }
 import ../rules/forecast
+import ../rules/office { is_legible, looks_alike }
 import ./deeds
 
 fn change_firm(deed: Str, make_change: pure fn(edit Firm)) {
@@ -86,7 +87,7 @@ pub view Checklist() {
   var typed = ""
 
   live checklist = desk.office.firm.checklist
-  live is_listed = @checklist.any(paper => unicode.name_key(paper) == unicode.name_key(@typed))
+  live is_listed = @checklist.any(paper => looks_alike(paper, @typed))
 
   <section class="panel" id="checklist">
     <header><h2>"Paperwork checklist"</h2></header>
@@ -112,7 +113,7 @@ pub view Checklist() {
       }
     >
       <input aria-label="New paper" placeholder="Police certificate" value={edit @typed}/>
-      <button disabled={@typed.is_blank() or @is_listed}>"Add paper"</button>
+      <button disabled={not is_legible(@typed) or @is_listed}>"Add paper"</button>
     </form>
     if @is_listed { <p class="danger">"That's on the list already."</p> }
     <label>
