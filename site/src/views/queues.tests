@@ -1,4 +1,5 @@
 import test_tabs { css }
+import ../rules/fixtures { place }
 import ../scene { standing }
 
 with test_tabs
@@ -51,4 +52,16 @@ test "a queue can't be added twice under names that look the same" {
   }
 
   expect tab.count(css("#queues small")) == 3
+}
+
+test "a queue isn't removed unasked, though another tab has only just emptied it" {
+  var office = scene.office()
+  siblings = office.add_queue("Siblings")
+  gill = office.add_family("Gill", [place(siblings, "2020-01-01")])
+  tab = scene.open_with(office)
+  tab.click("Rules")
+  office.remove_family(gill)
+  tab.store(:unsent, "office", scene.saved_text(office), is_heard: false)
+  tab.click("Remove Siblings")
+  expect tab.stored(:unsent, "office") == scene.saved_text(office)
 }
