@@ -37,7 +37,7 @@ claim never uses pasted_history.enter except [paste_form.save]
 claim never uses Office.record_filing except [filing_form.record, sample.office]
 claim never uses Office.correct_family except [family_form.save]
 
-// Apart from Undo and Redo, no filing goes and no board is replaced without a yes.
+// Apart from Undo and Redo, no filing or queue goes and no board is replaced without a yes.
 claim before Office.withdraw_filing(_, id) {
   dialog.confirm returned true and Office.check_unchanged(_, id) returned _
 }
@@ -46,6 +46,7 @@ claim before Office.remove_family(_, id) {
   dialog.confirm returned true and Office.check_unchanged(_, id) returned _
 }
 
+claim before Office.remove_queue { dialog.confirm returned true }
 claim before desk.replace_all { dialog.confirm returned true }
 claim never uses Office.new except [desk.start_empty, sample.office]
 
