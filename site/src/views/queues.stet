@@ -2,6 +2,7 @@
 import icons { Icon }
 import unicode
 import widgets/dialog
+import widgets/toasts
 import ../desk
 import ../rules/cutoffs { QueueId }
 import ../rules/office { Refusal }
@@ -51,15 +52,19 @@ fn rename(queue: QueueId, name: Str) {
 action remove(queue: QueueId, name: Text, families: Int) {
   skip if running
 
-  // There's no point in asking about a queue that's in use, since the office will refuse.
+  // There's no point in asking about a queue that's in use, since the office would refuse.
+  if families > 0 {
+    toasts.show(words.refusal(:queue_in_use), kind: :error)
+    return
+  }
+
   detail = "Every cutoff that was entered for it goes too."
-  if families > 0
-      or await dialog.confirm(
-        "Remove {name}?",
-        detail: detail,
-        accept: "Remove queue",
-        is_destructive: true,
-      ) {
+  if await dialog.confirm(
+    "Remove {name}?",
+    detail: detail,
+    accept: "Remove queue",
+    is_destructive: true,
+  ) {
     deeds.attempt("Removed the queue {name}", office => {
       if (office.queues.get(queue) else name) != name { fail Refusal.changed_meanwhile }
       office.remove_queue(queue)
