@@ -109,3 +109,18 @@ test "a board with a filing in a queue that doesn't exist isn't loaded" {
   text = scene.saved_text(scene.office())
   expect_refused(text.replace(`"place":{"queue":2`, `"place":{"queue":9`))
 }
+
+test "changes that couldn't be saved can be downloaded, even over a board that can't be read" {
+  tab = open_tab("/")
+  tab.store(:unsent, "office", "half a board")
+  tab.reload()
+  tab.set_storage_full(true)
+  upload(tab, scene.saved_text(scene.office()))
+  tab.click("Record filing for Abara")
+  tab.click("Mark as filed")
+  tab.click("Download them")
+
+  other = open_tab("/", browser: "other")
+  upload(other, tab.downloads()[0].text())
+  expect lanes(other)[3] == "Abara Faro"
+}
