@@ -124,3 +124,20 @@ test "changes that couldn't be saved can be downloaded, even over a board that c
   upload(other, tab.downloads()[0].text())
   expect lanes(other)[3] == "Abara Faro"
 }
+
+test "after a failed save, each way to download gives the board that's on the screen" {
+  saved: Text? = each(none, some("half a board"), some(scene.saved_text(scene.office())))
+  button = each("Download them", "Download a backup")
+  tab = open_tab("/")
+  tab.store(:unsent, "office", saved)
+  tab.reload()
+  tab.set_storage_full(true)
+  tab.click(css("#to-start li:first-child > button"))
+  (shown, to_start) = (lanes(tab), tab.texts(css("#to-start b")))
+  tab.click("Rules")
+  tab.click(button)
+
+  other = open_tab("/", browser: "other")
+  upload(other, tab.downloads()[0].text())
+  expect lanes(other) == shown and other.texts(css("#to-start b")) == to_start
+}
