@@ -109,8 +109,13 @@ pub fn start_empty() {
 pub fn load_sample() { replace_all(sample_for_today(), "Loaded the sample") }
 
 // Text that couldn't be read is given as it stands, so that it can be mended by hand.
+pub fn unreadable_text() -> Text? {
+  if @store.is_unreadable { Storage.get(:unsent, storage_key) } else { none }
+}
+
+// While the sample only stands in for an unreadable board, it's that board that needs keeping.
 pub fn backup() -> Text {
-  if @store.is_unreadable and Storage.get(:unsent, storage_key) is some(text) { return text }
+  if not @store.has_failed and unreadable_text() is some(text) { return text }
   json.encode(@store.value)
 }
 

@@ -15,7 +15,9 @@ pub view Keeping() {
       "Everything stays in this browser, and isn't encrypted. Clearing the browser's data erases it, so keep a backup."
     </p>
     <div class="row">
-      <button on.click={download()}><Icon name={icons.download}/>"Download a backup"</button>
+      <button on.click={download(desk.backup())}>
+        <Icon name={icons.download}/>"Download a backup"
+      </button>
       <uploads.FileButton
         accept=".json,application/json"
         multiple={false}
@@ -36,16 +38,19 @@ pub view Notice() {
       <span>
         "This browser couldn't save your latest changes, and they'll go when the page does."
       </span>
-      <button class="small" on.click={download()}>"Download them"</button>
+      <button class="small" on.click={download(desk.backup())}>"Download them"</button>
     </p>
-  } else if desk.is_unreadable {
+  }
+  if desk.is_unreadable {
     <p class="alert danger notice" role="alert">
       <span>
         "The board that was saved here can't be read, so this is the sample. Download the saved text before you change anything."
       </span>
-      <button class="small" on.click={download()}>"Download the saved text"</button>
+      <button class="small" on.click={if desk.unreadable_text() is some(text) { download(text) }}>
+        "Download the saved text"
+      </button>
     </p>
-  } else if desk.is_sample {
+  } else if desk.is_sample and not desk.has_save_failed {
     <p class="notice sample">
       <span>
         <b>"This is a sample."</b>" Every cutoff and family in it is invented, so try anything."
@@ -55,8 +60,8 @@ pub view Notice() {
   }
 }
 
-fn download() {
-  Files.download(File([desk.backup()], "cutoff-board-{calendar.today}.json"))
+fn download(text: Text) {
+  Files.download(File([text], "cutoff-board-{calendar.today}.json"))
 }
 
 fn agrees_to_replace(question: Str, accept: Str) -> Bool {

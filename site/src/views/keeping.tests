@@ -119,6 +119,8 @@ test "changes that couldn't be saved can be downloaded, even over a board that c
   tab.click("Record filing for Abara")
   tab.click("Mark as filed")
   tab.click("Download them")
+  tab.click("Download the saved text")
+  expect tab.downloads()[1].text() == "half a board"
 
   other = open_tab("/", browser: "other")
   upload(other, tab.downloads()[0].text())
