@@ -29,3 +29,11 @@ test "the board changes tables at the device's midnight" {
   test_tabs.wait(62s)
   expect lanes(tab)[1..3] == ["Ekwe", "Abara Baek"]
 }
+
+test "a board that was left on next month follows the calendar once that month has come" {
+  set_time_limit(120s)
+  tab = scene.open()
+  tab.click("Next month")
+  test_tabs.wait(62 * 24h)
+  expect tab.texts(css("output")) == ["May 2027"]
+}
