@@ -11,6 +11,9 @@ pub live this_month = @today.year_month()
 pub live month = @chosen else @this_month
 pub live is_this_month = @month == @this_month
 
+// A board that shows this month offers no way back to it, and so has to be following the calendar.
+tested claim @is_this_month == (@chosen is none)
+
 fn read_today() -> Date {
   locale.local_date(Clock.now()) else panic("the clock is far off")
 }
