@@ -18,6 +18,13 @@ fn read_today() -> Date {
   locale.local_date(Clock.now()) else panic("the clock is far off")
 }
 
+// A new month brings the board back from whichever one it was left on.
+fn catch_up() {
+  now = read_today()
+  if now.year_month() != @this_month { @chosen = none }
+  @today = now
+}
+
 fn until_midnight(today: Date) -> Duration? {
   midnight = try locale.moment_at(try today.plus_days(1), time.TimeOfDay.from_ms_since_midnight(0))
   midnight - Clock.now()
@@ -27,14 +34,14 @@ fn until_midnight(today: Date) -> Duration? {
 task follow_the_clock {
   loop {
     await sleep(max(1s, min(until_midnight(@today) else 10m, 10m)))
-    @today = read_today()
+    catch_up()
   }
 }
 
 task catch_up_on_return {
   loop {
     await Window.wait_for(["focus", "visibilitychange"])
-    @today = read_today()
+    catch_up()
   }
 }
 
