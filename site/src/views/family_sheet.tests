@@ -95,3 +95,12 @@ test "a yes about one family doesn't fall on another, after a backup has been re
   tab.reload()
   expect lanes(tab)[3] == "Gill"
 }
+
+test "a sheet whose family was removed elsewhere doesn't open again by itself" {
+  tab = scene.open()
+  other = open_tab("/")
+  tab.click("Open Diaz")
+  expect tab.count(css(".family-sheet")) == 1
+  for step in ["Open Diaz", "Remove", "Remove family", "Undo"] { other.click(step) }
+  expect lanes(tab)[0] == "Cruz Diaz" and tab.count(css(".family-sheet")) == 0
+}
