@@ -1,6 +1,7 @@
 // What's open on the screen. None of it is saved.
 import time { YearMonth }
 import ./calendar
+import ./desk
 import ./rules/cutoffs { QueueId }
 import ./rules/families { FamilyId }
 
@@ -37,6 +38,9 @@ pub fn close_form() { @form = none }
 
 // The family whose sheet is open.
 pub var family: FamilyId? = none
+
+// An id that outlived its family would open a sheet unasked, on whoever has that id next.
+tested claim if @family is some(id) { desk.office.families.has(id) }
 
 pub fn open_family(id: FamilyId) { @family = id }
 
