@@ -45,3 +45,9 @@ tested claim if @family is some(id) { desk.office.families.has(id) }
 pub fn open_family(id: FamilyId) { @family = id }
 
 pub fn close_family() { @family = none }
+
+task close_when_removed {
+  run while @family is some(id) and not desk.office.families.has(id)
+
+  close_family()
+}
