@@ -67,3 +67,23 @@ test "a paper can't be invisible, or look like one that's listed" {
     expect tab.is_disabled("Add paper")
   }
 }
+
+test "each number's limits can be set, and one beyond them is told what they are" {
+  (name, label, low, high) = each(
+    ("lead", "Lead time, in months", 1, 36),
+    ("margin", "Thin margin, in days", 0, 730),
+    ("history", "Months of history to estimate from", 6, 120),
+  )
+  field = css("[name={name}]")
+  tab = scene.open()
+  tab.click("Rules")
+  for (limit, beyond) in [(low, low - 1), (high, high + 1)] {
+    for number in [limit, beyond] {
+      tab.type(field, "{number}")
+      tab.press("tab")
+      expect tab.value(field) == "{limit}"
+    }
+
+    expect tab.screen().contains("{label} ({low} to {high}): This isn't valid.")
+  }
+}
