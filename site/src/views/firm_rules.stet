@@ -44,11 +44,20 @@ pub view FirmRules() {
     <p class="muted">
       "These shape the warnings and the to-do list. None can make a family eligible."
     </p>
-    <label>
-      "Lead time, in months"
-      <input inputmode="numeric" name="lead" value={@firm.lead_months} on.change={set_lead(value)}/>
-      <small>"Paperwork starts this long before a family's turn."</small>
-    </label>
+    // The notice for a bad entry quotes its whole label, so that has the limits and not the hint.
+    <div class="rule">
+      <label>
+        "Lead time, in months (1 to 36)"
+        <input
+          inputmode="numeric"
+          name="lead"
+          aria-describedby="lead-hint"
+          value={@firm.lead_months}
+          on.change={set_lead(value)}
+        />
+      </label>
+      <small id="lead-hint">"Paperwork starts this long before a family's turn."</small>
+    </div>
     <label>
       "Plan paperwork by"
       <select name="planning" value={@firm.planning} on.change={set_planning(value)}>
@@ -57,29 +66,37 @@ pub view FirmRules() {
       </select>
       <small>"The soonest is safer, but papers may go stale while they wait."</small>
     </label>
-    <label>
-      "Thin margin, in days"
-      <input
-        inputmode="numeric"
-        name="margin"
-        value={@firm.thin_margin_days}
-        on.change={set_margin(value)}
-      />
-      <small>"Until next month is entered, a family this close to its cutoff is flagged."</small>
-    </label>
-    <label>
-      "Months of history to estimate from"
-      <input
-        inputmode="numeric"
-        name="history"
-        value={@firm.history_months}
-        on.change={set_history(value)}
-      />
-      <small>
+    <div class="rule">
+      <label>
+        "Thin margin, in days (0 to 730)"
+        <input
+          inputmode="numeric"
+          name="margin"
+          aria-describedby="margin-hint"
+          value={@firm.thin_margin_days}
+          on.change={set_margin(value)}
+        />
+      </label>
+      <small id="margin-hint">
+        "Until next month is entered, a family this close to its cutoff is flagged."
+      </small>
+    </div>
+    <div class="rule">
+      <label>
+        "Months of history to estimate from (6 to 120)"
+        <input
+          inputmode="numeric"
+          name="history"
+          aria-describedby="history-hint"
+          value={@firm.history_months}
+          on.change={set_history(value)}
+        />
+      </label>
+      <small id="history-hint">
         "Every stretch of {forecast.shortest_stretch} to {forecast.longest_stretch} months in that time gives a pace. "
         "A range covers the middle half of them."
       </small>
-    </label>
+    </div>
   </section>
 }
 
