@@ -143,3 +143,22 @@ test "after a failed save, each way to download gives the board that's on the sc
   upload(other, tab.downloads()[0].text())
   expect lanes(other) == shown and other.texts(css("#to-start b")) == to_start
 }
+
+test "a board with a month, a date or a count at its very limit is refused, or else works" {
+  set_time_limit(120s)
+  (was, now, is_refused) = each(
+    (`"2026-11"`, `"0000-01"`, true),
+    (`"2026-11"`, `"9999-12"`, true),
+    (`"next_id":9`, `"next_id":9223372036854775807`, true),
+    (`"2020-01-01"`, `"0000-01-01"`, false),
+    (`"2020-04-30"`, `"9999-12-31"`, false),
+    (`"2021-04-24"`, `"9999-12-31"`, false),
+  )
+  tab = scene.open()
+  upload(tab, scene.saved_text(scene.office()).replace(was, now))
+  was_refused = tab.is_disabled("Undo")
+  for name in ["Board", "Waits", "Cutoffs", "Rules"] { tab.click(name) }
+  tab.type("New queue", "Siblings")
+  tab.click("Add queue")
+  expect tab.is_visible("Remove Siblings") and was_refused == is_refused
+}
