@@ -47,6 +47,7 @@ fn sample_for_today() -> Saved {
 // the queue is given a name and the board isn't refused.
 fn read_saved(text: Str) -> Saved? {
   var saved = try json.try_decode<Saved>(text)
+  if not saved.office.has_room() { return none }
   for queue, name in copy saved.office.queues {
     if is_legible(name) { continue }
     saved.office.rename_queue(queue, "Unnamed queue {queue}") catch _ { return none }

@@ -132,6 +132,11 @@ spec fn changes_only(id: FamilyId, was: Office, now: Office) -> Bool {
 
 pub fn Office.new() -> Office { Office {} }
 
+// The page counts on from an office's months and ids. Only an edit by hand leaves no room to.
+pub fn Office.has_room(self) -> Bool {
+  @next_id < Int.max_value() / 2 and @tables.months().all(month => 0 < month.year < 9999)
+}
+
 pub fn Office.queue_name(self, queue: QueueId) -> Text {
   @queues.get(queue) else panic("a family's queues can't be removed")
 }
