@@ -104,7 +104,7 @@ pub view Checklist() {
   var typed = ""
 
   live checklist = desk.office.firm.checklist
-  live is_listed = @checklist.any(paper => looks_alike(paper, @typed))
+  live is_listed = is_legible(@typed) and @checklist.any(paper => looks_alike(paper, @typed))
 
   <section class="panel" id="checklist">
     <header><h2>"Paperwork checklist"</h2></header>
