@@ -11,6 +11,28 @@ It's written in Stet, whose pages are experimental. It has been tried only in Ch
     stet prove          # proves the claims
     stet release        # writes the site to site/dist
 
+## Questions for the owner
+
+The brief doesn't settle these. Each says what the page does today.
+
+1. **Should a queue that has long been unavailable get an estimate?** Its old pace is carried through
+   the U months. After a year of U, a family that's ten months behind the last cutoff is told "about
+   1 month". The page could give no estimate, or count those months as standing still.
+2. **May a filing be dated before the family's place-in-line date?** It may, if that month's table
+   lets the date through, as a C does. That suits a case that gets its date on receipt, but it also
+   lets a mistyped year mark a waiting family as filed. It could be refused, or warned of.
+3. **Should "Closes after" wait for all of a family's queues?** It's shown once the open ones are
+   entered for next month, even if a blank one might yet let the family through.
+4. **Should "Pulled back" go by what the card did?** It goes by last month's table. So it's shown for
+   a family that wasn't in line last month, and not for one that was let in this month and then shut
+   out by a revision of this month's table.
+5. **Should real families be allowed on the sample?** They are. They're judged by its invented
+   cutoffs, its notice calls them invented, and **Start my own board** clears them, after a yes.
+6. **What should become of a saved board that can't be read?** The page offers it for download only
+   until the next change, and says so. A copy then stays in the browser's storage, as `office.unread`,
+   which the page doesn't offer and **Erase everything** doesn't erase.
+7. **Should a form keep what's typed?** Escape, Cancel and a reload all drop it without asking.
+
 ## Using it
 
 The first visit opens an invented sample. **Start my own board** clears it.
@@ -20,11 +42,14 @@ The first visit opens an invented sample. **Start my own board** clears it.
   today's cases against another month's table.
 - **Waits** puts every family's estimated range on one timeline.
 - **Cutoffs** charts each queue and lists every month. Type a cutoff as `15MAR22`, `2022-03-15`,
-  `C` (current) or `U` (unavailable), or paste many months from a spreadsheet. The form for a month
-  says whom it lets in or shuts out before you save it.
+  `C` (current) or `U` (unavailable), or paste many months from a spreadsheet, with a heading such as
+  "Month" before the queues' names. The form for a month says whom it lets in or shuts out before you
+  save it.
 - **Rules** has the firm's lead time, margin and checklist, the queues, and backups.
 
-Undo takes back the last 50 changes, until the page is reloaded or another tab saves.
+Undo takes back the last 50 changes, until the page is reloaded or another tab saves. If a save
+fails, the page says so and offers the changes for download. That tab then shows no other tab's saves,
+and never writes over them, so download the changes and reload it.
 
 ## What the brief left open
 
@@ -33,17 +58,17 @@ Undo takes back the last 50 changes, until the page is reloaded or another tab s
 - **Nobody drags a card into or out of Eligible.** The table puts it there, and a retreat sends it
   back to Preparing if its paperwork was started, or else to Waiting.
 - **The calendar picks the month,** in the device's time zone. Next month's table only gives
-  warnings until that month comes.
+  warnings until that month comes. A new month brings the board back from any other that it was left on.
 - **A filing is judged by the table for its own date,** so one can be recorded late. It keeps a copy
   of that cutoff, and locks the family's dates. One that was a mistake can be withdrawn.
 - **"About to lose their opening"** means that next month's table shuts the family out. Until that's
-  entered, it means that the family clears its cutoff by no more than the firm's thin margin. A card
-  says "Closes after" once the queues that are open to it are entered, even if another of its queues
-  is still blank.
+  entered, it means that the family clears its cutoff by no more than the firm's thin margin.
 - **"Pulled back"** means that last month's table let the family through, this month's doesn't, and
-  the queue has an entered cutoff. It goes by the tables, even for a family that was only just added.
-- **A queue's name has to be visible.** A saved queue whose name has only invisible marks, which the
-  page once allowed, is loaded as "Unnamed queue" and its number.
+  the queue has an entered cutoff.
+- **A name has to be visible,** whether it's a queue's, a family's or a paper's. A saved queue whose
+  name has only invisible marks is loaded as "Unnamed queue" and its number.
+- **Names that differ only in capitals, spacing or invisible marks are the same,** for queues and
+  papers. A saved board that has two queues which differ only in spacing or marks still loads.
 - **A yes goes stale.** If another tab changes a family while you're being asked whether to withdraw
   its filing or remove it, nothing is done. The same goes for a queue that's renamed before it's removed.
 - **An estimate** measures the pace over every stretch of 3 to 12 months in the firm's history
@@ -82,7 +107,8 @@ returns.
 
 - The names on an eligible card are those of the family's queues that the month's table opens. There's
   at least one, none is left out, and none is blank.
-- No two queues have the same name, whatever its capitals or the spaces around it.
+- No two queues have the same name, whatever its capitals or the spaces around it. A queue can't be
+  added or renamed to look like another.
 
 **The warnings and lists are true, and miss nobody.**
 
@@ -91,6 +117,9 @@ returns.
   queue that a pulled-back card blames did retreat.
 - A queue is marked "Opens in" exactly when next month's cutoff for that same queue lets the place
   through.
+- The preview of a table names every unfiled family that saving it would make ineligible in that
+  month, or newly mark as "Closes after" or "Pulled back". It says "Shuts out" of nobody whom the table
+  lets through. Whom it "Opens for" is only tested.
 - The at-risk list has exactly the cards that are closing or have a thin margin.
 - The list to start has exactly the unfiled families with nothing started that have a queue which is
   open, opens next month, is marked as having cleared its last cutoff, or is estimated to open within
@@ -102,8 +131,9 @@ returns.
 
 - Apart from the sample's, a table is entered only by the month's form or the paste form, a filing is
   recorded only by the filing form, and a date is corrected only by the family's form.
-- Withdrawing a filing, removing a family, restoring a backup, loading the sample and starting over
-  each come after a yes. The first two also come after a check that the family hasn't changed.
+- Withdrawing a filing, removing a family or a queue, restoring a backup, loading the sample and
+  starting over each come after a yes. Withdrawing a filing and removing a family also come after a
+  check that the family hasn't changed.
 
 ### Where the proofs stop
 
@@ -113,21 +143,23 @@ returns.
   a handler that assigns a whole office, could go around them.
 - No proof says what's drawn, which month and date the page passes to the rules, what a form passes
   on, or what the question before a yes said.
-- The claims take `is_same_name` and `is_legible` as they're written. Those two are only tested.
+- The claims take `is_same_name`, `looks_alike` and `is_legible` as they're written. Those three are
+  only tested.
 
 ### Checked at run time
 
 A saved board or a backup is checked each time that it's read. It's refused if a queue's name is
 blank or repeated, a family has no place, has two in one queue or has one in a queue that doesn't
-exist, or a filing isn't in its family's own place or isn't let through by the cutoff that it keeps.
-The page then says so, and offers the saved text for download or leaves the board as it was. A filing
-isn't checked against the tables, since they may have been corrected since.
+exist, a filing isn't in its family's own place or isn't let through by the cutoff that it keeps, or
+a table's year or the next id is at the limit of what can be counted. The page then says so, and
+offers the saved text for download or leaves the board as it was. A filing isn't checked against the
+tables, since they may have been corrected since.
 
 ### Only tested
 
-The estimates' numbers, the order of cards, the preview of a table, reading typed and pasted cutoffs,
-stepping between months, following the clock and the time zone, saving, Undo, backups, two tabs at
-once, and everything that's drawn.
+The estimates' numbers, the order of cards, reading typed and pasted cutoffs, stepping between months,
+following the clock and the time zone, saving, Undo, backups, two tabs at once, and everything that's
+drawn.
 
 One test compares the page with a plain model (site/src/model.tests) on 30 random boards. It reads the
 columns, the lines that say why each card is where it is, and both to-do lists. It then types next
