@@ -48,8 +48,8 @@ The first visit opens an invented sample. **Start my own board** clears it.
 - **Rules** has the firm's lead time, margin and checklist, the queues, and backups.
 
 Undo takes back the last 50 changes, until the page is reloaded or another tab saves. If a save
-fails, the page says so and offers the changes for download. That tab then shows no other tab's saves,
-and never writes over them, so download the changes and reload it.
+fails, the page says so and offers the changes for download. If another tab saves meanwhile, this one
+neither shows that save nor writes over it, so download the changes and reload.
 
 ## What the brief left open
 
@@ -58,7 +58,8 @@ and never writes over them, so download the changes and reload it.
 - **Nobody drags a card into or out of Eligible.** The table puts it there, and a retreat sends it
   back to Preparing if its paperwork was started, or else to Waiting.
 - **The calendar picks the month,** in the device's time zone. Next month's table only gives
-  warnings until that month comes. A new month brings the board back from any other that it was left on.
+  warnings until that month comes. A new month brings the board back from any other that it was
+  left on.
 - **A filing is judged by the table for its own date,** so one can be recorded late. It keeps a copy
   of that cutoff, and locks the family's dates. One that was a mistake can be withdrawn.
 - **"About to lose their opening"** means that next month's table shuts the family out. Until that's
