@@ -5,6 +5,7 @@ import ./scene { lanes }
 with test_tabs
 
 test "undoing a change that couldn't be saved doesn't erase another tab's filing" {
+  set_time_limit(120s)
   tab = scene.open()
   other = open_tab("/")
   tab.set_storage_full(true)

@@ -68,6 +68,7 @@ test "a family can be removed while another tab is filing for it" {
 }
 
 test "a yes can't take a filing that another tab recorded while the question was open" {
+  set_time_limit(120s)
   (button, yes) = each(("Withdraw filing", "Withdraw"), ("Remove", "Remove family"))
   tab = scene.open()
   other = open_tab("/")

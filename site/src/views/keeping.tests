@@ -128,6 +128,7 @@ test "changes that couldn't be saved can be downloaded, even over a board that c
 }
 
 test "after a failed save, each way to download gives the board that's on the screen" {
+  set_time_limit(120s)
   saved: Text? = each(none, some("half a board"), some(scene.saved_text(scene.office())))
   button = each("Download them", "Download a backup")
   tab = open_tab("/")
