@@ -46,6 +46,14 @@ pub fn open_with(office: Office) -> BrowserTab {
 
 pub fn open() -> BrowserTab { open_with(office()) }
 
+// Restores a backup that has this text.
+pub fn upload(tab: BrowserTab, text: Str) {
+  tab.click("Rules")
+  tab.add_file("backup.json", "application/json", text.bytes)
+  tab.type(css("input[type=file]"), "backup.json")
+  tab.click("Replace")
+}
+
 // The names in Waiting, Preparing, Eligible and Filed.
 pub fn lanes(tab: BrowserTab) -> List<Text> {
   ["waiting", "preparing", "eligible", "filed"].map(

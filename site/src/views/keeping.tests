@@ -1,5 +1,5 @@
 import test_tabs { BrowserTab, css, open_tab }
-import ../scene { lanes, standing }
+import ../scene { lanes, standing, upload }
 
 with test_tabs
 
@@ -27,13 +27,6 @@ test "a board can be built from nothing" {
   tab.click("Save family")
   tab.reload()
   expect standing(tab, "Luna") == ["Eligible through F3 Mexico", "Not yet confirmed for April"]
-}
-
-fn upload(tab: BrowserTab, text: Str) {
-  tab.click("Rules")
-  tab.add_file("backup.json", "application/json", text.bytes)
-  tab.type(css("input[type=file]"), "backup.json")
-  tab.click("Replace")
 }
 
 fn backup_of(tab: BrowserTab) -> Text {
