@@ -28,10 +28,7 @@ The brief doesn't settle these. Each says what the page does today.
    out by a revision of this month's table.
 5. **Should real families be allowed on the sample?** They are. They're judged by its invented
    cutoffs, its notice calls them invented, and **Start my own board** clears them, after a yes.
-6. **What should become of a saved board that can't be read?** The page offers it for download only
-   until the next change, and says so. A copy then stays in the browser's storage, as `office.unread`,
-   which the page doesn't offer and **Erase everything** doesn't erase.
-7. **Should a form keep what's typed?** Escape, Cancel and a reload all drop it without asking.
+6. **Should a form keep what's typed?** Escape, Cancel and a reload all drop it without asking.
 
 ## Using it
 
@@ -50,6 +47,11 @@ The first visit opens an invented sample. **Start my own board** clears it.
 Undo takes back the last 50 changes, until the page is reloaded or another tab saves. If a save
 fails, the page says so and offers the changes for download. If another tab saves meanwhile, this one
 neither shows that save nor writes over it, so download the changes and reload.
+
+If a saved board can't be read, the page offers its text for download, through any change, reload,
+restore or new board. Only **Discard it** and **Erase everything** remove that text, each after a yes,
+and Undo doesn't bring it back. If a second board becomes unreadable, just the newer text is kept on
+offer. The older can't be downloaded any more, and leaves the browser's storage when the newer does.
 
 ## What the brief left open
 
@@ -71,7 +73,8 @@ neither shows that save nor writes over it, so download the changes and reload.
 - **Names that differ only in capitals, spacing or invisible marks are the same,** for queues and
   papers. A saved board that has two queues which differ only in spacing or marks still loads.
 - **A yes goes stale.** If another tab changes a family while you're being asked whether to withdraw
-  its filing or remove it, nothing is done. The same goes for a queue that's renamed before it's removed.
+  its filing or remove it, nothing is done. The same goes for a queue that's renamed before it's
+  removed, and for unreadable text that turns up while you're being asked to discard or erase.
 - **An estimate** measures the pace over every stretch of 3 to 12 months in the firm's history
   window, retreats included, and carries the middle half of those paces forward from the newest dated
   cutoff. It needs three such stretches, and C and U give none. It's a guide, not a probability, and
@@ -135,6 +138,8 @@ returns.
 - Withdrawing a filing, removing a family or a queue, restoring a backup, loading the sample and
   starting over each come after a yes. Withdrawing a filing and removing a family also come after a
   check that the family hasn't changed.
+- Discarding unreadable text, and erasing the copies that were put aside, come after a yes. That a
+  save puts the text aside first is only tested.
 
 ### Where the proofs stop
 
@@ -159,8 +164,8 @@ tables, since they may have been corrected since.
 ### Only tested
 
 The estimates' numbers, the order of cards, reading typed and pasted cutoffs, stepping between months,
-following the clock and the time zone, saving, Undo, backups, two tabs at once, and everything that's
-drawn.
+following the clock and the time zone, saving, Undo, backups, offering unreadable text and leaving none
+of it behind, two tabs at once, and everything that's drawn.
 
 One test compares the page with a plain model (site/src/model.tests) on 30 random boards. It reads the
 columns, the lines that say why each card is where it is, and both to-do lists. It then types next

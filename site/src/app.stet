@@ -5,6 +5,7 @@ import widgets/tabs
 import widgets/toasts
 import widgets/tooltips
 import ./calendar
+import ./copies
 import ./desk
 import ./rules/office { Office }
 import ./rules/pasted_history
@@ -49,6 +50,18 @@ claim before Office.remove_family(_, id) {
 claim before Office.remove_queue { dialog.confirm returned true }
 claim before desk.replace_all { dialog.confirm returned true }
 claim never uses Office.new except [desk.start_empty, sample.office]
+
+// Nor does saved text that can't be read. The store copies it aside before saving over it.
+claim before desk.discard_unreadable { dialog.confirm returned true }
+claim before copies.erase { dialog.confirm returned true }
+
+claim never uses Storage.set except [
+  desk.change,
+  desk.go_to,
+  desk.replace_all,
+  desk.discard_unreadable,
+  copies.erase,
+]
 
 // The built site works from any folder.
 const config = site.Config { base: "./" }

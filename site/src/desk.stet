@@ -4,6 +4,7 @@ import storage
 import extra/undo
 import widgets/toasts
 import ./calendar
+import ./copies
 import ./rules/cards { Card }
 import ./rules/families { FamilyId }
 import ./rules/office { Office, Refusal, is_legible }
@@ -21,6 +22,9 @@ var first_visit = sample_for_today()
 var history = undo.History<Version>.new(max_steps: 50)
 var last_deed = ""
 
+// Whether there's saved text that can't be read, in the board's own place or in a copy.
+pub var has_unreadable_text = unreadable_text() is not none
+
 // Undoing across another tab's save would erase that tab's work.
 live store = storage.slot(
   storage_key,
@@ -31,9 +35,10 @@ live store = storage.slot(
   on.outside_change: @history.clear(),
 )
 
+live other_tabs = storage.watch(storage_key, on.outside_change: look_for_unreadable_text())
+
 pub live office = @store.value.office
 pub live is_sample = @store.value.is_sample
-pub live is_unreadable = @store.is_unreadable
 pub live has_save_failed = @store.has_failed
 pub live cards = cards.deal(@office, calendar.month)
 pub live can_undo = @history.can_undo()
@@ -69,7 +74,16 @@ pub fn change(deed: Str, make_change: pure fn(edit Office) fails Refusal) {
   remember(before, deed)
 }
 
+// A save may come upon unreadable text that this tab hadn't heard of, and then it either copies
+// that aside or fails. Any other save is spared reading the whole board again.
+fn look_after_saving() {
+  if @store.has_failed or copies.newest_unread(storage_key) is not none {
+    look_for_unreadable_text()
+  }
+}
+
 fn remember(before: Saved, deed: Str) {
+  look_after_saving()
   if before == @store.value { return }
   @history.record(Version { saved: before, deed: @last_deed })
   @last_deed = deed
@@ -99,6 +113,7 @@ fn go_to(version: Version, report: Text) {
     return
   }
 
+  look_after_saving()
   @last_deed = version.deed
   toasts.show(report)
 }
@@ -109,14 +124,46 @@ pub fn start_empty() {
 
 pub fn load_sample() { replace_all(sample_for_today(), "Loaded the sample") }
 
-// Text that couldn't be read is given as it stands, so that it can be mended by hand.
-pub fn unreadable_text() -> Text? {
-  if @store.is_unreadable { Storage.get(:unsent, storage_key) } else { none }
+// This asks the storage itself, since the store may not have taken in another tab's save.
+fn unreadable_board() -> Text? {
+  text = try Storage.get(:unsent, storage_key)
+  if read_saved(text) is none { text } else { none }
+}
+
+// The newest text that couldn't be read is given as it stands, so that it can be mended by hand.
+pub fn unreadable_text() -> Text? { unreadable_board() else copies.newest_unread(storage_key) }
+
+fn look_for_unreadable_text() { @has_unreadable_text = unreadable_text() is not none }
+
+// `agreed` is the text that the question was about. A yes doesn't cover any that has come since.
+pub fn discard_unreadable(agreed: Text?) {
+  look_for_unreadable_text()
+  if unreadable_text() is some(text) and agreed != text { fail Refusal.changed_meanwhile }
+  copies.erase(storage_key)
+  if unreadable_board() is not none {
+    // Unless the sample is only standing in, the board on the screen takes the text's place.
+    shown = copy @store.found
+    _ = Storage.set(:unsent, storage_key, none)
+    if shown is some(saved) { @store.set(saved) }
+  }
+
+  look_for_unreadable_text()
+}
+
+pub fn erase_everything(agreed: Text?) {
+  discard_unreadable(agreed)
+  start_empty()
+
+  // That save may have made a copy of the board that it replaced.
+  copies.erase(storage_key)
 }
 
 // While the sample only stands in for an unreadable board, it's that board that needs keeping.
 pub fn backup() -> Text {
-  if not @store.has_failed and unreadable_text() is some(text) { return text }
+  if @store.is_unreadable and not @store.has_failed and unreadable_board() is some(text) {
+    return text
+  }
+
   json.encode(@store.value)
 }
 

@@ -7,6 +7,12 @@ import widgets/toasts
 import ../calendar
 import ../desk
 import ../screen
+import ./words
+
+const board_goes = "Every queue, cutoff, family and filing that's here now will go."
+
+const text_goes =
+  "The saved text that can't be read will go, with any older copies, and can't be brought back."
 
 pub view Keeping() {
   <section class="panel keeping">
@@ -26,7 +32,7 @@ pub view Keeping() {
         <Icon name={icons.upload}/>"Restore a backup"
       </uploads.FileButton>
       <button class="ghost end" on.click={load_sample()}>"Load the sample"</button>
-      <button class="ghost" on.click={start_empty()}>"Erase everything"</button>
+      <button class="ghost" on.click={erase_everything()}>"Erase everything"</button>
     </div>
   </section>
 }
@@ -41,16 +47,18 @@ pub view Notice() {
       <button class="small" on.click={download(desk.backup())}>"Download them"</button>
     </p>
   }
-  if desk.is_unreadable {
+  if desk.has_unreadable_text {
     <p class="alert danger notice" role="alert">
       <span>
-        "The board that was saved here can't be read, so this is the sample. Download the saved text before you change anything."
+        "A board that was saved here can't be read. Its text is kept until you discard it."
       </span>
       <button class="small" on.click={if desk.unreadable_text() is some(text) { download(text) }}>
         "Download the saved text"
       </button>
+      <button class="small" on.click={discard()}>"Discard it"</button>
     </p>
-  } else if desk.is_sample and not desk.has_save_failed {
+  }
+  if desk.is_sample and not desk.has_save_failed {
     <p class="notice sample">
       <span>
         <b>"This is a sample."</b>" Every cutoff and family in it is invented, so try anything."
@@ -64,24 +72,45 @@ fn download(text: Text) {
   Files.download(File([text], "cutoff-board-{calendar.today}.json"))
 }
 
-fn agrees_to_replace(question: Str, accept: Str) -> Bool {
-  detail = "Every queue, cutoff, family and filing that's here now will go."
+fn agrees(question: Str, detail: Str, accept: Str) -> Bool {
   await dialog.confirm(question, detail: detail, accept: accept, is_destructive: true)
 }
 
 action start_empty() {
   skip if running
 
-  if await agrees_to_replace("Start an empty board?", "Start empty") {
+  if await agrees("Start an empty board?", board_goes, "Start empty") {
     desk.start_empty()
     screen.open_tab(:board)
   }
 }
 
+action erase_everything() {
+  skip if running
+
+  text = desk.unreadable_text()
+  detail = if text is none { board_goes } else { "{board_goes} {text_goes}" }
+  if not await agrees("Start an empty board?", detail, "Start empty") { return }
+  desk.erase_everything(text) catch refusal {
+    toasts.show(words.refusal(refusal), kind: :error)
+    return
+  }
+
+  screen.open_tab(:board)
+}
+
+action discard() {
+  skip if running
+
+  text = desk.unreadable_text()
+  if not await agrees("Discard the saved text?", text_goes, "Discard") { return }
+  desk.discard_unreadable(text) catch refusal { toasts.show(words.refusal(refusal), kind: :error) }
+}
+
 action load_sample() {
   skip if running
 
-  if await agrees_to_replace("Replace this board with the sample?", "Replace") {
+  if await agrees("Replace this board with the sample?", board_goes, "Replace") {
     desk.load_sample()
     screen.open_tab(:board)
   }
@@ -91,7 +120,7 @@ action restore(file: File) {
   skip if running
 
   text = (await Files.read_text(file)) else ""
-  if not await agrees_to_replace("Replace this board with {Files.name(file)}?", "Replace") {
+  if not await agrees("Replace this board with {Files.name(file)}?", board_goes, "Replace") {
     return
   }
 
