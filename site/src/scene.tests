@@ -6,6 +6,9 @@ import ./rules/fixtures { before, day, month, place, skilled, small_office, spou
 import ./rules/months
 import ./rules/office { Office }
 
+// For a test that sets its own clock, this is 09:00 UTC on January 9, 2027.
+pub const january_9_ms = 1_799_485_200_000
+
 // Spouses gains 30 days a month, from Jan 1, 2020 in November to Apr 30, 2020 in March. Skilled
 // stood at Jun 1, 2015 until March, when it retreated to Jan 1, 2015. April isn't entered.
 pub fn office() -> Office {
