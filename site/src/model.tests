@@ -231,10 +231,16 @@ fn World.estimate(self, spot: Spot, dated: [(Int, Int)]) -> Outlook {
 }
 
 // Walks on from the first month that isn't entered, until the cutoff has gone a day past the date.
+// It stands still in each month that's entered as U.
 fn World.months_until(self, spot: Spot, newest: (Int, Int), days_a_year: Int) -> Int? {
   if days_a_year <= 0 { return none }
   var month = if @cells[april][spot.queue] is :blank { april } else { april + 1 }
-  while newest.1 + days_a_year * (month - newest.0) / 12 <= spot.day { month += 1 }
+  var moves = month - newest.0 - @cells[newest.0..].count(row => row[spot.queue] is :unavailable)
+  while newest.1 + days_a_year * moves / 12 <= spot.day {
+    month += 1
+    moves += 1
+  }
+
   month - march
 }
 

@@ -101,6 +101,67 @@ fn months_to_pass(date: Date, from: Reading, days_a_year: Int, at_least: Int) ->
   max(at_least, from.at + (days * 12).ceil_div(days_a_year))
 }
 
+spec fn is_newest_dated(
+  reading: Reading,
+  tables: Tables,
+  queue: QueueId,
+  month: YearMonth,
+) -> Bool {
+  tables.cutoff(months.after(month, reading.at), queue) is some(:before(date))
+    and date == reading.date
+    and every at in reading.at + 1..=1 {
+      tables.cutoff(months.after(month, at), queue) is not some(:before(_))
+    }
+}
+
+// How many of the months from `first` up to `end` were entered as U.
+spec fn closed_months(
+  tables: Tables,
+  queue: QueueId,
+  month: YearMonth,
+  first: Int,
+  end: Int,
+) -> Int {
+  range_list(first, end)
+    .count(at => tables.cutoff(months.after(month, at), queue) is some(:unavailable))
+}
+
+// A wait leaves the cutoff enough months to move `days` in, and unless it's the least that may be
+// given, none to spare. `lead` is how many such months have already gone by.
+spec fn is_just_enough(wait: Int, lead: Int, days: Int, days_a_year: Int, least: Int) -> Bool {
+  wait >= least
+    and (lead + wait) * days_a_year >= days * 12
+    and (wait == least or (lead + wait - 1) * days_a_year < days * 12)
+}
+
+// Each end of a range is worked out from the newest dated cutoff, and only months that weren't
+// entered as U count toward it.
+pub proof fn a_month_of_u_gains_no_ground(
+  tables: Tables,
+  queue: QueueId,
+  month: YearMonth,
+  history_months: Int,
+  newest: Reading,
+  date: Date,
+) {
+  require -history_months <= newest.at <= 1 and is_newest_dated(newest, tables, queue, month)
+
+  spec known = trend(tables, queue, month, history_months)
+  spec lead = -newest.at - closed_months(tables, queue, month, newest.at + 1, 2)
+  spec days = time.days_between(newest.date, date) + 1
+  spec least = if known.next_cutoff is none { 1 } else { 2 }
+  claim if known.wait_for(date) is :within(range) {
+    known.pace is some(pace)
+      and is_just_enough(range.soonest, lead, days, pace.fast, least)
+      and (if range.likely is some(wait) {
+        is_just_enough(wait, lead, days, pace.typical, range.soonest)
+      })
+      and (if range.latest is some(wait) {
+        is_just_enough(wait, lead, days, pace.slow, range.likely else 0)
+      })
+  }
+}
+
 // Sorts the nearest waits first.
 pub fn Wait.rank(self) -> (Int, Int, Int) {
   match self {
