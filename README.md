@@ -15,20 +15,17 @@ It's written in Stet, whose pages are experimental. It has been tried only in Ch
 
 The brief doesn't settle these. Each says what the page does today.
 
-1. **Should a queue that has long been unavailable get an estimate?** Its old pace is carried through
-   the U months. After a year of U, a family that's ten months behind the last cutoff is told "about
-   1 month". The page could give no estimate, or count those months as standing still.
-2. **May a filing be dated before the family's place-in-line date?** It may, if that month's table
+1. **May a filing be dated before the family's place-in-line date?** It may, if that month's table
    lets the date through, as a C does. That suits a case that gets its date on receipt, but it also
    lets a mistyped year mark a waiting family as filed. It could be refused, or warned of.
-3. **Should "Closes after" wait for all of a family's queues?** It's shown once the open ones are
+2. **Should "Closes after" wait for all of a family's queues?** It's shown once the open ones are
    entered for next month, even if a blank one might yet let the family through.
-4. **Should "Pulled back" go by what the card did?** It goes by last month's table. So it's shown for
+3. **Should "Pulled back" go by what the card did?** It goes by last month's table. So it's shown for
    a family that wasn't in line last month, and not for one that was let in this month and then shut
    out by a revision of this month's table.
-5. **Should real families be allowed on the sample?** They are. They're judged by its invented
+4. **Should real families be allowed on the sample?** They are. They're judged by its invented
    cutoffs, its notice calls them invented, and **Start my own board** clears them, after a yes.
-6. **Should a form keep what's typed?** Escape, Cancel and a reload all drop it without asking.
+5. **Should a form keep what's typed?** Escape, Cancel and a reload all drop it without asking.
 
 ## Using it
 
@@ -79,6 +76,9 @@ offer. The older can't be downloaded any more, and leaves the browser's storage 
   window, retreats included, and carries the middle half of those paces forward from the newest dated
   cutoff. It needs three such stretches, and C and U give none. It's a guide, not a probability, and
   hasn't been checked against real bulletins.
+- **A month of U never counts as progress.** Each one that's entered after the newest dated cutoff, up
+  to next month, adds a month to the soonest, likely and latest wait, and the chart's estimate starts
+  that much later. A month that's left blank is taken to have moved at the usual pace.
 
 ## The rules, and how they're kept
 
@@ -130,6 +130,9 @@ returns.
   the firm's lead time. Working out those last two is only tested.
 - An estimated range is in order, and starts no sooner than next month, or the month after if next
   month's cutoff is entered.
+- When a range is given, each of its three waits is the first month, from that one on, in which the
+  newest dated cutoff would have passed the family's date at that wait's pace, standing still in every
+  month since that's entered as U. The paces, and whether a range is given, are only tested.
 
 **For every handler on the page** (site/src/app.stet; such claims are experimental in Stet):
 
@@ -163,7 +166,7 @@ tables, since they may have been corrected since.
 
 ### Only tested
 
-The estimates' numbers, the order of cards, reading typed and pasted cutoffs, stepping between months,
+The queues' paces, the chart, the order of cards, reading typed and pasted cutoffs, stepping between months,
 following the clock and the time zone, saving, Undo, backups, offering unreadable text and leaving none
 of it behind, two tabs at once, and everything that's drawn.
 

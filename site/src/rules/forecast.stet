@@ -23,7 +23,9 @@ pub data Trend {
   next_cutoff: Cutoff?,
   // The newest cutoff that isn't U, which is where the queue would pick up again.
   last_offered: Cutoff?,
-  last_reading: Reading?,
+  // What estimates are carried forward from. It's the newest dated cutoff, taken as a month later
+  // for each U since, because a queue gains no ground while it's closed.
+  start: Reading?,
   pace: Pace?,
 }
 
@@ -43,16 +45,23 @@ pub type Wait =
 
 pub fn trend(tables: Tables, queue: QueueId, month: YearMonth, history_months: Int) -> Trend {
   claim result.next_cutoff == tables.cutoff(months.after(month), queue)
+  claim is_start_of(result.start, tables, queue, month, -history_months, 2)
 
-  var readings = List<Reading>(), last_offered: Cutoff? = none
+  var readings = List<Reading>(), last_offered: Cutoff? = none, start: Reading? = none
   for at in -history_months..=1 {
+    invariant is_start_of(start, tables, queue, month, -history_months, at)
+
     cutoff = tables.cutoff(months.after(month, at), queue) else continue
     if cutoff != :unavailable { last_offered = cutoff }
-    if cutoff is :before(date) { readings.push(Reading { at, date }) }
+    if cutoff is :unavailable and edit start is some(reading) { reading.at += 1 }
+    if cutoff is :before(date) {
+      readings.push(Reading { at, date })
+      start = Reading { at, date }
+    }
   }
 
   next_cutoff = tables.cutoff(months.after(month), queue)
-  Trend { next_cutoff, last_offered, last_reading: readings.last(), pace: pace(readings) }
+  Trend { next_cutoff, last_offered, start, pace: pace(readings) }
 }
 
 // Measures every stretch between two readings, and takes the quartiles. So retreats count as much
@@ -84,7 +93,7 @@ pub fn Trend.wait_for(self, date: Date) -> Wait {
 
   if @next_cutoff is some(cutoff) and cutoff.admits(date) { return :next_month }
   if @last_offered is some(cutoff) and cutoff.admits(date) { return :on_return }
-  reading = @last_reading else return :unknown
+  reading = @start else return :unknown
   pace = @pace else return :unknown
 
   first_unknown = if @next_cutoff is none { 1 } else { 2 }
@@ -96,21 +105,27 @@ pub fn Trend.wait_for(self, date: Date) -> Wait {
 
 // The cutoff has to go one day past the date.
 fn months_to_pass(date: Date, from: Reading, days_a_year: Int, at_least: Int) -> Int? {
+  claim if result is some(wait) {
+    is_just_enough(wait, -from.at, time.days_between(from.date, date) + 1, days_a_year, at_least)
+  }
+
   if days_a_year <= 0 { return none }
   days = time.days_between(from.date, date) + 1
   max(at_least, from.at + (days * 12).ceil_div(days_a_year))
 }
 
+// Whether that month's cutoff is this date, and no later one before `end` is dated.
 spec fn is_newest_dated(
-  reading: Reading,
+  at: Int,
+  date: Date,
   tables: Tables,
   queue: QueueId,
   month: YearMonth,
+  end: Int,
 ) -> Bool {
-  tables.cutoff(months.after(month, reading.at), queue) is some(:before(date))
-    and date == reading.date
-    and every at in reading.at + 1..=1 {
-      tables.cutoff(months.after(month, at), queue) is not some(:before(_))
+  tables.cutoff(months.after(month, at), queue) == Cutoff.before(date)
+    and every later in at + 1..end {
+      tables.cutoff(months.after(month, later), queue) is not some(:before(_))
     }
 }
 
@@ -124,6 +139,25 @@ spec fn closed_months(
 ) -> Int {
   range_list(first, end)
     .count(at => tables.cutoff(months.after(month, at), queue) is some(:unavailable))
+}
+
+// What `Trend.start` has to be, going by the months from `first` up to `end`.
+spec fn is_start_of(
+  start: Reading?,
+  tables: Tables,
+  queue: QueueId,
+  month: YearMonth,
+  first: Int,
+  end: Int,
+) -> Bool {
+  every at in first..end {
+    if tables.cutoff(months.after(month, at), queue) is some(:before(date))
+        and is_newest_dated(at, date, tables, queue, month, end) {
+      start is some(reading)
+        and reading.date == date
+        and reading.at == at + closed_months(tables, queue, month, at + 1, end)
+    }
+  }
 }
 
 // A wait leaves the cutoff enough months to move `days` in, and unless it's the least that may be
@@ -144,7 +178,8 @@ pub proof fn a_month_of_u_gains_no_ground(
   newest: Reading,
   date: Date,
 ) {
-  require -history_months <= newest.at <= 1 and is_newest_dated(newest, tables, queue, month)
+  require -history_months <= newest.at <= 1
+    and is_newest_dated(newest.at, newest.date, tables, queue, month, 2)
 
   spec known = trend(tables, queue, month, history_months)
   spec lead = -newest.at - closed_months(tables, queue, month, newest.at + 1, 2)

@@ -70,7 +70,7 @@ pub fn of(office: Office, queue: QueueId, month: YearMonth) -> Plot? {
 // A queue that was last seen current has no date to carry forward.
 fn fan_of(trend: Trend) -> Fan? {
   if trend.last_offered is some(:current) { return none }
-  (start, pace) = (try trend.last_reading, try trend.pace)
+  (start, pace) = (try trend.start, try trend.pace)
   Fan {
     start,
     slow: reach(start, pace.slow),
