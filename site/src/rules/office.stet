@@ -36,6 +36,8 @@ pub type Office {
   claim every method except [record_filing] { adds_no_filing(old self, self) }
   claim every method except [withdraw_filing, remove_family] { keeps_filings(old self, self) }
   claim every method except [correct_family, remove_family] { keeps_places(old self, self) }
+  // Nobody files before joining the line. A saved board may have such a filing, and keeps it.
+  claim every method { adds_no_early_filing(old self, self) }
   // A retreat sends a card back by its paperwork, which only these two may touch.
   claim every method except [set_started, tick_paper] { keeps_paperwork(old self, self) }
   claim every method except [add_family] {
@@ -103,6 +105,14 @@ pub fn is_legible(name: Str) -> Bool {
 spec fn adds_no_filing(was: Office, now: Office) -> Bool {
   every id, family in now.families {
     family.filing is none or (was.families.get(id) is some(had) and had.filing == family.filing)
+  }
+}
+
+spec fn adds_no_early_filing(was: Office, now: Office) -> Bool {
+  every id, family in now.families {
+    if family.filing is some(filing) and filing.date < filing.opening.place.date {
+      was.families.get(id) is some(had) and had.filing == filing
+    }
   }
 }
 
