@@ -15,17 +15,14 @@ It's written in Stet, whose pages are experimental. It has been tried only in Ch
 
 The brief doesn't settle these. Each says what the page does today.
 
-1. **May a filing be dated before the family's place-in-line date?** It may, if that month's table
-   lets the date through, as a C does. That suits a case that gets its date on receipt, but it also
-   lets a mistyped year mark a waiting family as filed. It could be refused, or warned of.
-2. **Should "Closes after" wait for all of a family's queues?** It's shown once the open ones are
+1. **Should "Closes after" wait for all of a family's queues?** It's shown once the open ones are
    entered for next month, even if a blank one might yet let the family through.
-3. **Should "Pulled back" go by what the card did?** It goes by last month's table. So it's shown for
+2. **Should "Pulled back" go by what the card did?** It goes by last month's table. So it's shown for
    a family that wasn't in line last month, and not for one that was let in this month and then shut
    out by a revision of this month's table.
-4. **Should real families be allowed on the sample?** They are. They're judged by its invented
+3. **Should real families be allowed on the sample?** They are. They're judged by its invented
    cutoffs, its notice calls them invented, and **Start my own board** clears them, after a yes.
-5. **Should a form keep what's typed?** Escape, Cancel and a reload all drop it without asking.
+4. **Should a form keep what's typed?** Escape, Cancel and a reload all drop it without asking.
 
 ## Using it
 
@@ -61,6 +58,8 @@ offer. The older can't be downloaded any more, and leaves the browser's storage 
   left on.
 - **A filing is judged by the table for its own date,** so one can be recorded late. It keeps a copy
   of that cutoff, and locks the family's dates. One that was a mistake can be withdrawn.
+- **A filing can't be dated before the place-in-line date** in the queue that it names. The same day is
+  fine. A saved board or a backup that already has such a filing loads, and keeps it.
 - **"About to lose their opening"** means that next month's table shuts the family out. Until that's
   entered, it means that the family clears its cutoff by no more than the firm's thin margin.
 - **"Pulled back"** means that last month's table let the family through, this month's doesn't, and
@@ -104,8 +103,9 @@ returns.
   correcting an unfiled family or removing one changes a place-in-line date. A change to one family
   leaves the others alone.
 - Only recording a filing makes one. It's accepted exactly when the family has none yet, it isn't
-  dated in the future, the firm's checklist rule is met, and the table for its date opens the queue
-  that it names. Every filing is in one of its family's own places.
+  dated in the future or before the family's date in the queue that it names, the firm's checklist
+  rule is met, and the table for its date opens that queue. Every filing is in one of its family's own
+  places.
 
 **Each eligible card names its queue.**
 

@@ -64,6 +64,7 @@ pub type Refusal =
   | already_filed
   | in_the_future
   | not_open
+  | not_yet_in_line
   | papers_missing
   | changed_meanwhile
 
@@ -319,7 +320,9 @@ pub fn Office.record_filing(edit self, id: FamilyId, queue: QueueId, date: Date,
       and date <= today
       and @firm.lets_file(family.paperwork)
       and any place in family.places {
-        place.queue == queue and eligibility.is_through(place, @tables, date.year_month())
+        place.queue == queue
+          and place.date <= date
+          and eligibility.is_through(place, @tables, date.year_month())
       })
 
   claim if succeeds {
@@ -339,6 +342,7 @@ pub fn Office.record_filing(edit self, id: FamilyId, queue: QueueId, date: Date,
   if date > today { fail Refusal.in_the_future }
   openings = eligibility.openings(family, @tables, date.year_month())
   opening = openings.first_where(open => open.place.queue == queue) else fail Refusal.not_open
+  if date < opening.place.date { fail Refusal.not_yet_in_line }
   if not @firm.lets_file(family.paperwork) { fail Refusal.papers_missing }
   family.filing = Filing { date, opening }
 }

@@ -15,18 +15,21 @@ pub view FilingForm(id: FamilyId, family: Family) {
   var date: Date? = calendar.today
   var picked: QueueId? = none
 
-  live openings = if @date is some(day) {
+  live opened_by_table = if @date is some(day) {
     eligibility.openings(family, desk.office.tables, day.year_month())
   } else {
     []
   }
+
+  live openings =
+    @opened_by_table.filter(opening => @date is some(day) and opening.place.date <= day)
 
   // A queue that was picked for one date may be shut on another.
   live chosen = @openings.first_where(
     opening => @picked is some(queue) and opening.place.queue == queue
   ) else @openings.first()
   live missing = desk.office.firm.missing_papers(family.paperwork)
-  live problem = problem_with(family, @date, @openings)
+  live problem = problem_with(family, @date, @opened_by_table, @openings)
 
   fn save() {
     (some(day), some(opening)) = (@date, @chosen) else return
@@ -76,14 +79,20 @@ fn record(id: FamilyId, name: Str, queue: QueueId, date: Date) -> Bool {
 }
 
 // The office refuses all of these too. Saying so early saves a wasted press.
-fn problem_with(family: Family, date: Date?, openings: [Opening]) -> Text? {
+fn problem_with(
+  family: Family,
+  date: Date?,
+  opened_by_table: [Opening],
+  openings: [Opening],
+) -> Text? {
   day = date else return "Enter the date of the filing."
   if family.filing is not none { return words.refusal(:already_filed) }
   if day > calendar.today { return words.refusal(:in_the_future) }
-  if openings.is_empty() {
+  if opened_by_table.is_empty() {
     return "No cutoff entered for {words.month(day.year_month())} lets this family through."
   }
 
+  if openings.is_empty() { return words.refusal(:not_yet_in_line) }
   if not desk.office.firm.lets_file(family.paperwork) { return words.refusal(:papers_missing) }
   none
 }

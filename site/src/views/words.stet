@@ -91,6 +91,7 @@ pub table refusal(refusal: Refusal) -> Str {
   :already_filed     => "This family has already filed."
   :in_the_future     => "A filing can't be dated in the future."
   :not_open          => "The cutoff entered for that month doesn't let this family through."
+  :not_yet_in_line   => "A filing can't be dated before the place-in-line date."
   :papers_missing    => "Your firm's rules call for every paper before a filing."
   :changed_meanwhile => "Another tab changed this while you were deciding, so nothing was done."
 }
