@@ -1,4 +1,5 @@
 import test_tabs { css }
+import ../rules/fixtures { month, table_of }
 import ../scene
 
 with test_tabs
@@ -40,4 +41,29 @@ test "a name that was copied with a no-break space still finds its queue" {
   tab.click("Paste history")
   tab.type("Rows", "Month, F2A\u{a0}Mexico\nOct 2026, C")
   expect tab.is_visible("Found 1 cutoff in 1 month.")
+}
+
+test "months may be spelled out, and a spreadsheet's empty last column is ignored" {
+  var office = scene.office()
+  office.rename_queue(1, "EB-4")
+  office.enter_table(month("2026-11"), table_of([]))
+  tab = scene.open_with(office)
+  tab.click("Cutoffs")
+  tab.click("Paste history")
+  for (rows, message) in [
+    (
+      "October 2026,01JAN22,\nNOVEMBER 2026,U,01FEB22",
+      "November 2026 has a cutoff whose column has no queue name.",
+    ),
+    ("October 2026,01JAN22,\n2026-10,U,", "“2026-10” appears twice."),
+  ] {
+    tab.type("Rows", "Month,EB-4,\n{rows}")
+    expect tab.texts(css("dialog [role=status]")) == [message] and tab.is_disabled("Save cutoffs")
+  }
+
+  tab.type("Rows", "Month,EB-4,\nOctober 2026,01JAN22,\nNOVEMBER 2026,U,")
+  expect tab.texts(css("dialog [role=status]")) == ["Found 2 cutoffs in 2 months."]
+  tab.click("Save cutoffs")
+  expect tab.texts(css("#history tbody tr"))[5..]
+    == ["Nov 2026 U Retreated Not entered", "Oct 2026 01JAN22 Not entered"]
 }
