@@ -82,3 +82,71 @@ test "however the top row begins, no cutoff is read into another queue" (
     expect new.cutoff == cutoff_in(if new.queue == skilled { cells.0 } else { cells.1 })
   }
 }
+
+const english_months: List<Text> = [
+  "january", "february", "march", "april", "may", "june",
+  "july", "august", "september", "october", "november", "december",
+]
+
+// Each bit of `capitals` is for one letter.
+fn spelled(number: Int, capitals: u16) -> Text {
+  name = english_months[number - 1]
+  List
+    .filled_by(name.size, i => if (capitals >> i) & 1 == 1 {
+      name[i..i + 1].upper_ascii()
+    } else {
+      Text(name[i..i + 1])
+    })
+    .join("")
+}
+
+test "a month's name is read in any capitals, and however it's set off from its year" (
+  capitals: u16,
+) {
+  for number in 1..=12 {
+    for gap in [" ", "  ", "\u{a0}", "-"] {
+      expect read_small("Month,Spouses\n {spelled(number, capitals)}{gap}2026 ,C")
+        == [Pasted { month: month("2026-{number.zero_pad(2)}"), queue: spouses, cutoff: :current }]
+    }
+  }
+}
+
+test "a spelled-out month needs all of its name and year, and has the same limits as any other" {
+  for text in [
+    "October 26", "October", "Octob 2026", "October 20266", "October +026", "October 5 2026",
+    "March 2027", "October 1949",
+  ] {
+    expect read_small("Month,Spouses\n{text},C") fails Problem.bad_month(text)
+  }
+}
+
+type Blank = empty | space | no_break
+type BlankColumns = List<(u8, Blank)> where 1 <= it.size <= 3
+
+table blank_text(blank: Blank) -> Str {
+  :empty    => ""
+  :space    => " "
+  :no_break => "\u{a0}"
+}
+
+test "blank columns change nothing wherever they are, and a cutoff in one is never let in" (
+  sheet: Sheet,
+  blanks: BlankColumns,
+  is_tabbed: Bool,
+) {
+  var rows: List<List<Text>> = [["Month", "Skilled", "Spouses"]], column = 0
+  for i, (first, second) in sheet {
+    rows.push(["2026-{(i + 1).zero_pad(2)}", text_of(first), text_of(second)])
+  }
+
+  separator = if is_tabbed { "\t" } else { "," }
+  expected = read_small(rows.map(row => row.join(separator)).join("\n"))
+  for (at, blank) in blanks {
+    column = 1 + at % rows[0].size
+    for edit row in rows { row.insert(column, blank_text(blank)) }
+  }
+
+  expect read_small(rows.map(row => row.join(separator)).join("\n")) == expected
+  rows[sheet.size][column] = "C"
+  expect read_small(rows.map(row => row.join(separator)).join("\n")) fails _
+}
