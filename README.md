@@ -34,8 +34,9 @@ The first visit opens an invented sample. **Start my own board** clears it.
 - **Waits** puts every family's estimated range on one timeline.
 - **Cutoffs** charts each queue and lists every month. Type a cutoff as `15MAR22`, `2022-03-15`,
   `C` (current) or `U` (unavailable), or paste many months from a spreadsheet, with a heading such as
-  "Month" before the queues' names. The form for a month says whom it lets in or shuts out before you
-  save it.
+  "Month" before the queues' names. A row's month can be `2026-10`, `Oct 2026` or `October 2026`. A
+  column that's wholly blank is ignored, and a cutoff under a blank heading is refused. The form for a
+  month says whom it lets in or shuts out before you save it.
 - **Rules** has the firm's lead time, margin and checklist, the queues, and backups.
 
 Undo takes back the last 50 changes, until the page is reloaded or another tab saves. If a save

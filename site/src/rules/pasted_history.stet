@@ -16,6 +16,7 @@ pub type Problem =
   | unknown_queue(name: Text)
   | repeated(name: Text)
   | bad_month(text: Text)
+  | unnamed_column(month: YearMonth)
   | too_many_cells(month: YearMonth)
   | bad_cutoff(month: YearMonth, queue: QueueId, entry: Entry)
 
@@ -43,9 +44,15 @@ pub fn read(text: Str, office: Office, latest: YearMonth) -> List<Pasted> {
   pasted
 }
 
-fn read_queues(names: [Text], office: Office) -> List<QueueId> {
-  var queues = List<QueueId>()
+// A column whose heading is blank has no queue.
+fn read_queues(names: [Text], office: Office) -> List<QueueId?> {
+  var queues = List<QueueId?>()
   for name in names {
+    if unicode.trim(name).is_empty() {
+      queues.push(none)
+      continue
+    }
+
     queue = office.queue_named(unicode.trim(name)) else fail Problem.unknown_queue(name)
     if queues.has(queue) { fail Problem.repeated(name) }
     queues.push(queue)
@@ -54,18 +61,27 @@ fn read_queues(names: [Text], office: Office) -> List<QueueId> {
   queues
 }
 
-// Reads 2026-03 or Mar 2026.
+// Reads 2026-03, Mar 2026 or March 2026.
 fn read_month(cell: Str, latest: YearMonth) -> YearMonth? {
-  month = try (YearMonth.parse(cell.trim()) else bulletin_text.read_date("1 {cell}")?.year_month())
+  month = try (YearMonth.parse(cell.trim())
+    else bulletin_text.read_date("1 {cell}")?.year_month()
+    else read_spelled_month(cell))
   if month.year >= earliest_year and month <= latest { month } else { none }
 }
 
-fn read_cutoffs(cells: [Text], month: YearMonth, queues: [QueueId]) -> List<Pasted> {
+fn read_spelled_month(cell: Str) -> YearMonth? {
+  [name, year] = unicode.words(cell.replace("-", " ")) else return none
+  index = try time.month_names.find_where(known => known.equals_no_case_ascii(name))
+  YearMonth.parse("{year}-{(index + 1).zero_pad(2)}")
+}
+
+fn read_cutoffs(cells: [Text], month: YearMonth, queues: [QueueId?]) -> List<Pasted> {
   var pasted = List<Pasted>()
   for i, cell in cells {
     entry = bulletin_text.entry(cell, month)
     if entry is :blank { continue }
-    queue = queues.get(i) else fail Problem.too_many_cells(month)
+    if i >= queues.size { fail Problem.too_many_cells(month) }
+    queue = queues[i] else fail Problem.unnamed_column(month)
     :cutoff(cutoff) = entry else fail Problem.bad_cutoff(month, queue, entry)
     pasted.push(Pasted { month, queue, cutoff })
   }

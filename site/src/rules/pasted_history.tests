@@ -147,6 +147,8 @@ test "blank columns change nothing wherever they are, and a cutoff in one is nev
   }
 
   expect read_small(rows.map(row => row.join(separator)).join("\n")) == expected
-  rows[sheet.size][column] = "C"
-  expect read_small(rows.map(row => row.join(separator)).join("\n")) fails _
+  rows[1][column] = "C"
+  expect read_small(rows.map(row => row.join(separator)).join("\n")) fails Problem.unnamed_column(
+    month("2026-01")
+  )
 }

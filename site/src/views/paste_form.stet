@@ -75,6 +75,7 @@ fn explain(problem: Problem) -> Text {
     :unknown_queue(name) => "No queue is named “{name.trim()}”. Add it under Rules first."
     :repeated(name) => "“{name.trim()}” appears twice."
     :bad_month(text) => "“{text}” has to be a month such as 2026-01, and no later than next month."
+    :unnamed_column(month) => "{words.month(month)} has a cutoff whose column has no queue name."
     :too_many_cells(month) => "{words.month(month)} has more cutoffs than there are queue names."
     :bad_cutoff(month, queue, entry) =>
       "{desk.office.queue_name(queue)}, {words.month(month)}: {words.mistake(entry) else ""}"
