@@ -152,7 +152,8 @@ returns.
 - The claims about what may change cover the methods of `Office`. A plain function in office.stet, or
   a handler that assigns a whole office, could go around them.
 - No proof says what's drawn, which month and date the page passes to the rules, what a form passes
-  on, or what the question before a yes said.
+  on, or what the question before a yes said. A test reads each question word for word
+  (site/src/questions.tests), and the compiler refuses a question that's asked from a new function.
 - The claims take `is_same_name`, `looks_alike` and `is_legible` as they're written. Those three are
   only tested.
 

@@ -63,6 +63,22 @@ claim never uses Storage.set except [
   copies.erase,
 ]
 
+// questions.tests reads every question that these ask, so add any new one there.
+claim never uses dialog.confirm except [
+  family_sheet.withdraw,
+  family_sheet.remove,
+  queues.remove,
+  keeping.agrees,
+]
+
+claim never uses keeping.agrees except [
+  keeping.start_empty,
+  keeping.erase_everything,
+  keeping.discard,
+  keeping.load_sample,
+  keeping.restore,
+]
+
 // The built site works from any folder.
 const config = site.Config { base: "./" }
 
