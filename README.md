@@ -20,9 +20,7 @@ The brief doesn't settle these. Each says what the page does today.
 2. **Should "Pulled back" go by what the card did?** It goes by last month's table. So it's shown for
    a family that wasn't in line last month, and not for one that was let in this month and then shut
    out by a revision of this month's table.
-3. **Should real families be allowed on the sample?** They are. They're judged by its invented
-   cutoffs, its notice calls them invented, and **Start my own board** clears them, after a yes.
-4. **Should a form keep what's typed?** Escape, Cancel and a reload all drop it without asking.
+3. **Should a form keep what's typed?** Escape, Cancel and a reload all drop it without asking.
 
 ## Using it
 
@@ -65,6 +63,8 @@ offer. The older can't be downloaded any more, and leaves the browser's storage 
   entered, it means that the family clears its cutoff by no more than the firm's thin margin.
 - **"Pulled back"** means that last month's table let the family through, this month's doesn't, and
   the queue has an entered cutoff.
+- **Families may be added to the sample.** They're judged by its invented cutoffs, and the form warns
+  of that.
 - **A name has to be visible,** whether it's a queue's, a family's or a paper's. A saved queue whose
   name has only invisible marks is loaded as "Unnamed queue" and its number.
 - **Names that differ only in capitals, spacing or invisible marks are the same,** for queues and

@@ -34,6 +34,11 @@ pub view FamilyForm(id: FamilyId?, start: FamilyDraft, has_filed: Bool = false) 
   <dialog.AlertDialog aria-label={@title} class="family-form" on.close={screen.close_form()}>
     <form on.submit={submit()} on.input={@problem = none}>
       <h2>{@title}</h2>
+      if id is none and desk.is_sample {
+        <p class="alert warning">
+          "This is the sample, and its cutoffs are invented. Start your own board for real families."
+        </p>
+      }
       <label>"Name" <input autofocus autocomplete="off" value={edit @draft.name}/></label>
       <fieldset disabled={has_filed}>
         <legend>"Every queue that they qualify for"</legend>

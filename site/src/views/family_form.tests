@@ -1,4 +1,4 @@
-import test_tabs { css }
+import test_tabs { css, open_tab }
 import ../scene { lanes, standing }
 
 with test_tabs
@@ -99,4 +99,23 @@ test "a family's name has to draw something" {
   tab.type("Queue 1", "Spouses")
   tab.type("Place-in-line date 1", "2020-04-01")
   expect complaint(tab) == "Give the family a name."
+}
+
+test "adding a family to the sample is warned of but allowed, and one's own board has no warning" {
+  tab = open_tab("/")
+  tab.click("Add family")
+  expect tab.texts(css("dialog .alert"))
+    == ["This is the sample, and its cutoffs are invented. Start your own board for real families."]
+  tab.type("Name", "Gill")
+  tab.type("Queue 1", "F2A Worldwide")
+  tab.type("Place-in-line date 1", "2020-01-01")
+  tab.click("Save family")
+  tab.reload()
+  expect standing(tab, "Gill")[0] == "Eligible through F2A Worldwide"
+
+  for step in ["Start my own board", "Start empty", "Add queues"] { tab.click(step) }
+  tab.type("New queue", "EB-4")
+  tab.click("Add queue")
+  tab.click("Add family")
+  expect tab.is_visible("Save family") and tab.count(css("dialog .alert")) == 0
 }
