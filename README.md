@@ -11,17 +11,6 @@ It's written in Stet, whose pages are experimental. It has been tried only in Ch
     stet prove          # proves the claims
     stet release        # writes the site to site/dist
 
-## Questions for the owner
-
-The brief doesn't settle these. Each says what the page does today.
-
-1. **Should "Closes after" wait for all of a family's queues?** It's shown once the open ones are
-   entered for next month, even if a blank one might yet let the family through.
-2. **Should "Pulled back" go by what the card did?** It goes by last month's table. So it's shown for
-   a family that wasn't in line last month, and not for one that was let in this month and then shut
-   out by a revision of this month's table.
-3. **Should a form keep what's typed?** Escape, Cancel and a reload all drop it without asking.
-
 ## Using it
 
 The first visit opens an invented sample. **Start my own board** clears it.
@@ -61,14 +50,20 @@ offer. The older can't be downloaded any more, and leaves the browser's storage 
   fine. A saved board or a backup that already has such a filing loads, and keeps it.
 - **"About to lose their opening"** means that next month's table shuts the family out. Until that's
   entered, it means that the family clears its cutoff by no more than the firm's thin margin.
+- **"Closes after"** is shown once next month's cutoffs are entered for the family's open queues, even
+  if a blank one might yet let it through. That's the safer warning.
 - **"Pulled back"** means that last month's table let the family through, this month's doesn't, and
-  the queue has an entered cutoff.
+  the queue has an entered cutoff. It goes by last month's table and not by what the card did. So it's
+  shown for a family that wasn't in line last month, and not for one that was let in this month and
+  then shut out by a revision of this month's table.
 - **Families may be added to the sample.** They're judged by its invented cutoffs, and the form warns
   of that.
 - **A name has to be visible,** whether it's a queue's, a family's or a paper's. A saved queue whose
   name has only invisible marks is loaded as "Unnamed queue" and its number.
 - **Names that differ only in capitals, spacing or invisible marks are the same,** for queues and
   papers. A saved board that has two queues which differ only in spacing or marks still loads.
+- **A form may drop what's typed.** Escape, Cancel and a reload all do, without asking.
+- **A question before a yes says what will go.**
 - **A yes goes stale.** If another tab changes a family while you're being asked whether to withdraw
   its filing or remove it, nothing is done. The same goes for a queue that's renamed before it's
   removed, and for unreadable text that turns up while you're being asked to discard or erase.
