@@ -51,10 +51,11 @@ claim before Office.remove_queue { dialog.confirm returned true }
 claim before desk.replace_all { dialog.confirm returned true }
 claim never uses Office.new except [desk.start_empty, sample.office]
 
-// Nor does saved text that can't be read. The store copies it aside before saving over it.
+// Saved text that can't be read goes only after a yes too.
 claim before desk.discard_unreadable { dialog.confirm returned true }
 claim before copies.erase { dialog.confirm returned true }
 
+// The first three save through the store, which copies such text aside before it writes over it.
 claim never uses Storage.set except [
   desk.change,
   desk.go_to,

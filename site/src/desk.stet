@@ -133,7 +133,10 @@ fn unreadable_board() -> Text? {
 // The newest text that couldn't be read is given as it stands, so that it can be mended by hand.
 pub fn unreadable_text() -> Text? { unreadable_board() else copies.newest_unread(storage_key) }
 
-fn look_for_unreadable_text() { @has_unreadable_text = unreadable_text() is not none }
+// Finding a copy is quicker than reading the board.
+fn look_for_unreadable_text() {
+  @has_unreadable_text = (copies.newest_unread(storage_key) else unreadable_board()) is not none
+}
 
 // `agreed` is the text that the question was about. A yes doesn't cover any that has come since.
 pub fn discard_unreadable(agreed: Text?) {
