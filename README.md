@@ -123,12 +123,13 @@ returns.
 - The at-risk list has exactly the cards that are closing or have a thin margin.
 - The list to start has exactly the unfiled families with nothing started that have a queue which is
   open, opens next month, is marked as having cleared its last cutoff, or is estimated to open within
-  the firm's lead time. Working out those last two is only tested.
+  the firm's lead time. Who is marked so, and who gets an estimate, are only tested.
 - An estimated range is in order, and starts no sooner than next month, or the month after if next
   month's cutoff is entered.
-- When a range is given, each of its three waits is the first month, from that one on, in which the
-  newest dated cutoff would have passed the family's date at that wait's pace, standing still in every
-  month since that's entered as U. The paces, and whether a range is given, are only tested.
+- A month of U gains no ground. Subject to that minimum, a soonest, likely or latest wait is the first
+  month in which the newest dated cutoff would pass the family's date, if it moved at that wait's pace
+  and stood still in each later month that's entered as U. The paces, and which of the three waits
+  are given at all, are only tested.
 
 **For every handler on the page** (site/src/app.stet; such claims are experimental in Stet):
 
@@ -163,9 +164,9 @@ tables, since they may have been corrected since.
 
 ### Only tested
 
-The queues' paces, the chart, the order of cards, reading typed and pasted cutoffs, stepping between months,
-following the clock and the time zone, saving, Undo, backups, offering unreadable text and leaving none
-of it behind, two tabs at once, and everything that's drawn.
+The queues' paces, the order of cards, reading typed and pasted cutoffs, stepping between months,
+following the clock and the time zone, saving, Undo, backups, offering unreadable text and leaving
+none of it behind, two tabs at once, and everything that's drawn, the chart's estimate included.
 
 One test compares the page with a plain model (site/src/model.tests) on 30 random boards. It reads the
 columns, the lines that say why each card is where it is, and both to-do lists. It then types next
@@ -176,6 +177,9 @@ the form's preview, and what was saved.
 
 In this version of Stet, a page can get `x == some(:a_case)` wrong, as it did for `Risk`, though
 native tests and proofs get it right. Write `x is some(:a_case)`.
+
+site/src/copies.stet relies on the keys that Stet's store gives its copies, and the numbered ones
+aren't documented. site/src/unreadable.tests fails if they change.
 
 The page uses Stet's look, sortable, data_table, undo, dialog, toasts, tabs, tooltips, shortcuts,
 uploads and icons. It leaves out combobox's MultiSelect for a family's queues, since each of those
