@@ -35,9 +35,42 @@ restore or new board. Only **Discard it** and **Erase everything** remove that t
 and Undo doesn't bring it back. If a second board becomes unreadable, just the newer text is kept on
 offer. The older can't be downloaded any more, and leaves the browser's storage when the newer does.
 
+## The two charts
+
+A month's table has two cutoffs for each queue, Final action and Dates for filing, and says which of
+them governs. Elsewhere on this page, "the cutoff" is the governing one.
+
+**A board or a backup from before there were two charts** loads with every cutoff and filing as Final
+action, governing. Re-enter any cutoffs that were really Dates for filing: put them in that chart,
+make it govern, and replace or clear the Final action cutoff.
+
+- **Final action governs unless you choose otherwise,** for that queue in that month. A choice stays
+  when its cutoffs are cleared, and never carries into another month.
+- **A paste fills one chart.** For Dates for filing, "These govern filing" makes that chart govern in
+  each cell that was pasted. Otherwise, and in a blank cell, a paste changes no choice.
+- **Only the governing cutoff makes a family eligible or allows a filing,** and it alone decides
+  "Opens in" and "Closes after". If it's blank, the other chart doesn't stand in.
+- **A filing keeps its chart for good.** Changing either chart, or which governs, never alters a filing
+  or a place-in-line date.
+- **A filed card says how far off approval is,** by the shown month's Final action cutoff in the queue
+  that it filed in. It stays in Filed.
+- **No movement or pace mixes the charts.** A card that's pulled back says "switched to" in place of
+  "retreated" if the queue that it blames has changed its governing chart since last month.
+- **"A switch to final action would close it"** replaces "Not yet confirmed" if this month's Final
+  action cutoff is entered, and shuts the family out, in each of its open queues whose governing cutoff
+  for next month is blank. It's listed under "About to lose their opening", after the thin margins.
+- **Each chart has its own pace and waits,** from its own cutoffs, whether or not they governed. A card
+  and Waits go by the chart that last governed an entered cutoff in that queue, up to next month, or
+  by Final action if none has. If next month's cutoff in that chart would let the family through but
+  doesn't govern, the card says only that it "cleared the last one".
+- **The list to start looks at the other chart too.** It takes a family whose date clears that chart's
+  newest cutoff that isn't U, or whose wait by that chart is within the lead time. If there's no other
+  reason, it says "If dates for filing govern" or "If final action governs". Its note about too little
+  history counts only the chart that a card goes by.
+- **A queue shows its second chart** once Dates for filing has a cutoff or governs in any month.
+
 ## What the brief left open
 
-- **There's one table a month.** Where a bulletin has two charts, enter the one that governs filing.
 - **A date has to fall strictly before the cutoff.** A queue that's left blank lets nobody through.
 - **Nobody drags a card into or out of Eligible.** The table puts it there, and a retreat sends it
   back to Preparing if its paperwork was started, or else to Waiting.
@@ -49,7 +82,8 @@ offer. The older can't be downloaded any more, and leaves the browser's storage 
 - **A filing can't be dated before the place-in-line date** in the queue that it names. The same day is
   fine. A saved board or a backup that already has such a filing loads, and keeps it.
 - **"About to lose their opening"** means that next month's table shuts the family out. Until that's
-  entered, it means that the family clears its cutoff by no more than the firm's thin margin.
+  entered, it means that the family clears its cutoff by no more than the firm's thin margin, or that a
+  switch to Final action would shut it out.
 - **"Closes after"** is shown once next month's cutoffs are entered for the family's open queues, even
   if a blank one might yet let it through. That's the safer warning.
 - **"Pulled back"** means that last month's table let the family through, this month's doesn't, and
