@@ -1,25 +1,22 @@
 // Tests of the whole page. The first compares what it shows with a plain model that shares no code
 // with the rules, so it covers the views and the browser's build of the rules, as no proof does.
-import json { Json }
+import json
 import test_tabs { BrowserTab, css, open_tab }
 import time { Date }
 import ./model { Cell, World, april, march, queue_names }
 import ./rules/bulletin_text
-import ./rules/cutoffs { Cutoff }
+import ./rules/cutoffs { Cutoff, final_action_only }
 import ./rules/months
 import ./rules/families { Place }
 import ./rules/firm { Firm }
 import ./rules/fixtures { day, month, small_office }
 import ./rules/office { Office }
-import ./scene
+import ./scene { Stored }
 
 with test_tabs
 
 // Opening a page is slow, so each story has many families and there are few stories.
 const story_count = 30
-
-data Stored { office: Office }
-Stored is Json
 
 fn date_of(days: Int) -> Date {
   day("2020-01-01").plus_days(days) else panic("it's in range")
@@ -42,7 +39,7 @@ fn office_of(world: World) -> Office {
       table[queue + 1] = bulletin_text.read(text_of(cell)) else continue
     }
 
-    office.enter_table(months.after(month("2026-07"), at), table)
+    office.enter_table(months.after(month("2026-07"), at), final_action_only(table))
   }
 
   for person in world.people {

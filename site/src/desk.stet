@@ -11,7 +11,7 @@ import ./rules/office { Office, Refusal, is_legible }
 import ./rules/sample
 
 data Saved { office: Office, is_sample: Bool }
-Saved is Json
+Saved is Json { is_saved = true }
 
 // What was saved at some point, and the change that led to it.
 data Version { saved: Saved, deed: Text }

@@ -1,6 +1,6 @@
 // A small office for page tests, whose answers can be worked out by hand. In a test, today is
 // March 1, 2027.
-import json
+import json { Json }
 import test_tabs { BrowserTab, css, open_tab }
 import ./rules/fixtures { before, day, month, place, skilled, small_office, spouses, table_of }
 import ./rules/months
@@ -36,16 +36,19 @@ fn add_families(edit office: Office) {
 }
 
 // What the page keeps in storage, and puts in a backup.
-pub fn saved_text(office: Office) -> Text {
-  `{"is_sample":false,"office":` + json.encode(office) + "}"
-}
+pub data Stored { office: Office, is_sample: Bool = false }
+pub Stored is Json { is_saved = true }
 
-pub fn open_with(office: Office) -> BrowserTab {
+pub fn saved_text(office: Office) -> Text { json.encode(Stored { office }) }
+
+pub fn open_saved(text: Str) -> BrowserTab {
   tab = open_tab("/")
-  tab.store(:unsent, "office", saved_text(office))
+  tab.store(:unsent, "office", text)
   tab.reload()
   tab
 }
+
+pub fn open_with(office: Office) -> BrowserTab { open_saved(saved_text(office)) }
 
 pub fn open() -> BrowserTab { open_with(office()) }
 

@@ -104,7 +104,7 @@ spec fn knows_next(trend: Trend, office: Office, queue: QueueId, month: YearMont
 fn trend_in(office: Office, queue: QueueId, month: YearMonth) -> Trend {
   claim knows_next(result, office, queue, month)
 
-  forecast.trend(office.tables, queue, month, office.firm.history_months)
+  forecast.trend(office.tables.series(queue, :final_action), month, office.firm.history_months)
 }
 
 fn card_for(office: Office, id: FamilyId, month: YearMonth, trends: Map<Int, Trend>) -> Card {

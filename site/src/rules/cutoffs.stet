@@ -1,4 +1,5 @@
 // The cutoffs that are published each month, and whom they let through.
+import json { Json }
 import time { Date, YearMonth }
 
 pub type QueueId = Int
@@ -6,10 +7,46 @@ pub type QueueId = Int
 // Bulletins print a date, C for a queue that's open to all, or U for one that's open to nobody.
 pub type Cutoff = before(Date) | current | unavailable
 
-// One month's cutoffs. A queue that's missing has no cutoff entered, and so admits nobody.
-pub type Table = Map<QueueId, Cutoff>
+pub table Chart    | label: Str {
+  final_action     | "Final action"
+  dates_for_filing | "Dates for filing"
+}
+
+// What one month's bulletin says of one queue. A cutoff that isn't entered admits nobody.
+pub data Row {
+  final_action: Cutoff? = none,
+  dates_for_filing: Cutoff? = none,
+  governing: Chart = :final_action,
+}
+
+// One month's bulletin. A queue that's missing has a blank row.
+pub type Table = Map<QueueId, Row>
 
 pub data Tables { by_month: Map<YearMonth, Table> = Map() }
+
+pub Tables is Json {
+  version = 2
+  fn upgrade(take old: TablesV1) -> Tables {
+    Tables {
+      by_month: Map.of(
+        old.by_month.keys(),
+        month => (month, final_action_only(old.by_month[month])),
+      ),
+    }
+  }
+}
+
+// This is how tables were saved when a queue had one cutoff a month.
+data TablesV1 { by_month: Map<YearMonth, Map<QueueId, Cutoff>> = Map() }
+pub TablesV1 is Json
+
+pub fn final_action_only(cutoffs: Map<QueueId, Cutoff>) -> Table {
+  claim every queue: QueueId {
+    result.get(queue) == cutoffs.get(queue).map(cutoff => Row { final_action: cutoff })
+  }
+
+  Map.of(cutoffs.keys(), queue => (queue, Row { final_action: cutoffs[queue] }))
+}
 
 // A date that falls on the cutoff itself is the first one to be left out.
 pub fn Cutoff.admits(self, date: Date) -> Bool {
@@ -26,16 +63,44 @@ pub proof fn nobody_is_passed_over(cutoff: Cutoff, earlier: Date, later: Date) {
   claim if earlier <= later and cutoff.admits(later) { cutoff.admits(earlier) }
 }
 
-// Never falls back on another month, however near.
-pub fn Tables.cutoff(self, month: YearMonth, queue: QueueId) -> Cutoff? {
-  claim result == if @by_month.get(month) is some(table) { table.get(queue) } else { none }
+pub fn Row.cutoff_in(self, chart: Chart) -> Cutoff? {
+  claim if chart is :final_action { result == @final_action } else { result == @dates_for_filing }
 
-  (try @by_month.get(month)).get(queue)
+  match chart {
+    :final_action => @final_action
+    :dates_for_filing => @dates_for_filing
+  }
 }
 
-pub fn Tables.has(self, month: YearMonth) -> Bool { @by_month.has(month) }
+// The cutoff that governs. If that's blank, the other chart's doesn't stand in.
+pub fn Row.cutoff(self) -> Cutoff? { @cutoff_in(@governing) }
 
-// Drops a queue's cutoffs, and any table that held nothing else.
+pub fn Row.has_cutoff(self) -> Bool { @final_action is not none or @dates_for_filing is not none }
+
+// Never falls back on another month, however near.
+pub fn Tables.row(self, month: YearMonth, queue: QueueId) -> Row {
+  claim result
+    == if @by_month.get(month) is some(table) and table.get(queue) is some(row) {
+      row
+    } else {
+      Row {}
+    }
+
+  table = @by_month.get(month) else return Row {}
+  table.get(queue) else Row {}
+}
+
+// The cutoff that governs a queue in a month.
+pub fn Tables.cutoff(self, month: YearMonth, queue: QueueId) -> Cutoff? {
+  @row(month, queue).cutoff()
+}
+
+// Whether any cutoff is entered for the month, in either chart.
+pub fn Tables.has(self, month: YearMonth) -> Bool {
+  @by_month.get(month) is some(table) and table.any((_, row) => row.has_cutoff())
+}
+
+// Drops a queue's cutoffs and choices, and any table that held nothing else.
 pub fn Tables.forget(edit self, queue: QueueId) {
   claim forgets_only(queue, old self, self)
 
@@ -46,7 +111,7 @@ pub fn Tables.forget(edit self, queue: QueueId) {
 pub spec fn forgets_only(gone: QueueId, was: Tables, now: Tables) -> Bool {
   every month: YearMonth {
     every queue: QueueId {
-      now.cutoff(month, queue) == if queue == gone { none } else { was.cutoff(month, queue) }
+      now.row(month, queue) == if queue == gone { Row {} } else { was.row(month, queue) }
     }
   }
 }
@@ -72,7 +137,21 @@ pub fn movement(from: Cutoff, to: Cutoff) -> Movement {
   }
 }
 
-// How a queue moved into this month. It's none unless both months' cutoffs were entered.
-pub fn Tables.movement_into(self, month: YearMonth, queue: QueueId) -> Movement? {
-  movement(try @cutoff(try month.plus_months(-1), queue), try @cutoff(month, queue))
+// One queue's cutoffs in one chart, whether or not they governed. Movements and paces are worked
+// out from a series, which gives no way to reach the other chart.
+pub type Series { tables: read Tables, queue: QueueId, chart: Chart }
+
+pub fn Tables.series(self, queue: QueueId, chart: Chart) -> Series {
+  claim every month: YearMonth { result.cutoff(month) == @row(month, queue).cutoff_in(chart) }
+
+  Series { tables: self, queue, chart }
+}
+
+pub fn Series.cutoff(self, month: YearMonth) -> Cutoff? {
+  @tables.row(month, @queue).cutoff_in(@chart)
+}
+
+// How the cutoff moved into this month. It's none unless both months' were entered.
+pub fn Series.movement_into(self, month: YearMonth) -> Movement? {
+  movement(try @cutoff(try month.plus_months(-1)), try @cutoff(month))
 }

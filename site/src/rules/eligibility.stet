@@ -10,10 +10,12 @@ pub table Stage | label: Str {
   filed         | "Filed"
 }
 
-// The rule as the brief gives it, written apart from the code that applies it.
+// The rule as the owner gives it, written apart from the code that applies it.
 pub spec fn is_through(place: Place, tables: Tables, month: YearMonth) -> Bool {
   table = tables.by_month.get(month) else return false
-  match table.get(place.queue) {
+  row = table.get(place.queue) else return false
+  cutoff = if row.governing is :dates_for_filing { row.dates_for_filing } else { row.final_action }
+  match cutoff {
     some(:before(limit)) => place.date < limit
     some(:current) => true
     else => false
@@ -27,11 +29,14 @@ pub spec fn has_way_through(family: Family, tables: Tables, month: YearMonth) ->
 pub fn opening_for(place: Place, tables: Tables, month: YearMonth) -> Opening? {
   claim (result is not none) == is_through(place, tables, month)
   claim if result is some(opening) {
-    opening.place == place and tables.cutoff(month, place.queue) == opening.cutoff
+    opening.place == place
+      and tables.cutoff(month, place.queue) == opening.cutoff
+      and tables.row(month, place.queue).governing == opening.chart
   }
 
-  cutoff = try tables.cutoff(month, place.queue)
-  if cutoff.admits(place.date) { Opening { place, cutoff } } else { none }
+  row = tables.row(month, place.queue)
+  cutoff = try row.cutoff()
+  if cutoff.admits(place.date) { Opening { place, cutoff, chart: row.governing } } else { none }
 }
 
 // Every one of a family's places that this month's table lets through.
@@ -41,6 +46,7 @@ pub fn openings(family: Family, tables: Tables, month: YearMonth) -> List<Openin
     family.places.has(opening.place)
       and is_through(opening.place, tables, month)
       and tables.cutoff(month, opening.place.queue) == opening.cutoff
+      and tables.row(month, opening.place.queue).governing == opening.chart
   }
 
   claim every place in family.places {
@@ -79,4 +85,22 @@ pub proof fn other_months_do_not_matter(
 
 pub proof fn no_table_no_eligibility(family: Family, tables: Tables, month: YearMonth) {
   claim if not tables.has(month) { stage(family, tables, month) != :eligible }
+}
+
+// Whatever is in a chart that doesn't govern, it moves no card.
+pub proof fn the_other_chart_does_not_matter(
+  family: Family,
+  one: Tables,
+  other: Tables,
+  month: YearMonth,
+) {
+  require every place in family.places {
+    (a, b) = (one.row(month, place.queue), other.row(month, place.queue))
+    a.governing == b.governing and match a.governing {
+      :final_action => a.final_action == b.final_action
+      :dates_for_filing => a.dates_for_filing == b.dates_for_filing
+    }
+  }
+
+  claim stage(family, one, month) == stage(family, other, month)
 }

@@ -1,4 +1,6 @@
-import ./fixtures { before, day, month, place, skilled, small_office, spouses, table_of }
+import ./fixtures {
+  before, day, month, place, row, skilled, small_office, spouses, table_of, table_with,
+}
 import ./firm
 import ./office { Refusal }
 
@@ -77,4 +79,23 @@ test "the firm can hold a filing until its papers are in, without changing who i
   expect office.record_filing(id, spouses, today, today) fails Refusal.papers_missing
   office.tick_paper(id, "Passports", true)
   office.record_filing(id, spouses, today, today)
+}
+
+test "only the chart that governs opens a queue or allows a filing, and the filing keeps it" {
+  var office = small_office()
+  id = office.add_family("Rao", [place(spouses, "2020-05-01")])
+  (january, today) = (month("2027-01"), day("2027-01-08"))
+  for shut in [
+    row("U", "C"), row("", "C"), row("C", "U", :dates_for_filing), row("C", "", :dates_for_filing),
+  ] {
+    office.enter_table(january, table_with([(spouses, shut)]))
+    expect stage(office.families[id], office.tables, january) == :waiting
+    expect office.record_filing(id, spouses, today, today) fails Refusal.not_open
+  }
+
+  office.enter_table(january, table_with([(spouses, row("U", "C", :dates_for_filing))]))
+  expect stage(office.families[id], office.tables, january) == :eligible
+  office.record_filing(id, spouses, today, today)
+  office.enter_table(january, table_of([(spouses, :current)]))
+  expect office.families[id].filing?.opening.chart is some(:dates_for_filing)
 }

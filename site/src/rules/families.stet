@@ -1,14 +1,16 @@
 // A family's case: where it stands in each line, its paperwork and its filing.
 import time { Date }
-import ./cutoffs { Cutoff, QueueId }
+import ./cutoffs { Chart, Cutoff, QueueId }
 
 pub type FamilyId = Int
 
 // A family has its own place-in-line date in each queue that it qualifies for.
 pub data Place { queue: QueueId, date: Date }
 
-// A place, and the entered cutoff that lets it through.
-pub data Opening { place: Place, cutoff: Cutoff } where cutoff.admits(place.date)
+// A place, the entered cutoff that lets it through, and the chart that this was in. A filing that
+// was saved with no chart was made under Final action.
+pub data Opening { place: Place, cutoff: Cutoff, chart: Chart = :final_action }
+  where cutoff.admits(place.date)
 
 // A filing keeps its own copy of the opening that it used, so no later table can undercut it.
 pub data Filing { date: Date, opening: Opening }

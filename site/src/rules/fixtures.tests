@@ -1,6 +1,7 @@
 // Short ways to write the values that tests need.
 import time { Date, YearMonth }
-import ./cutoffs { Cutoff, QueueId, Table }
+import ./bulletin_text
+import ./cutoffs { Chart, Cutoff, QueueId, Row, Table, final_action_only }
 import ./families { Place }
 import ./office { Office }
 
@@ -23,4 +24,18 @@ pub fn small_office() -> Office {
 
 pub fn place(queue: QueueId, date: Str) -> Place { Place { queue, date: day(date) } }
 
-pub fn table_of(rows: [(QueueId, Cutoff)]) -> Table { Map.of(rows, row => row) }
+// A table that has only Final action.
+pub fn table_of(cutoffs: [(QueueId, Cutoff)]) -> Table {
+  final_action_only(Map.of(cutoffs, pair => pair))
+}
+
+pub fn table_with(rows: [(QueueId, Row)]) -> Table { Map.of(rows, pair => pair) }
+
+// Each cutoff is written as it would be typed.
+pub fn row(final_action: Str, dates_for_filing: Str, governing: Chart = :final_action) -> Row {
+  Row {
+    final_action: bulletin_text.read(final_action),
+    dates_for_filing: bulletin_text.read(dates_for_filing),
+    governing,
+  }
+}

@@ -1,7 +1,7 @@
 // Guesses at how long a place has to wait, from how its queue has moved. A guess can put a family
 // on a to-do list, but eligibility.stet never reads one.
 import time { Date, YearMonth }
-import ./cutoffs { Cutoff, QueueId, Tables }
+import ./cutoffs { Cutoff, Series }
 import ./families { Place }
 import ./months
 
@@ -18,7 +18,8 @@ pub data Reading { at: Int, date: Date }
 // How many days a cutoff gains in a year. It's negative for one that's losing ground.
 pub data Pace { slow: Int, typical: Int, fast: Int } where slow <= typical <= fast
 
-// What's known of one queue in a given month, which includes next month's table if that's out.
+// What's known of one chart of one queue in a given month, which includes next month's table if
+// that's out.
 pub data Trend {
   next_cutoff: Cutoff?,
   // The newest cutoff that isn't U, which is where the queue would pick up again.
@@ -43,15 +44,15 @@ pub type Wait =
   | stalled  // Even the faster stretches gained no ground.
   | unknown  // There are too few dated cutoffs to go by.
 
-pub fn trend(tables: Tables, queue: QueueId, month: YearMonth, history_months: Int) -> Trend {
-  claim result.next_cutoff == tables.cutoff(months.after(month), queue)
-  claim is_start_of(result.start, tables, queue, month, -history_months, 2)
+pub fn trend(series: Series, month: YearMonth, history_months: Int) -> Trend {
+  claim result.next_cutoff == series.cutoff(months.after(month))
+  claim is_start_of(result.start, series, month, -history_months, 2)
 
   var readings = List<Reading>(), last_offered: Cutoff? = none, start: Reading? = none
   for at in -history_months..=1 {
-    invariant is_start_of(start, tables, queue, month, -history_months, at)
+    invariant is_start_of(start, series, month, -history_months, at)
 
-    cutoff = tables.cutoff(months.after(month, at), queue) else continue
+    cutoff = series.cutoff(months.after(month, at)) else continue
     if cutoff != :unavailable { last_offered = cutoff }
     if cutoff is :unavailable and edit start is some(reading) { reading.at += 1 }
     if cutoff is :before(date) {
@@ -60,7 +61,7 @@ pub fn trend(tables: Tables, queue: QueueId, month: YearMonth, history_months: I
     }
   }
 
-  next_cutoff = tables.cutoff(months.after(month), queue)
+  next_cutoff = series.cutoff(months.after(month))
   Trend { next_cutoff, last_offered, start, pace: pace(readings) }
 }
 
@@ -115,47 +116,31 @@ fn months_to_pass(date: Date, from: Reading, days_a_year: Int, at_least: Int) ->
 }
 
 // Whether that month's cutoff is this date, and no later one before `end` is dated.
-spec fn is_newest_dated(
-  at: Int,
-  date: Date,
-  tables: Tables,
-  queue: QueueId,
-  month: YearMonth,
-  end: Int,
-) -> Bool {
-  tables.cutoff(months.after(month, at), queue) == Cutoff.before(date)
-    and every later in at + 1..end {
-      tables.cutoff(months.after(month, later), queue) is not some(:before(_))
-    }
+spec fn is_newest_dated(at: Int, date: Date, series: Series, month: YearMonth, end: Int) -> Bool {
+  series.cutoff(months.after(month, at)) == Cutoff.before(date) and every later in at + 1..end {
+    series.cutoff(months.after(month, later)) is not some(:before(_))
+  }
 }
 
 // How many of the months from `first` up to `end` were entered as U.
-spec fn closed_months(
-  tables: Tables,
-  queue: QueueId,
-  month: YearMonth,
-  first: Int,
-  end: Int,
-) -> Int {
-  range_list(first, end)
-    .count(at => tables.cutoff(months.after(month, at), queue) is some(:unavailable))
+spec fn closed_months(series: Series, month: YearMonth, first: Int, end: Int) -> Int {
+  range_list(first, end).count(at => series.cutoff(months.after(month, at)) is some(:unavailable))
 }
 
 // What `Trend.start` has to be, going by the months from `first` up to `end`.
 spec fn is_start_of(
   start: Reading?,
-  tables: Tables,
-  queue: QueueId,
+  series: Series,
   month: YearMonth,
   first: Int,
   end: Int,
 ) -> Bool {
   every at in first..end {
-    if tables.cutoff(months.after(month, at), queue) is some(:before(date))
-        and is_newest_dated(at, date, tables, queue, month, end) {
+    if series.cutoff(months.after(month, at)) is some(:before(date))
+        and is_newest_dated(at, date, series, month, end) {
       start is some(reading)
         and reading.date == date
-        and reading.at == at + closed_months(tables, queue, month, at + 1, end)
+        and reading.at == at + closed_months(series, month, at + 1, end)
     }
   }
 }
@@ -171,18 +156,17 @@ spec fn is_just_enough(wait: Int, lead: Int, days: Int, days_a_year: Int, least:
 // Each end of a range is worked out from the newest dated cutoff, and only months that weren't
 // entered as U count toward it.
 pub proof fn a_month_of_u_gains_no_ground(
-  tables: Tables,
-  queue: QueueId,
+  series: Series,
   month: YearMonth,
   history_months: Int,
   newest: Reading,
   date: Date,
 ) {
   require -history_months <= newest.at <= 1
-    and is_newest_dated(newest.at, newest.date, tables, queue, month, 2)
+    and is_newest_dated(newest.at, newest.date, series, month, 2)
 
-  spec known = trend(tables, queue, month, history_months)
-  spec lead = -newest.at - closed_months(tables, queue, month, newest.at + 1, 2)
+  spec known = trend(series, month, history_months)
+  spec lead = -newest.at - closed_months(series, month, newest.at + 1, 2)
   spec days = time.days_between(newest.date, date) + 1
   spec least = if known.next_cutoff is none { 1 } else { 2 }
   claim if known.wait_for(date) is :within(range) {

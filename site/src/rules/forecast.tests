@@ -1,3 +1,4 @@
+import ./cutoffs { Tables }
 import ./fixtures { day, month, table_of }
 
 const queue = 1
@@ -18,7 +19,8 @@ fn day_number(count: Int) -> Date {
 }
 
 fn wait_in(tables: Tables, days: Int, history_months: Int = 24) -> Wait {
-  trend(tables, queue, month("2027-01"), history_months).wait_for(day_number(days))
+  trend(tables.series(queue, :final_action), month("2027-01"), history_months)
+    .wait_for(day_number(days))
 }
 
 fn exactly(count: Int) -> Wait {
@@ -34,7 +36,7 @@ test "a steady queue gives one answer, and the cutoff has to pass the date" {
 test "an uneven queue gives a range" {
   // The six stretches gain 240, 240, 270, 288, 360 and 360 days a year.
   tables = tables_ending_now([0, 0, 60, 60, 90, 120])
-  expect trend(tables, queue, month("2027-01"), 24).pace
+  expect trend(tables.series(queue, :final_action), month("2027-01"), 24).pace
     == Pace { slow: 240, typical: 288, fast: 360 }
   expect wait_in(tables, 479) == :within(Range { soonest: 12, likely: 15, latest: 18 })
 }

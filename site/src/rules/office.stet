@@ -3,7 +3,7 @@
 import json { Json }
 import time { Date, YearMonth }
 import unicode
-import ./cutoffs { QueueId, Table, Tables, forgets_only }
+import ./cutoffs { QueueId, Row, Table, Tables, forgets_only }
 import ./eligibility
 import ./families { Family, FamilyId, Filing, Opening, Paperwork, Place }
 import ./firm { Firm }
@@ -43,7 +43,8 @@ pub type Office {
   claim every method except [add_family] {
     every id, _ in @families { (old @families).has(id) }
   }
-  // Only enter_table can put a cutoff in. The other two can just take out one queue's.
+  // Only enter_table can put a cutoff in, or choose a chart. The other two can just take out one
+  // queue's.
   claim every method except [enter_table, add_queue, remove_queue] {
     identical(@tables, old @tables)
   }
@@ -208,7 +209,7 @@ pub fn Office.rename_queue(edit self, queue: QueueId, name: Str) {
   @queues[queue] = name
 }
 
-// The queue's cutoffs go with it, and so does any table that held nothing else.
+// The queue's cutoffs and choices go with it, and so does any table that held nothing else.
 pub fn Office.remove_queue(edit self, queue: QueueId) {
   claim fails == any _, family in @families {
     any place in family.places { place.queue == queue }
@@ -229,7 +230,7 @@ pub fn Office.remove_queue(edit self, queue: QueueId) {
 // Replaces a month's table. An empty one removes it.
 pub fn Office.enter_table(edit self, month: YearMonth, table: Table) {
   claim identical(@families, old @families)
-  claim every queue: QueueId { @tables.cutoff(month, queue) == table.get(queue) }
+  claim every queue: QueueId { @tables.row(month, queue) == (table.get(queue) else Row {}) }
   claim every other: YearMonth {
     other == month or @tables.by_month.get(other) == old @tables.by_month.get(other)
   }
@@ -332,6 +333,7 @@ pub fn Office.record_filing(edit self, id: FamilyId, queue: QueueId, date: Date,
       and filing.opening.place.queue == queue
       and family.places.has(filing.opening.place)
       and @tables.cutoff(date.year_month(), queue) == filing.opening.cutoff
+      and @tables.row(date.year_month(), queue).governing == filing.opening.chart
   }
 
   claim if fails { self == old self }

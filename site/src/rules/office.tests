@@ -1,4 +1,6 @@
-import ./fixtures { before, day, month, place, skilled, small_office, spouses, table_of }
+import ./fixtures {
+  before, day, month, place, row, skilled, small_office, spouses, table_of, table_with,
+}
 
 test "a family needs a place, only in queues that exist, and just one in each" {
   var office = small_office()
@@ -147,4 +149,17 @@ test "a board that was saved with two queues that look alike still loads, and ke
   expect office.queue_named("F2A Mexico") == spouses
     and office.queue_named("F2A  Mexico") == skilled
   expect office.rename_queue(skilled, "F2B Mexico") succeeds
+}
+
+test "removing a queue takes both of its charts and its choices, and leaves the others'" {
+  var office = small_office()
+  (december, january) = (month("2026-12"), month("2027-01"))
+  both = row("U", "C", :dates_for_filing)
+  office.enter_table(december, table_with([(skilled, row("", "", :dates_for_filing))]))
+  office.enter_table(january, table_with([(spouses, both), (skilled, both)]))
+  expect not office.tables.has(december) and office.tables.has(january)
+
+  office.remove_queue(skilled)
+  expect office.tables.months() == [january]
+  expect office.tables.by_month[january] == table_with([(spouses, both)])
 }

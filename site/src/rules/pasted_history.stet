@@ -4,7 +4,7 @@ import csv
 import time { YearMonth }
 import unicode
 import ./bulletin_text { Entry }
-import ./cutoffs { Cutoff, QueueId, Tables }
+import ./cutoffs { Cutoff, QueueId, Row, Tables }
 import ./family_draft { earliest_year }
 import ./office { Office }
 
@@ -127,7 +127,7 @@ pub fn enter(pasted: [Pasted], edit office: Office) {
     invariant is_laid_over(pasted[..at], old office.tables, office.tables)
 
     var table = copy (office.tables.by_month.get(new.month) else Map())
-    table[new.queue] = new.cutoff
+    table.get_or_insert(new.queue, Row {}).final_action = new.cutoff
     office.enter_table(new.month, table)
   }
 }

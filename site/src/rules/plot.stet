@@ -50,7 +50,9 @@ pub fn of(office: Office, queue: QueueId, month: YearMonth) -> Plot? {
   }
 
   first_at = min(min((try steps.first()).at, marks.first()?.at else 0), -fewest_months_back)
-  fan = fan_of(forecast.trend(office.tables, queue, month, office.firm.history_months))
+  fan = fan_of(
+    forecast.trend(office.tables.series(queue, :final_action), month, office.firm.history_months)
+  )
   var days = steps.map(step => Int(step.date.day_number()))
   if fan is some(ends) { days.extend([ends.slow, ends.fast]) }
   (low, high) = (try days.min() - padding_days, try days.max() + padding_days)

@@ -135,9 +135,9 @@ pub spec fn is_loss_of(given: Opening?, family: Family, tables: Tables, month: Y
 pub fn lost_opening(family: Family, tables: Tables, month: YearMonth) -> Opening? {
   claim is_loss_of(result, family, tables, month)
 
-  // The queue that a card blames really did retreat.
-  claim if result is some(lost) {
-    tables.movement_into(month, lost.place.queue) is some(:retreated(_))
+  // Unless it has switched charts, the queue that a card blames really did retreat.
+  claim if result is some(lost) and tables.row(month, lost.place.queue).governing == lost.chart {
+    tables.series(lost.place.queue, lost.chart).movement_into(month) is some(:retreated(_))
   }
 
   if not eligibility.openings(family, tables, month).is_empty() { return none }

@@ -2,7 +2,7 @@
 // every family is made up. Its dates are counted from today, so it tells the same story in any
 // month.
 import time { Date, YearMonth }
-import ./cutoffs { Cutoff, QueueId }
+import ./cutoffs { Cutoff, QueueId, final_action_only }
 import ./families { Place }
 import ./months
 import ./office { Office }
@@ -112,7 +112,7 @@ fn enter_history(edit office: Office, month: YearMonth) {
     var table = Map<QueueId, Cutoff>()
     for i, line in lines { table[i + 1] = cutoff_at(line, month, at) else continue }
 
-    office.enter_table(months.after(month, at), table)
+    office.enter_table(months.after(month, at), final_action_only(table))
   }
 }
 

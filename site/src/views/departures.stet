@@ -118,14 +118,19 @@ view Tile(queue: QueueId, name: Str) {
       {name}
     </button>
     <Flaps text={@cutoff.map(bulletin_text.write) else ""} label={words.cutoff(@cutoff)}/>
-    if @tables.movement_into(calendar.month, queue) is some(movement) {
+    if @tables.series(queue, :final_action).movement_into(calendar.month) is some(movement) {
       <MovementTag movement={movement}/>
     } else {
       <small>
         if @cutoff is none { "Not entered" } else { "Nothing to compare" }
       </small>
     }
-    <small class="next" class.danger={@tables.movement_into(@next, queue) is some(:retreated(_))}>
+    <small
+      class="next"
+      class.danger={
+        @tables.series(queue, :final_action).movement_into(@next) is some(:retreated(_))
+      }
+    >
       "{words.month_name(@next)}: {@tables.cutoff(@next, queue).map(bulletin_text.write) else "not entered"}"
     </small>
   </li>

@@ -66,7 +66,7 @@ view CutoffCell(month: YearMonth, queue: QueueId) {
   if desk.office.tables.cutoff(month, queue) is some(cutoff) {
     <div class="cutoff">
       <b>{bulletin_text.write(cutoff)}</b>
-      if desk.office.tables.movement_into(month, queue) is some(movement) {
+      if desk.office.tables.series(queue, :final_action).movement_into(month) is some(movement) {
         <MovementTag movement={movement}/>
       }
     </div>

@@ -40,8 +40,11 @@ pub view QueueStory() {
 }
 
 view Story(queue: QueueId, name: Str) {
-  live trend =
-    forecast.trend(desk.office.tables, queue, calendar.this_month, desk.office.firm.history_months)
+  live trend = forecast.trend(
+    desk.office.tables.series(queue, :final_action),
+    calendar.this_month,
+    desk.office.firm.history_months,
+  )
   live drawn = plot.of(desk.office, queue, calendar.this_month)
 
   <p id="pace">{describe(name, @trend.pace)}</p>

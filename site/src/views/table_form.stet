@@ -4,7 +4,7 @@ import time { YearMonth }
 import widgets/dialog
 import ../desk
 import ../rules/bulletin_text { Entry }
-import ../rules/cutoffs { Cutoff, QueueId, Table }
+import ../rules/cutoffs { Cutoff, QueueId, Row, Table }
 import ../rules/impact
 import ../rules/months
 import ../screen
@@ -77,9 +77,9 @@ fn saved_texts(month: YearMonth) -> Map<QueueId, Text> {
 }
 
 fn table_of(entries: [(QueueId, Entry)]) -> Table {
-  var table = Map<QueueId, Cutoff>()
+  var table = Map<QueueId, Row>()
   for (queue, entry) in entries {
-    if entry is :cutoff(cutoff) { table[queue] = cutoff }
+    if entry is :cutoff(cutoff) { table[queue] = Row { final_action: cutoff } }
   }
 
   table
