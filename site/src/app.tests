@@ -90,7 +90,10 @@ fn expect_to_show(tab: BrowserTab, world: World) {
 // Types a month's table into its form, checks the preview, and saves it.
 fn type_table(tab: BrowserTab, button: Str, edit world: World, at: Int, row: List<Cell>) {
   tab.click(button)
-  for queue, cell in row { tab.type(queue_names[queue], text_of(cell)) }
+  for queue, cell in row {
+    tab.type("{queue_names[queue]}: Final action", text_of(cell))
+  }
+
   expect tab.texts(css(".preview :is(.danger, .success)")) == world.preview(at, row)
 
   is_news = (row + world.cells[at]).any(cell => cell is not :blank)

@@ -49,7 +49,7 @@ test "the card, the list to start, the sheet and Waits all add each month of U t
 test "a U for next month adds to the wait too" {
   tab = open_after(12)
   tab.click("Enter February")
-  tab.type("EB-4", "U")
+  tab.type("EB-4: Final action", "U")
   tab.click("Save cutoffs")
   expect standing(tab, "Rao") == ["Estimate: about 11 months"]
 }

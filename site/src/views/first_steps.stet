@@ -17,7 +17,7 @@ pub view FirstSteps() {
       </Step>
       <Step is_done={desk.office.tables.has(calendar.this_month)} title="Enter the cutoffs">
         <p>
-          "Use the chart that governs filing. Earlier months, under Cutoffs, give you estimates."
+          "Enter either chart or both, and say which governs filing. Earlier months, under Cutoffs, give you estimates."
         </p>
         <button
           disabled={not @has_queues}

@@ -23,10 +23,10 @@ test "an earlier month can be added, and any month corrected" {
   tab = scene.open()
   tab.click("Cutoffs")
   tab.click("Add October 2026")
-  tab.type("Spouses", "C")
+  tab.type("Spouses: Final action", "C")
   tab.click("Save cutoffs")
   tab.click("Edit November 2026")
-  tab.type("Skilled", "U")
+  tab.type("Skilled: Final action", "U")
   tab.click("Save cutoffs")
   expect tab.texts(css("#history tbody tr"))[5..]
     == ["Nov 2026 01JAN20 Retreated U", "Oct 2026 C Not entered"]

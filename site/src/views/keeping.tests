@@ -16,7 +16,7 @@ test "a board can be built from nothing" {
   tab.click("Add queue")
   tab.click("Board")
   tab.click("Enter March 2027")
-  tab.type("F3 Mexico", "C")
+  tab.type("F3 Mexico: Final action", "C")
   tab.click("Save cutoffs")
   expect tab.count(css(".done")) == 2
 

@@ -1,12 +1,14 @@
-// Enters or corrects one month's cutoffs, and shows whom they'll affect before they're saved.
+// Enters or corrects one month's cutoffs and which of them govern, and shows whom that will affect
+// before it's saved.
 import locale
 import time { YearMonth }
 import widgets/dialog
 import ../desk
-import ../rules/bulletin_text { Entry }
-import ../rules/cutoffs { Cutoff, QueueId, Row, Table }
+import ../rules/bulletin_text
+import ../rules/cutoffs { Chart, Cutoff, QueueId, Row, Table }
 import ../rules/impact
 import ../rules/months
+import ../rules/row_draft { RowDraft }
 import ../screen
 import ./deeds
 import ./movement { MovementTag }
@@ -14,22 +16,26 @@ import ./words
 
 pub view TableForm(month: YearMonth) {
   // A new month starts blank, so that last month's cutoffs can't slip into it unread.
-  var typed = saved_texts(month)
-  var last_seen = saved_texts(month)
+  var typed = saved_drafts(month)
+  var last_seen = saved_drafts(month)
   var problem: Text? = none
 
-  live entries = desk.office.queues.map(
-    (queue, _) => (queue, bulletin_text.entry(@typed.get(queue) else "", month))
-  )
-  live table = table_of(@entries)
-  live blanks = @entries.count(((_, entry)) => entry is :blank)
-  live has_mistake = @table.size + @blanks < @entries.size
+  live drafts =
+    Map.of(desk.office.queues.keys(), queue => (queue, @typed.get(queue) else RowDraft {}))
+  live table = table_of(@drafts, month)
+  live has_mistake = @drafts.any((_, draft) => draft.has_mistake(month))
+
+  fn choose_for_all(chart: Chart) {
+    for queue in desk.office.queues.keys() {
+      @typed.get_or_insert(queue, RowDraft {}).governing = chart
+    }
+  }
 
   fn submit() {
     if @has_mistake {
       @problem = "Correct or clear the cutoffs that are marked in red."
-    } else if saved_texts(month) != @last_seen {
-      (@last_seen, @problem) = (saved_texts(month), words.changed_elsewhere)
+    } else if saved_drafts(month) != @last_seen {
+      (@last_seen, @problem) = (saved_drafts(month), words.changed_elsewhere)
     } else if save(month, @table) {
       screen.close_form()
     }
@@ -45,22 +51,37 @@ pub view TableForm(month: YearMonth) {
       <p class="muted">
         "Type a date such as 15MAR22 or 2022-03-15, C for current, or U for unavailable."
       </p>
+      <div class="row for-all" role="group" aria-labelledby="for-all">
+        <span id="for-all">"For every queue:"</span>
+        for chart in Chart.all {
+          <button type="button" class="small" on.click={choose_for_all(chart)}>
+            {words.governs(chart)}
+          </button>
+        }
+      </div>
+      <div class="queue headings" aria-hidden="true">
+        <span></span>
+        for chart in Chart.all { <span>{chart.label}</span> }
+        <span>"Governs filing"</span>
+      </div>
       for queue, name in desk.office.queues {
-        <CutoffField
+        <QueueFields
           name={name}
           month={month}
-          text={@typed.get(queue) else ""}
-          previous={desk.office.tables.cutoff(months.before(month), queue)}
-          on.type={@typed[queue] = value}
+          draft={@typed.get(queue) else RowDraft {}}
+          previous={desk.office.tables.row(months.before(month), queue)}
+          on.revise={@typed[queue] = value}
         />
       }
-      <Preview month={month} table={@table} blanks={@blanks}/>
+      <Preview month={month} table={@table} drafts={@drafts}/>
       if @problem is some(message) { <p class="alert danger" role="alert">{message}</p> }
       <footer>
         <button type="button" on.click={screen.close_form()}>"Cancel"</button>
         <button
           class="primary"
-          disabled={@blanks == @entries.size and not desk.office.tables.has(month)}
+          disabled={
+            @table.is_empty() and not @has_mistake and not desk.office.tables.by_month.has(month)
+          }
         >
           "Save cutoffs"
         </button>
@@ -69,17 +90,19 @@ pub view TableForm(month: YearMonth) {
   </dialog.AlertDialog>
 }
 
-fn saved_texts(month: YearMonth) -> Map<QueueId, Text> {
+fn saved_drafts(month: YearMonth) -> Map<QueueId, RowDraft> {
   Map.of(
     desk.office.queues.keys(),
-    queue => (queue, desk.office.tables.cutoff(month, queue).map(bulletin_text.write) else ""),
+    queue => (queue, row_draft.of(desk.office.tables.row(month, queue))),
   )
 }
 
-fn table_of(entries: [(QueueId, Entry)]) -> Table {
+// A choice of Dates for filing is kept even if both of its cutoffs are blank.
+fn table_of(drafts: Map<QueueId, RowDraft>, month: YearMonth) -> Table {
   var table = Map<QueueId, Row>()
-  for (queue, entry) in entries {
-    if entry is :cutoff(cutoff) { table[queue] = Row { final_action: cutoff } }
+  for queue, draft in drafts {
+    row = draft.read(month)
+    if row != Row {} { table[queue] = row }
   }
 
   table
@@ -90,21 +113,59 @@ fn save(month: YearMonth, table: Table) -> Bool {
   deeds.attempt(deed, office => office.enter_table(month, table))
 }
 
-view CutoffField(name: Str, month: YearMonth, text: Str, previous: Cutoff?, on.type: Text) {
+view QueueFields(name: Str, month: YearMonth, draft: RowDraft, previous: Row, on.revise: RowDraft) {
+  <div class="queue">
+    <b>{name}</b>
+    <CutoffField
+      name={name}
+      chart={:final_action}
+      month={month}
+      text={draft.final_action}
+      previous={previous.final_action}
+      on.type={on.revise(RowDraft { ..draft, final_action: value })}
+    />
+    <CutoffField
+      name={name}
+      chart={:dates_for_filing}
+      month={month}
+      text={draft.dates_for_filing}
+      previous={previous.dates_for_filing}
+      on.type={on.revise(RowDraft { ..draft, dates_for_filing: value })}
+    />
+    <div class="field choice">
+      <small aria-hidden="true">"Governs filing"</small>
+      <select
+        aria-label="{name}: Governs filing"
+        value={draft.governing}
+        on.change={on.revise(RowDraft { ..draft, governing: value })}
+      >
+        for chart in Chart.all { <option value={chart.name}>{chart.label}</option> }
+      </select>
+    </div>
+  </div>
+}
+
+view CutoffField(
+  name: Str,
+  chart: Chart,
+  month: YearMonth,
+  text: Str,
+  previous: Cutoff?,
+  on.type: Text,
+) {
   live entry = bulletin_text.entry(text, month)
   live mistake = words.mistake(@entry)
 
   <div class="field">
-    <label>
-      <span>{name}</span>
-      <input
-        autocomplete="off"
-        spellcheck="false"
-        value={text}
-        aria-invalid={@mistake is not none}
-        on.input={on.type(value)}
-      />
-    </label>
+    <small aria-hidden="true">{chart.label}</small>
+    <input
+      aria-label="{name}: {chart.label}"
+      autocomplete="off"
+      spellcheck="false"
+      value={text}
+      aria-invalid={@mistake is not none}
+      on.input={on.type(value)}
+    />
     <p class="reading">
       if @mistake is some(message) {
         <span class="danger">{message}</span>
@@ -116,7 +177,7 @@ view CutoffField(name: Str, month: YearMonth, text: Str, previous: Cutoff?, on.t
           type="button"
           class="link"
           tabindex="-1"
-          aria-label="Repeat last month for {name}"
+          aria-label="Repeat last month for {name}: {chart.label}"
           on.click={on.type(bulletin_text.write(was))}
         >
           "Same as last month: {bulletin_text.write(was)}"
@@ -126,7 +187,10 @@ view CutoffField(name: Str, month: YearMonth, text: Str, previous: Cutoff?, on.t
   </div>
 }
 
-view Preview(month: YearMonth, table: Table, blanks: Int) {
+view Preview(month: YearMonth, table: Table, drafts: Map<QueueId, RowDraft>) {
+  live blanks =
+    drafts.count((_, draft) => not draft.read(month).has_cutoff() and not draft.has_mistake(month))
+  live ungoverned = table.count((_, row) => row.has_cutoff() and row.cutoff() is none)
   live effect = impact.of(desk.office, month, table)
   live baseline = if desk.office.tables.has(month) {
     "what's saved"
@@ -145,8 +209,13 @@ view Preview(month: YearMonth, table: Table, blanks: Int) {
     if @effect.shuts_out.is_empty() and @effect.opens_for.is_empty() {
       <p>"No card moves so far."</p>
     }
-    if blanks > 0 {
-      <p>"{blanks.with_noun("queue is", "queues are")} blank, and a blank lets nobody through."</p>
+    if @blanks > 0 {
+      <p>"{@blanks.with_noun("queue is", "queues are")} blank, and a blank lets nobody through."</p>
+    }
+    if @ungoverned > 0 {
+      <p>
+        "{@ungoverned.with_noun("queue has", "queues have")} a cutoff only in the chart that doesn't govern, which lets nobody through."
+      </p>
     }
   </div>
 }

@@ -1,5 +1,5 @@
 import test_tabs { css }
-import ../rules/fixtures { before, month, spouses }
+import ../rules/fixtures { before, month, row, skilled, spouses, table_with }
 import ../scene { lanes, standing }
 
 with test_tabs
@@ -7,12 +7,12 @@ with test_tabs
 test "a new month starts blank, and says whom it will affect before it's saved" {
   tab = scene.open()
   tab.click("Enter April")
-  expect tab.value("Spouses") == "" and tab.is_disabled("Save cutoffs")
+  expect tab.value("Spouses: Final action") == "" and tab.is_disabled("Save cutoffs")
   expect tab.texts(css(".preview p"))
     == ["No card moves so far.", "2 queues are blank, and a blank lets nobody through."]
 
-  tab.type("Spouses", "16jun20")
-  tab.type("Skilled", "u")
+  tab.type("Spouses: Final action", "16jun20")
+  tab.type("Skilled: Final action", "u")
   expect tab.texts(css(".reading > span"))
     == ["Jun 16, 2020", "Forward 47 days", "Unavailable", "Retreated"]
   expect tab.texts(css(".preview p")) == ["Shuts out Baek.", "Opens for Cruz."]
@@ -29,9 +29,9 @@ test "a retreat in this month's table pulls back the unfiled, and touches no fil
   dates = tab.texts(css(".routes small")).sorted()
 
   tab.click("Edit March")
-  expect tab.value("Spouses") == "30APR20"
-  tab.type("Spouses", "U")
-  tab.type("Skilled", "01JAN14")
+  expect tab.value("Spouses: Final action") == "30APR20"
+  tab.type("Spouses: Final action", "U")
+  tab.type("Skilled: Final action", "01JAN14")
   expect tab.texts(css(".preview p")) == ["Shuts out Baek."]
   tab.click("Save cutoffs")
   expect lanes(tab)[2..] == ["", "Abara Faro"]
@@ -42,9 +42,9 @@ test "a retreat in this month's table pulls back the unfiled, and touches no fil
 test "a cutoff that can't be right stops the whole table from being saved" {
   tab = scene.open()
   tab.click("Enter April")
-  tab.click("Repeat last month for Skilled")
-  expect tab.value("Skilled") == "01JAN15"
-  tab.type("Spouses", "15MAR32")
+  tab.click("Repeat last month for Skilled: Final action")
+  expect tab.value("Skilled: Final action") == "01JAN15"
+  tab.type("Spouses: Final action", "15MAR32")
   expect tab.is_visible("That's later than the month itself.")
   tab.click("Save cutoffs")
   expect tab.is_visible("Correct or clear the cutoffs that are marked in red.")
@@ -55,8 +55,8 @@ test "a cutoff that can't be right stops the whole table from being saved" {
 test "clearing every cutoff removes the month's table" {
   tab = scene.open()
   tab.click("Edit March")
-  tab.type("Spouses", "")
-  tab.type("Skilled", "")
+  tab.type("Spouses: Final action", "")
+  tab.type("Skilled: Final action", "")
   expect tab.texts(css(".preview p"))[0] == "Shuts out Abara and Baek."
   tab.click("Save cutoffs")
   expect tab.texts(css("h1")) == ["No cutoffs are entered for March"]
@@ -67,7 +67,7 @@ test "a form that was left open doesn't quietly undo another tab's retreat" {
   other = test_tabs.open_tab("/")
   tab.click("Edit March")
   other.click("Edit March")
-  other.type("Spouses", "U")
+  other.type("Spouses: Final action", "U")
   other.click("Save cutoffs")
 
   tab.click("Save cutoffs")
@@ -81,8 +81,65 @@ test "filling in the rest of a half-entered month says whom that shuts out" {
   office.enter_table(month("2027-04"), fixtures.table_of([(spouses, before("2020-05-30"))]))
   tab = scene.open_with(office)
   tab.click("Edit April")
-  tab.type("Skilled", "U")
+  tab.type("Skilled: Final action", "U")
   expect tab.texts(css(".preview p")) == ["Shuts out Baek."]
   tab.click("Save cutoffs")
   expect standing(tab, "Baek")[1] == "Closes after Mar 31"
+}
+
+test "one press chooses for every queue, in that month alone, and a choice needs no cutoff" {
+  tab = scene.open()
+  tab.click("Edit March")
+  tab.click("Dates for filing govern")
+  tab.type("Spouses: Dates for filing", "16JUN20")
+  expect tab.texts(css(".preview p")) == [
+    "Shuts out Baek.",
+    "Opens for Cruz.",
+    "1 queue has a cutoff only in the chart that doesn't govern, which lets nobody through.",
+  ]
+  tab.click("Save cutoffs")
+  expect lanes(tab)[2] == "Cruz Abara"
+
+  tab.click("Enter April")
+  expect tab.value("Spouses: Governs filing") == "final_action"
+  tab.type("Skilled: Governs filing", "Dates for filing")
+  tab.click("Save cutoffs")
+  tab.reload()
+  tab.click("Enter April")
+  expect ["Spouses", "Skilled"].map(name => tab.value("{name}: Governs filing"))
+    == ["final_action", "dates_for_filing"]
+  tab.click("Final action governs")
+  tab.click("Save cutoffs")
+  expect tab.is_visible("Cleared the cutoffs for April 2027")
+}
+
+test "each chart is held against its own last cutoff, and a mistake in either stops the save" {
+  var office = scene.office()
+  office.enter_table(
+    month("2027-03"),
+    table_with([(spouses, row("30APR20", "30APR21", :dates_for_filing))]),
+  )
+  tab = scene.open_with(office)
+  tab.click("Enter April")
+  tab.click("Repeat last month for Spouses: Dates for filing")
+  tab.type("Spouses: Final action", "01MAY20")
+  expect tab.texts(css(".reading .movement")) == ["Forward 1 day", "No change"]
+
+  tab.type("Skilled: Dates for filing", "soon")
+  tab.click("Save cutoffs")
+  expect tab.is_visible("Correct or clear the cutoffs that are marked in red.")
+}
+
+test "a form that was left open doesn't quietly undo another tab's choice or second chart" {
+  (field, text) = each(("Governs filing", "Dates for filing"), ("Dates for filing", "C"))
+  tab = scene.open()
+  other = test_tabs.open_tab("/")
+  tab.click("Edit March")
+  other.click("Edit March")
+  other.type("Spouses: {field}", text)
+  other.click("Save cutoffs")
+  saved = other.stored(:unsent, "office")
+
+  tab.click("Save cutoffs")
+  expect tab.is_visible(words.changed_elsewhere) and tab.stored(:unsent, "office") == saved
 }

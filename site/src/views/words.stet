@@ -4,7 +4,7 @@ import time { Date, YearMonth }
 import ../rules/bulletin_text { Entry }
 import ../rules/family_draft { earliest_year }
 import ../rules/cards { Route }
-import ../rules/cutoffs { Cutoff, Movement }
+import ../rules/cutoffs { Chart, Cutoff, Movement }
 import ../rules/forecast { Range, Wait }
 import ../rules/months
 import ../rules/office { Refusal }
@@ -36,6 +36,11 @@ pub fn cutoff(cutoff: Cutoff?) -> Text {
     some(:unavailable) => "Unavailable"
     none => "Not entered"
   }
+}
+
+pub table governs(chart: Chart) -> Str {
+  :final_action     => "Final action governs"
+  :dates_for_filing => "Dates for filing govern"
 }
 
 // Says how far a place is from its cutoff, on either side.
