@@ -87,7 +87,8 @@ pub fn World.lane(self, person: Person) -> Str {
 // The lines on a card that say why it's in its column, and what's about to change.
 pub fn World.lines(self, person: Person) -> List<Text> {
   if person.has_filed {
-    return ["Filed Jul 15, 2026 in {queue_names[person.spots[0].queue]}"]
+    spot = person.spots[0]
+    return ["Filed Jul 15, 2026 in {queue_names[spot.queue]}", @approval(spot)]
   }
 
   if @is_eligible(person, march) {
@@ -102,6 +103,19 @@ pub fn World.lines(self, person: Person) -> List<Text> {
   }
 
   lines
+}
+
+fn World.approval(self, spot: Spot) -> Text {
+  cell = @cells[march][spot.queue]
+  if cell is :blank { return "Final action: not entered" }
+  if cell is :unavailable { return "Final action: unavailable" }
+  var days = 0
+  while not lets_through(cell, spot.day - days) { days += 1 }
+  if days == 0 {
+    "Final action reached"
+  } else {
+    "Final action: {days.with_noun("day", "days")} short"
+  }
 }
 
 fn World.open_names(self, person: Person) -> Text {

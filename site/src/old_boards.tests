@@ -31,7 +31,7 @@ const old_text = [
 
 fn expect_as_before(tab: BrowserTab) {
   expect lanes(tab) == ["Bose Cruz Dar", "", "", "Ahn"]
-  expect standing(tab, "Ahn") == ["Filed Jan 5, 2027 in EB-2"]
+  expect standing(tab, "Ahn") == ["Filed Jan 5, 2027 in EB-2", "Final action reached"]
   expect ["Bose", "Cruz", "Dar"].flat_map(name => standing(tab, name))
     == ["Estimate: about 6 months", "Estimate: about 15 months", "Estimate: about 22 months"]
   expect tab.texts(css("#to-start :is(p, li)"))

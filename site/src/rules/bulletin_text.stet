@@ -55,7 +55,9 @@ fn read_year(text: Str) -> Int? {
 // What has been typed for one queue in one month.
 pub type Entry = blank | cutoff(Cutoff) | unreadable | too_early | too_late
 
-pub fn Entry.as_cutoff(self) -> Cutoff? { if self is :cutoff(cutoff) { cutoff } else { none } }
+pub fn Entry.as_cutoff(self) -> Cutoff? {
+  if self is :cutoff(cutoff) { cutoff } else { none }
+}
 
 // A cutoff that's later than its own month is a slip, and one that would let everybody through.
 pub fn entry(typed: Str, month: time.YearMonth) -> Entry {

@@ -1,6 +1,7 @@
 // What the board shows for one month: a card for each family, and the lists that are made of them.
 import time { YearMonth }
-import ./cutoffs { Cutoff, QueueId }
+import ./approval { Approval, is_approval_of }
+import ./cutoffs { Chart, Cutoff, QueueId }
 import ./eligibility { Stage, has_way_through, is_through }
 import ./families { Family, FamilyId, Opening, Place }
 import ./firm { Firm }
@@ -9,8 +10,16 @@ import ./months
 import ./office { Office }
 import ./risk { Risk, is_loss_of, is_risk_of }
 
-// One of the queues that a family stands in.
-pub data Route { place: Place, queue_name: Text, cutoff: Cutoff?, is_open: Bool, wait: Wait }
+// One of the queues that a family stands in. `chart` and `cutoff` are those that govern it this
+// month.
+pub data Route {
+  place: Place,
+  queue_name: Text,
+  chart: Chart,
+  cutoff: Cutoff?,
+  is_open: Bool,
+  wait: Wait,
+}
 
 pub data Card {
   key id: FamilyId,
@@ -20,6 +29,8 @@ pub data Card {
   // These two are none for a family that has filed.
   risk: Risk?,
   lost: Opening?,
+  // This is none for one that hasn't.
+  approval: Approval?,
 }
 
 // A card may be in Eligible only with a named queue that this month's own table opens, and the
@@ -40,6 +51,7 @@ spec fn is_true_to(card: Card, office: Office, month: YearMonth) -> Bool {
 // cutoffs.
 spec fn is_true_route(route: Route, office: Office, month: YearMonth) -> Bool {
   office.queues.get(route.place.queue) == route.queue_name
+    and route.chart == office.tables.row(month, route.place.queue).governing
     and route.cutoff == office.tables.cutoff(month, route.place.queue)
     and route.is_open == is_through(route.place, office.tables, month)
     and if month.plus_months(1) is some(next) {
@@ -47,10 +59,18 @@ spec fn is_true_route(route: Route, office: Office, month: YearMonth) -> Bool {
     }
 }
 
-// "Closes after", a thin margin and "Pulled back" are shown just when they're so.
+// "Closes after", a thin margin, "Pulled back" and "Final action reached" are shown just when
+// they're so.
 spec fn has_true_flags(card: Card, office: Office, month: YearMonth) -> Bool {
-  if card.family.filing is not none { return card.risk is none and card.lost is none }
-  is_risk_of(card.risk, card.family, office.tables, month, office.firm.thin_margin_days)
+  if card.family.filing is some(filing) {
+    return card.risk is none
+      and card.lost is none
+      and card.approval is some(given)
+      and is_approval_of(given, filing, office.tables, month)
+  }
+
+  card.approval is none
+    and is_risk_of(card.risk, card.family, office.tables, month, office.firm.thin_margin_days)
     and is_loss_of(card.lost, card.family, office.tables, month)
 }
 
@@ -129,6 +149,7 @@ fn card_for(office: Office, id: FamilyId, month: YearMonth, trends: Map<Int, Tre
       risk.risk(family, tables, month, office.firm.thin_margin_days)
     },
     lost: if is_filed { none } else { risk.lost_opening(family, tables, month) },
+    approval: family.filing.map(filing => approval.of(filing, tables, month)),
   }
 }
 
@@ -140,6 +161,7 @@ fn route_for(office: Office, place: Place, month: YearMonth, trend: Trend) -> Ro
   Route {
     place,
     queue_name: office.queue_name(place.queue),
+    chart: office.tables.row(month, place.queue).governing,
     cutoff: office.tables.cutoff(month, place.queue),
     is_open: eligibility.opening_for(place, office.tables, month) is not none,
     wait: trend.wait_for(place.date),
@@ -147,9 +169,9 @@ fn route_for(office: Office, place: Place, month: YearMonth, trend: Trend) -> Ro
 }
 
 // The queues that an eligible card names.
-pub fn Card.open_queues(self) -> List<Text> {
-  @routes.filter(route => route.is_open).map(route => route.queue_name)
-}
+pub fn Card.open_routes(self) -> List<Route> { @routes.filter(route => route.is_open) }
+
+pub fn Card.open_queues(self) -> List<Text> { @open_routes().map(route => route.queue_name) }
 
 // From the office to the names that are printed: an eligible card has at least one, each is the
 // name of a queue that this month's table opens to the family, and no such queue is left out.
@@ -166,6 +188,11 @@ pub proof fn eligible_cards_name_their_queues(office: Office, month: YearMonth, 
     if is_through(place, office.tables, month) {
       card.open_queues().has(office.queues[place.queue])
     }
+  }
+
+  // The chart that's named beside a queue is the one that governs it.
+  claim every route in card.open_routes() {
+    route.chart == office.tables.row(month, route.place.queue).governing
   }
 }
 

@@ -3,7 +3,11 @@ import time { YearMonth }
 import ./bulletin_text { Entry }
 import ./cutoffs { Chart, Row }
 
-pub data RowDraft { final_action: Text = "", dates_for_filing: Text = "", governing: Chart = :final_action }
+pub data RowDraft {
+  final_action: Text = "",
+  dates_for_filing: Text = "",
+  governing: Chart = :final_action,
+}
 
 pub fn of(row: Row) -> RowDraft {
   RowDraft {

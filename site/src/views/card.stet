@@ -36,12 +36,20 @@ pub view FamilyCard(card: Card) {
 pub view Standing(card: Card) {
   if card.family.filing is some(filing) {
     queue = desk.office.queue_name(filing.opening.place.queue)
-    <p class="standing">"Filed {words.date(filing.date)} in {queue}"</p>
+    <p class="standing">
+      "Filed {words.date(filing.date)} in {words.with_chart(queue, filing.opening.chart)}"
+    </p>
   } else if card.stage == :eligible {
     when = if calendar.is_this_month { "" } else { " in {words.short_month(calendar.month)}" }
-    <p class="standing success">"Eligible{when} through {locale.list(card.open_queues())}"</p>
+    queues = card.open_routes().map(route => words.with_chart(route.queue_name, route.chart))
+    <p class="standing success">"Eligible{when} through {locale.list(queues)}"</p>
   } else {
     <p class="standing">{words.wait(card.best_route().wait, calendar.month)}</p>
+  }
+  if card.approval is some(approval) {
+    <p class="flag">
+      if approval is :reached { <Icon name={icons.check}/> } {words.approval(approval)}
+    </p>
   }
   if card.risk is some(risk) { <RiskFlag risk={risk}/> }
   if card.lost is some(lost) {

@@ -94,10 +94,9 @@ action remove(card: Card) {
 view FilingRecord(filing: Filing) {
   live month = filing.date.year_month()
   live place = filing.opening.place
+  live cutoff = words.with_chart(words.cutoff(filing.opening.cutoff), filing.opening.chart)
 
-  <p class="record">
-    "It was recorded against the cutoff for {words.month(@month)}: {words.cutoff(filing.opening.cutoff)}."
-  </p>
+  <p class="record">"It was recorded against the cutoff for {words.month(@month)}: {@cutoff}."</p>
   if eligibility.opening_for(@place, desk.office.tables, @month) is none {
     <p class="alert warning">
       "That month's table has since been changed, and no longer covers this filing. The filing stands, but check both."

@@ -51,7 +51,7 @@ test "a filing outlasts the removal of its month's table, with a warning" {
   var office = scene.office()
   office.enter_table(month("2027-02"), table_of([]))
   tab = scene.open_with(office)
-  expect standing(tab, "Faro") == ["Filed Feb 10, 2027 in Skilled"]
+  expect standing(tab, "Faro") == ["Filed Feb 10, 2027 in Skilled", "Final action: 60 days short"]
   tab.click("Open Faro")
   expect tab.has_text(css(".family-sheet .alert"), "no longer covers this filing")
 }
@@ -82,7 +82,7 @@ test "a yes can't take a filing that another tab recorded while the question was
 
   tab.click(yes)
   expect lanes(other)[3] == "Faro"
-  expect standing(other, "Faro") == ["Filed Feb 11, 2027 in Skilled"]
+  expect standing(other, "Faro") == ["Filed Feb 11, 2027 in Skilled", "Final action: 60 days short"]
   expect tab.has_text(css(".toasts"), "so nothing was done")
 }
 

@@ -51,7 +51,7 @@ pub view FilingForm(id: FamilyId, family: Family) {
                 checked={@chosen?.place.queue == opening.place.queue}
                 on.change={@picked = opening.place.queue}
               />
-              "{desk.office.queue_name(opening.place.queue)}, cutoff {words.cutoff(opening.cutoff)}"
+              "{words.with_chart(desk.office.queue_name(opening.place.queue), opening.chart)}, cutoff {words.cutoff(opening.cutoff)}"
             </label>
           }
         </fieldset>
@@ -89,7 +89,7 @@ fn problem_with(
   if family.filing is not none { return words.refusal(:already_filed) }
   if day > calendar.today { return words.refusal(:in_the_future) }
   if opened_by_table.is_empty() {
-    return "No cutoff entered for {words.month(day.year_month())} lets this family through."
+    return words.shut_out("this family", family, desk.office.tables, day.year_month())
   }
 
   if openings.is_empty() { return words.refusal(:not_yet_in_line) }

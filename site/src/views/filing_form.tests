@@ -15,7 +15,7 @@ test "a filing is recorded in the queue that's picked" {
   tab.click("Skilled, cutoff Jan 1, 2015")
   tab.click("Mark as filed")
   expect lanes(tab)[3] == "Gill Faro"
-  expect standing(tab, "Gill") == ["Filed Mar 1, 2027 in Skilled"]
+  expect standing(tab, "Gill") == ["Filed Mar 1, 2027 in Skilled", "Final action reached"]
 }
 
 test "a filing can't be undated or dated tomorrow" {
@@ -84,7 +84,7 @@ test "a filing can be dated on the day that the family joined the line, and no e
   tab.type("Filed on", "2026-06-15")
   tab.click("Mark as filed")
   tab.click("Close")
-  expect standing(tab, "Diaz") == ["Filed Jun 15, 2026 in EB-4"]
+  expect standing(tab, "Diaz") == ["Filed Jun 15, 2026 in EB-4", "Final action: not entered"]
 }
 
 test "a queue that the family hadn't yet joined isn't offered, even if it was picked" {
@@ -100,7 +100,7 @@ test "a queue that the family hadn't yet joined isn't offered, even if it was pi
   expect tab.texts(css("dialog fieldset label")) == ["EB-2, cutoff Current"]
   tab.click("Mark as filed")
   tab.click("Close")
-  expect standing(tab, "Ito") == ["Filed Jun 14, 2026 in EB-2"]
+  expect standing(tab, "Ito") == ["Filed Jun 14, 2026 in EB-2", "Final action: not entered"]
 }
 
 test "an early filing that's already in a backup is restored, and kept through later saves" {
@@ -109,7 +109,7 @@ test "an early filing that's already in a backup is restored, and kept through l
   office.record_filing(diaz, eb4, day("2026-06-20"), day("2026-06-20"))
   tab = open_tab("/")
   scene.upload(tab, scene.saved_text(office).replace("2026-06-20", "2026-01-05"))
-  expect standing(tab, "Diaz") == ["Filed Jan 5, 2026 in EB-4"]
+  expect standing(tab, "Diaz") == ["Filed Jan 5, 2026 in EB-4", "Final action: not entered"]
 
   for step in ["Open Diaz", "Edit"] { tab.click(step) }
   tab.type("Notes", "Check the date.")

@@ -51,8 +51,7 @@ fn drop(card: Card, to: Stage) {
       refuse("A filing stays on record. If it was a mistake, open {name} and withdraw it.")
     (_, :filed) => screen.open_form(:filing(card.id))
     (:eligible, _) => refuse("{name} stays eligible through {locale.list(card.open_queues())}.")
-    (_, :eligible) =>
-      refuse("No cutoff entered for {words.month(calendar.month)} lets {name} through.")
+    (_, :eligible) => refuse(words.shut_out(name, card.family, desk.office.tables, calendar.month))
     else => deeds.set_started(card, to == :preparing)
   }
 }

@@ -12,7 +12,7 @@ test "each card is in its column, and says why" {
   expect standing(tab, "Cruz") == ["Estimate: about 2 months"]
   expect standing(tab, "Ekwe")
     == ["No estimate: the queue isn't gaining", "Pulled back: Skilled retreated"]
-  expect standing(tab, "Faro") == ["Filed Feb 10, 2027 in Skilled"]
+  expect standing(tab, "Faro") == ["Filed Feb 10, 2027 in Skilled", "Final action: 60 days short"]
   expect tab.texts(in_row("Baek", css(".distance"))) == ["360 days short", "365 days clear"]
   expect tab.texts(css(".papers")) == ["1 of 5 papers"]
 }
@@ -64,5 +64,5 @@ test "a late filing can be recorded, by the table of the month that it was made 
   expect tab.is_disabled("Mark as filed")
   tab.type("Filed on", "2027-02-28")
   tab.click("Mark as filed")
-  expect standing(tab, "Ekwe") == ["Filed Feb 28, 2027 in Skilled"]
+  expect standing(tab, "Ekwe") == ["Filed Feb 28, 2027 in Skilled", "Final action: 60 days short"]
 }

@@ -1,10 +1,12 @@
 // How dates, cutoffs and waits are put into words.
 import locale
 import time { Date, YearMonth }
+import ../rules/approval { Approval }
 import ../rules/bulletin_text { Entry }
 import ../rules/family_draft { earliest_year }
 import ../rules/cards { Route }
-import ../rules/cutoffs { Chart, Cutoff, Movement }
+import ../rules/cutoffs { Chart, Cutoff, Movement, Tables }
+import ../rules/families { Family }
 import ../rules/forecast { Range, Wait }
 import ../rules/months
 import ../rules/office { Refusal }
@@ -38,9 +40,38 @@ pub fn cutoff(cutoff: Cutoff?) -> Text {
   }
 }
 
+// Final action goes without saying.
+pub fn with_chart(text: Str, chart: Chart) -> Text {
+  if chart is :dates_for_filing { "{text} (dates for filing)" } else { text }
+}
+
+pub fn approval(approval: Approval) -> Text {
+  match approval {
+    :reached => "Final action reached"
+    :short(count) => "Final action: {days(count)} short"
+    :unavailable => "Final action: unavailable"
+    :not_entered => "Final action: not entered"
+  }
+}
+
 pub table governs(chart: Chart) -> Str {
   :final_action     => "Final action governs"
   :dates_for_filing => "Dates for filing govern"
+}
+
+// Says that no governing cutoff lets a family through, and why another that's entered is no help.
+pub fn shut_out(name: Str, family: Family, tables: Tables, when: YearMonth) -> Text {
+  is_near_miss = family.places.any(
+    place => Chart.all.any(
+      chart => tables.row(when, place.queue).cutoff_in(chart) is some(other)
+        and other.admits(place.date)
+    )
+  )
+  if is_near_miss {
+    "The cutoff that would let {name} through in {month(when)} is in a chart that doesn't govern."
+  } else {
+    "No cutoff entered for {month(when)} lets {name} through."
+  }
 }
 
 // Says how far a place is from its cutoff, on either side.

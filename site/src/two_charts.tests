@@ -1,0 +1,141 @@
+// The owner's cases for a queue that has both charts. Today is January 9, 2027.
+import clock { FakeClock }
+import test_tabs { BrowserTab, css, open_tab }
+import ./rules/cutoffs { Row }
+import ./rules/fixtures { month, place, table_with }
+import ./rules/months
+import ./rules/office { Office }
+import ./scene { january_9_ms, lanes, standing }
+
+with test_tabs
+with Clock = FakeClock { ms: january_9_ms }
+
+const eb2 = 1
+
+// Final action gains a month each month, to Jan 1, 2022, and governs. Dates for filing are a year
+// later.
+fn first_office() -> Office {
+  var office = Office()
+  _ = office.add_queue("EB-2")
+  for i in 0..12 {
+    row = Row {
+      final_action: :before(months.after(month("2021-02"), i).first_day()),
+      dates_for_filing: :before(months.after(month("2022-02"), i).first_day()),
+    }
+
+    office.enter_table(months.after(month("2026-02"), i), table_with([(eb2, row)]))
+  }
+
+  for (name, date) in [
+    ("Ahn", "2021-06-01"), ("Bose", "2022-07-01"), ("Cruz", "2023-03-15"), ("Dar", "2023-10-15"),
+  ] {
+    _ = office.add_family(name, [place(eb2, date)])
+  }
+
+  office
+}
+
+// Opens a month's form, types into EB-2's fields and saves. Returns what the preview said.
+fn enter(tab: BrowserTab, button: Str, fields: [(Str, Str)]) -> ignorable List<Text> {
+  tab.click(button)
+  for (field, text) in fields { tab.type("EB-2: {field}", text) }
+  preview = tab.texts(css(".preview :is(.danger, .success)"))
+  tab.click("Save cutoffs")
+  preview
+}
+
+// This is the board after the owner's second case.
+fn open_with_january_switched() -> BrowserTab {
+  tab = scene.open_with(first_office())
+  expect enter(tab, "Edit January", [("Governs filing", "Dates for filing")]) == ["Opens for Bose."]
+  tab
+}
+
+fn first_lines(tab: BrowserTab, names: [Str]) -> List<Text> {
+  names.map(name => standing(tab, name)[0])
+}
+
+test "while Final action governs, Dates for filing let nobody file" {
+  tab = scene.open_with(first_office())
+  expect lanes(tab) == ["Bose Cruz Dar", "", "Ahn", ""]
+  expect first_lines(tab, ["Ahn", "Bose", "Cruz", "Dar"]) == [
+    "Eligible through EB-2",
+    "Estimate: about 6 months",
+    "Estimate: about 15 months",
+    "Estimate: about 22 months",
+  ]
+
+  tab.click(css(".lane button", text: "Bose"))
+  tab.click("Record filing")
+  expect tab.value("Filed on") == "2027-01-09" and tab.is_disabled("Mark as filed")
+  expect tab.texts(css("dialog [role=alert]")) == [
+    "The cutoff that would let this family through in January 2027 is in a chart that doesn't govern.",
+  ]
+}
+
+test "choosing Dates for filing opens the queue by that chart, and the cards say so" {
+  tab = open_with_january_switched()
+  expect standing(tab, "Ahn")
+    == ["Eligible through EB-2 (dates for filing)", "Not yet confirmed for February"]
+  expect standing(tab, "Bose")[0] == "Eligible through EB-2 (dates for filing)"
+}
+
+test "a governing cutoff that's blank lets nobody through, and pulls nobody back" {
+  tab = open_with_january_switched()
+  expect enter(tab, "Edit January", [("Dates for filing", "")]) == ["Shuts out Ahn and Bose."]
+  expect lanes(tab) == ["Ahn Bose Cruz Dar", "", "", ""] and tab.count(css(".flag")) == 0
+  expect standing(tab, "Ahn") == ["No cutoff to go by, but cleared the last one"]
+  tab.click(css(".lane button", text: "Ahn"))
+  tab.click("Record filing")
+  expect tab.is_disabled("Mark as filed")
+}
+
+fn open_with_bose_filed() -> BrowserTab {
+  tab = open_with_january_switched()
+  tab.click("Record filing for Bose")
+  tab.type("Filed on", "2027-01-08")
+  expect tab.is_checked("EB-2 (dates for filing), cutoff Jan 1, 2023")
+  tab.click("Mark as filed")
+  tab
+}
+
+const filed = "Filed Jan 8, 2027 in EB-2 (dates for filing)"
+
+test "a filing keeps its chart through a change of choice, a reload and a backup" {
+  set_time_limit(120s)
+  lines: List<Text> = [filed, "Final action: 182 days short"]
+  tab = open_with_bose_filed()
+  expect standing(tab, "Bose") == lines
+  enter(tab, "Edit January", [("Governs filing", "Final action"), ("Dates for filing", "")])
+  expect standing(tab, "Bose") == lines
+  tab.reload()
+  expect standing(tab, "Bose") == lines
+
+  for step in ["Rules", "Download a backup"] { tab.click(step) }
+  other = open_tab("/", browser: "other")
+  scene.upload(other, tab.downloads()[0].text())
+  expect standing(other, "Bose") == lines
+  other.click("Open Bose")
+  expect other.texts(css(".record"))
+    == ["It was recorded against the cutoff for January 2027: Jan 1, 2023 (dates for filing)."]
+}
+
+test "a filed card follows the shown month's Final action, and stays in Filed" {
+  set_time_limit(120s)
+  tab = open_with_bose_filed()
+  enter(tab, "Edit January", [("Governs filing", "Final action"), ("Dates for filing", "")])
+  for (cutoff, line) in [
+    ("01JUL22", "Final action: 1 day short"),
+    ("02JUL22", "Final action reached"),
+    ("C", "Final action reached"),
+    ("U", "Final action: unavailable"),
+  ] {
+    enter(tab, "Edit January", [("Final action", cutoff)])
+    expect standing(tab, "Bose") == [filed, line] and lanes(tab)[3] == "Bose"
+  }
+
+  enter(tab, "Edit January", [("Final action", "")])
+  expect standing(tab, "Bose") == [filed, "Final action: not entered"]
+  tab.click("Previous month")
+  expect standing(tab, "Bose") == [filed, "Final action: 213 days short"]
+}
