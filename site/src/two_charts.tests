@@ -1,6 +1,6 @@
 // The owner's cases for a queue that has both charts. Today is January 9, 2027.
 import clock { FakeClock }
-import test_tabs { BrowserTab, css, open_tab }
+import test_tabs { BrowserTab, css, open_tab, wait }
 import ./rules/cutoffs { Row }
 import ./rules/fixtures { month, place, table_with }
 import ./rules/months
@@ -77,7 +77,10 @@ test "choosing Dates for filing opens the queue by that chart, and the cards say
   tab = open_with_january_switched()
   expect standing(tab, "Ahn")
     == ["Eligible through EB-2 (dates for filing)", "Not yet confirmed for February"]
-  expect standing(tab, "Bose")[0] == "Eligible through EB-2 (dates for filing)"
+  expect standing(tab, "Bose")
+    == ["Eligible through EB-2 (dates for filing)", "A switch to final action would close it"]
+  expect tab.texts(css("#at-risk :is(b, small)"))
+    == ["Bose", "A switch to final action would close EB-2."]
 }
 
 test "a governing cutoff that's blank lets nobody through, and pulls nobody back" {
@@ -88,6 +91,48 @@ test "a governing cutoff that's blank lets nobody through, and pulls nobody back
   tab.click(css(".lane button", text: "Ahn"))
   tab.click("Record filing")
   expect tab.is_disabled("Mark as filed")
+}
+
+// This is the board after the owner's fourth case.
+fn open_with_february_entered() -> BrowserTab {
+  tab = open_with_january_switched()
+  tab.click("Enter February")
+  expect tab.value("EB-2: Governs filing") == "final_action"
+  tab.click("Cancel")
+  expect enter(tab, "Enter February", [
+    ("Final action", "01FEB22"), ("Dates for filing", "01APR23"),
+  ]) == ["Shuts out Bose."]
+  tab
+}
+
+fn wait_until_february(tab: BrowserTab) {
+  wait(23 * 24h)
+  expect tab.texts(css("h1"))[0].ends_with("may file in February")
+}
+
+test "a switch back to Final action is warned of, and then isn't called a retreat" {
+  set_time_limit(120s)
+  tab = open_with_february_entered()
+  expect standing(tab, "Bose")[1] == "Closes after Jan 31"
+  expect standing(tab, "Cruz") == ["Estimate: about 15 months"]
+
+  wait_until_february(tab)
+  expect lanes(tab) == ["Bose Cruz Dar", "", "Ahn", ""]
+  expect standing(tab, "Bose")[1] == "Pulled back: EB-2 switched to final action"
+  expect tab.texts(css("hgroup p"))
+    == ["March's cutoffs aren't entered yet. A switch of charts has pulled back 1 family."]
+}
+
+test "Dates for filing that go on governing can open a queue, or retreat" {
+  set_time_limit(120s)
+  tab = open_with_february_entered()
+  expect enter(tab, "Edit February", [("Governs filing", "Dates for filing")])
+    == ["Opens for Bose and Cruz."]
+  expect standing(tab, "Bose")[1] == "Still eligible in February"
+
+  enter(tab, "Edit February", [("Dates for filing", "01JUN22")])
+  wait_until_february(tab)
+  expect standing(tab, "Bose")[1] == "Pulled back: EB-2 retreated"
 }
 
 fn open_with_bose_filed() -> BrowserTab {

@@ -3,12 +3,12 @@ import time { YearMonth }
 import ./approval { Approval, is_approval_of }
 import ./cutoffs { Chart, Cutoff, QueueId }
 import ./eligibility { Stage, has_way_through, is_through }
-import ./families { Family, FamilyId, Opening, Place }
+import ./families { Family, FamilyId, Place }
 import ./firm { Firm }
 import ./forecast { Trend, Wait }
 import ./months
 import ./office { Office }
-import ./risk { Risk, is_loss_of, is_risk_of }
+import ./risk { Loss, Risk, is_loss_of, is_risk_of }
 
 // One of the queues that a family stands in. `chart` and `cutoff` are those that govern it this
 // month.
@@ -28,7 +28,7 @@ pub data Card {
   routes: List<Route>,
   // These two are none for a family that has filed.
   risk: Risk?,
-  lost: Opening?,
+  lost: Loss?,
   // This is none for one that hasn't.
   approval: Approval?,
 }
@@ -213,8 +213,9 @@ pub fn Card.best_route(self) -> Route {
 fn Card.urgency(self) -> (Int, Int, Int) {
   if @family.filing is some(filing) { return (-filing.date.day_number(), 0, 0) }
   match @risk {
-    some(:closing) => (-4, 0, 0)
-    some(:thin(days)) => (-3, days, 0)
+    some(:closing) => (-5, 0, 0)
+    some(:thin(days)) => (-4, days, 0)
+    some(:switch) => (-3, 0, 0)
     some(:unconfirmed) => (-2, 0, 0)
     some(:holds) => (-1, 0, 0)
     none => @best_route().wait.rank()
@@ -234,15 +235,19 @@ pub fn lane(cards: [Card], stage: Stage) -> List<Card> {
   by_urgency(cards.filter(card => card.stage == stage)).sorted_by(card => card.lost is none)
 }
 
-// The families who are about to lose their opening, or could from a small retreat.
+// The families who are about to lose their opening, or could from a small retreat or a switch of
+// charts.
 pub fn at_risk(cards: [Card]) -> List<Card> {
   claim every card in cards {
     if card.risk is some(:closing) { result.has(card) }
   }
 
-  claim is_permutation(result, cards.filter(card => card.risk is some(:closing | :thin(_))))
+  claim is_permutation(
+    result,
+    cards.filter(card => card.risk is some(:closing | :thin(_) | :switch)),
+  )
 
-  by_urgency(cards.filter(card => card.risk is some(:closing | :thin(_))))
+  by_urgency(cards.filter(card => card.risk is some(:closing | :thin(_) | :switch)))
 }
 
 // A turn has come, is known to be near, or is estimated within the firm's lead time.

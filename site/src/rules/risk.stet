@@ -1,6 +1,6 @@
 // Who is about to lose an opening, and who has just lost one.
 import time { YearMonth }
-import ./cutoffs { Tables }
+import ./cutoffs { Chart, Tables }
 import ./eligibility { has_way_through, is_through }
 import ./families { Family, Opening, Place }
 import ./months
@@ -9,6 +9,7 @@ import ./months
 pub type Risk =
   | closing          // Next month's table shuts every queue that's open to them.
   | thin(days: Int)  // It isn't known yet, and a retreat of this many days would shut them out.
+  | switch           // It isn't known yet, and a switch to Final action would shut them out.
   | unconfirmed      // It isn't known yet, and they have room to spare.
   | holds            // Next month's table lets them through too.
 
@@ -29,6 +30,15 @@ spec fn is_within(days: Int, place: Place, tables: Tables, month: YearMonth) -> 
     and limit.day_number() - days <= place.date.day_number()
 }
 
+// This month's Final action cutoff is entered, and doesn't let the place through.
+spec fn misses_final_action(place: Place, tables: Tables, month: YearMonth) -> Bool {
+  match tables.row(month, place.queue).final_action {
+    some(:before(limit)) => place.date >= limit
+    some(:unavailable) => true
+    else => false
+  }
+}
+
 // Says just when each warning is given, so that none is missed and none is false.
 pub spec fn is_risk_of(
   given: Risk?,
@@ -44,11 +54,17 @@ pub spec fn is_risk_of(
     if is_undecided(place, tables, month) { is_within(thin_days, place, tables, month) }
   }
 
+  needs_second_chart = every place in family.places {
+    if is_undecided(place, tables, month) { misses_final_action(place, tables, month) }
+  }
+
+  is_unconfirmed = is_open and not stays_open and not is_decided and not is_thin
   match given {
     none => not is_open
     some(:holds) => is_open and stays_open
     some(:closing) => is_open and not stays_open and is_decided
-    some(:unconfirmed) => is_open and not stays_open and not is_decided and not is_thin
+    some(:switch) => is_unconfirmed and needs_second_chart
+    some(:unconfirmed) => is_unconfirmed and not needs_second_chart
     some(:thin(days)) => is_open
       and not stays_open
       and not is_decided
@@ -105,13 +121,25 @@ pub fn risk(family: Family, tables: Tables, month: YearMonth, thin_days: Int) ->
   }
 
   if undecided.is_empty() { return :closing }
-  if undecided.any(opening => margin(opening) is none) { return :unconfirmed }
+  is_exposed = undecided.all(opening => is_shut_by_final_action(opening.place, tables, month))
+  unless_thin: Risk = if is_exposed { :switch } else { :unconfirmed }
+  if undecided.any(opening => margin(opening) is none) { return unless_thin }
   widest = undecided.filter_map(margin).max() else panic("each of them has a margin")
   prove every opening in undecided { margin(opening) is some(days) and days <= widest }
   prove any opening in undecided { margin(opening) == widest }
   prove is_least_retreat(widest, family, tables, month)
-  if widest <= thin_days { :thin(widest) } else { :unconfirmed }
+  if widest <= thin_days { :thin(widest) } else { unless_thin }
 }
+
+fn is_shut_by_final_action(place: Place, tables: Tables, month: YearMonth) -> Bool {
+  claim result == misses_final_action(place, tables, month)
+
+  tables.row(month, place.queue).final_action is some(cutoff) and not cutoff.admits(place.date)
+}
+
+// The place that a family was pulled back from. `switched_to` is none if its queue is governed by
+// the same chart as last month.
+pub data Loss { place: Place, switched_to: Chart? }
 
 // A place that was through last month, and that a cutoff entered for this month shuts.
 spec fn is_cut_off(place: Place, tables: Tables, month: YearMonth) -> Bool {
@@ -120,11 +148,16 @@ spec fn is_cut_off(place: Place, tables: Tables, month: YearMonth) -> Bool {
     and not is_through(place, tables, month)
 }
 
-// Says just when a family counts as pulled back, and from which place.
-pub spec fn is_loss_of(given: Opening?, family: Family, tables: Tables, month: YearMonth) -> Bool {
+// Says just when a family counts as pulled back, from which place, and whether by a switch.
+pub spec fn is_loss_of(given: Loss?, family: Family, tables: Tables, month: YearMonth) -> Bool {
   is_open = has_way_through(family, tables, month)
   if given is some(lost) {
-    not is_open and family.places.has(lost.place) and is_cut_off(lost.place, tables, month)
+    was = tables.row(months.before(month), lost.place.queue).governing
+    now = tables.row(month, lost.place.queue).governing
+    not is_open
+      and family.places.has(lost.place)
+      and is_cut_off(lost.place, tables, month)
+      and lost.switched_to == if was == now { none } else { some(now) }
   } else {
     is_open or every place in family.places { not is_cut_off(place, tables, month) }
   }
@@ -132,15 +165,20 @@ pub spec fn is_loss_of(given: Opening?, family: Family, tables: Tables, month: Y
 
 // The opening that this month's table took away, for a family that's left with none. A cutoff that
 // simply hasn't been entered isn't a retreat.
-pub fn lost_opening(family: Family, tables: Tables, month: YearMonth) -> Opening? {
+pub fn lost_opening(family: Family, tables: Tables, month: YearMonth) -> Loss? {
   claim is_loss_of(result, family, tables, month)
 
-  // Unless it has switched charts, the queue that a card blames really did retreat.
-  claim if result is some(lost) and tables.row(month, lost.place.queue).governing == lost.chart {
-    tables.series(lost.place.queue, lost.chart).movement_into(month) is some(:retreated(_))
+  // A queue that a card says retreated really did, within the chart that governs it.
+  claim if result is some(lost) and lost.switched_to is none {
+    tables.series(lost.place.queue, tables.row(month, lost.place.queue).governing)
+        .movement_into(month)
+      is some(:retreated(_))
   }
 
   if not eligibility.openings(family, tables, month).is_empty() { return none }
   last_month = eligibility.openings(family, tables, months.before(month))
-  last_month.first_where(opening => tables.cutoff(month, opening.place.queue) is not none)
+  lost =
+    try last_month.first_where(opening => tables.cutoff(month, opening.place.queue) is not none)
+  governing = tables.row(month, lost.place.queue).governing
+  Loss { place: lost.place, switched_to: if governing == lost.chart { none } else { governing } }
 }

@@ -1,5 +1,5 @@
-import ./cutoffs { Cutoff, QueueId }
-import ./fixtures { before, month, place, skilled, spouses, table_of }
+import ./cutoffs { Cutoff, QueueId, Row }
+import ./fixtures { before, month, place, row, skilled, spouses, table_of, table_with }
 
 type Rows = [(QueueId, Cutoff)]
 
@@ -44,4 +44,51 @@ test "an opening is lost to a retreat, but not to a blank or while another is op
   expect lost(tables_of([(spouses, :current)], [(skilled, :unavailable)])) is none
   expect lost(tables_of([(spouses, :current)], [(spouses, :unavailable), (skilled, :current)]))
     is none
+}
+
+fn tables_with(january: [(QueueId, Row)], february: [(QueueId, Row)]) -> Tables {
+  var tables = Tables {}
+  tables.by_month[month("2027-01")] = table_with(january)
+  tables.by_month[month("2027-02")] = table_with(february)
+  tables
+}
+
+fn risk_with(january: [(QueueId, Row)], february: [(QueueId, Row)]) -> Risk? {
+  risk(two_queue_family(), tables_with(january, february), month("2027-01"), 30)
+}
+
+test "a switch is a risk if Final action is entered and shuts the family out, unless the margin is thin" {
+  for (final_action, dates_for_filing, expected) in [
+    ("01JAN20", "01JAN21", Risk.switch),
+    ("U", "C", Risk.switch),
+    ("02JAN20", "01JAN21", Risk.unconfirmed),
+    ("C", "C", Risk.unconfirmed),
+    ("", "C", Risk.unconfirmed),
+    ("U", "31JAN20", Risk.thin(30)),
+  ] {
+    expect risk_with([(spouses, row(final_action, dates_for_filing, :dates_for_filing))], [])
+      == expected
+  }
+}
+
+test "only an open queue whose governing cutoff for next month is blank can guard against a switch" {
+  exposed = (spouses, row("U", "C", :dates_for_filing))
+  expect risk_with([exposed, (skilled, row("C", ""))], []) == :unconfirmed
+  expect risk_with([exposed, (skilled, row("C", ""))], [(skilled, row("U", "C"))]) == :switch
+  expect risk_with([exposed, (skilled, row("C", "U", :dates_for_filing))], []) == :switch
+  expect risk_with([exposed], [(spouses, row("", "C"))]) == :switch
+  expect risk_with([exposed], [(spouses, row("C", "", :dates_for_filing))]) == :switch
+}
+
+test "a loss is put down to a switch in either direction, even if a chart retreated too" {
+  cases: List<(Row, Row, Chart?)> = [
+    (row("U", "C", :dates_for_filing), row("U", "U"), :final_action),
+    (row("C", "C"), row("C", "U", :dates_for_filing), :dates_for_filing),
+    (row("U", "C", :dates_for_filing), row("C", "U", :dates_for_filing), none),
+  ]
+  for (january, february, switched_to) in cases {
+    tables = tables_with([(spouses, january)], [(spouses, february)])
+    expect lost_opening(two_queue_family(), tables, month("2027-02"))
+      == Loss { place: place(spouses, "2020-01-01"), switched_to }
+  }
 }

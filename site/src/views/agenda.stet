@@ -60,7 +60,15 @@ fn warning(card: Card) -> Text {
     return "A retreat of {words.days(days)} would close {queues}."
   }
 
-  "{queues} will be closed to them in {words.month_name(months.after(calendar.month))}."
+  next = months.after(calendar.month)
+  if card.risk is some(:switch) {
+    // A queue that's already known to close has nothing to switch.
+    exposed =
+      card.open_routes().filter(route => desk.office.tables.cutoff(next, route.place.queue) is none)
+    return "A switch to final action would close {locale.list(exposed.map(route => route.queue_name))}."
+  }
+
+  "{queues} will be closed to them in {words.month_name(next)}."
 }
 
 // Today counts, since there's still time to file.

@@ -53,9 +53,10 @@ pub view Standing(card: Card) {
   }
   if card.risk is some(risk) { <RiskFlag risk={risk}/> }
   if card.lost is some(lost) {
+    cause = lost.switched_to.map(chart => "switched to {words.chart(chart)}") else "retreated"
     <p class="flag danger">
       <Icon name={icons.undo_2}/>
-      "Pulled back: {desk.office.queue_name(lost.place.queue)} retreated"
+      "Pulled back: {desk.office.queue_name(lost.place.queue)} {cause}"
     </p>
   }
 }
@@ -71,6 +72,10 @@ view RiskFlag(risk: Risk) {
     :thin(days) => <p class="flag warning">
       <Icon name={icons.triangle_alert}/>
       "Only {words.days(days)} clear"
+    </p>
+    :switch => <p class="flag warning">
+      <Icon name={icons.triangle_alert}/>
+      "A switch to final action would close it"
     </p>
     :unconfirmed => <p class="flag">"Not yet confirmed for {@next}"</p>
     :holds => <p class="flag"><Icon name={icons.check}/>"Still eligible in {@next}"</p>

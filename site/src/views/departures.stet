@@ -5,6 +5,7 @@ import time { YearMonth }
 import ../calendar
 import ../desk
 import ../rules/bulletin_text
+import ../rules/cards { Card }
 import ../rules/cutoffs { QueueId }
 import ../rules/months
 import ../screen
@@ -45,8 +46,6 @@ view TableButton(month: YearMonth) {
 view Headline() {
   live name = words.month_name(calendar.month)
   live eligible = words.families(desk.cards.count(card => card.stage == :eligible))
-  live closing = desk.cards.count(card => card.risk is some(:closing))
-  live pulled_back = desk.cards.count(card => card.lost is not none)
 
   <hgroup>
     if not desk.office.tables.has(calendar.month) {
@@ -54,19 +53,18 @@ view Headline() {
       <p>"Nobody is eligible until they are. Another month's table never stands in."</p>
     } else if calendar.is_this_month {
       <h1>"{@eligible} may file in {@name}"</h1>
-      <p>{summary(@closing, @pulled_back)}</p>
+      <p>{summary(desk.cards)}</p>
     } else {
       <h1>"{@eligible} eligible under {@name}'s table"</h1>
-      <p>
-        "These are today's cases, held against another month. {summary(@closing, @pulled_back)}"
-      </p>
+      <p>"These are today's cases, held against another month. {summary(desk.cards)}"</p>
     }
   </hgroup>
 }
 
-fn summary(closing: Int, pulled_back: Int) -> Text {
+fn summary(cards: [Card]) -> Text {
+  closing = cards.count(card => card.risk is some(:closing))
   next = months.after(calendar.month)
-  ahead = if not desk.office.tables.has(next) {
+  var text = if not desk.office.tables.has(next) {
     "{words.month_name(next)}'s cutoffs aren't entered yet."
   } else if closing == 0 {
     "Nothing entered for {words.month_name(next)} shuts anyone out."
@@ -74,8 +72,15 @@ fn summary(closing: Int, pulled_back: Int) -> Text {
     "{words.month_name(next)}'s cutoffs shut out {closing} of them."
   }
 
-  if pulled_back == 0 { return ahead }
-  "{ahead} A retreat has pulled back {words.families(pulled_back)}."
+  losses = cards.filter_map(card => card.lost)
+  switches = losses.count(loss => loss.switched_to is not none)
+  for (cause, count) in [("retreat", losses.size - switches), ("switch of charts", switches)] {
+    if count > 0 {
+      text.add(" A {cause} has pulled back {words.families(count)}.")
+    }
+  }
+
+  text
 }
 
 // It goes back to the first table, and forward to next month, whose table comes out early.

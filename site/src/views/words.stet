@@ -40,6 +40,8 @@ pub fn cutoff(cutoff: Cutoff?) -> Text {
   }
 }
 
+pub fn chart(chart: Chart) -> Text { chart.label.lower_ascii() }
+
 // Final action goes without saying.
 pub fn with_chart(text: Str, chart: Chart) -> Text {
   if chart is :dates_for_filing { "{text} (dates for filing)" } else { text }
