@@ -73,6 +73,50 @@ test "while Final action governs, Dates for filing let nobody file" {
   ]
 }
 
+test "the list to start takes those whom Dates for filing would let through, or nearly" {
+  tab = scene.open_with(first_office())
+  expect tab.texts(css("#to-start b")) == ["Ahn", "Bose", "Cruz"]
+  expect tab.texts(css("#to-start small")) == [
+    "EB-2 · Already open",
+    "EB-2 · If dates for filing govern",
+    "EB-2 · If dates for filing govern",
+  ]
+}
+
+test "the cards and Waits estimate by the chart that last governed" {
+  tab = open_with_january_switched()
+  expect first_lines(tab, ["Cruz", "Dar"])
+    == ["Estimate: about 3 months", "Estimate: about 10 months"]
+  expect tab.texts(css("#to-start small")).last() == "EB-2 · Estimate: about 3 months"
+  tab.click("Waits")
+  expect tab.texts(css("tr", showing: "Dar"))
+    == ["Dar Waiting EB-2 Oct 15, 2023 Estimate: about 10 months"]
+}
+
+test "Final action puts a family on the list while Dates for filing are unavailable" {
+  var office = first_office()
+  for name in office.tables.months() {
+    closed = Row {
+      ..office.tables.row(name, eb2),
+      dates_for_filing: :unavailable,
+      governing: :dates_for_filing,
+    }
+
+    office.enter_table(name, table_with([(eb2, closed)]))
+  }
+
+  tab = scene.open_with(office)
+  expect tab.texts(css("#to-start :is(b, small)")) == ["Ahn", "EB-2 · If final action governs"]
+  expect tab.has_text(css("#unjudged"), "This leaves out 3 families")
+}
+
+test "a cutoff for next month that doesn't govern promises no opening" {
+  tab = open_with_january_switched()
+  enter(tab, "Enter February", [("Dates for filing", "01APR23")])
+  expect standing(tab, "Cruz") == ["No cutoff to go by, but cleared the last one"]
+  expect standing(tab, "Bose")[1] == "A switch to final action would close it"
+}
+
 test "choosing Dates for filing opens the queue by that chart, and the cards say so" {
   tab = open_with_january_switched()
   expect standing(tab, "Ahn")
@@ -129,6 +173,7 @@ test "Dates for filing that go on governing can open a queue, or retreat" {
   expect enter(tab, "Edit February", [("Governs filing", "Dates for filing")])
     == ["Opens for Bose and Cruz."]
   expect standing(tab, "Bose")[1] == "Still eligible in February"
+  expect standing(tab, "Cruz") == ["Opens in February"]
 
   enter(tab, "Edit February", [("Dates for filing", "01JUN22")])
   wait_until_february(tab)

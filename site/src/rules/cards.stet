@@ -5,9 +5,10 @@ import ./cutoffs { Chart, Cutoff, QueueId }
 import ./eligibility { Stage, has_way_through, is_through }
 import ./families { Family, FamilyId, Place }
 import ./firm { Firm }
-import ./forecast { Trend, Wait }
+import ./forecast { Wait }
 import ./months
 import ./office { Office }
+import ./outlook { Outlook, knows_next }
 import ./risk { Loss, Risk, is_loss_of, is_risk_of }
 
 // One of the queues that a family stands in. `chart` and `cutoff` are those that govern it this
@@ -18,7 +19,10 @@ pub data Route {
   chart: Chart,
   cutoff: Cutoff?,
   is_open: Bool,
+  // The wait that's shown is by `wait_chart`, and `other_wait` is by the other chart.
+  wait_chart: Chart,
   wait: Wait,
+  other_wait: Wait,
 }
 
 pub data Card {
@@ -76,9 +80,13 @@ spec fn has_true_flags(card: Card, office: Office, month: YearMonth) -> Bool {
 
 // An estimate is made from its own queue's history, for its own place's date.
 spec fn has_own_estimates(card: Card, office: Office, month: YearMonth) -> Bool {
-  every route in card.routes {
-    route.wait == trend_in(office, route.place.queue, month).wait_for(route.place.date)
-  }
+  every route in card.routes { goes_by(route, outlook_in(office, route.place.queue, month)) }
+}
+
+spec fn goes_by(route: Route, known: Outlook) -> Bool {
+  route.wait_chart == known.chart
+    and route.wait == known.wait_for(route.place.date)
+    and route.other_wait == known.other.wait_for(route.place.date)
 }
 
 // A card that's eligible now and won't be next month has to be marked as closing, once next month's
@@ -113,23 +121,19 @@ pub fn deal(office: Office, month: YearMonth) -> List<Card> {
     }
   }
 
-  trends = Map.of(office.queues.keys(), queue => (queue, trend_in(office, queue, month)))
-  office.families.keys().map(id => card_for(office, id, month, trends))
+  outlooks = Map.of(office.queues.keys(), queue => (queue, outlook_in(office, queue, month)))
+  office.families.keys().map(id => card_for(office, id, month, outlooks))
 }
 
-spec fn knows_next(trend: Trend, office: Office, queue: QueueId, month: YearMonth) -> Bool {
-  if month.plus_months(1) is some(next) { trend.next_cutoff == office.tables.cutoff(next, queue) }
+fn outlook_in(office: Office, queue: QueueId, month: YearMonth) -> Outlook {
+  claim knows_next(result, office.tables, queue, month)
+
+  outlook.of(office.tables, queue, month, office.firm.history_months)
 }
 
-fn trend_in(office: Office, queue: QueueId, month: YearMonth) -> Trend {
-  claim knows_next(result, office, queue, month)
-
-  forecast.trend(office.tables.series(queue, :final_action), month, office.firm.history_months)
-}
-
-fn card_for(office: Office, id: FamilyId, month: YearMonth, trends: Map<Int, Trend>) -> Card {
-  proved require every queue, trend in trends {
-    trend == trend_in(office, queue, month) and knows_next(trend, office, queue, month)
+fn card_for(office: Office, id: FamilyId, month: YearMonth, outlooks: Map<Int, Outlook>) -> Card {
+  proved require every queue, known in outlooks {
+    known == outlook_in(office, queue, month) and knows_next(known, office.tables, queue, month)
   }
 
   claim result.id == id and is_true_to(result, office, month)
@@ -142,7 +146,7 @@ fn card_for(office: Office, id: FamilyId, month: YearMonth, trends: Map<Int, Tre
     id,
     family,
     stage: eligibility.stage(family, tables, month),
-    routes: family.places.map(place => route_for(office, place, month, trends[place.queue])),
+    routes: family.places.map(place => route_for(office, place, month, outlooks[place.queue])),
     risk: if is_filed {
       none
     } else {
@@ -153,10 +157,10 @@ fn card_for(office: Office, id: FamilyId, month: YearMonth, trends: Map<Int, Tre
   }
 }
 
-fn route_for(office: Office, place: Place, month: YearMonth, trend: Trend) -> Route {
-  proved require knows_next(trend, office, place.queue, month)
+fn route_for(office: Office, place: Place, month: YearMonth, known: Outlook) -> Route {
+  proved require knows_next(known, office.tables, place.queue, month)
   claim result.place == place and is_true_route(result, office, month)
-  claim result.wait == trend.wait_for(place.date)
+  claim goes_by(result, known)
 
   Route {
     place,
@@ -164,7 +168,9 @@ fn route_for(office: Office, place: Place, month: YearMonth, trend: Trend) -> Ro
     chart: office.tables.row(month, place.queue).governing,
     cutoff: office.tables.cutoff(month, place.queue),
     is_open: eligibility.opening_for(place, office.tables, month) is not none,
-    wait: trend.wait_for(place.date),
+    wait_chart: known.chart,
+    wait: known.wait_for(place.date),
+    other_wait: known.other.wait_for(place.date),
   }
 }
 
@@ -250,23 +256,26 @@ pub fn at_risk(cards: [Card]) -> List<Card> {
   by_urgency(cards.filter(card => card.risk is some(:closing | :thin(_) | :switch)))
 }
 
-// A turn has come, is known to be near, or is estimated within the firm's lead time.
-spec fn calls_for_paperwork(route: Route, firm: Firm) -> Bool {
-  if route.is_open or route.wait is :next_month | :on_return { return true }
-  :within(range) = route.wait else return false
+// A turn is known to be near, or is estimated within the firm's lead time.
+spec fn calls_for_paperwork(wait: Wait, firm: Firm) -> Bool {
+  if wait is :next_month | :on_return { return true }
+  :within(range) = wait else return false
   planned = if firm.planning is :likely { range.likely } else { some(range.soonest) }
   planned is some(count) and count <= firm.lead_months
 }
 
-spec fn should_start(card: Card, firm: Firm) -> Bool {
-  card.family.filing is none
-    and not card.family.paperwork.is_started
-    and any route in card.routes { calls_for_paperwork(route, firm) }
+spec fn is_due_as_shown(route: Route, firm: Firm) -> Bool {
+  route.is_open or calls_for_paperwork(route.wait, firm)
 }
 
-fn Route.is_due(self, firm: Firm) -> Bool {
-  if @is_open { return true }
-  match @wait {
+spec fn should_start(card: Card, firm: Firm) -> Bool {
+  card.family.filing is none and not card.family.paperwork.is_started and any route in card.routes {
+    is_due_as_shown(route, firm) or calls_for_paperwork(route.other_wait, firm)
+  }
+}
+
+fn is_due(wait: Wait, firm: Firm) -> Bool {
+  match wait {
     :next_month | :on_return => true
     :within(range) => match firm.planning {
       :soonest => range.soonest <= firm.lead_months
@@ -276,13 +285,31 @@ fn Route.is_due(self, firm: Firm) -> Bool {
   }
 }
 
-// The route that calls for this family's paperwork to begin, if it hasn't yet.
-pub fn Card.reason_to_start(self, firm: Firm) -> Route? {
+// `if_governs` is given only if nothing but the chart that the card doesn't show calls for
+// paperwork.
+pub data Reason { route: Route, if_governs: Chart? = none }
+
+// Why this family's paperwork should begin, if it hasn't yet.
+pub fn Card.reason_to_start(self, firm: Firm) -> Reason? {
   claim (result is not none) == should_start(self, firm)
-  claim if result is some(route) { @routes.has(route) and calls_for_paperwork(route, firm) }
+  claim if result is some(reason) { @routes.has(reason.route) }
+  claim if result is some(reason) {
+    if reason.if_governs is some(chart) {
+      chart != reason.route.wait_chart
+        and calls_for_paperwork(reason.route.other_wait, firm)
+        and every route in @routes { not is_due_as_shown(route, firm) }
+    } else {
+      is_due_as_shown(reason.route, firm)
+    }
+  }
 
   if @family.filing is not none or @family.paperwork.is_started { return none }
-  @routes.filter(route => route.is_due(firm)).min_by(route => route.rank())
+  due = @routes.filter(route => route.is_open or is_due(route.wait, firm))
+  if due.min_by(route => route.rank()) is some(route) { return Reason { route } }
+
+  due_by_other = @routes.filter(route => is_due(route.other_wait, firm))
+  nearest = try due_by_other.min_by(route => route.other_wait.rank())
+  Reason { route: nearest, if_governs: nearest.wait_chart.other() }
 }
 
 // The families whose paperwork should start now.

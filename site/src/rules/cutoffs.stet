@@ -12,6 +12,11 @@ pub table Chart    | label: Str {
   dates_for_filing | "Dates for filing"
 }
 
+pub table Chart.other(self) -> Chart {
+  :final_action     => :dates_for_filing
+  :dates_for_filing => :final_action
+}
+
 // What one month's bulletin says of one queue. A cutoff that isn't entered admits nobody.
 pub data Row {
   final_action: Cutoff? = none,
@@ -98,6 +103,24 @@ pub fn Tables.cutoff(self, month: YearMonth, queue: QueueId) -> Cutoff? {
 // Whether any cutoff is entered for the month, in either chart.
 pub fn Tables.has(self, month: YearMonth) -> Bool {
   @by_month.get(month) is some(table) and table.any((_, row) => row.has_cutoff())
+}
+
+// The chart that last governed an entered cutoff in a queue, up to and including `until`.
+pub fn Tables.last_governing(self, queue: QueueId, until: YearMonth) -> Chart {
+  claim every month: YearMonth {
+    if is_last_governed(month, self, queue, until) { result == @row(month, queue).governing }
+  }
+
+  claim result is :final_action or any month: YearMonth { is_last_governed(month, self, queue, until) }
+
+  governed = @by_month.keys().filter(month => month <= until and @cutoff(month, queue) is not none)
+  @row(governed.max() else return :final_action, queue).governing
+}
+
+spec fn is_last_governed(month: YearMonth, tables: Tables, queue: QueueId, until: YearMonth) -> Bool {
+  month <= until and tables.cutoff(month, queue) is not none and every later: YearMonth {
+    if month < later <= until { tables.cutoff(later, queue) is none }
+  }
 }
 
 // Drops a queue's cutoffs and choices, and any table that held nothing else.

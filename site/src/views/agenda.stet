@@ -4,7 +4,7 @@ import locale
 import time
 import ../calendar
 import ../desk
-import ../rules/cards { Card, Route }
+import ../rules/cards { Card, Reason }
 import ../rules/months
 import ./deeds
 import ./family_link { FamilyLink }
@@ -78,12 +78,12 @@ fn time_left() -> Text {
 }
 
 view ToStart(card: Card) {
-  route = card.reason_to_start(desk.office.firm) else return
+  reason = card.reason_to_start(desk.office.firm) else return
 
   <li>
     <div>
       <b><FamilyLink id={card.id} name={card.family.name}/></b>
-      <small>"{route.queue_name} · {reason(route)}"</small>
+      <small>"{reason.route.queue_name} · {explain(reason)}"</small>
     </div>
     <button
       class="small"
@@ -95,6 +95,7 @@ view ToStart(card: Card) {
   </li>
 }
 
-fn reason(route: Route) -> Text {
-  if route.is_open { "Already open" } else { words.wait(route.wait, calendar.month) }
+fn explain(reason: Reason) -> Text {
+  if reason.if_governs is some(chart) { return "If {words.governs(chart).lower_ascii()}" }
+  if reason.route.is_open { "Already open" } else { words.wait(reason.route.wait, calendar.month) }
 }
