@@ -1,11 +1,12 @@
 // The owner's cases for a queue that has both charts. Today is January 9, 2027.
 import clock { FakeClock }
+import json
 import test_tabs { BrowserTab, css, open_tab, wait }
 import ./rules/cutoffs { Row }
-import ./rules/fixtures { month, place, table_with }
+import ./rules/fixtures { month, place, row, table_with }
 import ./rules/months
 import ./rules/office { Office }
-import ./scene { january_9_ms, lanes, standing }
+import ./scene { Stored, january_9_ms, lanes, standing }
 
 with test_tabs
 with Clock = FakeClock { ms: january_9_ms }
@@ -18,12 +19,12 @@ fn first_office() -> Office {
   var office = Office()
   _ = office.add_queue("EB-2")
   for i in 0..12 {
-    row = Row {
+    both = Row {
       final_action: :before(months.after(month("2021-02"), i).first_day()),
       dates_for_filing: :before(months.after(month("2022-02"), i).first_day()),
     }
 
-    office.enter_table(months.after(month("2026-02"), i), table_with([(eb2, row)]))
+    office.enter_table(months.after(month("2026-02"), i), table_with([(eb2, both)]))
   }
 
   for (name, date) in [
@@ -228,4 +229,39 @@ test "a filed card follows the shown month's Final action, and stays in Filed" {
   expect standing(tab, "Bose") == [filed, "Final action: not entered"]
   tab.click("Previous month")
   expect standing(tab, "Bose") == [filed, "Final action: 213 days short"]
+}
+
+fn paste_january(tab: BrowserTab, is_ticked: Bool) {
+  for step in ["Cutoffs", "Paste history"] { tab.click(step) }
+  tab.type("Chart to fill", "Dates for filing")
+  tab.type("Rows", "Month,EB-2\nJanuary 2027,01FEB23")
+  if is_ticked { tab.click("These govern filing") }
+  for step in ["Save cutoffs", "Board"] { tab.click(step) }
+}
+
+test "pasted Dates for filing govern only if they're ticked, and only where they're pasted" {
+  set_time_limit(120s)
+  var office = first_office()
+  (f2a, january) = (office.add_queue("F2A"), month("2027-01"))
+  office.enter_table(january, table_with([
+    (eb2, row("01JAN22", "01JAN23")),
+    (f2a, row("01JAN24", "")),
+  ]))
+  _ = office.add_family("Eze", [place(eb2, "2022-07-01"), place(f2a, "2023-06-01")])
+  tab = scene.open_with(office)
+  columns = lanes(tab)
+  paste_january(tab, false)
+  expect lanes(tab) == columns and standing(tab, "Eze")[0] == "Eligible through F2A"
+
+  paste_january(tab, true)
+  expect standing(tab, "Eze")
+    == ["Eligible through EB-2 (dates for filing) and F2A", "Not yet confirmed for February"]
+  office.enter_table(january, table_with([
+    (eb2, row("01JAN22", "01FEB23", :dates_for_filing)),
+    (f2a, row("01JAN24", "")),
+  ]))
+  expect json.try_decode<Stored>(tab.stored(:unsent, "office") else "")?.office == office
+
+  tab.click("Undo")
+  expect standing(tab, "Eze")[0] == "Eligible through F2A"
 }

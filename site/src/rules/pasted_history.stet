@@ -4,11 +4,18 @@ import csv
 import time { YearMonth }
 import unicode
 import ./bulletin_text { Entry }
-import ./cutoffs { Cutoff, QueueId, Row, Tables }
+import ./cutoffs { Chart, Cutoff, QueueId, Row, Tables }
 import ./family_draft { earliest_year }
 import ./office { Office }
 
 pub data Pasted { month: YearMonth, queue: QueueId, cutoff: Cutoff }
+
+// The chart that a paste fills, and whether it's to govern wherever it's filled.
+pub table Target             | chart: Chart {
+  final_action               | :final_action
+  dates_for_filing           | :dates_for_filing
+  governing_dates_for_filing | :dates_for_filing
+}
 
 pub type Problem =
   | not_a_table
@@ -90,9 +97,10 @@ fn read_cutoffs(cells: [Text], month: YearMonth, queues: [QueueId?]) -> List<Pas
 }
 
 // How many saved cutoffs these would replace with a different one.
-pub fn count_changes(pasted: [Pasted], office: Office) -> Int {
+pub fn count_changes(pasted: [Pasted], chart: Chart, office: Office) -> Int {
   pasted.count(
-    new => office.tables.cutoff(new.month, new.queue) is some(saved) and saved != new.cutoff
+    new => office.tables.row(new.month, new.queue).cutoff_in(chart) is some(saved)
+      and saved != new.cutoff
   )
 }
 
@@ -102,32 +110,53 @@ spec fn changes_only_tables(was: Office, now: Office) -> Bool {
     and identical(now.firm, was.firm)
 }
 
+// The row has this cutoff in the target's chart. Its other chart is as it was, and so is its choice
+// unless the paste is to govern.
+spec fn is_filled(cutoff: Cutoff, target: Target, was: Row, now: Row) -> Bool {
+  match target {
+    :final_action => now == Row { ..was, final_action: cutoff }
+    :dates_for_filing => now == Row { ..was, dates_for_filing: cutoff }
+    :governing_dates_for_filing => now
+      == Row { ..was, dates_for_filing: cutoff, governing: :dates_for_filing }
+  }
+}
+
 // A cell that was pasted holds what was pasted for it, and every other is as it was.
-spec fn is_laid_over(pasted: [Pasted], was: Tables, now: Tables) -> Bool {
+spec fn is_laid_over(pasted: [Pasted], target: Target, was: Tables, now: Tables) -> Bool {
   every month: YearMonth {
     every queue: QueueId {
       if any new in pasted { new.month == month and new.queue == queue } {
         any new in pasted {
-          new.month == month and new.queue == queue and now.cutoff(month, queue) == new.cutoff
+          new.month == month
+            and new.queue == queue
+            and is_filled(new.cutoff, target, was.row(month, queue), now.row(month, queue))
         }
       } else {
-        now.cutoff(month, queue) == was.cutoff(month, queue)
+        now.row(month, queue) == was.row(month, queue)
       }
     }
   }
 }
 
 // A blank cell, or a queue that wasn't pasted, leaves what's saved alone.
-pub fn enter(pasted: [Pasted], edit office: Office) {
+pub fn enter(pasted: [Pasted], target: Target, edit office: Office) {
   claim changes_only_tables(old office, office)
-  claim is_laid_over(pasted, old office.tables, office.tables)
+  claim is_laid_over(pasted, target, old office.tables, office.tables)
 
   for at, new in pasted {
     invariant changes_only_tables(old office, office)
-    invariant is_laid_over(pasted[..at], old office.tables, office.tables)
+    invariant is_laid_over(pasted[..at], target, old office.tables, office.tables)
+
+    var row = office.tables.row(new.month, new.queue)
+    match target.chart {
+      :final_action => row.final_action = new.cutoff
+      :dates_for_filing => row.dates_for_filing = new.cutoff
+    }
+
+    if target is :governing_dates_for_filing { row.governing = :dates_for_filing }
 
     var table = copy (office.tables.by_month.get(new.month) else Map())
-    table.get_or_insert(new.queue, Row {}).final_action = new.cutoff
+    table[new.queue] = row
     office.enter_table(new.month, table)
   }
 }

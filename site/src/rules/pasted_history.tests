@@ -1,4 +1,4 @@
-import ./fixtures { before, day, month, skilled, small_office, spouses, table_of }
+import ./fixtures { before, day, month, row, skilled, small_office, spouses, table_of, table_with }
 
 fn read_small(text: Str) -> List<Pasted> { read(text, small_office(), month("2027-02")) }
 
@@ -7,13 +7,30 @@ test "columns are matched by name, and blanks leave what's saved alone" {
   office.enter_table(month("2026-12"), table_of([(spouses, :current), (skilled, :current)]))
   pasted =
     read_small("\tskilled\tSpouses\r\n2026-11\tU\t01JAN20\r\nDec 2026\t2015-06-01\t\r\n\t\t\r\n")
-  expect pasted.size == 3 and count_changes(pasted, office) == 1
+  expect pasted.size == 3 and count_changes(pasted, :final_action, office) == 1
 
-  enter(pasted, edit office)
+  enter(pasted, :final_action, edit office)
   expect office.tables.cutoff(month("2026-11"), spouses) == before("2020-01-01")
   expect office.tables.cutoff(month("2026-11"), skilled) == :unavailable
   expect office.tables.cutoff(month("2026-12"), skilled) == before("2015-06-01")
   expect office.tables.cutoff(month("2026-12"), spouses) == :current
+}
+
+test "a paste fills one chart, and changes a choice only when asked, in the cells that it fills" {
+  governing = each(Chart.final_action, Chart.dates_for_filing)
+  (target, expected, changes) = each(
+    (Target.final_action, row("C", "C", governing), 1),
+    (Target.dates_for_filing, row("U", "C", governing), 0),
+    (Target.governing_dates_for_filing, row("U", "C", :dates_for_filing), 0),
+  )
+  var office = small_office()
+  (december, saved) = (month("2026-12"), row("U", "C", governing))
+  office.enter_table(december, table_with([(spouses, saved), (skilled, saved)]))
+  pasted = read_small("Month,Spouses,Skilled\n2026-12,C,")
+  expect count_changes(pasted, target.chart, office) == changes
+
+  enter(pasted, target, edit office)
+  expect office.tables.by_month[december] == table_with([(spouses, expected), (skilled, saved)])
 }
 
 test "each kind of mistake is named" {

@@ -1,8 +1,9 @@
 import widgets/dialog
 import ../calendar
 import ../desk
+import ../rules/cutoffs { Chart }
 import ../rules/months
-import ../rules/pasted_history { Pasted, Problem }
+import ../rules/pasted_history { Pasted, Problem, Target }
 import ../screen
 import ./deeds
 import ./words
@@ -11,7 +12,10 @@ type Reading = cutoffs(List<Pasted>) | mistake(Text)
 
 pub view PasteForm() {
   var text = ""
+  var chart = Chart.final_action
+  var is_governing = false
 
+  live target = target_for(@chart, @is_governing)
   live reading = if @text.is_blank() { Reading.cutoffs([]) } else { read(@text) }
   live pasted = if @reading is :cutoffs(found) { found } else { [] }
 
@@ -20,11 +24,24 @@ pub view PasteForm() {
     class="paste-form"
     on.close={screen.close_form()}
   >
-    <form on.submit={if save(@pasted) { screen.close_form() }}>
+    <form on.submit={if save(@pasted, @target) { screen.close_form() }}>
       <h2>"Paste past cutoffs"</h2>
       <p class="muted">
         "Copy them from a spreadsheet, or separate them with commas. Put “Month” and then your queues' names across the top, and a month at the start of each row."
       </p>
+      <div class="row target">
+        <label>
+          "Chart to fill"
+          <select value={edit @chart}>
+            for choice in Chart.all { <option value={choice.name}>{choice.label}</option> }
+          </select>
+        </label>
+        if @chart is :dates_for_filing {
+          <label class="governs">
+            <input type="checkbox" checked={edit @is_governing}/>"These govern filing"
+          </label>
+        }
+      </div>
       <textarea
         aria-label="Rows"
         autofocus
@@ -33,7 +50,7 @@ pub view PasteForm() {
         value={edit @text}
       ></textarea>
       <p role="status" class.danger={@reading is :mistake(_)}>
-        if @reading is :mistake(message) { {message} } else { {summary(@pasted)} }
+        if @reading is :mistake(message) { {message} } else { {summary(@pasted, @chart)} }
       </p>
       <footer>
         <button type="button" on.click={screen.close_form()}>"Cancel"</button>
@@ -41,6 +58,13 @@ pub view PasteForm() {
       </footer>
     </form>
   </dialog.AlertDialog>
+}
+
+// The box is shown only for Dates for filing, and a tick that's out of sight counts for nothing.
+table target_for(chart: Chart, is_governing: Bool) -> Target {
+  :final_action     | _     => :final_action
+  :dates_for_filing | false => :dates_for_filing
+  :dates_for_filing | true  => :governing_dates_for_filing
 }
 
 fn example() -> Text {
@@ -56,10 +80,10 @@ fn read(text: Str) -> Reading {
   :cutoffs(pasted)
 }
 
-fn summary(pasted: [Pasted]) -> Text {
+fn summary(pasted: [Pasted], chart: Chart) -> Text {
   month_count = Set.of(pasted.map(new => new.month)).size
   found = "Found {pasted.size.with_noun("cutoff", "cutoffs")} in {month_count.with_noun("month", "months")}."
-  changes = pasted_history.count_changes(pasted, desk.office)
+  changes = pasted_history.count_changes(pasted, chart, desk.office)
   if changes == 0 {
     found
   } else {
@@ -82,7 +106,7 @@ fn explain(problem: Problem) -> Text {
   }
 }
 
-fn save(pasted: [Pasted]) -> Bool {
+fn save(pasted: [Pasted], target: Target) -> Bool {
   deed = "Saved {pasted.size.with_noun("pasted cutoff", "pasted cutoffs")}"
-  deeds.attempt(deed, office => pasted_history.enter(pasted, edit office))
+  deeds.attempt(deed, office => pasted_history.enter(pasted, target, edit office))
 }

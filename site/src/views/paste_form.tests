@@ -67,3 +67,17 @@ test "months may be spelled out, and a spreadsheet's empty last column is ignore
   expect tab.texts(css("#history tbody tr"))[5..]
     == ["Nov 2026 U Retreated Not entered", "Oct 2026 01JAN22 Not entered"]
 }
+
+test "a tick that's left behind on the way back to Final action changes no choice" {
+  tab = scene.open()
+  tab.click("Cutoffs")
+  tab.click("Paste history")
+  expect tab.value("Chart to fill") == "final_action" and not tab.is_visible("These govern filing")
+  tab.type("Chart to fill", "Dates for filing")
+  tab.click("These govern filing")
+  tab.type("Chart to fill", "Final action")
+  tab.type("Rows", "Month, Spouses\nMar 2027, C")
+  tab.click("Save cutoffs")
+  tab.click("Board")
+  expect scene.standing(tab, "Diaz")[0] == "Eligible through Spouses"
+}
