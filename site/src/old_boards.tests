@@ -54,3 +54,15 @@ test "an old backup is restored as Final action" {
   tab.reload()
   expect_as_before(tab)
 }
+
+test "a queue that has only Final action shows no second chart, until that's chosen" {
+  tab = scene.open_saved(old_text)
+  for step in ["Waits", "Cutoffs", "Board", "Open Bose", "Close"] {
+    tab.click(step)
+    expect not tab.screen().lower_ascii().contains("dates for filing")
+  }
+
+  for step in ["Edit January", "Dates for filing govern", "Save cutoffs"] { tab.click(step) }
+  expect tab.screen().lower_ascii().contains("dates for filing")
+  expect tab.texts(css(".tile .label")) == ["Final action", "Dates for filing Governs"]
+}

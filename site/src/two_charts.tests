@@ -150,6 +150,33 @@ fn open_with_february_entered() -> BrowserTab {
   tab
 }
 
+test "the heading, the sheet and Month by month give both cutoffs, and mark the one that governs" {
+  set_time_limit(120s)
+  tab = open_with_february_entered()
+  expect tab.texts(css(".tile .label")) == ["Final action", "Dates for filing Governs"]
+  expect tab.texts(css(".flaps")).map(text => text.replace(" ", "")) == ["01JAN22", "01JAN23"]
+  expect tab.texts(css(".tile .movement")) == ["Forward 31 days", "Forward 31 days"]
+  expect tab.texts(css(".tile .next")) == ["February: 01FEB22, governs", "February: 01APR23"]
+  expect tab.count(css(".tile .danger")) == 0
+
+  tab.click("Next month")
+  expect tab.texts(css(".tile .label")) == ["Final action Governs", "Dates for filing"]
+  expect tab.texts(css(".tile .movement")) == ["Forward 31 days", "Forward 90 days"]
+
+  tab.click("Cutoffs")
+  expect tab.texts(css("#history tbody tr"))[..2] == [
+    "Feb 2027 Final action Governs 01FEB22 Forward 31 days Dates for filing 01APR23 Forward 90 days",
+    "Jan 2027 Now Final action 01JAN22 Forward 31 days Dates for filing Governs 01JAN23 Forward 31 days",
+  ]
+
+  for step in ["Board", "Open Dar"] { tab.click(step) }
+  expect tab.texts(css(".route :is(dt, dd)"))[2..] == [
+    "January cutoffs", "Final action: Jan 1, 2022", "Dates for filing: Jan 1, 2023 Governs",
+    "February cutoffs", "Final action: Feb 1, 2022 Governs", "Dates for filing: Apr 1, 2023",
+    "Wait, by final action", "Estimate: about 22 months",
+  ]
+}
+
 fn wait_until_february(tab: BrowserTab) {
   wait(23 * 24h)
   expect tab.texts(css("h1"))[0].ends_with("may file in February")
@@ -177,6 +204,8 @@ test "Dates for filing that go on governing can open a queue, or retreat" {
   expect standing(tab, "Cruz") == ["Opens in February"]
 
   enter(tab, "Edit February", [("Dates for filing", "01JUN22")])
+  tab.click("Next month")
+  expect tab.texts(css(".tile .movement")) == ["Forward 31 days", "Back 214 days"]
   wait_until_february(tab)
   expect standing(tab, "Bose")[1] == "Pulled back: EB-2 retreated"
 }

@@ -82,6 +82,9 @@ pub fn Row.cutoff(self) -> Cutoff? { @cutoff_in(@governing) }
 
 pub fn Row.has_cutoff(self) -> Bool { @final_action is not none or @dates_for_filing is not none }
 
+// Whether to mark a chart as governing. Nothing is marked where nothing has been entered or chosen.
+pub fn Row.is_marked(self, chart: Chart) -> Bool { @governing == chart and self != Row {} }
+
 // Never falls back on another month, however near.
 pub fn Tables.row(self, month: YearMonth, queue: QueueId) -> Row {
   claim result
@@ -103,6 +106,13 @@ pub fn Tables.cutoff(self, month: YearMonth, queue: QueueId) -> Cutoff? {
 // Whether any cutoff is entered for the month, in either chart.
 pub fn Tables.has(self, month: YearMonth) -> Bool {
   @by_month.get(month) is some(table) and table.any((_, row) => row.has_cutoff())
+}
+
+// The charts to show for a queue. Dates for filing count once they have a cutoff, or govern, in any month.
+pub fn Tables.charts_of(self, queue: QueueId) -> List<Chart> {
+  has_second = @by_month.any((_, table) => table.get(queue) is some(row)
+    and (row.dates_for_filing is not none or row.governing is :dates_for_filing))
+  if has_second { Chart.all } else { [:final_action] }
 }
 
 // The chart that last governed an entered cutoff in a queue, up to and including `until`.

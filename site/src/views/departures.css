@@ -17,6 +17,9 @@ hgroup p { margin: 0.25rem 0 0; color: #b9c3d3 }
 .tiles { display: grid; grid-template-columns: repeat(auto-fill, minmax(10.5rem, 1fr)); gap: 1rem 1.2rem; margin: 0; padding: 0; list-style: none }
 .tiles:empty { display: none }
 .tile { display: grid; align-content: start; gap: 0.25rem; margin: 0; min-width: 0 }
+.chart { display: grid; gap: 0.25rem; min-width: 0 }
+.chart + .chart { margin-top: 0.45rem }
+.label { display: flex; flex-wrap: wrap; align-items: center; justify-content: space-between; column-gap: 0.3rem; min-height: 1.2rem }
 .tile button { justify-self: start; font-size: 0.8rem; font-weight: 600; letter-spacing: 0.03em; overflow-wrap: anywhere }
 .tile small { font-size: 0.78rem; color: #9aa6b8 }
 .tile small.danger { color: var(--destructive); font-weight: 600 }
@@ -28,6 +31,7 @@ hgroup p { margin: 0.25rem 0 0; color: #b9c3d3 }
   background: linear-gradient(#2a3446 calc(50% - 0.5px), #0b1019 0 calc(50% + 0.5px), #222b3b 0);
 }
 .flaps span:nth-child(n + 3):nth-child(-n + 5) { color: #fff6e3 }
+.idle .flaps span:nth-child(n) { font-weight: 400; color: #9aa6b8 }
 @media (prefers-reduced-motion: no-preference) { .flaps span { animation: flip 0.28s ease-out backwards } }
 @keyframes flip { from { transform: rotateX(90deg) } }
 

@@ -6,9 +6,10 @@ import ../calendar
 import ../desk
 import ../rules/bulletin_text
 import ../rules/cards { Card }
-import ../rules/cutoffs { QueueId }
+import ../rules/cutoffs { Chart, QueueId }
 import ../rules/months
 import ../screen
+import ./governs { Governs }
 import ./movement { MovementTag }
 import ./words
 
@@ -114,16 +115,32 @@ view MonthStepper() {
 }
 
 view Tile(queue: QueueId, name: Str) {
-  live tables = desk.office.tables
-  live cutoff = @tables.cutoff(calendar.month, queue)
-  live next = months.after(calendar.month)
+  live charts = desk.office.tables.charts_of(queue)
 
   <li class="tile">
     <button class="plain name-link" aria-label="Chart {name}" on.click={screen.open_queue(queue)}>
       {name}
     </button>
+    for chart in @charts key chart {
+      <TileChart queue={queue} chart={chart} is_one_of_two={@charts.size > 1}/>
+    }
+  </li>
+}
+
+view TileChart(queue: QueueId, chart: Chart, is_one_of_two: Bool) {
+  live tables = desk.office.tables
+  live next = months.after(calendar.month)
+  live row = @tables.row(calendar.month, queue)
+  live next_row = @tables.row(@next, queue)
+  live cutoff = @row.cutoff_in(chart)
+
+  <div class="chart" class.idle={@row.governing != chart}>
+    <small class="label">
+      {chart.label}
+      if is_one_of_two and @row.is_marked(chart) { " " <Governs/> }
+    </small>
     <Flaps text={@cutoff.map(bulletin_text.write) else ""} label={words.cutoff(@cutoff)}/>
-    if @tables.series(queue, :final_action).movement_into(calendar.month) is some(movement) {
+    if @tables.series(queue, chart).movement_into(calendar.month) is some(movement) {
       <MovementTag movement={movement}/>
     } else {
       <small>
@@ -132,13 +149,12 @@ view Tile(queue: QueueId, name: Str) {
     }
     <small
       class="next"
-      class.danger={
-        @tables.series(queue, :final_action).movement_into(@next) is some(:retreated(_))
-      }
+      class.danger={@tables.series(queue, chart).movement_into(@next) is some(:retreated(_))}
     >
-      "{words.month_name(@next)}: {@tables.cutoff(@next, queue).map(bulletin_text.write) else "not entered"}"
+      "{words.month_name(@next)}: {@next_row.cutoff_in(chart).map(bulletin_text.write) else "not entered"}"
+      if is_one_of_two and @next_row.is_marked(chart) { ", governs" }
     </small>
-  </li>
+  </div>
 }
 
 // Each flap is keyed by its letter, so only those that change flip over.

@@ -1,4 +1,4 @@
-.family-sheet { width: min(30rem, 100vw); max-width: 100vw }
+.family-sheet { width: min(32rem, 100vw); max-width: 100vw }
 header { display: flex; align-items: start; justify-content: space-between; gap: 1rem; margin: 0 0 0.4rem }
 h2 { margin: 0; font: 700 1.6rem var(--font-heading); overflow-wrap: anywhere }
 h3 { margin: 1.7rem 0 0.7rem; font-size: 0.78rem; letter-spacing: 0.06em; text-transform: uppercase; color: var(--muted-foreground) }
@@ -12,4 +12,5 @@ h4 span { font-size: 0.85rem; font-weight: 400; color: var(--muted-foreground); 
 dl { display: grid; grid-template-columns: 8.5rem 1fr; gap: 0.15rem 0.5rem; margin: 0; font-size: 0.9rem }
 dt { color: var(--muted-foreground); font-weight: 400 }
 dt, dd { margin: 0; font-size: inherit; line-height: 1.5 }
+dd { grid-column: 2 }
 .checklist { display: grid; gap: 0.5rem }

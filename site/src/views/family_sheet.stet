@@ -1,15 +1,18 @@
 // Everything about one family, in a drawer.
 import icons { Icon }
+import time { YearMonth }
 import widgets/dialog
 import ../calendar
 import ../desk
 import ../rules/cards { Card, Route }
+import ../rules/cutoffs { Chart, QueueId }
 import ../rules/eligibility
 import ../rules/families { Filing }
 import ../rules/months
 import ../screen
 import ./card { Standing }
 import ./deeds
+import ./governs { Governs }
 import ./words
 
 pub view FamilySheet(card: Card) {
@@ -105,7 +108,7 @@ view FilingRecord(filing: Filing) {
 }
 
 view RouteDetails(route: Route, is_filed: Bool) {
-  live next = months.after(calendar.month)
+  live has_two_charts = desk.office.tables.charts_of(route.place.queue).size > 1
 
   <section class="route" class.open={route.is_open and not is_filed}>
     <h4>
@@ -114,16 +117,33 @@ view RouteDetails(route: Route, is_filed: Bool) {
     <dl>
       <dt>"In line since"</dt>
       <dd>{words.date(route.place.date)}</dd>
-      <dt>"{words.month_name(calendar.month)} cutoff"</dt>
-      <dd>{words.cutoff(route.cutoff)}</dd>
-      <dt>"{words.month_name(@next)} cutoff"</dt>
-      <dd>{words.cutoff(desk.office.tables.cutoff(@next, route.place.queue))}</dd>
+      for month in [calendar.month, months.after(calendar.month)] key month {
+        <Cutoffs month={month} queue={route.place.queue} has_two_charts={@has_two_charts}/>
+      }
       if not is_filed and outlook(route) is some((term, text)) {
-        <dt>{term}</dt>
+        <dt>
+          {term} if @has_two_charts { ", by {words.chart(route.wait_chart)}" }
+        </dt>
         <dd>{text}</dd>
       }
     </dl>
   </section>
+}
+
+view Cutoffs(month: YearMonth, queue: QueueId, has_two_charts: Bool) {
+  live row = desk.office.tables.row(month, queue)
+
+  <dt>"{words.month_name(month)} {if has_two_charts { "cutoffs" } else { "cutoff" }}"</dt>
+  if has_two_charts {
+    for chart in Chart.all {
+      <dd>
+        "{chart.label}: {words.cutoff(@row.cutoff_in(chart))}"
+        if @row.is_marked(chart) { " " <Governs/> }
+      </dd>
+    }
+  } else {
+    <dd>{words.cutoff(@row.final_action)}</dd>
+  }
 }
 
 // An open place has a wait worth telling only if next month shuts it.

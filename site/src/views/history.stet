@@ -6,9 +6,10 @@ import extra/data_table
 import ../calendar
 import ../desk
 import ../rules/bulletin_text
-import ../rules/cutoffs { QueueId }
+import ../rules/cutoffs { Chart, QueueId }
 import ../rules/months
 import ../screen
+import ./governs { Governs }
 import ./movement { MovementTag }
 import ./words
 
@@ -26,6 +27,8 @@ pub view History() {
   live columns = [data_table.column("first_day", "Month", sortable: false)]
     + desk.office.queues.map((queue, name) => data_table.column("{queue}", name, has_data: false))
   live table = data_table.table(@rows, row => "{row.first_day}", @columns)
+  live with_two_charts =
+    Set.of(desk.office.queues.keys().filter(queue => desk.office.tables.charts_of(queue).size > 1))
 
   <section class="panel" id="history">
     <header>
@@ -41,7 +44,11 @@ pub view History() {
       view cell(row, field) {
         month = row.first_day.year_month()
         if field.to_int() is some(queue) {
-          <CutoffCell month={month} queue={queue}/>
+          if @with_two_charts.has(queue) {
+            <BothCutoffs month={month} queue={queue}/>
+          } else {
+            <CutoffCell month={month} queue={queue} chart={:final_action}/>
+          }
         } else {
           <MonthCell month={month}/>
         }
@@ -62,11 +69,25 @@ view MonthCell(month: YearMonth) {
   if month == calendar.this_month { " " <span class="badge primary">"Now"</span> }
 }
 
-view CutoffCell(month: YearMonth, queue: QueueId) {
-  if desk.office.tables.cutoff(month, queue) is some(cutoff) {
+view BothCutoffs(month: YearMonth, queue: QueueId) {
+  <div class="both">
+    for chart in Chart.all {
+      <div>
+        <div class="label">
+          {chart.label}
+          if desk.office.tables.row(month, queue).is_marked(chart) { " " <Governs/> }
+        </div>
+        <CutoffCell month={month} queue={queue} chart={chart}/>
+      </div>
+    }
+  </div>
+}
+
+view CutoffCell(month: YearMonth, queue: QueueId, chart: Chart) {
+  if desk.office.tables.row(month, queue).cutoff_in(chart) is some(cutoff) {
     <div class="cutoff">
       <b>{bulletin_text.write(cutoff)}</b>
-      if desk.office.tables.series(queue, :final_action).movement_into(month) is some(movement) {
+      if desk.office.tables.series(queue, chart).movement_into(month) is some(movement) {
         <MovementTag movement={movement}/>
       }
     </div>
