@@ -177,6 +177,25 @@ test "the heading, the sheet and Month by month give both cutoffs, and mark the 
   ]
 }
 
+test "the graph draws both lines, each with its own pace, and a switch is no retreat" {
+  tab = open_with_february_entered()
+  tab.click("Cutoffs")
+  for chart in ["final_action", "dates_for_filing"] {
+    expect tab.count(css("svg [data-chart={chart}] .step")) == 13
+    expect tab.count(css("svg [data-chart={chart}] .fan")) == 1
+  }
+
+  // Final action ends on Feb 1, 2022, which is where Dates for filing began.
+  expect tab.attribute(css("[data-chart=final_action] .step:last-of-type .tread"), "y1")
+    == tab.attribute(css("[data-chart=dates_for_filing] .step:first-of-type .tread"), "y1")
+  expect tab.count(css("svg .retreat")) == 0
+  expect tab.texts(css(".key .cutoff")) == ["Final action", "Dates for filing"]
+  expect tab.texts(css("#pace p")).map(text => Text(text.cut('.').0)) == [
+    "By final action, EB-2 typically gains 367 days a year",
+    "By dates for filing, EB-2 typically gains 367 days a year",
+  ]
+}
+
 fn wait_until_february(tab: BrowserTab) {
   wait(23 * 24h)
   expect tab.texts(css("h1"))[0].ends_with("may file in February")

@@ -1,6 +1,7 @@
-// Lays out one queue's chart: the cutoff month by month, where it might go, and who is waiting.
+// Lays out one queue's graph: each chart's cutoff month by month, where it might go, and who is
+// waiting.
 import time { Date, YearMonth }
-import ./cutoffs { QueueId }
+import ./cutoffs { Chart, QueueId }
 import ./eligibility
 import ./families { FamilyId }
 import ./forecast { Reading, Trend }
@@ -18,8 +19,11 @@ pub data Step { at: Int, date: Date, from: Date? }
 // A month whose cutoff was C or U.
 pub data Mark { at: Int, is_current: Bool }
 
-// Where the cutoff would be at the chart's right edge, as day numbers, at each of the three paces.
+// Where the cutoff would be at the graph's right edge, as day numbers, at each of the three paces.
 pub data Fan { start: Reading, slow: Int, typical: Int, fast: Int }
+
+// All that's drawn for one chart.
+pub data Line { key chart: Chart, steps: List<Step>, marks: List<Mark>, fan: Fan? }
 
 // An unfiled family's date in this queue.
 pub data Waiter { id: FamilyId, name: Text, date: Date, is_open: Bool }
@@ -29,18 +33,39 @@ pub data Plot {
   first_at: Int,
   low: Int,
   high: Int,
-  steps: List<Step>,
-  marks: List<Mark>,
-  fan: Fan?,
+  lines: List<Line>,
   waiters: List<Waiter>,
   off_chart: List<Waiter>,
 }
 
 // It's none if the queue has no dated cutoff to draw.
 pub fn of(office: Office, queue: QueueId, month: YearMonth) -> Plot? {
+  lines = office.tables.charts_of(queue).map(chart => line_of(office, queue, chart, month))
+  var first_at = -fewest_months_back, days = List<Int>()
+  for line in lines {
+    if line.steps.first() is some(step) { first_at = min(first_at, step.at) }
+    if line.marks.first() is some(mark) { first_at = min(first_at, mark.at) }
+    days.extend(line.steps.map(step => Int(step.date.day_number())))
+    if line.fan is some(ends) { days.extend([ends.slow, ends.fast]) }
+  }
+
+  (low, high) = (try days.min() - padding_days, try days.max() + padding_days)
+  everyone = waiters(office, queue, month)
+  Plot {
+    first_at,
+    low,
+    high,
+    lines,
+    waiters: everyone.filter(waiter => low <= waiter.date.day_number() <= high),
+    off_chart: everyone.filter(waiter => not (low <= waiter.date.day_number() <= high)),
+  }
+}
+
+fn line_of(office: Office, queue: QueueId, chart: Chart, month: YearMonth) -> Line {
+  series = office.tables.series(queue, chart)
   var steps = List<Step>(), marks = List<Mark>()
   for at in -office.firm.history_months..=1 {
-    cutoff = office.tables.cutoff(months.after(month, at), queue) else continue
+    cutoff = series.cutoff(months.after(month, at)) else continue
     if cutoff is :before(date) {
       previous = steps.last_where(step => step.at == at - 1)?.date
       steps.push(Step { at, date, from: previous })
@@ -49,23 +74,11 @@ pub fn of(office: Office, queue: QueueId, month: YearMonth) -> Plot? {
     }
   }
 
-  first_at = min(min((try steps.first()).at, marks.first()?.at else 0), -fewest_months_back)
-  fan = fan_of(
-    forecast.trend(office.tables.series(queue, :final_action), month, office.firm.history_months)
-  )
-  var days = steps.map(step => Int(step.date.day_number()))
-  if fan is some(ends) { days.extend([ends.slow, ends.fast]) }
-  (low, high) = (try days.min() - padding_days, try days.max() + padding_days)
-  everyone = waiters(office, queue, month)
-  Plot {
-    first_at,
-    low,
-    high,
+  Line {
+    chart,
     steps,
     marks,
-    fan,
-    waiters: everyone.filter(waiter => low <= waiter.date.day_number() <= high),
-    off_chart: everyone.filter(waiter => not (low <= waiter.date.day_number() <= high)),
+    fan: fan_of(forecast.trend(series, month, office.firm.history_months)),
   }
 }
 

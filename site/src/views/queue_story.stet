@@ -1,12 +1,12 @@
-// One queue's chart, with a way to choose the queue and a key to what's drawn.
+// One queue's graph, with a way to choose the queue and a key to what's drawn.
 import locale
 import ../calendar
 import ../desk
-import ../rules/cutoffs { QueueId }
+import ../rules/cutoffs { Chart, QueueId }
 import ../rules/forecast { Pace }
 import ../rules/plot
 import ../screen
-import ./chart { Chart }
+import ./graph { Graph }
 import ./words
 
 pub view QueueStory() {
@@ -40,18 +40,23 @@ pub view QueueStory() {
 }
 
 view Story(queue: QueueId, name: Str) {
-  live trend = forecast.trend(
-    desk.office.tables.series(queue, :final_action),
-    calendar.this_month,
-    desk.office.firm.history_months,
-  )
+  live charts = desk.office.tables.charts_of(queue)
   live drawn = plot.of(desk.office, queue, calendar.this_month)
 
-  <p id="pace">{describe(name, @trend.pace)}</p>
+  <div id="pace">
+    for chart in @charts key chart {
+      subject = if @charts.size > 1 { "By {words.chart(chart)}, {name}" } else { name }
+      <p>{describe(subject, pace_of(queue, chart))}</p>
+    }
+  </div>
   if @drawn is some(shown) {
-    <Chart plot={shown} queue_name={name}/>
+    <Graph plot={shown} queue_name={name}/>
     <ul class="key">
-      <li class="cutoff">"Entered cutoff"</li>
+      for chart in @charts key chart {
+        <li class="cutoff" data-chart={chart}>
+          if @charts.size > 1 { {chart.label} } else { "Entered cutoff" }
+        </li>
+      }
       <li class="retreat">"Retreat"</li>
       <li class="range">"Estimate, which never makes anyone eligible"</li>
       <li class="waiter">"An unfiled family's date. The cutoff has to rise above it"</li>
@@ -63,6 +68,11 @@ view Story(queue: QueueId, name: Str) {
       <p class="muted" id="off-chart">"Off the chart: {locale.list(names)}."</p>
     }
   }
+}
+
+fn pace_of(queue: QueueId, chart: Chart) -> Pace? {
+  series = desk.office.tables.series(queue, chart)
+  forecast.trend(series, calendar.this_month, desk.office.firm.history_months).pace
 }
 
 fn describe(name: Str, known: Pace?) -> Text {

@@ -8,10 +8,15 @@ text { fill: var(--muted-foreground) }
 .axis { stroke: var(--input) }
 .now { fill: var(--warning-soft) }
 
-.step line { stroke: var(--chart-1); stroke-width: 2.5; stroke-linecap: round }
+[data-chart=final_action] { --line: var(--chart-1) }
+[data-chart=dates_for_filing] { --line: var(--chart-2) }
+[data-chart=dates_for_filing] .step line { stroke-dasharray: 0.1 4.5; stroke-width: 3 }
+[data-chart=dates_for_filing] .mark { fill: var(--line); font-style: italic }
+
+.step line { stroke: var(--line); stroke-width: 2.5; stroke-linecap: round }
 .retreat line { stroke: var(--destructive); stroke-width: 3.5 }
-.fan { fill: var(--chart-1); opacity: 0.13 }
-.typical { stroke: var(--chart-1); stroke-width: 1.5; stroke-dasharray: 6 5 }
+.fan { fill: var(--line); opacity: 0.13 }
+.typical { stroke: var(--line); stroke-width: 1.5; stroke-dasharray: 6 5 }
 
 .waiter line { stroke: var(--input) }
 .waiter .level { stroke-dasharray: 2 3 }

@@ -1,8 +1,9 @@
 // Draws a queue's plot. Months run across, and place-in-line dates run up.
 import time { Date }
 import ../calendar
+import ../rules/cutoffs { Chart }
 import ../rules/months
-import ../rules/plot { Fan, Plot, Step, months_ahead, spread }
+import ../rules/plot { Fan, Line, Plot, Step, months_ahead, spread }
 import ./words
 
 const width = 1000.0
@@ -12,6 +13,7 @@ const right = 840.0
 const top = 22.0
 const bottom = 350.0
 const label_gap = 16.0
+const mark_gap = 13.0
 const most_labels = 20
 
 // The left edge of a month.
@@ -25,28 +27,43 @@ fn y_of_day(plot: Plot, day: Int) -> F64 {
 
 fn y(plot: Plot, date: Date) -> F64 { y_of_day(plot, date.day_number()) }
 
-pub view Chart(plot: Plot, queue_name: Str) {
+pub view Graph(plot: Plot, queue_name: Str) {
   <div class="scroller">
     <svg
       viewBox="0 0 {width} {height}"
       role="img"
-      aria-label="The cutoff for {queue_name}, month by month"
+      aria-label="The cutoffs for {queue_name}, month by month"
     >
       <Axes plot={plot}/>
-      if plot.fan is some(fan) { <Forecast plot={plot} fan={fan}/> }
-      <Waiters plot={plot}/>
-      for step in plot.steps key step.at { <Stair plot={plot} step={step}/> }
-      for mark in plot.marks key mark.at {
-        <text
-          class="mark"
-          x={(x(plot, mark.at) + x(plot, mark.at + 1)) / 2.0}
-          y={if mark.is_current { top + 12.0 } else { bottom - 6.0 }}
-        >
-          if mark.is_current { "C" } else { "U" }
-        </text>
+      for line in plot.lines {
+        if line.fan is some(fan) {
+          <g data-chart={line.chart}><Forecast plot={plot} fan={fan}/></g>
+        }
       }
+      <Waiters plot={plot}/>
+      for line in plot.lines { <Cutoffs plot={plot} line={line}/> }
     </svg>
   </div>
+}
+
+view Cutoffs(plot: Plot, line: Line) {
+  // In a month when both charts are C or both are U, the one for filing is written above the other.
+  live has_two = plot.lines.size > 1
+  live current_y = top + 12.0 + if @has_two and line.chart is :final_action { mark_gap } else { 0.0 }
+  live unavailable_y = bottom - 6.0 - if line.chart is :dates_for_filing { mark_gap } else { 0.0 }
+
+  <g data-chart={line.chart}>
+    for step in line.steps key step.at { <Stair plot={plot} chart={line.chart} step={step}/> }
+    for mark in line.marks key mark.at {
+      <text
+        class="mark"
+        x={(x(plot, mark.at) + x(plot, mark.at + 1)) / 2.0}
+        y={if mark.is_current { @current_y } else { @unavailable_y }}
+      >
+        if mark.is_current { "C" } else { "U" }
+      </text>
+    }
+  </g>
 }
 
 view Axes(plot: Plot) {
@@ -68,13 +85,13 @@ view Axes(plot: Plot) {
   }
 }
 
-view Stair(plot: Plot, step: Step) {
+view Stair(plot: Plot, chart: Chart, step: Step) {
   live start = x(plot, step.at)
   live level = y(plot, step.date)
 
   <g class="step" class.retreat={step.from is some(from) and from > step.date}>
     <title>
-      "{words.month(months.after(calendar.this_month, step.at))}: {words.date(step.date)}"
+      "{words.month(months.after(calendar.this_month, step.at))}: {words.with_chart(words.date(step.date), chart)}"
     </title>
     if step.from is some(from) {
       <line x1={@start} x2={@start} y1={y(plot, from)} y2={@level}/>
