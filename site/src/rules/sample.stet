@@ -2,7 +2,7 @@
 // every family is made up. Its dates are counted from today, so it tells the same story in any
 // month.
 import time { Date, YearMonth }
-import ./cutoffs { Cutoff, QueueId, final_action_only }
+import ./cutoffs { QueueId, Row }
 import ./families { Place }
 import ./months
 import ./office { Office }
@@ -15,8 +15,17 @@ const eb2 = 4
 const eb3 = 5
 const eb3_china = 6
 
-// `moves` has the days gained in each month up to this one, and `next_move` is next month's.
-data Line { name: Text, months_behind: Int, moves: List<Int>, next_move: Int? }
+// `moves` has the days that Final action gained in each month up to this one, and `next_move` is
+// next month's. Dates for filing catch up once a quarter, to `days_ahead` of Final action. They
+// govern in the `switched_months`, where this month is 0.
+data Line {
+  name: Text,
+  months_behind: Int,
+  moves: List<Int>,
+  next_move: Int?,
+  days_ahead: Int = 150,
+  switched_months: List<Int> = [],
+}
 
 const lines: List<Line> = [
   Line {
@@ -24,6 +33,7 @@ const lines: List<Line> = [
     months_behind: 37,
     next_move: 35,
     moves: [28, 35, 0, 42, 56, 21, 0, 0, 63, 35, 28, 42, 14, 49, 35, 21, 42, 28],
+    days_ahead: 470,
   },
   Line {
     name: "F2B Mexico",
@@ -48,16 +58,21 @@ const lines: List<Line> = [
     months_behind: 164,
     next_move: 28,
     moves: [14, 0, 21, 35, 14, 28, 0, 0, 45, 21, 14, 35, 28, 0, 21, 42, 14, 0],
+    days_ahead: 180,
+    switched_months: [-3, -2, -1],
   },
   Line {
     name: "EB-3 China",
     months_behind: 70,
-    next_move: 14,
+    next_move: none,
     moves: [45, 30, 0, 0, -60, 14, 30, 60, 45, 0, 30, 21, 0, 45, 30, 14, 30, 45],
+    days_ahead: 240,
+    switched_months: [-2, -1, 0],
   },
 ]
 
-// Each place is a queue, and how many days the family's date falls after this month's cutoff.
+// Each place is a queue, and how many days the family's date falls after this month's Final action
+// cutoff.
 data Person {
   name: Text,
   places: List<(QueueId, Int)>,
@@ -77,6 +92,7 @@ const people: List<Person> = [
   Person { name: "Castillo family", places: [(f2b, 240), (f2a, 520)] },
   Person { name: "Bautista family", places: [(f4, 590)] },
   Person { name: "Nair family", places: [(eb2, 430), (eb3, 430)] },
+  Person { name: "Kapoor family", places: [(eb3, 95)], papers: 2 },
   Person { name: "Morales family", places: [(f2b, 40)], papers: 5, filed_months_ago: 1 },
   Person { name: "Chen family", places: [(eb3_china, -140)], papers: 5, filed_months_ago: 2 },
 ]
@@ -102,17 +118,26 @@ fn cutoff_now(line: Line, month: YearMonth) -> Date {
 fn shifted(date: Date, days: Int) -> Date { date.plus_days(days) else panic("it's near today") }
 
 // `at` counts months from this one.
-fn cutoff_at(line: Line, month: YearMonth, at: Int) -> Cutoff? {
+fn final_action_at(line: Line, month: YearMonth, at: Int) -> Date? {
   days = if at > 0 { try line.next_move } else { -line.moves[line.moves.size + at..].sum() }
-  :before(shifted(cutoff_now(line, month), days))
+  shifted(cutoff_now(line, month), days)
+}
+
+fn row_at(line: Line, month: YearMonth, at: Int) -> Row? {
+  at_start_of_quarter = try final_action_at(line, month, at - at.floor_mod(3))
+  Row {
+    final_action: :before(try final_action_at(line, month, at)),
+    dates_for_filing: :before(shifted(at_start_of_quarter, line.days_ahead)),
+    governing: if line.switched_months.has(at) { :dates_for_filing } else { :final_action },
+  }
 }
 
 fn enter_history(edit office: Office, month: YearMonth) {
   for at in -lines[0].moves.size..=1 {
-    var table = Map<QueueId, Cutoff>()
-    for i, line in lines { table[i + 1] = cutoff_at(line, month, at) else continue }
+    var table = Map<QueueId, Row>()
+    for i, line in lines { table[i + 1] = row_at(line, month, at) else continue }
 
-    office.enter_table(months.after(month, at), final_action_only(table))
+    office.enter_table(months.after(month, at), table)
   }
 }
 
