@@ -37,4 +37,6 @@ main > [role=tabpanel] {
 .add-row input { flex: 1; min-width: 0 }
 .add-row button { flex: none }
 
+.toasts { overflow-wrap: anywhere }
+
 .settings { display: grid; grid-template-columns: repeat(auto-fit, minmax(min(100%, 21rem), 1fr)); gap: 0.9rem }

@@ -1,5 +1,5 @@
 import test_tabs { css, open_tab, wait }
-import ../rules/fixtures { month, skilled, table_of }
+import ../rules/fixtures { month, place, skilled, spouses, table_of }
 import ../scene { lanes }
 
 with test_tabs
@@ -51,4 +51,16 @@ test "the list owns up to the families that it can't judge" {
   tab = scene.open_with(office)
   expect tab.texts(css("#to-start b")) == ["Abara", "Baek"]
   expect tab.has_text(css("#unjudged"), "This leaves out 2 families")
+}
+
+test "a long name wraps in its toast" {
+  name = "Wolfeschlegelstein".repeat(6)
+  var office = scene.office()
+  _ = office.add_family(name, [place(spouses, "2020-01-01")])
+  tab = scene.open_with(office)
+  tab.resize(each(360, 1300), 740)
+  tab.click("Start paperwork for {name}")
+  expect tab.has_text(css(".toasts"), name)
+  expect not tab.overflows_horizontally(css(".toasts [data-kind]"))
+  expect tab.bounding_box(css(".toasts [data-kind]")).x >= 0.0
 }

@@ -3,6 +3,8 @@
   border-inline-end: 1px solid var(--input);
   background: linear-gradient(to right, var(--input) 1px, transparent 0) 0 0 / calc(100% / 3) 100%;
 }
+.years { display: grid; grid-auto-flow: column; grid-auto-columns: 1fr; margin-top: 0.2rem; font-size: 0.75rem }
+.years span { padding-left: 0.3rem; border-left: 1px solid var(--input) }
 .timeline span { position: absolute }
 .lead { inset-block: 0; left: 1px; background: var(--warning-soft) }
 .bar { inset-block: 0.4rem; border-radius: 1rem; background: color-mix(in srgb, var(--chart-1) 40%, transparent) }

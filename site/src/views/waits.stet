@@ -1,7 +1,7 @@
 // Every family in one table, with its wait drawn on a shared timeline.
 import fields
 import time { Date }
-import extra/data_table { DataTable }
+import extra/data_table
 import ../calendar
 import ../desk
 import ../rules/cards { Card }
@@ -68,7 +68,15 @@ pub view Waits() {
         "The shaded months are your firm's lead time."
       </span>
     </p>
-    <DataTable table={@table} label="Waits" empty="There are no families yet.">
+    <data_table.Toolbar table={@table}/>
+    <data_table.Table table={@table} label="Waits" empty="There are no families yet.">
+      view header(index, column) {
+        if column.field == "timeline" {
+          <YearsHeader label={column.label}/>
+        } else {
+          <data_table.Header table={@table} index={index} column={column}/>
+        }
+      }
       view cell(row, field) {
         match field {
           "name" => <b><FamilyLink id={row.id} name={row.name}/></b>
@@ -79,8 +87,21 @@ pub view Waits() {
           else => "{@table.cell_text(row, field)}"
         }
       }
-    </DataTable>
+    </data_table.Table>
+    <data_table.Footer table={@table}/>
   </section>
+}
+
+// Each label stands over the line where its twelve months begin.
+view YearsHeader(label: Str) {
+  <th scope="col" class="wide-only">
+    {label}
+    <div class="years">
+      for at in 0..months_shown by 12 {
+        <span>{words.short_month(months.after(calendar.month, at))}</span>
+      }
+    </div>
+  </th>
 }
 
 // How far along the timeline a month begins, as a percentage.

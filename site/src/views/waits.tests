@@ -37,3 +37,17 @@ test "a bar covers the months of its range" {
   expect tab.has_text(css("tr", showing: "Hale"), "Estimate: 3–6 years")
   expect tab.texts(css(".later")) == ["Later →"]
 }
+
+test "the timeline's years are labeled, each over the month that it names" {
+  var office = scene.office()
+  gill = office.add_family("Gill", [place(spouses, "2021-04-24")])
+  tab = scene.open_with(office)
+  tab.resize(1300, 800)
+  tab.click("Waits")
+  expect tab.texts(css(".years span")) == ["Mar 2027", "Mar 2028", "Mar 2029"]
+
+  bar = css("[data-family='{gill}'] .bar")
+  expect tab.attribute(bar, "data-tip") == "Mar 2028 to Mar 2028"
+  label = css(".years span", text: "Mar 2028")
+  expect (tab.bounding_box(bar).x - tab.bounding_box(label).x).abs() < 2.0
+}
