@@ -178,7 +178,13 @@ test "every tab and form fits a phone" {
     expect not tab.overflows_horizontally(css("html"))
   }
 
-  for button in ["Add family", "Edit March", "Record filing for Raman family", "Open Chen family"] {
+  for button in [
+    "Add family",
+    "Edit March",
+    "Edit April",
+    "Record filing for Raman family",
+    "Open Chen family",
+  ] {
     tab.click(button)
     expect not tab.overflows_horizontally(css("dialog"))
     tab.press("escape")

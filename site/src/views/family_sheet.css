@@ -13,4 +13,5 @@ dl { display: grid; grid-template-columns: 8.5rem 1fr; gap: 0.15rem 0.5rem; marg
 dt { color: var(--muted-foreground); font-weight: 400 }
 dt, dd { margin: 0; font-size: inherit; line-height: 1.5 }
 dd { grid-column: 2 }
+.date { white-space: nowrap }
 .checklist { display: grid; gap: 0.5rem }

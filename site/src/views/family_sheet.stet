@@ -137,7 +137,7 @@ view Cutoffs(month: YearMonth, queue: QueueId, has_two_charts: Bool) {
   if has_two_charts {
     for chart in Chart.all {
       <dd>
-        "{chart.label}: {words.cutoff(@row.cutoff_in(chart))}"
+        "{chart.label}: " <span class="date">{words.cutoff(@row.cutoff_in(chart))}</span>
         if @row.is_marked(chart) { " " <Governs/> }
       </dd>
     }

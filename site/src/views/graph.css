@@ -9,7 +9,7 @@ text { fill: var(--muted-foreground) }
 .now { fill: var(--warning-soft) }
 
 [data-chart=final_action] { --line: var(--chart-1) }
-[data-chart=dates_for_filing] { --line: var(--chart-2) }
+[data-chart=dates_for_filing] { --line: var(--chart-4) }
 [data-chart=dates_for_filing] .step line { stroke-dasharray: 0.1 4.5; stroke-width: 3 }
 [data-chart=dates_for_filing] .mark { fill: var(--line); font-style: italic }
 

@@ -11,7 +11,7 @@ form { gap: 0.55rem }
 .field small { display: none; color: var(--muted-foreground) }
 .field input { font-family: var(--font-code); text-transform: uppercase }
 .reading { display: flex; flex-wrap: wrap; align-items: center; column-gap: 0.5rem; min-height: 1.3rem; margin: 0; font-size: 0.8rem }
-.reading button { font-size: inherit; text-align: start; white-space: normal }
+.reading button { max-width: 100%; font-size: inherit; text-align: start; white-space: normal }
 .preview { min-height: 5.6rem; margin-top: 0.4rem; padding: 0.7rem 0.9rem; border-radius: var(--radius); background: var(--lane); font-size: 0.9rem }
 .preview p { margin: 0.15rem 0 0 }
 @media (width < 52rem) {

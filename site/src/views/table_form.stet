@@ -68,6 +68,7 @@ pub view TableForm(month: YearMonth) {
         <QueueFields
           name={name}
           month={month}
+          is_first={desk.office.queues.keys().first() == queue}
           draft={@typed.get(queue) else RowDraft {}}
           previous={desk.office.tables.row(months.before(month), queue)}
           on.revise={@typed[queue] = value}
@@ -113,7 +114,14 @@ fn save(month: YearMonth, table: Table) -> Bool {
   deeds.attempt(deed, office => office.enter_table(month, table))
 }
 
-view QueueFields(name: Str, month: YearMonth, draft: RowDraft, previous: Row, on.revise: RowDraft) {
+view QueueFields(
+  name: Str,
+  month: YearMonth,
+  is_first: Bool,
+  draft: RowDraft,
+  previous: Row,
+  on.revise: RowDraft,
+) {
   <div class="queue">
     <b>{name}</b>
     <CutoffField
@@ -122,6 +130,7 @@ view QueueFields(name: Str, month: YearMonth, draft: RowDraft, previous: Row, on
       month={month}
       text={draft.final_action}
       previous={previous.final_action}
+      takes_focus={is_first}
       on.type={on.revise(RowDraft { ..draft, final_action: value })}
     />
     <CutoffField
@@ -151,6 +160,7 @@ view CutoffField(
   month: YearMonth,
   text: Str,
   previous: Cutoff?,
+  takes_focus: Bool = false,
   on.type: Text,
 ) {
   live entry = bulletin_text.entry(text, month)
@@ -160,6 +170,7 @@ view CutoffField(
     <small aria-hidden="true">{chart.label}</small>
     <input
       aria-label="{name}: {chart.label}"
+      autofocus={takes_focus}
       autocomplete="off"
       spellcheck="false"
       value={text}

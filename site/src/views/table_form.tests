@@ -143,3 +143,9 @@ test "a form that was left open doesn't quietly undo another tab's choice or sec
   tab.click("Save cutoffs")
   expect tab.is_visible(words.changed_elsewhere) and tab.stored(:unsent, "office") == saved
 }
+
+test "the form opens on its first cutoff, so that Enter can't change every choice" {
+  tab = scene.open()
+  tab.click("Edit March")
+  expect tab.is_focused("Spouses: Final action")
+}
