@@ -3,9 +3,8 @@
 import json
 import test_tabs { BrowserTab, css, open_tab }
 import time { Date }
-import ./model { Cell, World, april, march, queue_names }
-import ./rules/bulletin_text
-import ./rules/cutoffs { Cutoff, final_action_only }
+import ./model { Cell, Pair, World, april, march, queue_names }
+import ./rules/cutoffs { Chart, Row }
 import ./rules/months
 import ./rules/families { Place }
 import ./rules/firm { Firm }
@@ -16,7 +15,7 @@ import ./scene { Stored }
 with test_tabs
 
 // Opening a page is slow, so each story has many families and there are few stories.
-const story_count = 30
+const story_count = 40
 
 fn date_of(days: Int) -> Date {
   day("2020-01-01").plus_days(days) else panic("it's in range")
@@ -31,15 +30,24 @@ fn text_of(cell: Cell) -> Text {
   }
 }
 
+fn chart_of(is_for_filing: Bool) -> Chart {
+  if is_for_filing { :dates_for_filing } else { :final_action }
+}
+
 fn office_of(world: World) -> Office {
   var office = small_office()
   for at, row in world.cells {
-    var table = Map<Int, Cutoff>()
-    for queue, cell in row {
-      table[queue + 1] = bulletin_text.read(text_of(cell)) else continue
+    var table = Map<Int, Row>()
+    for queue, pair in row {
+      if pair == Pair {} { continue }
+      table[queue + 1] = fixtures.row(
+        text_of(pair.final_action),
+        text_of(pair.for_filing),
+        chart_of(pair.is_switched),
+      )
     }
 
-    office.enter_table(months.after(month("2026-07"), at), final_action_only(table))
+    office.enter_table(months.after(month("2026-07"), at), table)
   }
 
   for person in world.people {
@@ -88,28 +96,43 @@ fn expect_to_show(tab: BrowserTab, world: World) {
 }
 
 // Types a month's table into its form, checks the preview, and saves it.
-fn type_table(tab: BrowserTab, button: Str, edit world: World, at: Int, row: List<Cell>) {
+fn type_table(tab: BrowserTab, button: Str, edit world: World, at: Int, row: List<Pair>) {
   tab.click(button)
-  for queue, cell in row {
-    tab.type("{queue_names[queue]}: Final action", text_of(cell))
+  for queue, pair in row {
+    name = queue_names[queue]
+    tab.type("{name}: Final action", text_of(pair.final_action))
+    tab.type("{name}: Dates for filing", text_of(pair.for_filing))
+    tab.type("{name}: Governs filing", chart_of(pair.is_switched).label)
   }
 
   expect tab.texts(css(".preview :is(.danger, .success)")) == world.preview(at, row)
 
-  is_news = (row + world.cells[at]).any(cell => cell is not :blank)
+  is_news = (row + world.cells[at]).any(pair => pair != Pair {})
   tab.click(if is_news { "Save cutoffs" } else { "Cancel" })
   world.cells[at] = row
 }
 
-// In a paste, a blank leaves the saved cutoff alone.
-fn paste_march(tab: BrowserTab, edit world: World, row: List<Cell>) {
+// In a paste, a blank leaves the saved cutoff alone, and its choice too.
+fn paste_march(
+  tab: BrowserTab,
+  edit world: World,
+  pairs: List<Pair>,
+  is_for_filing: Bool,
+  is_ticked: Bool,
+) {
+  row = pairs.map(pair => pair.cell(is_for_filing))
   tab.click("Cutoffs")
   tab.click("Paste history")
+  tab.type("Chart to fill", chart_of(is_for_filing).label)
+  if is_ticked { tab.click("These govern filing") }
   tab.type("Rows", "Month,Skilled,Spouses\nMar 2027,{text_of(row[1])},{text_of(row[0])}")
   tab.click(if row.any(cell => cell is not :blank) { "Save cutoffs" } else { "Cancel" })
   tab.click("Board")
   for queue, cell in row {
-    if cell is not :blank { world.cells[march][queue] = cell }
+    if cell is :blank { continue }
+    edit pair = world.cells[march][queue]
+    if is_for_filing { pair.for_filing = cell } else { pair.final_action = cell }
+    if is_ticked { pair.is_switched = true }
   }
 }
 
@@ -125,7 +148,7 @@ test "the board agrees with a plain model, as tables are typed and pasted" {
   expect_to_show(tab, world)
 
   if seed % 2 == 0 {
-    paste_march(tab, edit world, story.new_march)
+    paste_march(tab, edit world, story.new_march, seed % 3 > 0, seed % 3 == 2)
   } else {
     button = if tab.is_visible("Edit March") { "Edit March" } else { "Enter March" }
     type_table(tab, button, edit world, march, story.new_march)
@@ -133,12 +156,12 @@ test "the board agrees with a plain model, as tables are typed and pasted" {
 
   expect_to_show(tab, world)
 
-  // What's saved has those cutoffs, and every date and filing as it was at the start.
+  // What's saved has those cutoffs and choices, and every date and filing as it was at the start.
   saved = tab.stored(:unsent, "office") else ""
   expect json.try_decode<Stored>(saved)?.office == office_of(world)
 }
 
-test "between them, the stories have every kind of line on a card" {
+test "between them, the stories have every kind of line on a card, and in the list to start" {
   var lines = List<Text>()
   for seed in 0..story_count {
     story = model.draw(u64(seed))
@@ -146,6 +169,7 @@ test "between them, the stories have every kind of line on a card" {
     for row in [world.cells[april], story.april] {
       world.cells[april] = row
       lines.extend(world.people.flat_map(person => world.lines(person)))
+      lines.extend(world.people.filter_map(person => world.reason_to_start(person)))
     }
   }
 
@@ -156,7 +180,17 @@ test "between them, the stories have every kind of line on a card" {
     "Closes after",
     "Only 1 day",
     "Not yet confirmed",
-    "Pulled back",
+    "(dates for filing)",
+    "A switch to final action",
+    "retreated",
+    "switched to final action",
+    "switched to dates for filing",
+    "If dates for filing govern",
+    "If final action governs",
+    "Final action reached",
+    "days short",
+    "Final action: unavailable",
+    "Final action: not entered",
     "Opens in",
     "cleared the last",
     "about",

@@ -9,28 +9,44 @@ pub const april = 9
 pub const queue_names: List<Text> = ["Spouses", "Skilled"]
 
 pub type Cell = blank | unavailable | current | dated(Int)
+pub data Pair { final_action: Cell = :blank, for_filing: Cell = :blank, is_switched: Bool = false }
 pub data Spot { queue: Int, day: Int }
 pub data Person { name: Text, spots: List<Spot>, is_started: Bool, has_filed: Bool }
 pub data Policy { lead: Int, margin: Int, history: Int, plans_by_typical: Bool }
 
-// `cells` has a row for each month, with a cell for each queue.
-pub data World { cells: List<List<Cell>>, people: List<Person>, policy: Policy }
+// `cells` has a row for each month, with a pair of cells for each queue. Dates for filing govern a pair that's switched.
+pub data World { cells: List<List<Pair>>, people: List<Person>, policy: Policy }
 
 // The world that the page opens on, and then what's typed for April and over March.
-pub data Story { start: World, april: List<Cell>, new_march: List<Cell> }
+pub data Story { start: World, april: List<Pair>, new_march: List<Pair> }
 
 // Cutoffs and margins come in tens, and dates within a day of those, so that ties are common.
 pub fn draw(seed: u64) -> Story {
   var rng = random.new(seed), levels: List<Int> = [200, 200]
 
+  // A queue's Dates for filing run this far ahead, or even behind. A fourth of the queues have none.
+  gaps = levels.map(_ => [-40, 0, 20, 60][rng.below(4)])
+
   // Every queue was current in July, which is when those who have filed did so.
-  var cells: List<List<Cell>> = [[:current, :current]]
+  var cells: List<List<Pair>> = [gaps.map(gap => Pair {
+    final_action: :current,
+    for_filing: if gap == 0 { :blank } else { :current },
+    is_switched: gap > 30,
+  })]
   for _ in 1..=march {
     for edit level in levels { level += 10 * (rng.below(6) - 2) }
-    cells.push(levels.map(level => draw_cell(edit rng, level)))
+    cells.push(draw_row(edit rng, levels, gaps))
   }
 
-  cells.push([:blank, :blank])
+  // A switch to Dates for filing seldom pulls anyone back, so one is made where they run behind.
+  for queue, gap in gaps {
+    if gap < 0 and rng.below(2) == 0 {
+      cells[february][queue].is_switched = false
+      cells[march][queue].is_switched = true
+    }
+  }
+
+  cells.push([Pair {}, Pair {}])
   people = List.filled_by(12, i => draw_person(edit rng, "Family {i}", levels))
   policy = Policy {
     lead: 1 + rng.below(6),
@@ -39,11 +55,22 @@ pub fn draw(seed: u64) -> Story {
     plans_by_typical: rng.below(2) == 0,
   }
 
+  next_levels = levels.map(level => level + 10 * (rng.below(5) - 2))
+  new_levels = levels.map(level => level + 10 * (rng.below(5) - 3))
   Story {
     start: World { cells, people, policy },
-    april: levels.map(level => draw_cell(edit rng, level + 10 * (rng.below(5) - 2))),
-    new_march: levels.map(level => draw_cell(edit rng, level + 10 * (rng.below(5) - 3))),
+    april: draw_row(edit rng, next_levels, gaps),
+    new_march: draw_row(edit rng, new_levels, gaps),
   }
+}
+
+fn draw_row(edit rng: random.Rng, levels: [Int], gaps: [Int]) -> List<Pair> {
+  List.filled_by(levels.size, queue => {
+    final_action = draw_cell(edit rng, levels[queue])
+    if gaps[queue] == 0 { return Pair { final_action } }
+    for_filing = draw_cell(edit rng, levels[queue] + gaps[queue] + 10 * (rng.below(5) - 2))
+    Pair { final_action, for_filing, is_switched: rng.below(2) == 0 }
+  })
 }
 
 fn draw_cell(edit rng: random.Rng, level: Int) -> Cell {
@@ -60,7 +87,7 @@ fn draw_person(edit rng: random.Rng, name: Str, levels: [Int]) -> Person {
   queues: List<Int> = if rng.below(3) == 0 { [first] } else { [first, 1 - first] }
   spots = queues.map(queue => Spot {
     queue,
-    day: levels[queue] + 10 * (rng.below(9) - 3) + rng.below(3) - 1,
+    day: levels[queue] + 10 * (rng.below(12) - 3) + rng.below(3) - 1,
   })
 
   Person { name, spots, is_started: rng.below(2) == 0, has_filed: rng.below(6) == 0 }
@@ -70,8 +97,19 @@ fn lets_through(cell: Cell, day: Int) -> Bool {
   cell is :current or (cell is :dated(limit) and day < limit)
 }
 
+pub fn Pair.cell(self, is_for_filing: Bool) -> Cell { if is_for_filing { @for_filing } else { @final_action } }
+
+fn Pair.governing(self) -> Cell { @cell(@is_switched) }
+
+pub fn Pair.is_blank(self) -> Bool { @final_action is :blank and @for_filing is :blank }
+
+fn World.name_in(self, month: Int, spot: Spot) -> Text {
+  suffix = if @cells[month][spot.queue].is_switched { " (dates for filing)" } else { "" }
+  "{queue_names[spot.queue]}{suffix}"
+}
+
 fn World.open_spots(self, person: Person, month: Int) -> List<Spot> {
-  person.spots.filter(spot => lets_through(@cells[month][spot.queue], spot.day))
+  person.spots.filter(spot => lets_through(@cells[month][spot.queue].governing(), spot.day))
 }
 
 fn World.is_eligible(self, person: Person, month: Int) -> Bool {
@@ -88,25 +126,32 @@ pub fn World.lane(self, person: Person) -> Str {
 pub fn World.lines(self, person: Person) -> List<Text> {
   if person.has_filed {
     spot = person.spots[0]
-    return ["Filed Jul 15, 2026 in {queue_names[spot.queue]}", @approval(spot)]
+    return ["Filed Jul 15, 2026 in {@name_in(0, spot)}", @approval(spot)]
   }
 
   if @is_eligible(person, march) {
-    return ["Eligible through {@open_names(person)}", @flag(person)]
+    names = @open_spots(person, march).map(spot => @name_in(march, spot))
+    return ["Eligible through {names.join(" and ")}", @flag(person)]
   }
 
   nearest = person.spots.map(spot => @outlook(spot)).min_by(outlook => outlook.order)
   var lines: List<Text> = [nearest?.text else panic("everyone has a spot")]
   was_open = @open_spots(person, february)
-  if was_open.first_where(spot => @cells[march][spot.queue] is not :blank) is some(spot) {
-    lines.push("Pulled back: {queue_names[spot.queue]} retreated")
+  if was_open.first_where(spot => @cells[march][spot.queue].governing() is not :blank) is some(spot) {
+    cause = match (@cells[february][spot.queue].is_switched, @cells[march][spot.queue].is_switched) {
+      (true, false) => "switched to final action"
+      (false, true) => "switched to dates for filing"
+      else => "retreated"
+    }
+
+    lines.push("Pulled back: {queue_names[spot.queue]} {cause}")
   }
 
   lines
 }
 
 fn World.approval(self, spot: Spot) -> Text {
-  cell = @cells[march][spot.queue]
+  cell = @cells[march][spot.queue].final_action
   if cell is :blank { return "Final action: not entered" }
   if cell is :unavailable { return "Final action: unavailable" }
   var days = 0
@@ -127,16 +172,29 @@ fn World.flag(self, person: Person) -> Text {
   match @fatal_retreat(person) {
     some(0) => "Closes after Mar 31"
     some(days) => "Only {days.with_noun("day", "days")} clear"
+    none if @closed_by_switch(person) is not none => "A switch to final action would close it"
     none => "Not yet confirmed for April"
   }
+}
+
+// The open queues that April doesn't have yet, if March's Final action is entered and shuts them all.
+fn World.closed_by_switch(self, person: Person) -> Text? {
+  if not @is_eligible(person, march) or @is_eligible(person, april) { return none }
+  spots = @open_spots(person, march).filter(spot => @cells[april][spot.queue].governing() is :blank)
+  for spot in spots {
+    cell = @cells[march][spot.queue].final_action
+    if cell is :blank or lets_through(cell, spot.day) { return none }
+  }
+
+  spots.map(spot => queue_names[spot.queue]).join(" and ")
 }
 
 // Tries each retreat up to the firm's margin, in the queues that April doesn't have yet.
 fn World.fatal_retreat(self, person: Person) -> Int? {
   if not @is_eligible(person, march) or @is_eligible(person, april) { return none }
-  undecided = person.spots.filter(spot => @cells[april][spot.queue] is :blank)
+  undecided = person.spots.filter(spot => @cells[april][spot.queue].governing() is :blank)
   for days in 0..=@policy.margin {
-    if not undecided.any(spot => lets_through(@cells[march][spot.queue], spot.day + days)) {
+    if not undecided.any(spot => lets_through(@cells[march][spot.queue].governing(), spot.day + days)) {
       return days
     }
   }
@@ -146,7 +204,7 @@ fn World.fatal_retreat(self, person: Person) -> Int? {
 
 // What the list of those about to lose their opening says of this person.
 pub fn World.warning(self, person: Person) -> Text? {
-  days = try @fatal_retreat(person)
+  days = @fatal_retreat(person) else return "A switch to final action would close {try @closed_by_switch(person)}."
   if days == 0 {
     return "{@open_names(person)} will be closed to them in April."
   }
@@ -159,15 +217,22 @@ pub fn World.reason_to_start(self, person: Person) -> Text? {
   if person.has_filed or person.is_started { return none }
   open = @open_spots(person, march)
   due = if open.is_empty() { person.spots.filter(spot => @outlook(spot).is_due) } else { open }
-  spot = try due.min_by(each_spot => @outlook(each_spot).order)
+  spot = due.min_by(each_spot => @outlook(each_spot).order) else return @reason_by_other_chart(person)
   "{queue_names[spot.queue]} · {if open.is_empty() { @outlook(spot).text } else { "Already open" }}"
+}
+
+fn World.reason_by_other_chart(self, person: Person) -> Text? {
+  others = person.spots.map(spot => (spot, @outlook_by(not @shows_filing(spot), spot)))
+  (spot, _) = try others.filter(other => other.1.is_due).min_by(other => other.1.order)
+  condition = if @shows_filing(spot) { "final action governs" } else { "dates for filing govern" }
+  "{queue_names[spot.queue]} · If {condition}"
 }
 
 // What a month's form says that this row would do. A correction is held against what it replaces,
 // and a new table against the month before. So is any queue that's filled in for the first time,
 // as to whom it shuts out.
-pub fn World.preview(self, month: Int, row: List<Cell>) -> List<Text> {
-  is_new = @cells[month].all(cell => cell is :blank)
+pub fn World.preview(self, month: Int, row: List<Pair>) -> List<Text> {
+  is_new = @cells[month].all(pair => pair.is_blank())
   baseline = if is_new { month - 1 } else { month }
   var proposed = copy self
   proposed.cells[month] = row
@@ -178,10 +243,10 @@ pub fn World.preview(self, month: Int, row: List<Cell>) -> List<Text> {
   shut_out = @people.filter(
     person => not person.has_filed
       and not proposed.is_eligible(person, month)
-      and person.spots.any(spot => match @cells[month][spot.queue] {
+      and person.spots.any(spot => match @cells[month][spot.queue].governing() {
         :blank =>
-          row[spot.queue] is not :blank and lets_through(@cells[month - 1][spot.queue], spot.day)
-        else => lets_through(@cells[month][spot.queue], spot.day)
+          row[spot.queue].governing() is not :blank and lets_through(@cells[month - 1][spot.queue].governing(), spot.day)
+        else => lets_through(@cells[month][spot.queue].governing(), spot.day)
       })
   )
   [sentence("Shuts out", shut_out), sentence("Opens for", let_in)].filter_map(line => line)
@@ -200,27 +265,39 @@ fn sentence(start: Str, people: [Person]) -> Text? {
 // Of a person's outlooks, the one with the lowest `order` is shown.
 data Outlook { order: (Int, Int, Int), text: Text, is_due: Bool = false }
 
+// Whether Dates for filing were the last chart to govern an entered cutoff.
+fn World.shows_filing(self, spot: Spot) -> Bool {
+  @cells.map(row => row[spot.queue]).last_where(pair => pair.governing() is not :blank)?.is_switched else false
+}
+
+// This is the outlook that a card shows.
 fn World.outlook(self, spot: Spot) -> Outlook {
-  if lets_through(@cells[april][spot.queue], spot.day) {
+  if lets_through(@cells[april][spot.queue].governing(), spot.day) {
     return Outlook { order: (0, 0, 0), text: "Opens in April", is_due: true }
   }
 
+  found = @outlook_by(@shows_filing(spot), spot)
+  Outlook { ..found, order: max(found.order, (1, 0, 0)) }
+}
+
+fn World.outlook_by(self, is_for_filing: Bool, spot: Spot) -> Outlook {
+  column = @cells.map(row => row[spot.queue].cell(is_for_filing))
   var offered = Cell.blank, dated = List<(Int, Int)>()
   for month in max(0, march - @policy.history)..=april {
-    cell = @cells[month][spot.queue]
+    cell = column[month]
     if cell is :current | :dated(_) { offered = cell }
     if cell is :dated(day) { dated.push((month, day)) }
   }
 
   if lets_through(offered, spot.day) {
     text = "No cutoff to go by, but cleared the last one"
-    return Outlook { order: (1, 0, 0), text, is_due: true }
+    return Outlook { order: (if column[april] == offered { 0 } else { 1 }, 0, 0), text, is_due: true }
   }
 
-  @estimate(spot, dated)
+  @estimate(spot, column, dated)
 }
 
-fn World.estimate(self, spot: Spot, dated: [(Int, Int)]) -> Outlook {
+fn World.estimate(self, spot: Spot, column: [Cell], dated: [(Int, Int)]) -> Outlook {
   paces = dated
     .flat_map(
       from => dated
@@ -234,22 +311,22 @@ fn World.estimate(self, spot: Spot, dated: [(Int, Int)]) -> Outlook {
 
   middle = paces[paces.size / 4..paces.size - paces.size / 4]
   newest = dated[dated.size - 1]
-  soonest = @months_until(spot, newest, middle[middle.size - 1])
+  soonest = months_until(spot, column, newest, middle[middle.size - 1])
     else return Outlook { order: (3, 0, 0), text: "No estimate: the queue isn't gaining" }
-  typical = @months_until(spot, newest, paces[paces.size / 2]) else 1_000_000
+  typical = months_until(spot, column, newest, paces[paces.size / 2]) else 1_000_000
   Outlook {
     order: (2, soonest, typical),
-    text: "Estimate: {range_text(soonest, @months_until(spot, newest, middle[0]))}",
+    text: "Estimate: {range_text(soonest, months_until(spot, column, newest, middle[0]))}",
     is_due: (if @policy.plans_by_typical { typical } else { soonest }) <= @policy.lead,
   }
 }
 
 // Walks on from the first month that isn't entered, until the cutoff has gone a day past the date.
 // It stands still in each month that's entered as U.
-fn World.months_until(self, spot: Spot, newest: (Int, Int), days_a_year: Int) -> Int? {
+fn months_until(spot: Spot, column: [Cell], newest: (Int, Int), days_a_year: Int) -> Int? {
   if days_a_year <= 0 { return none }
-  var month = if @cells[april][spot.queue] is :blank { april } else { april + 1 }
-  var moves = month - newest.0 - @cells[newest.0..].count(row => row[spot.queue] is :unavailable)
+  var month = if column[april] is :blank { april } else { april + 1 }
+  var moves = month - newest.0 - column[newest.0..].count(cell => cell is :unavailable)
   while newest.1 + days_a_year * moves / 12 <= spot.day {
     month += 1
     moves += 1
