@@ -115,6 +115,7 @@ test "a cutoff for next month that doesn't govern promises no opening" {
   tab = open_with_january_switched()
   enter(tab, "Enter February", [("Dates for filing", "01APR23")])
   expect standing(tab, "Cruz") == ["No cutoff to go by, but cleared the last one"]
+  expect tab.texts(css("hgroup p")) == ["February's governing cutoffs aren't entered yet."]
   expect standing(tab, "Bose")[1] == "A switch to final action would close it"
 }
 

@@ -67,6 +67,8 @@ fn summary(cards: [Card]) -> Text {
   next = months.after(calendar.month)
   var text = if not desk.office.tables.has(next) {
     "{words.month_name(next)}'s cutoffs aren't entered yet."
+  } else if desk.office.queues.all((queue, _) => desk.office.tables.cutoff(next, queue) is none) {
+    "{words.month_name(next)}'s governing cutoffs aren't entered yet."
   } else if closing == 0 {
     "Nothing entered for {words.month_name(next)} shuts anyone out."
   } else {
