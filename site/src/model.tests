@@ -14,7 +14,8 @@ pub data Spot { queue: Int, day: Int }
 pub data Person { name: Text, spots: List<Spot>, is_started: Bool, has_filed: Bool }
 pub data Policy { lead: Int, margin: Int, history: Int, plans_by_typical: Bool }
 
-// `cells` has a row for each month, with a pair of cells for each queue. Dates for filing govern a pair that's switched.
+// `cells` has a row for each month, with a pair of cells for each queue. Dates for filing govern a
+// pair that's switched.
 pub data World { cells: List<List<Pair>>, people: List<Person>, policy: Policy }
 
 // The world that the page opens on, and then what's typed for April and over March.
@@ -24,15 +25,18 @@ pub data Story { start: World, april: List<Pair>, new_march: List<Pair> }
 pub fn draw(seed: u64) -> Story {
   var rng = random.new(seed), levels: List<Int> = [200, 200]
 
-  // A queue's Dates for filing run this far ahead, or even behind. A fourth of the queues have none.
+  // A queue's Dates for filing run this far ahead, or even behind. A fourth of the queues have
+  // none.
   gaps = levels.map(_ => [-40, 0, 20, 60][rng.below(4)])
 
   // Every queue was current in July, which is when those who have filed did so.
-  var cells: List<List<Pair>> = [gaps.map(gap => Pair {
-    final_action: :current,
-    for_filing: if gap == 0 { :blank } else { :current },
-    is_switched: gap > 30,
-  })]
+  var cells: List<List<Pair>> = [
+    gaps.map(gap => Pair {
+      final_action: :current,
+      for_filing: if gap == 0 { :blank } else { :current },
+      is_switched: gap > 30,
+    }),
+  ]
   for _ in 1..=march {
     for edit level in levels { level += 10 * (rng.below(6) - 2) }
     cells.push(draw_row(edit rng, levels, gaps))
@@ -97,7 +101,9 @@ fn lets_through(cell: Cell, day: Int) -> Bool {
   cell is :current or (cell is :dated(limit) and day < limit)
 }
 
-pub fn Pair.cell(self, is_for_filing: Bool) -> Cell { if is_for_filing { @for_filing } else { @final_action } }
+pub fn Pair.cell(self, is_for_filing: Bool) -> Cell {
+  if is_for_filing { @for_filing } else { @final_action }
+}
 
 fn Pair.governing(self) -> Cell { @cell(@is_switched) }
 
@@ -137,8 +143,12 @@ pub fn World.lines(self, person: Person) -> List<Text> {
   nearest = person.spots.map(spot => @outlook(spot)).min_by(outlook => outlook.order)
   var lines: List<Text> = [nearest?.text else panic("everyone has a spot")]
   was_open = @open_spots(person, february)
-  if was_open.first_where(spot => @cells[march][spot.queue].governing() is not :blank) is some(spot) {
-    cause = match (@cells[february][spot.queue].is_switched, @cells[march][spot.queue].is_switched) {
+  if was_open.first_where(spot => @cells[march][spot.queue].governing() is not :blank)
+      is some(spot) {
+    cause = match (
+      @cells[february][spot.queue].is_switched,
+      @cells[march][spot.queue].is_switched,
+    ) {
       (true, false) => "switched to final action"
       (false, true) => "switched to dates for filing"
       else => "retreated"
@@ -177,7 +187,8 @@ fn World.flag(self, person: Person) -> Text {
   }
 }
 
-// The open queues that April doesn't have yet, if March's Final action is entered and shuts them all.
+// The open queues that April doesn't have yet, if March's Final action is entered and shuts them
+// all.
 fn World.closed_by_switch(self, person: Person) -> Text? {
   if not @is_eligible(person, march) or @is_eligible(person, april) { return none }
   spots = @open_spots(person, march).filter(spot => @cells[april][spot.queue].governing() is :blank)
@@ -194,7 +205,9 @@ fn World.fatal_retreat(self, person: Person) -> Int? {
   if not @is_eligible(person, march) or @is_eligible(person, april) { return none }
   undecided = person.spots.filter(spot => @cells[april][spot.queue].governing() is :blank)
   for days in 0..=@policy.margin {
-    if not undecided.any(spot => lets_through(@cells[march][spot.queue].governing(), spot.day + days)) {
+    if not undecided.any(
+      spot => lets_through(@cells[march][spot.queue].governing(), spot.day + days)
+    ) {
       return days
     }
   }
@@ -204,7 +217,8 @@ fn World.fatal_retreat(self, person: Person) -> Int? {
 
 // What the list of those about to lose their opening says of this person.
 pub fn World.warning(self, person: Person) -> Text? {
-  days = @fatal_retreat(person) else return "A switch to final action would close {try @closed_by_switch(person)}."
+  days = @fatal_retreat(person)
+    else return "A switch to final action would close {try @closed_by_switch(person)}."
   if days == 0 {
     return "{@open_names(person)} will be closed to them in April."
   }
@@ -217,7 +231,8 @@ pub fn World.reason_to_start(self, person: Person) -> Text? {
   if person.has_filed or person.is_started { return none }
   open = @open_spots(person, march)
   due = if open.is_empty() { person.spots.filter(spot => @outlook(spot).is_due) } else { open }
-  spot = due.min_by(each_spot => @outlook(each_spot).order) else return @reason_by_other_chart(person)
+  spot =
+    due.min_by(each_spot => @outlook(each_spot).order) else return @reason_by_other_chart(person)
   "{queue_names[spot.queue]} · {if open.is_empty() { @outlook(spot).text } else { "Already open" }}"
 }
 
@@ -244,8 +259,8 @@ pub fn World.preview(self, month: Int, row: List<Pair>) -> List<Text> {
     person => not person.has_filed
       and not proposed.is_eligible(person, month)
       and person.spots.any(spot => match @cells[month][spot.queue].governing() {
-        :blank =>
-          row[spot.queue].governing() is not :blank and lets_through(@cells[month - 1][spot.queue].governing(), spot.day)
+        :blank => row[spot.queue].governing() is not :blank
+          and lets_through(@cells[month - 1][spot.queue].governing(), spot.day)
         else => lets_through(@cells[month][spot.queue].governing(), spot.day)
       })
   )
@@ -267,7 +282,8 @@ data Outlook { order: (Int, Int, Int), text: Text, is_due: Bool = false }
 
 // Whether Dates for filing were the last chart to govern an entered cutoff.
 fn World.shows_filing(self, spot: Spot) -> Bool {
-  @cells.map(row => row[spot.queue]).last_where(pair => pair.governing() is not :blank)?.is_switched else false
+  @cells.map(row => row[spot.queue]).last_where(pair => pair.governing() is not :blank)?.is_switched
+    else false
 }
 
 // This is the outlook that a card shows.
@@ -291,7 +307,11 @@ fn World.outlook_by(self, is_for_filing: Bool, spot: Spot) -> Outlook {
 
   if lets_through(offered, spot.day) {
     text = "No cutoff to go by, but cleared the last one"
-    return Outlook { order: (if column[april] == offered { 0 } else { 1 }, 0, 0), text, is_due: true }
+    return Outlook {
+      order: (if column[april] == offered { 0 } else { 1 }, 0, 0),
+      text,
+      is_due: true,
+    }
   }
 
   @estimate(spot, column, dated)

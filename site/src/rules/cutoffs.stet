@@ -31,19 +31,28 @@ pub data Tables { by_month: Map<YearMonth, Table> = Map() }
 
 pub Tables is Json {
   version = 2
-  fn upgrade(take old: TablesV1) -> Tables {
-    Tables {
-      by_month: Map.of(
-        old.by_month.keys(),
-        month => (month, final_action_only(old.by_month[month])),
-      ),
-    }
-  }
+  fn upgrade(take old: TablesV1) -> Tables { from_one_chart(old) }
 }
 
 // This is how tables were saved when a queue had one cutoff a month.
 data TablesV1 { by_month: Map<YearMonth, Map<QueueId, Cutoff>> = Map() }
 pub TablesV1 is Json
+
+fn from_one_chart(saved: TablesV1) -> Tables {
+  // Every cutoff is loaded as Final action, governing, and nothing else is.
+  claim every month: YearMonth {
+    every queue: QueueId {
+      was = if saved.by_month.get(month) is some(cutoffs) { cutoffs.get(queue) } else { none }
+      result.row(month, queue)
+        == Row { final_action: was, dates_for_filing: none, governing: :final_action }
+    }
+  }
+
+  var tables = Tables {}
+  for month, cutoffs in saved.by_month { tables.by_month[month] = final_action_only(cutoffs) }
+
+  tables
+}
 
 pub fn final_action_only(cutoffs: Map<QueueId, Cutoff>) -> Table {
   claim every queue: QueueId {
@@ -105,13 +114,18 @@ pub fn Tables.cutoff(self, month: YearMonth, queue: QueueId) -> Cutoff? {
 
 // Whether any cutoff is entered for the month, in either chart.
 pub fn Tables.has(self, month: YearMonth) -> Bool {
+  claim result == any queue: QueueId { @row(month, queue).has_cutoff() }
+
   @by_month.get(month) is some(table) and table.any((_, row) => row.has_cutoff())
 }
 
-// The charts to show for a queue. Dates for filing count once they have a cutoff, or govern, in any month.
+// The charts to show for a queue. Dates for filing count once they have a cutoff, or govern, in any
+// month.
 pub fn Tables.charts_of(self, queue: QueueId) -> List<Chart> {
-  has_second = @by_month.any((_, table) => table.get(queue) is some(row)
-    and (row.dates_for_filing is not none or row.governing is :dates_for_filing))
+  has_second = @by_month.any(
+    (_, table) => table.get(queue) is some(row)
+      and (row.dates_for_filing is not none or row.governing is :dates_for_filing)
+  )
   if has_second { Chart.all } else { [:final_action] }
 }
 
@@ -121,13 +135,19 @@ pub fn Tables.last_governing(self, queue: QueueId, until: YearMonth) -> Chart {
     if is_last_governed(month, self, queue, until) { result == @row(month, queue).governing }
   }
 
-  claim result is :final_action or any month: YearMonth { is_last_governed(month, self, queue, until) }
+  claim result is :final_action
+    or any month: YearMonth { is_last_governed(month, self, queue, until) }
 
   governed = @by_month.keys().filter(month => month <= until and @cutoff(month, queue) is not none)
   @row(governed.max() else return :final_action, queue).governing
 }
 
-spec fn is_last_governed(month: YearMonth, tables: Tables, queue: QueueId, until: YearMonth) -> Bool {
+spec fn is_last_governed(
+  month: YearMonth,
+  tables: Tables,
+  queue: QueueId,
+  until: YearMonth,
+) -> Bool {
   month <= until and tables.cutoff(month, queue) is not none and every later: YearMonth {
     if month < later <= until { tables.cutoff(later, queue) is none }
   }

@@ -1,7 +1,7 @@
 // What a table would do to the unfiled families, worked out before it's saved.
 import time { YearMonth }
 import ./cutoffs { Table, Tables }
-import ./eligibility { has_way_through }
+import ./eligibility { has_way_through, is_through }
 import ./families { Family }
 import ./months
 import ./office { Office }
@@ -74,6 +74,10 @@ fn is_shut_out(family: Family, was: Tables, now: Tables, month: YearMonth) -> Bo
 
   last = months.before(month)
   prove last != month and months.after(last) == month
+  prove if differ_only_in(month, was, now) {
+    every place in family.places { is_through(place, now, last) == is_through(place, was, last) }
+  }
+
   if is_open(family, now, month) { return false }
   is_open(family, was, month)
     or eligibility.openings(family, was, last).any(

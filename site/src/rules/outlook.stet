@@ -34,6 +34,12 @@ pub spec fn knows_next(outlook: Outlook, tables: Tables, queue: QueueId, month: 
 
 // A cutoff for next month that doesn't govern promises no opening, however far ahead it is.
 pub fn Outlook.wait_for(self, date: Date) -> Wait {
+  claim if @shown.wait_for(date) is :next_month {
+    result is :next_month | :on_return
+  } else {
+    result == @shown.wait_for(date)
+  }
+
   wait = @shown.wait_for(date)
   if wait is :next_month and not @governs_next_month { :on_return } else { wait }
 }

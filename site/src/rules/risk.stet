@@ -127,6 +127,8 @@ pub fn risk(family: Family, tables: Tables, month: YearMonth, thin_days: Int) ->
   widest = undecided.filter_map(margin).max() else panic("each of them has a margin")
   prove every opening in undecided { margin(opening) is some(days) and days <= widest }
   prove any opening in undecided { margin(opening) == widest }
+  prove every opening in undecided { is_within(widest, opening.place, tables, month) }
+  prove any opening in undecided { not is_within(widest - 1, opening.place, tables, month) }
   prove is_least_retreat(widest, family, tables, month)
   if widest <= thin_days { :thin(widest) } else { unless_thin }
 }

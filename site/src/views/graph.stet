@@ -48,8 +48,8 @@ pub view Graph(plot: Plot, queue_name: Str) {
 
 view Cutoffs(plot: Plot, line: Line) {
   // In a month when both charts are C or both are U, the one for filing is written above the other.
-  live has_two = plot.lines.size > 1
-  live current_y = top + 12.0 + if @has_two and line.chart is :final_action { mark_gap } else { 0.0 }
+  live is_below = plot.lines.size > 1 and line.chart is :final_action
+  live current_y = top + 12.0 + if @is_below { mark_gap } else { 0.0 }
   live unavailable_y = bottom - 6.0 - if line.chart is :dates_for_filing { mark_gap } else { 0.0 }
 
   <g data-chart={line.chart}>
