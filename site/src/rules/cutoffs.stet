@@ -109,6 +109,14 @@ pub fn Tables.row(self, month: YearMonth, queue: QueueId) -> Row {
 
 // The cutoff that governs a queue in a month.
 pub fn Tables.cutoff(self, month: YearMonth, queue: QueueId) -> Cutoff? {
+  spec entered = @row(month, queue)
+  claim result
+    == if entered.governing is :final_action {
+      entered.final_action
+    } else {
+      entered.dates_for_filing
+    }
+
   @row(month, queue).cutoff()
 }
 

@@ -73,7 +73,6 @@ fn is_shut_out(family: Family, was: Tables, now: Tables, month: YearMonth) -> Bo
   claim if result { not has_way_through(family, now, month) }
 
   last = months.before(month)
-  prove last != month and months.after(last) == month
   prove if differ_only_in(month, was, now) {
     every place in family.places { is_through(place, now, last) == is_through(place, was, last) }
   }

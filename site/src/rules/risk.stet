@@ -125,7 +125,6 @@ pub fn risk(family: Family, tables: Tables, month: YearMonth, thin_days: Int) ->
   unless_thin: Risk = if is_exposed { :switch } else { :unconfirmed }
   if undecided.any(opening => margin(opening) is none) { return unless_thin }
   widest = undecided.filter_map(margin).max() else panic("each of them has a margin")
-  prove every opening in undecided { margin(opening) is some(days) and days <= widest }
   prove any opening in undecided { margin(opening) == widest }
   prove every opening in undecided { is_within(widest, opening.place, tables, month) }
   prove any opening in undecided { not is_within(widest - 1, opening.place, tables, month) }
