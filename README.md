@@ -19,11 +19,12 @@ The first visit opens an invented sample. **Start my own board** clears it.
   Waiting and Preparing, or to Filed. Click a name for its dates, papers and notes. The arrows hold
   today's cases against another month's table.
 - **Waits** puts every family's estimated range on one timeline.
-- **Cutoffs** charts each queue and lists every month. Type a cutoff as `15MAR22`, `2022-03-15`,
+- **Cutoffs** graphs each queue and lists every month. Type a cutoff as `15MAR22`, `2022-03-15`,
   `C` (current) or `U` (unavailable), or paste many months from a spreadsheet, with a heading such as
   "Month" before the queues' names. A row's month can be `2026-10`, `Oct 2026` or `October 2026`. A
   column that's wholly blank is ignored, and a cutoff under a blank heading is refused. The form for a
-  month says whom it lets in or shuts out before you save it.
+  month takes both charts and which governs, for one queue or for all at once, and says whom it lets in
+  or shuts out before you save it.
 - **Rules** has the firm's lead time, margin and checklist, the queues, and backups.
 
 Undo takes back the last 50 changes, until the page is reloaded or another tab saves. If a save
@@ -42,7 +43,9 @@ them governs. Elsewhere on this page, "the cutoff" is the governing one.
 
 **A board or a backup from before there were two charts** loads with every cutoff and filing as Final
 action, governing. Re-enter any cutoffs that were really Dates for filing: put them in that chart,
-make it govern, and replace or clear the Final action cutoff.
+make it govern, and replace or clear the Final action cutoff. A filing that was really made under
+Dates for filing has to be withdrawn and recorded again. The earlier version can't read what this one
+saves, so reload any tab that still has it open.
 
 - **Final action governs unless you choose otherwise,** for that queue in that month. A choice stays
   when its cutoffs are cleared, and never carries into another month.
@@ -67,7 +70,8 @@ make it govern, and replace or clear the Final action cutoff.
   newest cutoff that isn't U, or whose wait by that chart is within the lead time. If there's no other
   reason, it says "If dates for filing govern" or "If final action governs". Its note about too little
   history counts only the chart that a card goes by.
-- **A queue shows its second chart** once Dates for filing has a cutoff or governs in any month.
+- **A queue shows its second chart** once Dates for filing has a cutoff or governs in any month. Neither
+  is marked as governing in a month for which nothing has been entered or chosen.
 
 ## What the brief left open
 
@@ -106,7 +110,7 @@ make it govern, and replace or clear the Final action cutoff.
   cutoff. It needs three such stretches, and C and U give none. It's a guide, not a probability, and
   hasn't been checked against real bulletins.
 - **A month of U never counts as progress.** Each one that's entered after the newest dated cutoff, up
-  to next month, adds a month to the soonest, likely and latest wait, and the chart's estimate starts
+  to next month, adds a month to the soonest, likely and latest wait, and the graph's estimate starts
   that much later. A month that's left blank is taken to have moved at the usual pace.
 
 ## The rules, and how they're kept
@@ -116,50 +120,61 @@ make it govern, and replace or clear the Final action cutoff.
 These are proved in site/src/rules, which has no vars or views, for every input on which the call
 returns.
 
-**Eligibility comes only from an entered cutoff.**
+**Eligibility comes only from an entered cutoff, in the chart that governs.**
 
 - Every family gets one card. It's Filed if the family has filed, and otherwise Eligible exactly when
-  that month's own table lets one of its places through. No other month, estimate or rule of the
-  firm's has a say. Any other card is Preparing if its paperwork was started, or else Waiting.
-- Only entering a table puts a cutoff in, and it changes no other month's. A paste sets the cells
-  that were read from it, and no others.
-- A new queue starts with no cutoffs. Adding or removing a queue leaves the other queues' cutoffs
-  alone, and nothing else touches the tables.
+  that month's governing cutoff lets one of its places through. No other chart, month, estimate or rule
+  of the firm's has a say. Any other card is Preparing if its paperwork was started, or else Waiting.
+- Only entering a table puts a cutoff in or chooses a chart, and it changes no other month's. A paste
+  sets the cells that were read from it, in its one chart, and no others. It changes a choice only if
+  it's to govern, and then just in those cells.
+- A new queue starts with no cutoffs or choices, and a removed one leaves none. Either leaves the other
+  queues' alone, and nothing else touches the tables.
+- An old board's cutoffs all become Final action, governing. Reading its text, and its filings' chart,
+  are only tested.
 
-**A retreat never erases a filing or changes a date.**
+**A retreat or a switch never erases a filing or changes a date.**
 
-- Entering or pasting cutoffs changes no family.
+- Entering or pasting cutoffs, in either chart, or changing which governs, changes no family.
 - Only withdrawing a filing or removing its family takes it away, and nothing alters one. Only
   correcting an unfiled family or removing one changes a place-in-line date. A change to one family
   leaves the others alone.
 - Only recording a filing makes one. It's accepted exactly when the family has none yet, it isn't
   dated in the future or before the family's date in the queue that it names, the firm's checklist
-  rule is met, and the table for its date opens that queue. Every filing is in one of its family's own
-  places.
+  rule is met, and the governing cutoff for its date opens that queue. It keeps that cutoff and its
+  chart. Every filing is in one of its family's own places.
 
 **Each eligible card names its queue.**
 
 - The names on an eligible card are those of the family's queues that the month's table opens. There's
-  at least one, none is left out, and none is blank.
+  at least one, none is left out, and none is blank. Each comes with the chart that governs it.
 - No two queues have the same name, whatever its capitals or the spaces around it. A queue can't be
   added or renamed to look like another.
 
 **The warnings and lists are true, and miss nobody.**
 
-- "Closes after", "Still eligible", "Not yet confirmed", a thin margin with its number of days, and
-  "Pulled back" are each given exactly when they apply, and never to a family that has filed. The
-  queue that a pulled-back card blames did retreat.
-- A queue is marked "Opens in" exactly when next month's cutoff for that same queue lets the place
-  through.
+- "Closes after", "Still eligible", "Not yet confirmed", a thin margin with its number of days, "A
+  switch to final action would close it" and "Pulled back" are each given exactly when they apply, and
+  never to a family that has filed. A card blames a switch exactly when that queue's governing chart
+  changed. Otherwise the queue did retreat, within the one chart.
+- A filed card's Final action line, with its number of days, is true of that month's Final action cutoff
+  in the queue that it filed in.
+- A queue is marked "Opens in" exactly when next month's governing cutoff for that same queue lets the
+  place through.
 - The preview of a table names every unfiled family that saving it would make ineligible in that
   month, or newly mark as "Closes after" or "Pulled back". It says "Shuts out" of nobody whom the table
   lets through. Whom it "Opens for" is only tested.
-- The at-risk list has exactly the cards that are closing or have a thin margin.
+- The at-risk list has exactly the cards that are closing, have a thin margin or are warned of a
+  switch.
 - The list to start has exactly the unfiled families with nothing started that have a queue which is
   open, opens next month, is marked as having cleared its last cutoff, or is estimated to open within
-  the firm's lead time. Who is marked so, and who gets an estimate, are only tested.
+  the firm's lead time, going by either chart. It says "If … govern" exactly when only the chart that
+  the card doesn't show gives a reason. Who is marked so, and who gets an estimate, are only tested.
+- Each chart's pace and waits are worked out by code that's given that chart's cutoffs and can't reach
+  the other's. A card goes by the chart that last governed an entered cutoff, up to next month. That the
+  movements on the page and the graph's lines each keep to one chart is only tested.
 - An estimated range is in order, and starts no sooner than next month, or the month after if next
-  month's cutoff is entered.
+  month's cutoff is entered in that chart.
 - A month of U gains no ground. Subject to that minimum, a soonest, likely or latest wait is the first
   month in which the newest dated cutoff would pass the family's date, if it moved at that wait's pace
   and stood still in each later month that's entered as U. The paces, and which of the three waits
@@ -200,17 +215,22 @@ tables, since they may have been corrected since.
 
 The queues' paces, the order of cards, reading typed and pasted cutoffs, stepping between months,
 following the clock and the time zone, saving, Undo, backups, offering unreadable text and leaving
-none of it behind, two tabs at once, and everything that's drawn, the chart's estimate included.
+none of it behind, two tabs at once, and everything that's drawn, the graph's estimate included.
 
-One test compares the page with a plain model (site/src/model.tests) on 30 random boards. It reads the
-columns, the lines that say why each card is where it is, and both to-do lists. It then types next
-month's table and types or pastes over this month's, and reads them again each time. It also checks
-the form's preview, and what was saved.
+One test compares the page with a plain model (site/src/model.tests) on 40 random boards, most with
+both charts and many switches. It reads the columns, the lines that say why each card is where it is,
+and both to-do lists. It then types next month's table and types or pastes over this month's, and reads
+them again each time. It also checks the form's preview, and what was saved.
+
+site/src/old_boards.tests opens and restores the very text that the one-chart version saved.
 
 ## For whoever changes it
 
 In this version of Stet, a page can get `x == some(:a_case)` wrong, as it did for `Risk`, though
 native tests and proofs get it right. Write `x is some(:a_case)`.
+
+`Tables` is saved with a version number, which only a type marked `is_saved` writes. So a test builds
+saved text by `scene.saved_text`, and not by encoding an `Office`.
 
 site/src/copies.stet relies on the keys that Stet's store gives its copies, and the numbered ones
 aren't documented. site/src/unreadable.tests fails if they change.
@@ -218,4 +238,4 @@ aren't documented. site/src/unreadable.tests fails if they change.
 The page uses Stet's look, sortable, data_table, undo, dialog, toasts, tabs, tooltips, shortcuts,
 uploads and icons. It leaves out combobox's MultiSelect for a family's queues, since each of those
 needs a date beside it, and menus, since every action fits on the screen as a button. Stet has no
-part for charts, so the chart and the timeline are drawn by hand.
+part for graphs, so the graph and the timeline are drawn by hand.
