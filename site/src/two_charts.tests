@@ -314,3 +314,27 @@ test "pasted Dates for filing govern only if they're ticked, and only where they
   tab.click("Undo")
   expect standing(tab, "Eze")[0] == "Eligible through F2A"
 }
+
+test "a change to either chart or to the choice reaches another tab, and is undone by itself" {
+  set_time_limit(120s)
+  tab = scene.open_with(first_office())
+  other = open_tab("/")
+  var shown = List<List<Text>>()
+  for change in [
+    ("Dates for filing", "C"),
+    ("Dates for filing", "U"),
+    ("Governs filing", "Dates for filing"),
+    ("Final action", "U"),
+  ] {
+    shown.push(other.texts(css(".tile")))
+    enter(tab, "Edit January", [change])
+    expect other.texts(css(".tile")) != shown.last()
+  }
+
+  for earlier in shown.reversed() {
+    tab.click("Undo")
+    expect other.texts(css(".tile")) == earlier
+  }
+
+  expect tab.is_disabled("Undo")
+}
