@@ -17,7 +17,7 @@ The first visit opens an invented sample. **Start my own board** clears it.
 
 - **Board** has this month's cutoffs, the two to-do lists and the four columns. Drag a card between
   Waiting and Preparing, or to Filed. Click a name for its dates, papers and notes. The arrows hold
-  today's cases against another month's table.
+  today's cases against another month's table. **Show** narrows it to one queue.
 - **Waits** puts every family's estimated range on one timeline.
 - **Cutoffs** graphs each queue and lists every month. Type a cutoff as `15MAR22`, `2022-03-15`,
   `C` (current) or `U` (unavailable), or paste many months from a spreadsheet, with a heading such as
@@ -72,6 +72,29 @@ saves, so reload any tab that still has it open.
   history counts only the chart that a card goes by.
 - **A queue shows its second chart** once Dates for filing has a cutoff or governs in any month. Neither
   is marked as governing in a month for which nothing has been entered or chosen.
+
+## One queue at a time
+
+With a queue chosen under **Show**, the heading has only that queue's cutoffs, and the columns hold and
+count only the families with a place in it, in their usual order. Everything else covers every queue.
+
+- **Choosing a queue changes nothing that's saved,** and is no step for Undo.
+- **It never moves a card to another column,** or takes anyone off a to-do list.
+- **A card has only the chosen queue's row,** and in Waiting or Preparing gives that queue's own wait.
+  Its warnings, "Pulled back" and a filing's two lines still go by all of the family's queues.
+- **An eligible card always names a queue that makes it so.** That's the chosen queue alone, if it's
+  open to the family. If it isn't, the card stays in Eligible and names the queues that are, since
+  leaving them out would break the brief's rule.
+- **The choice lasts until its queue goes,** or until a reload, a restored backup, the sample or a new
+  board. It doesn't come back with its queue.
+- **Undo, Redo or another tab may swap in a different board.** The choice then lasts only if its queue
+  is still there under the same name, or if that name is all that changed.
+
+These two hold with or without a choice.
+
+- **A to-do list's title gives its count,** unless it's empty.
+- **"Still eligible in February" ends with ", in another queue"** if February's table lets the family
+  through in none of the queues named after "Eligible through". A blank cutoff lets nobody through.
 
 ## What the brief left open
 
