@@ -17,7 +17,7 @@ pub view Agenda() {
 
   <div class="agenda">
     <section id="at-risk" class.urgent={not @at_risk.is_empty()}>
-      <h2><Icon name={icons.alarm_clock}/>"About to lose their opening"</h2>
+      <h2><Icon name={icons.alarm_clock}/>{title("About to lose their opening", @at_risk.size)}</h2>
       if @at_risk.is_empty() {
         <p>"No opening is known to be closing, and none has a thin margin."</p>
       }
@@ -26,7 +26,7 @@ pub view Agenda() {
       </ul>
     </section>
     <section id="to-start">
-      <h2><Icon name={icons.folder_open}/>"Start paperwork now"</h2>
+      <h2><Icon name={icons.folder_open}/>{title("Start paperwork now", @to_start.size)}</h2>
       if @to_start.is_empty() {
         lead = desk.office.firm.lead_months.with_noun("month", "months")
         <p>"Nobody who has yet to start is expected to reach a cutoff within {lead}."</p>
@@ -41,6 +41,11 @@ pub view Agenda() {
       }
     </section>
   </div>
+}
+
+// A long list scrolls, so its rows don't show how many there are.
+fn title(name: Str, count: Int) -> Text {
+  if count == 0 { name } else { "{name} ({count})" }
 }
 
 view AtRisk(card: Card) {
