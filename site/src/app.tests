@@ -177,6 +177,7 @@ test "between them, the stories have every kind of line on a card, and in the li
     "Filed",
     "Spouses and Skilled",
     "Still eligible",
+    "in another queue",
     "Closes after",
     "Only 1 day",
     "Not yet confirmed",

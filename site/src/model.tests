@@ -178,7 +178,11 @@ fn World.open_names(self, person: Person) -> Text {
 }
 
 fn World.flag(self, person: Person) -> Text {
-  if @is_eligible(person, april) { return "Still eligible in April" }
+  if @is_eligible(person, april) {
+    is_in_named = @open_spots(person, april).any(spot => @open_spots(person, march).has(spot))
+    return "Still eligible in April{if is_in_named { "" } else { ", in another queue" }}"
+  }
+
   match @fatal_retreat(person) {
     some(0) => "Closes after Mar 31"
     some(days) => "Only {days.with_noun("day", "days")} clear"

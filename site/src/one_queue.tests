@@ -62,3 +62,27 @@ test "an empty list's title has no count" {
   tab.click("Start paperwork for Cruz")
   expect tab.texts(css("#to-start h2")) == ["Start paperwork now"]
 }
+
+fn enter_february(tab: BrowserTab, eb2_cutoff: Str = "01JAN21") {
+  tab.click("Enter February")
+  tab.type("EB-2: Final action", eb2_cutoff)
+  tab.type("EB-3: Final action", "01APR23")
+  expect tab.value("F4: Final action") == ""
+  tab.click("Save cutoffs")
+}
+
+fn sheet_standing(tab: BrowserTab) -> List<Text> { tab.texts(css("dialog :is(.standing, .flag)")) }
+
+test "a card and its sheet say when next month's opening is in another queue" {
+  tab = open()
+  enter_february(tab, eb2_cutoff: each("01JAN21", ""))
+  expect standing(tab, "Ahn") == ["Eligible through EB-2 and EB-3", "Still eligible in February"]
+
+  tab.click("Edit January")
+  tab.type("EB-3: Final action", "U")
+  tab.click("Save cutoffs")
+  lines: List<Text> = ["Eligible through EB-2", "Still eligible in February, in another queue"]
+  expect standing(tab, "Ahn") == lines
+  tab.click(css(".lane button", text: "Ahn"))
+  expect sheet_standing(tab) == lines
+}

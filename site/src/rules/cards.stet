@@ -202,6 +202,11 @@ pub proof fn eligible_cards_name_their_queues(office: Office, month: YearMonth, 
   }
 }
 
+// Whether the family can still file next month, but in none of the queues that its card names.
+pub fn Card.holds_elsewhere(self) -> Bool {
+  @risk is some(:holds) and not @open_routes().any(route => route.wait is :next_month)
+}
+
 fn Route.rank(self) -> (Bool, (Int, Int, Int)) { (not @is_open, @wait.rank()) }
 
 // The route that's open, or else the one that could open first.

@@ -51,7 +51,7 @@ pub view Standing(card: Card) {
       if approval is :reached { <Icon name={icons.check}/> } {words.approval(approval)}
     </p>
   }
-  if card.risk is some(risk) { <RiskFlag risk={risk}/> }
+  if card.risk is some(risk) { <RiskFlag risk={risk} is_elsewhere={card.holds_elsewhere()}/> }
   if card.lost is some(lost) {
     cause = lost.switched_to.map(chart => "switched to {words.chart(chart)}") else "retreated"
     <p class="flag danger">
@@ -61,7 +61,7 @@ pub view Standing(card: Card) {
   }
 }
 
-view RiskFlag(risk: Risk) {
+view RiskFlag(risk: Risk, is_elsewhere: Bool) {
   live next = words.month_name(months.after(calendar.month))
 
   match risk {
@@ -78,7 +78,10 @@ view RiskFlag(risk: Risk) {
       "A switch to final action would close it"
     </p>
     :unconfirmed => <p class="flag">"Not yet confirmed for {@next}"</p>
-    :holds => <p class="flag"><Icon name={icons.check}/>"Still eligible in {@next}"</p>
+    :holds => <p class="flag">
+      <Icon name={icons.check}/>
+      "Still eligible in {@next}{if is_elsewhere { ", in another queue" } else { "" }}"
+    </p>
   }
 }
 
