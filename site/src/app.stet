@@ -25,6 +25,7 @@ import ./views/history { History }
 import ./views/keeping { Keeping, Notice }
 import ./views/lanes { Lanes }
 import ./views/masthead { Masthead }
+import ./views/queue_choice { QueueChoice }
 import ./views/queue_story { QueueStory }
 import ./views/queues { Queues }
 import ./views/waits { Waits }
@@ -120,6 +121,7 @@ view Page() {
 view OpenTab() {
   match screen.tab {
     :board => {
+      <QueueChoice/>
       <Departures/>
       if desk.cards.is_empty() {
         <FirstSteps/>

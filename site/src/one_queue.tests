@@ -42,7 +42,17 @@ fn expect_first_lists(tab: BrowserTab) {
   expect tab.texts(css("#to-start :is(h2, b)")) == ["Start paperwork now (3)", "Dar", "Ahn", "Cruz"]
 }
 
+fn open_on(queue: Str) -> BrowserTab {
+  tab = open()
+  tab.type("Show", queue)
+  tab
+}
+
+// The queues in the heading, and then any "Showing" line.
+fn shown(tab: BrowserTab) -> List<Text> { tab.texts(css(".tile button, .showing")) }
+
 fn expect_first_board(tab: BrowserTab) {
+  expect tab.value("Show") == "" and shown(tab) == ["EB-2", "EB-3", "F4"]
   expect lanes(tab) == ["Cruz Bose", "", "Dar Ahn", "Eze"]
   expect standing(tab, "Ahn")[0] == "Eligible through EB-2 and EB-3"
   expect standing(tab, "Dar") == ["Eligible through EB-3", "Only 17 days clear"]
@@ -52,7 +62,9 @@ fn expect_first_board(tab: BrowserTab) {
 }
 
 test "the board starts on all queues, and each list's title has its count" {
-  expect_first_board(open())
+  tab = open()
+  expect tab.texts(css("option")) == ["All queues", "EB-2", "EB-3", "F4"]
+  expect_first_board(tab)
 }
 
 test "an empty list's title has no count" {
@@ -85,4 +97,78 @@ test "a card and its sheet say when next month's opening is in another queue" {
   expect standing(tab, "Ahn") == lines
   tab.click(css(".lane button", text: "Ahn"))
   expect sheet_standing(tab) == lines
+}
+
+test "a choice narrows the heading's cutoffs and the columns, and nothing else" {
+  tab = open()
+  saved = tab.stored(:unsent, "office")
+  tab.type("Show", "EB-2")
+  expect shown(tab) == ["EB-2", "Showing 4 of 5 families"]
+  expect lanes(tab) == ["Cruz Bose", "", "Ahn", "Eze"]
+  expect tab.texts(css(".lane .count")) == ["2", "0", "1", "1"]
+  expect tab.texts(css("h1")) == ["2 families may file in January"]
+  expect_first_lists(tab)
+  expect tab.stored(:unsent, "office") == saved and tab.is_disabled("Undo")
+
+  tab.type("Show", "All queues")
+  expect_first_board(tab)
+}
+
+test "a queue with no families has four empty columns, and both lists" {
+  tab = open_on("F4")
+  expect shown(tab) == ["F4", "Showing 0 of 5 families"]
+  expect lanes(tab) == ["", "", "", ""] and tab.texts(css(".lane .count")) == ["0", "0", "0", "0"]
+  expect_first_lists(tab)
+}
+
+test "the other tabs cover every queue, and the choice outlasts a visit to them" {
+  tab = open()
+  var screens = List<Text>()
+  for name in ["Waits", "Cutoffs", "Rules"] {
+    tab.click(name)
+    screens.push(tab.screen())
+  }
+
+  tab.click("Board")
+  tab.type("Show", "EB-3")
+  for at, name in ["Waits", "Cutoffs", "Rules"] {
+    tab.click(name)
+    expect tab.screen() == screens[at]
+  }
+
+  tab.click("Board")
+  expect tab.value("Show") == "{eb3}" and shown(tab) == ["EB-3", "Showing 4 of 5 families"]
+}
+
+fn drag(tab: BrowserTab, name: Str, lane: Str) {
+  tab.drag(test_tabs.in_row(name, css(".standing")), css("[data-lane={lane}] .cards"))
+}
+
+test "the choice lasts through a drag, Undo and the month arrows, but not a reload" {
+  set_time_limit(120s)
+  tab = open_on("EB-2")
+  drag(tab, "Bose", "preparing")
+  expect lanes(tab) == ["Cruz", "Bose", "Ahn", "Eze"]
+  var started = first_office()
+  started.set_started(started.families.keys()[1], true)
+  expect tab.stored(:unsent, "office") == scene.saved_text(started)
+
+  tab.click("Undo")
+  expect lanes(tab) == ["Cruz Bose", "", "Ahn", "Eze"] and tab.value("Show") == "{eb2}"
+  tab.click("Previous month")
+  expect shown(tab) == ["EB-2", "Showing 4 of 5 families"]
+
+  tab.reload()
+  expect_first_board(tab)
+}
+
+test "a choice leaves a change to be undone or redone" {
+  tab = open()
+  tab.click("Start paperwork for Cruz")
+  tab.type("Show", "EB-2")
+  tab.click("Undo")
+  expect lanes(tab)[1] == "" and tab.is_disabled("Undo")
+  tab.type("Show", "EB-3")
+  tab.click("Redo")
+  expect lanes(tab) == ["", "Cruz", "Dar Ahn", "Eze"]
 }

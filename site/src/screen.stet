@@ -28,6 +28,11 @@ pub fn open_queue(queue: QueueId) {
   open_tab(:cutoffs)
 }
 
+// The one queue that the board shows, or none for all of them.
+pub var only_queue: QueueId? = none
+
+pub fn show_only(queue: QueueId?) { @only_queue = queue }
+
 pub type Form = new_family | family(FamilyId) | filing(FamilyId) | cutoffs(YearMonth) | paste
 
 pub var form: Form? = none

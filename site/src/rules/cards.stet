@@ -246,6 +246,12 @@ pub fn lane(cards: [Card], stage: Stage) -> List<Card> {
   by_urgency(cards.filter(card => card.stage == stage)).sorted_by(card => card.lost is none)
 }
 
+// The cards that have a place in the chosen queue, or all of them if none is chosen.
+pub fn narrow(take cards: List<Card>, only: QueueId?) -> List<Card> {
+  queue = only else return cards
+  cards.filter(card => card.family.is_in(queue))
+}
+
 // The families who are about to lose their opening, or could from a small retreat or a switch of
 // charts.
 pub fn at_risk(cards: [Card]) -> List<Card> {

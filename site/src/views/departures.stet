@@ -26,7 +26,10 @@ pub view Departures() {
       </div>
     </div>
     <ul class="tiles">
-      for queue, name in desk.office.queues { <Tile queue={queue} name={name}/> }
+      for queue, name in desk.office.queues {
+        if screen.only_queue is some(chosen) and chosen != queue { continue }
+        <Tile queue={queue} name={name}/>
+      }
     </ul>
   </section>
 }

@@ -1,3 +1,4 @@
+.showing { margin: 0 0.2rem -0.4rem; font-weight: 600 }
 .lanes { display: grid; grid-template-columns: repeat(4, minmax(0, 1fr)); gap: 0.9rem }
 @media (width < 62rem) { .lanes { grid-template-columns: repeat(2, minmax(0, 1fr)) } }
 @media (width < 36rem) { .lanes { grid-template-columns: minmax(0, 1fr) } }

@@ -12,7 +12,8 @@ import ./deeds
 import ./words
 
 pub view Lanes() {
-  live lanes = Stage.all.map(stage => cards.lane(desk.cards, stage))
+  live lanes =
+    Stage.all.map(stage => cards.narrow(cards.lane(desk.cards, stage), screen.only_queue))
   live board = sortable.board(
     @lanes,
     card => card.id,
@@ -20,6 +21,11 @@ pub view Lanes() {
     on.move: if desk.card(value.id) is some(card) { drop(card, Stage.all[value.to.list]) },
   )
 
+  if screen.only_queue is not none {
+    <p class="showing" role="status">
+      "Showing {@lanes.sum(lane => lane.size)} of {words.families(desk.cards.size)}"
+    </p>
+  }
   <div class="lanes">
     for at, stage in Stage.all key stage {
       <section class="lane" data-lane={stage}>
