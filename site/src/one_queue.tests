@@ -156,6 +156,7 @@ test "the choice lasts through a drag, Undo and the month arrows, but not a relo
   tab.click("Undo")
   expect lanes(tab) == ["Cruz Bose", "", "Ahn", "Eze"] and tab.value("Show") == "{eb2}"
   tab.click("Previous month")
+  expect standing(tab, "Ahn")[0] == "Eligible in Dec 2026 through EB-2"
   expect shown(tab) == ["EB-2", "Showing 4 of 5 families"]
 
   tab.reload()
@@ -171,4 +172,67 @@ test "a choice leaves a change to be undone or redone" {
   tab.type("Show", "EB-3")
   tab.click("Redo")
   expect lanes(tab) == ["", "Cruz", "Dar Ahn", "Eze"]
+}
+
+// Each row's queue, and how far the family is from its cutoff.
+fn rows(tab: BrowserTab, name: Str) -> List<Text> {
+  tab.texts(test_tabs.in_row(name, css(".routes :is(b, .distance)")))
+}
+
+test "a card leaves out its other queues, and its sheet and filing form don't" {
+  set_time_limit(120s)
+  tab = open_on("EB-2")
+  expect standing(tab, "Ahn") == ["Eligible through EB-2", "Not yet confirmed for February"]
+  expect rows(tab, "Ahn") == ["EB-2", "214 days clear"]
+  expect standing(tab, "Cruz") == ["Estimate: about 15 months"]
+  expect rows(tab, "Cruz") == ["EB-2", "439 days short"]
+  expect standing(tab, "Eze") == ["Filed Jan 5, 2027 in EB-3", "Final action reached"]
+  expect rows(tab, "Eze") == ["EB-2"]
+
+  tab.click(css(".lane button", text: "Ahn"))
+  expect sheet_standing(tab)[0] == "Eligible through EB-2 and EB-3"
+  expect tab.count(css("dialog .route")) == 2
+  tab.click("Record filing")
+  expect tab.count(css("dialog [type=radio]")) == 2
+}
+
+test "next month's news is about the chosen queue" {
+  set_time_limit(120s)
+  tab = open_on("EB-2")
+  enter_february(tab)
+  expect standing(tab, "Ahn")
+    == ["Eligible through EB-2", "Still eligible in February, in another queue"]
+  expect standing(tab, "Cruz") == ["Estimate: about 28 months"]
+  expect tab.texts(css("#at-risk :is(h2, b)")) == ["About to lose their opening"]
+
+  tab.type("Show", "All queues")
+  expect standing(tab, "Ahn")[1] == "Still eligible in February"
+  expect standing(tab, "Cruz") == ["Opens in February"]
+}
+
+test "a card that the chosen queue doesn't let through stays eligible, and names the one that does" {
+  set_time_limit(120s)
+  var office = first_office()
+  _ = office.add_family("Fox", [place(eb2, "2022-01-10"), place(eb3, "2022-12-25")])
+  tab = scene.open_with(office)
+  tab.type("Show", "EB-2")
+  expect lanes(tab)[2] == "Fox Ahn"
+  expect standing(tab, "Fox") == ["Eligible through EB-3", "Only 7 days clear"]
+  expect rows(tab, "Fox") == ["EB-2", "10 days short"]
+
+  enter_february(tab)
+  expect standing(tab, "Fox") == ["Eligible through EB-3", "Still eligible in February"]
+}
+
+test "a card goes once its family leaves the chosen queue" {
+  set_time_limit(120s)
+  tab = open_on("EB-2")
+  tab.click(css(".lane button", text: "Cruz"))
+  tab.click("Edit")
+  tab.click("Remove queue 1")
+  tab.click("Save family")
+  tab.click("Close")
+  expect lanes(tab)[0] == "Bose" and shown(tab) == ["EB-2", "Showing 3 of 5 families"]
+  tab.type("Show", "EB-3")
+  expect lanes(tab)[0] == "Cruz" and standing(tab, "Cruz") == ["Estimate: about 3 months"]
 }

@@ -174,7 +174,7 @@ fn route_for(office: Office, place: Place, month: YearMonth, known: Outlook) -> 
   }
 }
 
-// The queues that an eligible card names.
+// The queues that this month's table opens to the family.
 pub fn Card.open_routes(self) -> List<Route> { @routes.filter(route => route.is_open) }
 
 pub fn Card.open_queues(self) -> List<Text> { @open_routes().map(route => route.queue_name) }
@@ -202,9 +202,28 @@ pub proof fn eligible_cards_name_their_queues(office: Office, month: YearMonth, 
   }
 }
 
+// The queues that get a row on the card. Here and below, `only` is the queue that the board is
+// narrowed to, if any.
+pub fn Card.shown_routes(self, only: QueueId?) -> List<Route> {
+  @routes.filter(route => only is none or only == route.place.queue)
+}
+
+// The queues after "Eligible through". An eligible card has to name one that makes it so, and so
+// keeps the others if the chosen queue is shut.
+pub fn Card.named_routes(self, only: QueueId?) -> List<Route> {
+  named = @shown_routes(only).filter(route => route.is_open)
+  if named.is_empty() { @open_routes() } else { named }
+}
+
 // Whether the family can still file next month, but in none of the queues that its card names.
-pub fn Card.holds_elsewhere(self) -> Bool {
-  @risk is some(:holds) and not @open_routes().any(route => route.wait is :next_month)
+pub fn Card.holds_elsewhere(self, only: QueueId?) -> Bool {
+  @risk is some(:holds) and not @named_routes(only).any(route => route.wait is :next_month)
+}
+
+// The wait on a card that's in Waiting or Preparing.
+pub fn Card.shown_wait(self, only: QueueId?) -> Wait {
+  if only is none { return @best_route().wait }
+  @shown_routes(only).first()?.wait else panic("a card is shown only in its own queues")
 }
 
 fn Route.rank(self) -> (Bool, (Int, Int, Int)) { (not @is_open, @wait.rank()) }

@@ -61,3 +61,13 @@ test "estimates use only as much history as the firm allows" {
   office.set_firm(Firm { history_months: 6 })
   expect deal(office, month("2027-06"))[0].best_route().wait == :unknown
 }
+
+test "a card names the chosen queue alone if that's open, and otherwise all that are" {
+  var office = steady_office()
+  blank = office.add_queue("Blank")
+  places = [place(blank, "2010-01-01"), place(spouses, "2020-01-01"), place(skilled, "2014-01-01")]
+  _ = office.add_family("Three", places)
+  card = deal(office, month("2027-01"))[0]
+  expect card.named_routes(skilled).map(route => route.queue_name) == ["Skilled"]
+  expect card.named_routes(blank).map(route => route.queue_name) == ["Spouses", "Skilled"]
+}

@@ -4,18 +4,20 @@ import locale
 import ../calendar
 import ../desk
 import ../rules/cards { Card, Route }
+import ../rules/cutoffs { QueueId }
 import ../rules/months
 import ../rules/risk { Risk }
 import ../screen
 import ./family_link { FamilyLink }
 import ./words
 
-pub view FamilyCard(card: Card) {
+// `only` is the queue that the board is narrowed to, if any.
+pub view FamilyCard(card: Card, only: QueueId?) {
   <article class="family" data-stage={card.stage} class.closing={card.risk is some(:closing)}>
     <h3><FamilyLink id={card.id} name={card.family.name}/></h3>
-    <Standing card={card}/>
+    <Standing card={card} only={only}/>
     <ul class="routes">
-      for route in card.routes key route.place.queue {
+      for route in card.shown_routes(only) key route.place.queue {
         <RouteLine route={route} is_filed={card.stage == :filed}/>
       }
     </ul>
@@ -33,7 +35,7 @@ pub view FamilyCard(card: Card) {
 }
 
 // Says why the card is in its column, and what's about to change.
-pub view Standing(card: Card) {
+pub view Standing(card: Card, only: QueueId? = none) {
   if card.family.filing is some(filing) {
     queue = desk.office.queue_name(filing.opening.place.queue)
     <p class="standing">
@@ -41,17 +43,17 @@ pub view Standing(card: Card) {
     </p>
   } else if card.stage == :eligible {
     when = if calendar.is_this_month { "" } else { " in {words.short_month(calendar.month)}" }
-    queues = card.open_routes().map(route => words.with_chart(route.queue_name, route.chart))
+    queues = card.named_routes(only).map(route => words.with_chart(route.queue_name, route.chart))
     <p class="standing success">"Eligible{when} through {locale.list(queues)}"</p>
   } else {
-    <p class="standing">{words.wait(card.best_route().wait, calendar.month)}</p>
+    <p class="standing">{words.wait(card.shown_wait(only), calendar.month)}</p>
   }
   if card.approval is some(approval) {
     <p class="flag">
       if approval is :reached { <Icon name={icons.check}/> } {words.approval(approval)}
     </p>
   }
-  if card.risk is some(risk) { <RiskFlag risk={risk} is_elsewhere={card.holds_elsewhere()}/> }
+  if card.risk is some(risk) { <RiskFlag risk={risk} is_elsewhere={card.holds_elsewhere(only)}/> }
   if card.lost is some(lost) {
     cause = lost.switched_to.map(chart => "switched to {words.chart(chart)}") else "retreated"
     <p class="flag danger">

@@ -32,7 +32,7 @@ pub view Lanes() {
         <h2>{stage.label} <span class="count">"{@lanes[at].size}"</span></h2>
         <p class="hint">{hint(stage)}</p>
         <sortable.Column board={@board} index={at} label={stage.label} class="cards">
-          view row(card) { <FamilyCard card={card}/> }
+          view row(card) { <FamilyCard card={card} only={screen.only_queue}/> }
         </sortable.Column>
       </section>
     }
