@@ -88,7 +88,8 @@ count only the families with a place in it, in their usual order. Everything els
 - **The choice lasts until its queue goes,** or until a reload, a restored backup, the sample or a new
   board. It doesn't come back with its queue.
 - **Undo, Redo or another tab may swap in a different board.** The choice then lasts only if its queue
-  is still there under the same name, or if that name is all that changed.
+  is still there under the same name, or was renamed while the families, cutoffs and other queues
+  stayed as they were.
 
 These two hold with or without a choice.
 

@@ -1,6 +1,6 @@
 // The owner's cases for showing one queue at a time. Today is January 9, 2027.
 import clock { FakeClock }
-import test_tabs { BrowserTab, css }
+import test_tabs { BrowserTab, css, open_tab }
 import ./rules/fixtures { day, month, place, table_of }
 import ./rules/months
 import ./rules/office { Office }
@@ -86,6 +86,7 @@ fn enter_february(tab: BrowserTab, eb2_cutoff: Str = "01JAN21") {
 fn sheet_standing(tab: BrowserTab) -> List<Text> { tab.texts(css("dialog :is(.standing, .flag)")) }
 
 test "a card and its sheet say when next month's opening is in another queue" {
+  set_time_limit(120s)
   tab = open()
   enter_february(tab, eb2_cutoff: each("01JAN21", ""))
   expect standing(tab, "Ahn") == ["Eligible through EB-2 and EB-3", "Still eligible in February"]
@@ -235,4 +236,103 @@ test "a card goes once its family leaves the chosen queue" {
   expect lanes(tab)[0] == "Bose" and shown(tab) == ["EB-2", "Showing 3 of 5 families"]
   tab.type("Show", "EB-3")
   expect lanes(tab)[0] == "Cruz" and standing(tab, "Cruz") == ["Estimate: about 3 months"]
+}
+
+fn rename(tab: BrowserTab, name: Str, new_name: Str) {
+  tab.click("Rules")
+  tab.type("Name of {name}", new_name)
+  tab.press("enter")
+  tab.click("Board")
+}
+
+fn remove(tab: BrowserTab, name: Str) {
+  tab.click("Rules")
+  tab.click("Remove {name}")
+  tab.click("Remove queue")
+  tab.click("Board")
+}
+
+test "the choice follows a renamed queue, goes with it, and doesn't come back" {
+  set_time_limit(120s)
+  tab = open_on("F4")
+  rename(tab, "F4", "F4 Mexico")
+  expect shown(tab) == ["F4 Mexico", "Showing 0 of 5 families"]
+  tab.click("Undo")
+  expect shown(tab) == ["F4", "Showing 0 of 5 families"]
+  tab.click("Redo")
+
+  remove(tab, "F4 Mexico")
+  expect tab.value("Show") == "" and shown(tab) == ["EB-2", "EB-3"]
+  expect tab.count(css(".family")) == 5
+  tab.click("Undo")
+  expect tab.value("Show") == "" and shown(tab) == ["EB-2", "EB-3", "F4 Mexico"]
+}
+
+test "the choice goes when Undo takes its queue away, and doesn't pass to the next new one" {
+  set_time_limit(120s)
+  tab = open()
+  for name in ["F1", "F2"] {
+    tab.click("Rules")
+    tab.type("New queue", name)
+    tab.click("Add queue")
+    tab.click("Board")
+    expect shown(tab) == ["EB-2", "EB-3", "F4", name]
+    tab.type("Show", name)
+    tab.click("Undo")
+    expect_first_board(tab)
+  }
+}
+
+test "restoring a backup returns to all queues, and a file that's refused doesn't" {
+  set_time_limit(120s)
+  tab = open_on("EB-3")
+  scene.upload(tab, "half a board")
+  tab.click("Board")
+  expect shown(tab) == ["EB-3", "Showing 4 of 5 families"]
+
+  tab.click("Rules")
+  tab.click("Download a backup")
+  scene.upload(tab, tab.downloads()[0].text())
+  expect_first_board(tab)
+}
+
+test "loading the sample or starting over returns to all queues" {
+  set_time_limit(120s)
+  (button, yes) = each(("Load the sample", "Replace"), ("Erase everything", "Start empty"))
+  tab = open_tab("/")
+  tab.type("Show", tab.texts(css("option"))[1])
+  tab.click("Rules")
+  tab.click(button)
+  tab.click(yes)
+  expect tab.value("Show") == "" and tab.count(css(".showing")) == 0
+}
+
+test "undoing the sample doesn't pass the choice to the queue that had the same id" {
+  set_time_limit(120s)
+  tab = open()
+  tab.click("Rules")
+  tab.click("Load the sample")
+  tab.click("Replace")
+  tab.type("Show", tab.texts(css("option"))[1])
+  expect tab.value("Show") == "{eb2}"
+  tab.click("Undo")
+  expect_first_board(tab)
+}
+
+test "each tab has its own choice, which follows what the other does to its queue" {
+  set_time_limit(120s)
+  tab = open_on("F4")
+  other = open_tab("/")
+  expect_first_board(other)
+  other.click("Start paperwork for Cruz")
+  rename(other, "F4", "F4 Mexico")
+  expect shown(tab) == ["F4 Mexico", "Showing 0 of 5 families"]
+  remove(other, "F4 Mexico")
+  expect shown(tab) == ["EB-2", "EB-3"]
+
+  tab.type("Show", "EB-2")
+  other.click("Rules")
+  other.click("Load the sample")
+  other.click("Replace")
+  expect tab.value("Show") == "" and lanes(tab) == lanes(other)
 }

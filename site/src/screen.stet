@@ -4,6 +4,7 @@ import ./calendar
 import ./desk
 import ./rules/cutoffs { QueueId }
 import ./rules/families { FamilyId }
+import ./rules/office { Office }
 
 pub table Tab | label: Str {
   board       | "Board"
@@ -28,10 +29,33 @@ pub fn open_queue(queue: QueueId) {
   open_tab(:cutoffs)
 }
 
-// The one queue that the board shows, or none for all of them.
-pub var only_queue: QueueId? = none
+// A queue, and the office that it was last seen in.
+data Choice { queue: QueueId, office: Office }
 
-pub fn show_only(queue: QueueId?) { @only_queue = queue }
+var choice: Choice? = none
+
+// The one queue that the board shows, or none for all of them.
+pub live only_queue = @choice?.queue
+
+tested claim if @only_queue is some(queue) { desk.office.queues.has(queue) }
+
+pub fn show_only(queue: QueueId?) {
+  @choice = queue.map(id => Choice { queue: id, office: desk.office })
+}
+
+task show_all_when_queue_goes {
+  run while @choice is not none
+  restart on desk.office
+
+  last = @choice else return
+  show_only(if desk.office.still_has(last.queue, last.office) { last.queue } else { none })
+}
+
+// A board that's just been put in place is shown whole, even if it has the same queues.
+pub fn open_new_board() {
+  show_only(none)
+  open_tab(:board)
+}
 
 pub type Form = new_family | family(FamilyId) | filing(FamilyId) | cutoffs(YearMonth) | paste
 

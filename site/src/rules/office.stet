@@ -162,6 +162,17 @@ pub fn Office.check_unchanged(self, id: FamilyId, seen: Family) {
   if family != seen { fail Refusal.changed_meanwhile }
 }
 
+// Whether a queue that `earlier` had is still here. Undo or another tab can swap in a board that
+// gives its id to a different queue, so a new name counts as a renaming only if the families, the
+// tables and the other queues are as they were.
+pub fn Office.still_has(self, queue: QueueId, earlier: Office) -> Bool {
+  name = @queues.get(queue) else return false
+  earlier.queues.get(queue) == name
+    or (@families == earlier.families
+      and @tables == earlier.tables
+      and @queues.all((id, other) => id == queue or earlier.queues.get(id) == other))
+}
+
 // A saved board may have two queues that look alike, so the one that's spelled this way comes
 // first.
 pub fn Office.queue_named(self, name: Str) -> QueueId? {

@@ -81,7 +81,7 @@ action start_empty() {
 
   if await agrees("Start an empty board?", board_goes, "Start empty") {
     desk.start_empty()
-    screen.open_tab(:board)
+    screen.open_new_board()
   }
 }
 
@@ -96,7 +96,7 @@ action erase_everything() {
     return
   }
 
-  screen.open_tab(:board)
+  screen.open_new_board()
 }
 
 action discard() {
@@ -112,7 +112,7 @@ action load_sample() {
 
   if await agrees("Replace this board with the sample?", board_goes, "Replace") {
     desk.load_sample()
-    screen.open_tab(:board)
+    screen.open_new_board()
   }
 }
 
@@ -125,7 +125,7 @@ action restore(file: File) {
   }
 
   if desk.restore(text) {
-    screen.open_tab(:board)
+    screen.open_new_board()
   } else {
     toasts.show("That file isn't a backup of this board, so nothing was changed.", kind: :error)
   }
