@@ -76,23 +76,43 @@ fn listed(tab: BrowserTab, id: Str) -> List<(Text, Text)> {
 
 fn expect_to_show(tab: BrowserTab, world: World) {
   people = world.people
+  shown = people.filter(person => not world.rows(person).is_empty())
   for lane in ["waiting", "preparing", "eligible", "filed"] {
     expect tab.texts(css("[data-lane={lane}] h3")).sorted()
-      == people.filter(person => world.lane(person) == lane).map(person => person.name).sorted()
+      == shown.filter(person => world.lane(person) == lane).map(person => person.name).sorted()
   }
 
-  for person in people {
+  for person in shown {
     card = ".family:has([aria-label='Open {person.name}'])"
     expect tab.texts(css("{card} :is(.standing, .flag)")) == world.lines(person)
+    expect tab.texts(css("{card} .routes b"))
+      == world.rows(person).map(spot => queue_names[spot.queue])
   }
 
-  expect tab.count(css(".family")) == people.size
+  expect tab.count(css(".family")) == shown.size
+  whole = World { ..world, chosen: none }
   expect tab.count(css("#at-risk .badge"))
-    == people.count(person => world.lines(person).has("Closes after Mar 31"))
+    == people.count(person => whole.lines(person).has("Closes after Mar 31"))
   expect listed(tab, "at-risk")
     == people.filter_map(person => some((person.name, try world.warning(person)))).sorted()
   expect listed(tab, "to-start")
     == people.filter_map(person => some((person.name, try world.reason_to_start(person)))).sorted()
+}
+
+// Reads the board as it stands, and then with each other choice. The last of them stays for the
+// change that comes next.
+fn expect_each_choice(tab: BrowserTab, edit world: World) {
+  expect_to_show(tab, world)
+  for _ in queue_names {
+    world.chosen = match world.chosen {
+      none => some(0)
+      some(0) => some(1)
+      else => none
+    }
+
+    tab.type("Show", world.chosen.map(queue => queue_names[queue]) else "All queues")
+    expect_to_show(tab, world)
+  }
 }
 
 // Types a month's table into its form, checks the preview, and saves it.
@@ -136,16 +156,16 @@ fn paste_march(
   }
 }
 
-test "the board agrees with a plain model, as tables are typed and pasted" {
+test "the board agrees with a plain model, as tables are typed and pasted and queues are chosen" {
   set_time_limit(5m)
   seed = each(0..story_count)
   story = model.draw(u64(seed))
   var world = copy story.start
   tab = scene.open_with(office_of(world))
-  expect_to_show(tab, world)
+  expect_each_choice(tab, edit world)
 
   type_table(tab, "Enter April", edit world, april, story.april)
-  expect_to_show(tab, world)
+  expect_each_choice(tab, edit world)
 
   if seed % 2 == 0 {
     paste_march(tab, edit world, story.new_march, seed % 3 > 0, seed % 3 == 2)
@@ -154,7 +174,7 @@ test "the board agrees with a plain model, as tables are typed and pasted" {
     type_table(tab, button, edit world, march, story.new_march)
   }
 
-  expect_to_show(tab, world)
+  expect_each_choice(tab, edit world)
 
   // What's saved has those cutoffs and choices, and every date and filing as it was at the start.
   saved = tab.stored(:unsent, "office") else ""

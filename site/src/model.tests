@@ -15,8 +15,13 @@ pub data Person { name: Text, spots: List<Spot>, is_started: Bool, has_filed: Bo
 pub data Policy { lead: Int, margin: Int, history: Int, plans_by_typical: Bool }
 
 // `cells` has a row for each month, with a pair of cells for each queue. Dates for filing govern a
-// pair that's switched.
-pub data World { cells: List<List<Pair>>, people: List<Person>, policy: Policy }
+// pair that's switched. `chosen` is the queue that's picked under Show.
+pub data World {
+  cells: List<List<Pair>>,
+  people: List<Person>,
+  policy: Policy,
+  chosen: Int? = none,
+}
 
 // The world that the page opens on, and then what's typed for April and over March.
 pub data Story { start: World, april: List<Pair>, new_march: List<Pair> }
@@ -128,6 +133,22 @@ pub fn World.lane(self, person: Person) -> Str {
   if person.is_started { "preparing" } else { "waiting" }
 }
 
+// The spots that have a row on this person's card. Without any, there's no card.
+pub fn World.rows(self, person: Person) -> List<Spot> {
+  queue = @chosen else return person.spots
+  person.spots.filter(spot => spot.queue == queue)
+}
+
+// The spots after "Eligible through".
+fn World.named_spots(self, person: Person) -> List<Spot> {
+  open = @open_spots(person, march)
+  for spot in open {
+    if @chosen == spot.queue { return [spot] }
+  }
+
+  open
+}
+
 // The lines on a card that say why it's in its column, and what's about to change.
 pub fn World.lines(self, person: Person) -> List<Text> {
   if person.has_filed {
@@ -136,12 +157,12 @@ pub fn World.lines(self, person: Person) -> List<Text> {
   }
 
   if @is_eligible(person, march) {
-    names = @open_spots(person, march).map(spot => @name_in(march, spot))
+    names = @named_spots(person).map(spot => @name_in(march, spot))
     return ["Eligible through {names.join(" and ")}", @flag(person)]
   }
 
-  nearest = person.spots.map(spot => @outlook(spot)).min_by(outlook => outlook.order)
-  var lines: List<Text> = [nearest?.text else panic("everyone has a spot")]
+  nearest = @rows(person).map(spot => @outlook(spot)).min_by(outlook => outlook.order)
+  var lines: List<Text> = [nearest?.text else panic("every card has a row")]
   was_open = @open_spots(person, february)
   if was_open.first_where(spot => @cells[march][spot.queue].governing() is not :blank)
       is some(spot) {
@@ -179,7 +200,7 @@ fn World.open_names(self, person: Person) -> Text {
 
 fn World.flag(self, person: Person) -> Text {
   if @is_eligible(person, april) {
-    is_in_named = @open_spots(person, april).any(spot => @open_spots(person, march).has(spot))
+    is_in_named = @open_spots(person, april).any(spot => @named_spots(person).has(spot))
     return "Still eligible in April{if is_in_named { "" } else { ", in another queue" }}"
   }
 

@@ -336,3 +336,15 @@ test "each tab has its own choice, which follows what the other does to its queu
   other.click("Replace")
   expect tab.value("Show") == "" and lanes(tab) == lanes(other)
 }
+
+test "a long queue's name doesn't push Show off a phone" {
+  set_time_limit(120s)
+  name = "Employment-based second preference ".repeat(3).trim()
+  var office = first_office()
+  office.rename_queue(eb2, name)
+  tab = scene.open_with(office)
+  tab.resize(360, 740)
+  tab.type("Show", name)
+  expect shown(tab) == [name, "Showing 4 of 5 families"]
+  expect not tab.overflows_horizontally(css("html"))
+}
