@@ -168,7 +168,7 @@ test "a choice leaves a change to be undone or redone" {
   tab = open()
   tab.click("Start paperwork for Cruz")
   tab.type("Show", "EB-2")
-  tab.click("Undo")
+  tab.press("ctrl+z")
   expect lanes(tab)[1] == "" and tab.is_disabled("Undo")
   tab.type("Show", "EB-3")
   tab.click("Redo")

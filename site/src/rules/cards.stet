@@ -205,12 +205,26 @@ pub proof fn eligible_cards_name_their_queues(office: Office, month: YearMonth, 
 // The queues that get a row on the card. Here and below, `only` is the queue that the board is
 // narrowed to, if any.
 pub fn Card.shown_routes(self, only: QueueId?) -> List<Route> {
+  claim if only is some(queue) {
+    result == @routes.filter(route => route.place.queue == queue)
+  } else {
+    result == @routes
+  }
+
   @routes.filter(route => only is none or only == route.place.queue)
 }
 
 // The queues after "Eligible through". An eligible card has to name one that makes it so, and so
 // keeps the others if the chosen queue is shut.
 pub fn Card.named_routes(self, only: QueueId?) -> List<Route> {
+  claim if only is some(queue)
+      and @routes.any(route => route.is_open and route.place.queue == queue) {
+    not result.is_empty()
+      and every route in result { @open_routes().has(route) and route.place.queue == queue }
+  } else {
+    result == @open_routes()
+  }
+
   named = @shown_routes(only).filter(route => route.is_open)
   if named.is_empty() { @open_routes() } else { named }
 }
@@ -222,8 +236,36 @@ pub fn Card.holds_elsewhere(self, only: QueueId?) -> Bool {
 
 // The wait on a card that's in Waiting or Preparing.
 pub fn Card.shown_wait(self, only: QueueId?) -> Wait {
+  claim if only is some(queue) {
+    any route in @routes { route.place.queue == queue and route.wait == result }
+  } else {
+    result == @best_route().wait
+  }
+
   if only is none { return @best_route().wait }
   @shown_routes(only).first()?.wait else panic("a card is shown only in its own queues")
+}
+
+// Whichever queue is chosen, an eligible card sends nobody to file in a queue that's shut, this
+// month or next.
+pub proof fn no_choice_misleads(office: Office, month: YearMonth, card: Card, only: QueueId?) {
+  require deal(office, month).has(card)
+
+  spec named = card.named_routes(only)
+  claim if card.stage == :eligible { not named.is_empty() }
+  claim every route in named {
+    card.family.places.has(route.place)
+      and is_through(route.place, office.tables, month)
+      and office.queues.get(route.place.queue) == route.queue_name
+      and route.chart == office.tables.row(month, route.place.queue).governing
+  }
+
+  claim if month.plus_months(1) is some(next) {
+    card.holds_elsewhere(only)
+      == (card.stage == :eligible
+        and has_way_through(card.family, office.tables, next)
+        and every route in named { not is_through(route.place, office.tables, next) })
+  }
 }
 
 fn Route.rank(self) -> (Bool, (Int, Int, Int)) { (not @is_open, @wait.rank()) }
@@ -267,6 +309,13 @@ pub fn lane(cards: [Card], stage: Stage) -> List<Card> {
 
 // The cards that have a place in the chosen queue, or all of them if none is chosen.
 pub fn narrow(take cards: List<Card>, only: QueueId?) -> List<Card> {
+  // Each card that stays is as it was, and in the same order.
+  claim if only is some(queue) {
+    result == cards.filter(card => any place in card.family.places { place.queue == queue })
+  } else {
+    result == cards
+  }
+
   queue = only else return cards
   cards.filter(card => card.family.is_in(queue))
 }

@@ -53,7 +53,9 @@ pub view Standing(card: Card, only: QueueId? = none) {
       if approval is :reached { <Icon name={icons.check}/> } {words.approval(approval)}
     </p>
   }
-  if card.risk is some(risk) { <RiskFlag risk={risk} is_elsewhere={card.holds_elsewhere(only)}/> }
+  if card.risk is some(risk) {
+    <RiskFlag risk={risk} is_elsewhere={card.holds_elsewhere(only)}/>
+  }
   if card.lost is some(lost) {
     cause = lost.switched_to.map(chart => "switched to {words.chart(chart)}") else "retreated"
     <p class="flag danger">
