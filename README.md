@@ -171,9 +171,16 @@ returns.
 **Each eligible card names its queue.**
 
 - The names on an eligible card are those of the family's queues that the month's table opens. There's
-  at least one, none is left out, and none is blank. Each comes with the chart that governs it.
+  at least one, and none is blank. Each comes with the chart that governs it. None is left out, unless
+  the queue that's chosen under Show is one of them, and then just that one is named.
 - No two queues have the same name, whatever its capitals or the spaces around it. A queue can't be
   added or renamed to look like another.
+
+**Choosing a queue only leaves things out.**
+
+- A column keeps exactly its cards that have a place in that queue, unchanged and in the same order. A
+  card's row and wait are that queue's own. That the to-do lists ignore the choice is only tested.
+- Show's handler saves nothing, and records no step for Undo.
 
 **The warnings and lists are true, and miss nobody.**
 
@@ -181,6 +188,8 @@ returns.
   switch to final action would close it" and "Pulled back" are each given exactly when they apply, and
   never to a family that has filed. A card blames a switch exactly when that queue's governing chart
   changed. Otherwise the queue did retreat, within the one chart.
+- ", in another queue" is added exactly when an eligible family gets through next month, but in none of
+  the queues that its card names, whichever queue is chosen.
 - A filed card's Final action line, with its number of days, is true of that month's Final action cutoff
   in the queue that it filed in.
 - A queue is marked "Opens in" exactly when next month's governing cutoff for that same queue lets the
@@ -239,12 +248,14 @@ tables, since they may have been corrected since.
 
 The queues' paces, the order of cards, reading typed and pasted cutoffs, stepping between months,
 following the clock and the time zone, saving, Undo, backups, offering unreadable text and leaving
-none of it behind, two tabs at once, and everything that's drawn, the graph's estimate included.
+none of it behind, two tabs at once, how long a choice under Show lasts, and everything that's drawn,
+the graph's estimate and the counts included.
 
 One test compares the page with a plain model (site/src/model.tests) on 40 random boards, most with
 both charts and many switches. It reads the columns, the lines that say why each card is where it is,
-and both to-do lists. It then types next month's table and types or pastes over this month's, and reads
-them again each time. It also checks the form's preview, and what was saved.
+and both to-do lists, with all queues shown and with each one chosen. It then types next month's table
+and types or pastes over this month's, and reads them again each time. It also checks the form's
+preview, and what was saved.
 
 site/src/old_boards.tests opens and restores the very text that the one-chart version saved.
 
@@ -261,5 +272,6 @@ aren't documented. site/src/unreadable.tests fails if they change.
 
 The page uses Stet's look, sortable, data_table, undo, dialog, toasts, tabs, tooltips, shortcuts,
 uploads and icons. It leaves out combobox's MultiSelect for a family's queues, since each of those
-needs a date beside it, and menus, since every action fits on the screen as a button. Stet has no
-part for graphs, so the graph and the timeline are drawn by hand.
+needs a date beside it, its SearchableSelect for Show, since a plain select copes with some dozens of
+queues, and menus, since every action fits on the screen as a button. Stet has no part for graphs, so
+the graph and the timeline are drawn by hand.
