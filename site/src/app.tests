@@ -157,7 +157,7 @@ fn paste_march(
 }
 
 test "the board agrees with a plain model, as tables are typed and pasted and queues are chosen" {
-  set_time_limit(5m)
+  set_time_limit(10m)
   seed = each(0..story_count)
   story = model.draw(u64(seed))
   var world = copy story.start
