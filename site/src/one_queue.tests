@@ -1,6 +1,6 @@
 // The owner's cases for showing one queue at a time. Today is January 9, 2027.
 import clock { FakeClock }
-import test_tabs { BrowserTab, css, open_tab }
+import test_tabs { BrowserTab, css, open_tab, wait }
 import ./rules/fixtures { day, month, place, table_of }
 import ./rules/months
 import ./rules/office { Office }
@@ -332,6 +332,7 @@ test "each tab has its own choice, which follows what the other does to its queu
 
   tab.type("Show", "EB-2")
   other.click("Rules")
+  wait(5s)  // In a real window, the toasts cover the button until then.
   other.click("Load the sample")
   other.click("Replace")
   expect tab.value("Show") == "" and lanes(tab) == lanes(other)
