@@ -163,18 +163,20 @@ returns.
 - Only withdrawing a filing or removing its family takes it away, and nothing alters one. Only
   correcting an unfiled family or removing one changes a place-in-line date. A change to one family
   leaves the others alone.
-- Only recording a filing makes one. It's accepted exactly when the family has none yet, it isn't
-  dated in the future or before the family's date in the queue that it names, the firm's checklist
-  rule is met, and the governing cutoff for its date opens that queue. It keeps that cutoff and its
-  chart. Every filing is in one of its family's own places.
+- Only recording a filing makes one. It's accepted exactly when all of these hold:
+  - The family hasn't filed yet, and meets the firm's checklist rule.
+  - Its date isn't in the future, or before the family's date in the queue that it names.
+  - The governing cutoff for that date's month lets the family through in that queue.
+- A filing keeps that cutoff and its chart, and is always in one of its family's own places.
 
 **Each eligible card names its queue.**
 
 - The names on an eligible card are those of the family's queues that the month's table opens. There's
-  at least one, and none is blank. Each comes with the chart that governs it. None is left out, unless
-  the queue that's chosen under Show is one of them, and then just that one is named.
-- No two queues have the same name, whatever its capitals or the spaces around it. A queue can't be
-  added or renamed to look like another.
+  at least one, and none is blank. Each comes with the chart that governs it. All of them are named,
+  unless one is chosen under Show, and then just that one is.
+- No two queues have the same name, whatever its capitals or the spaces around it. A new name has to
+  differ from the others by more than capitals, spacing or invisible marks. Look-alike characters, such
+  as two kinds of hyphen, still count as different.
 
 **Choosing a queue only leaves things out.**
 
@@ -182,36 +184,47 @@ returns.
   card's row and wait are that queue's own. That the to-do lists ignore the choice is only tested.
 - Show's handler saves nothing, and records no step for Undo.
 
-**The warnings and lists are true, and miss nobody.**
+**The right families are warned, and put on the to-do lists.**
 
-- "Closes after", "Still eligible", "Not yet confirmed", a thin margin with its number of days, "A
-  switch to final action would close it" and "Pulled back" are each given exactly when they apply, and
-  never to a family that has filed. A card blames a switch exactly when that queue's governing chart
-  changed. Otherwise the queue did retreat, within the one chart.
+- Each warning is given exactly when its rule above says, and never to a family that has filed. That
+  covers "Closes after", "Still eligible", "Not yet confirmed", a thin margin with its number of days,
+  "A switch to final action would close it" and "Pulled back".
+- A warning is about the family, and not about one queue. So a queue that's known to close gets no
+  "Closes after" while another of the family's open queues is blank for next month.
+- "Pulled back" blames a switch exactly when that queue's governing chart changed. Otherwise the queue
+  did retreat, within the one chart.
 - ", in another queue" is added exactly when an eligible family gets through next month, but in none of
   the queues that its card names, whichever queue is chosen.
 - A filed card's Final action line, with its number of days, is true of that month's Final action cutoff
   in the queue that it filed in.
 - A queue is marked "Opens in" exactly when next month's governing cutoff for that same queue lets the
   place through.
-- The preview of a table names every unfiled family that saving it would make ineligible in that
-  month, or newly mark as "Closes after" or "Pulled back". It says "Shuts out" of nobody whom the table
-  lets through. Whom it "Opens for" is only tested.
-- The at-risk list has exactly the cards that are closing, have a thin margin or are warned of a
-  switch.
-- The list to start has exactly the unfiled families with nothing started that have a queue which is
-  open, opens next month, is marked as having cleared its last cutoff, or is estimated to open within
-  the firm's lead time, going by either chart. It says "If … govern" exactly when only the chart that
-  the card doesn't show gives a reason. Who is marked so, and who gets an estimate, are only tested.
-- Each chart's pace and waits are worked out by code that's given that chart's cutoffs and can't reach
-  the other's. A card goes by the chart that last governed an entered cutoff, up to next month. That the
-  movements on the page and the graph's lines each keep to one chart is only tested.
-- An estimated range is in order, and starts no sooner than next month, or the month after if next
-  month's cutoff is entered in that chart.
-- A month of U gains no ground. Subject to that minimum, a soonest, likely or latest wait is the first
-  month in which the newest dated cutoff would pass the family's date, if it moved at that wait's pace
-  and stood still in each later month that's entered as U. The paces, and which of the three waits
-  are given at all, are only tested.
+- A table's preview should name every unfiled family that saving it would make ineligible in that
+  month, or newly mark as "Closes after" or "Pulled back". That's proved just for families that the
+  table itself shuts out. It can miss one that the table lets through and next month's shuts out
+  (REVIEWS.md, bug 1).
+- The preview says "Shuts out" of nobody whom the table lets through. Whom it "Opens for" is only
+  tested.
+- "About to lose their opening" has exactly the cards that are closing, have a thin margin or are
+  warned of a switch. Which queues a row names isn't proved, and a thin margin's row can name one too
+  many (REVIEWS.md, bug 2).
+- "Start paperwork now" has exactly the unfiled families with nothing started whose turn has come or is
+  near. Near means that by either chart, one of their queues opens next month, is marked "cleared the
+  last one", or is estimated to open within the firm's lead time. Who gets that mark or an estimate is
+  only tested, and neither looks further back than the firm's history window.
+- That list says "If … govern" exactly when the only reason comes from the chart that the card doesn't
+  go by.
+
+**An estimate keeps to one chart, and a month of U gains no ground.**
+
+- Each chart's pace and waits come from its own cutoffs alone. A card goes by the chart that last
+  governed an entered cutoff, up to next month. That the movements on the page and the graph's lines
+  each keep to one chart is only tested.
+- A range's soonest, likely and latest waits are in that order. None is sooner than next month, or than
+  the month after if next month's cutoff is entered in that chart.
+- Within that limit, each wait is how long the newest dated cutoff would take to pass the family's date,
+  moving at that wait's pace and standing still in each month of U since. The paces, and which of the
+  three waits are given at all, are only tested.
 
 **For every handler on the page** (site/src/app.stet; such claims are experimental in Stet):
 
@@ -219,7 +232,8 @@ returns.
   recorded only by the filing form, and a date is corrected only by the family's form.
 - Withdrawing a filing, removing a family or a queue, restoring a backup, loading the sample and
   starting over each come after a yes. Withdrawing a filing and removing a family also come after a
-  check that the family hasn't changed.
+  check that the family hasn't changed. That the check goes back to when the question was asked is only
+  tested.
 - Discarding unreadable text, and erasing the copies that were put aside, come after a yes. That a
   save puts the text aside first is only tested.
 
