@@ -73,3 +73,63 @@ These gaps, which README.md gives as rules, are just as it says:
 - A real family that's added to the sample is called eligible by its invented cutoffs.
 - Escape drops a half-typed month without asking.
 - Of two unreadable boards, only the newer can be downloaded.
+
+## January 9, 2027, at 242756b
+
+I drove the built site in Chromium, and looked where the review above didn't. I compared the wait, best
+queue and place on the list to start of 469 families, on 70 random two-chart boards with varied firm's
+rules, with a model of my own, and all agreed. Each tab also redrew correctly when Undo and Redo swapped
+those boards. I tried the graph, searching and sorting Waits, bad values under Rules, half-typed dates,
+a held Enter, dragging by keys and by touch, a phone's width, pastes in spreadsheets' formats and one of
+9,075 cutoffs, a frozen tab, the Back button, a clock that's set back, and storage that's blocked or
+full. I saw no panic and no wrong eligibility.
+
+I found two bugs, numbered on from those above, which are still open. The ticket's board and today's
+date are as above.
+
+### Bugs
+
+**3. A failed save shows no warning on the screen if the page is scrolled down, and the filing is lost.**
+
+- **Input:** Open the ticket's board in a window of 1366 by 650, with the site's storage full. I filled
+  it with other keys, as another page on the same site could. Scroll down to Ahn, press Record filing
+  and Mark as filed, and reload.
+- **Right answer:** A warning that can be seen from where the filing was recorded. README.md says, "If a
+  save fails, the page says so and offers the changes for download."
+- **What it did:** Ahn moved to Filed and read "Filed Jan 9, 2027 in EB-2", with no message in view. The
+  only warning was at the top of the page, 367 pixels above the window. The reload asked nothing, and
+  Ahn's filing was gone. It was the same on a phone, and with 300 families in 30 queues, where the
+  warning was three screens up.
+
+**4. A card says "the queue isn't gaining" of a queue that has gained in each of the last four months.**
+
+- **Input:** On the ticket's board, paste `01JAN04` for F4 in every month from January 2025 to September
+  2026, and then `01MAR04`, `01MAY04`, `01JUL04` and `01SEP04` for October to January. Add Fox, dated
+  September 5, 2004 in F4.
+- **Right answer:** An estimate, or else a true reason for giving none. F4 has gained 244 days in four
+  months and has never retreated, and Fox is 5 days short.
+- **What it did:** Fox's card and Waits read "No estimate: the queue isn't gaining", while the heading
+  read "Forward 62 days". Fox wasn't under "Start paperwork now", or in its note about who's left out.
+  The pace of zero does follow README.md's rule, so whether Fox belongs on that list is for the owner.
+  With 12 months of history in place of 24, Fox is on it.
+
+### For the owner to decide
+
+I saw each of these too, and the likeliest to hurt come first.
+
+9. **Should a family's wait take in all of its queues?** Its card and Waits give the range of just the
+   queue with the soonest estimate. On the ticket's board, give F4 `C` for December and `01JAN24` for
+   January, and add a family dated January 3, 2024 in EB-2 and F4. It's 3 days short in F4, which has
+   too little history, and reads "Estimate: 24–25 months". Another family read "4 months or more" by
+   one queue, though its sheet gave "about 6 months" by the other.
+10. **Should Waits say when the best queue is known to close?** In the ticket's case 5, Ahn's row reads
+    "EB-2" and "Open now", with no hint that EB-2 closes after January. With just `U` entered for
+    February's EB-2, it still calls EB-2 the best queue, though EB-3 is open and may stay so.
+11. **Should Enter save a month whose preview is out of sight?** With 30 queues the preview is two
+    screens below the first field. Typing `U` there and pressing Enter saved February, and "Shuts out",
+    with its five names, was never on the screen.
+12. **Should a paper's ticks outlast its removal from the checklist?** Remove "Medical exam" and add it
+    again, and the old tick counts again. Add it as "Medical Exam", and the tick doesn't, though
+    README.md calls those names the same.
+13. **Should a refused drop be announced as a move?** Dropping Cruz in Eligible by the keys gives screen
+    readers "Dropped Cruz, 1 of 3 in Eligible", as well as the refusal. Cruz stays in Waiting.
