@@ -1,41 +1,13 @@
 // The owner's cases for showing one queue at a time. Today is January 9, 2027.
 import clock { FakeClock }
 import test_tabs { BrowserTab, css, open_tab, wait }
-import ./rules/fixtures { day, month, place, table_of }
-import ./rules/months
-import ./rules/office { Office }
-import ./scene { january_9_ms, lanes, standing }
+import ./rules/fixtures { day, place }
+import ./scene { eb2, eb3, january_9_ms, january_office, lanes, standing }
 
 with test_tabs
 with Clock = FakeClock { ms: january_9_ms }
 
-const eb2 = 1
-const eb3 = 2
-
-// EB-2 gains a month each month, to Jan 1, 2022, and EB-3 is a year later. F4 is empty.
-fn first_office() -> Office {
-  var office = Office()
-  for name in ["EB-2", "EB-3", "F4"] { _ = office.add_queue(name) }
-  for i in 0..12 {
-    office.enter_table(
-      months.after(month("2026-02"), i),
-      table_of([
-        (eb2, :before(months.after(month("2021-02"), i).first_day())),
-        (eb3, :before(months.after(month("2022-02"), i).first_day())),
-      ]),
-    )
-  }
-
-  _ = office.add_family("Ahn", [place(eb2, "2021-06-01"), place(eb3, "2021-06-01")])
-  _ = office.add_family("Bose", [place(eb2, "2022-07-01")])
-  _ = office.add_family("Cruz", [place(eb2, "2023-03-15"), place(eb3, "2023-03-15")])
-  _ = office.add_family("Dar", [place(eb3, "2022-12-15")])
-  eze = office.add_family("Eze", [place(eb2, "2021-05-01"), place(eb3, "2021-05-01")])
-  office.record_filing(eze, eb3, day("2027-01-05"), day("2027-01-09"))
-  office
-}
-
-fn open() -> BrowserTab { scene.open_with(first_office()) }
+fn open() -> BrowserTab { scene.open_with(january_office()) }
 
 fn expect_first_lists(tab: BrowserTab) {
   expect tab.texts(css("#at-risk :is(h2, b)")) == ["About to lose their opening (1)", "Dar"]
@@ -150,7 +122,7 @@ test "the choice lasts through a drag, Undo and the month arrows, but not a relo
   tab = open_on("EB-2")
   drag(tab, "Bose", "preparing")
   expect lanes(tab) == ["Cruz", "Bose", "Ahn", "Eze"]
-  var started = first_office()
+  var started = january_office()
   started.set_started(started.families.keys()[1], true)
   expect tab.stored(:unsent, "office") == scene.saved_text(started)
 
@@ -213,7 +185,7 @@ test "next month's news is about the chosen queue" {
 
 test "a card that the chosen queue doesn't let through stays eligible, and names the one that does" {
   set_time_limit(120s)
-  var office = first_office()
+  var office = january_office()
   _ = office.add_family("Fox", [place(eb2, "2022-01-10"), place(eb3, "2022-12-25")])
   tab = scene.open_with(office)
   tab.type("Show", "EB-2")
@@ -341,7 +313,7 @@ test "each tab has its own choice, which follows what the other does to its queu
 test "a long queue's name doesn't push Show off a phone" {
   set_time_limit(120s)
   name = "Employment-based second preference ".repeat(3).trim()
-  var office = first_office()
+  var office = january_office()
   office.rename_queue(eb2, name)
   tab = scene.open_with(office)
   tab.resize(360, 740)

@@ -35,6 +35,34 @@ fn add_families(edit office: Office) {
   office.record_filing(faro, skilled, day("2027-02-10"), day("2027-02-10"))
 }
 
+// The ids that `january_office` gives its first two queues.
+pub const eb2 = 1
+pub const eb3 = 2
+
+// The board that the owner's cases begin with, on January 9. EB-2 gains a month each month, to
+// Jan 1, 2022, and EB-3 is a year later. F4 is empty.
+pub fn january_office() -> Office {
+  var office = Office()
+  for name in ["EB-2", "EB-3", "F4"] { _ = office.add_queue(name) }
+  for i in 0..12 {
+    office.enter_table(
+      months.after(month("2026-02"), i),
+      table_of([
+        (eb2, :before(months.after(month("2021-02"), i).first_day())),
+        (eb3, :before(months.after(month("2022-02"), i).first_day())),
+      ]),
+    )
+  }
+
+  _ = office.add_family("Ahn", [place(eb2, "2021-06-01"), place(eb3, "2021-06-01")])
+  _ = office.add_family("Bose", [place(eb2, "2022-07-01")])
+  _ = office.add_family("Cruz", [place(eb2, "2023-03-15"), place(eb3, "2023-03-15")])
+  _ = office.add_family("Dar", [place(eb3, "2022-12-15")])
+  eze = office.add_family("Eze", [place(eb2, "2021-05-01"), place(eb3, "2021-05-01")])
+  office.record_filing(eze, eb3, day("2027-01-05"), day("2027-01-09"))
+  office
+}
+
 // What the page keeps in storage, and puts in a backup.
 pub data Stored { office: Office, is_sample: Bool = false }
 pub Stored is Json { is_saved = true }
