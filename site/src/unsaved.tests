@@ -1,6 +1,7 @@
 // While a change is unsaved, the case manager can see that. Today is January 9, 2027.
 import clock { FakeClock }
 import test_tabs { BrowserTab, css, open_tab, wait }
+import ./rules/office { Office }
 import ./scene { january_9_ms, january_office, lanes }
 
 with test_tabs
@@ -13,8 +14,8 @@ data Viewport { width: Int, height: Int }
 const laptop = Viewport { width: 1366, height: 650 }
 const phone = Viewport { width: 390, height: 800 }
 
-fn open_full(window: Viewport) -> BrowserTab {
-  tab = scene.open_with(january_office())
+fn open_full(window: Viewport, office: Office = january_office()) -> BrowserTab {
+  tab = scene.open_with(office)
   tab.resize(window.width, window.height)
   tab.set_storage_full(true)
   tab
@@ -69,4 +70,55 @@ test "the browser asks before a reload that would lose a filing" {
   tab.click("Mark as filed")
   tab.reload()
   expect tab.browser_messages() == ["Leave site?"]
+}
+
+fn expect_in_view_however_scrolled(tab: BrowserTab, window: Viewport, within: Str) {
+  for distance in [5000.0, -200.0, -5000.0] {
+    tab.scroll_by(css(within), 0.0, distance)
+    wait(1s)
+    expect_in_view(tab, window, within: within)
+  }
+}
+
+test "the warning stays in view on every tab, and in every sheet and form" {
+  set_time_limit(5m)
+  window = each(laptop, phone, Viewport { width: 640, height: 320 })
+  var office = january_office()
+  for i in 0..8 { _ = office.add_queue("Queue {i}") }
+  tab = open_full(window, office: office)
+  tab.click("Start paperwork for Cruz")
+  for name in ["Waits", "Cutoffs", "Rules", "Board"] {
+    tab.click(name)
+    expect_in_view_however_scrolled(tab, window, "body")
+  }
+
+  for (name, button) in [
+    ("Board", "Add family"),
+    ("Board", "Edit January"),
+    ("Board", "Record filing for Ahn"),
+    ("Waits", "Open Dar"),
+    ("Cutoffs", "Paste history"),
+  ] {
+    tab.click(name)
+    tab.click(button)
+    expect not tab.is_focused(css("dialog button", text: "Download them"))
+    expect_in_view_however_scrolled(tab, window, "dialog")
+    expect not tab.overflows_horizontally(css("dialog"))
+    tab.press("escape")
+  }
+}
+
+test "the page warns, and the browser asks, exactly when a reload would lose something" {
+  set_time_limit(5m)
+  tab = scene.open_with(january_office())
+  for name in ["Ahn", "Dar"] {
+    tab.set_storage_full(each(false, true))
+    step = each("Start paperwork for {name}", "Undo", "Board")
+    if tab.is_enabled(step) { tab.click(step) }
+  }
+
+  (shown, was_warned) = (tab.texts(css("#to-start b")), tab.is_visible(warning))
+  tab.reload()
+  is_lost = tab.texts(css("#to-start b")) != shown
+  expect was_warned == is_lost and tab.browser_messages().has("Leave site?") == is_lost
 }
