@@ -27,9 +27,13 @@ The first visit opens an invented sample. **Start my own board** clears it.
   or shuts out before you save it.
 - **Rules** has the firm's lead time, margin and checklist, the queues, and backups.
 
-Undo takes back the last 50 changes, until the page is reloaded or another tab saves. If a save
-fails, the page says so and offers the changes for download. If another tab saves meanwhile, this one
-neither shows that save nor writes over it, so download the changes and reload.
+Undo takes back the last 50 changes, until the page is reloaded or another tab saves.
+
+If a save fails, a warning and **Download them** stay at the top of the window, and of any open sheet
+or form, and the browser asks before a reload or leaving. A yes-or-no question leaves them in view
+behind it. That lasts until a later change is saved, or the unsaved ones are undone. Freeing the storage
+doesn't save by itself. If another tab saves meanwhile, this one neither shows that save nor writes over
+it, so download the changes and reload. A phone's browser may close a tab without asking.
 
 If a saved board can't be read, the page offers its text for download, through any change, reload,
 restore or new board. Only **Discard it** and **Erase everything** remove that text, each after a yes,
@@ -271,6 +275,10 @@ and both to-do lists, with all queues shown and with each one chosen. It then ty
 and types or pastes over this month's, and reads them again each time. It also checks the form's
 preview, and what was saved.
 
+site/src/unsaved.tests scrolls each tab, sheet and form in three sizes of window, and finds the warning
+about unsaved changes in view. It also checks that the warning and the browser's question come exactly
+when a reload would lose something.
+
 site/src/old_boards.tests opens and restores the very text that the one-chart version saved.
 
 ## For whoever changes it
@@ -280,6 +288,9 @@ native tests and proofs get it right. Write `x is some(:a_case)`.
 
 `Tables` is saved with a version number, which only a type marked `is_saved` writes. So a test builds
 saved text by `scene.saved_text`, and not by encoding an `Office`.
+
+A new sheet or form has to begin with `<UnsavedWarning/>`, give `autofocus` to a control of its own, and
+be added to site/src/unsaved.tests.
 
 site/src/copies.stet relies on the keys that Stet's store gives its copies, and the numbered ones
 aren't documented. site/src/unreadable.tests fails if they change.

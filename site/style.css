@@ -40,3 +40,6 @@ main > [role=tabpanel] {
 .toasts { overflow-wrap: anywhere }
 
 .settings { display: grid; grid-template-columns: repeat(auto-fit, minmax(min(100%, 21rem), 1fr)); gap: 0.9rem }
+
+/* Whatever takes the focus is scrolled clear of the warning about unsaved changes. */
+:is(html, dialog):has(.unsaved) { scroll-padding-top: 7rem }

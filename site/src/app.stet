@@ -22,7 +22,7 @@ import ./views/firm_rules { Checklist, FirmRules }
 import ./views/first_steps { FirstSteps }
 import ./views/forms { Forms }
 import ./views/history { History }
-import ./views/keeping { Keeping, Notice }
+import ./views/keeping { Keeping, Notice, UnsavedWarning }
 import ./views/lanes { Lanes }
 import ./views/masthead { Masthead }
 import ./views/queue_choice { QueueChoice }
@@ -101,6 +101,7 @@ view Page() {
       none => {}
     }}
   >
+    <UnsavedWarning/>
     <Masthead/>
     <main>
       <tabs.Panel id="tabs"><Notice/><OpenTab/></tabs.Panel>

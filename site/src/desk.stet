@@ -1,5 +1,6 @@
 // The office as it's saved in this browser. Every change goes through `change`, and can be undone.
 import json { Json }
+import router
 import storage
 import extra/undo
 import widgets/toasts
@@ -43,6 +44,12 @@ pub live has_save_failed = @store.has_failed
 pub live cards = cards.deal(@office, calendar.month)
 pub live can_undo = @history.can_undo()
 pub live can_redo = @history.can_redo()
+
+task guard_unsaved_changes {
+  run while @has_save_failed
+
+  await router.ask_before_leaving("Your latest changes aren't saved. Leave anyway?")
+}
 
 fn sample_for_today() -> Saved {
   Saved { office: sample.office(calendar.today), is_sample: true }

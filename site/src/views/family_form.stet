@@ -7,6 +7,7 @@ import ../rules/families { Family, FamilyId }
 import ../rules/family_draft { FamilyDraft, PlaceDraft, Problem }
 import ../screen
 import ./deeds
+import ./keeping { UnsavedWarning }
 import ./words
 
 // `id` is none for a new family. `start` follows what's saved, which another tab may change.
@@ -32,6 +33,7 @@ pub view FamilyForm(id: FamilyId?, start: FamilyDraft, has_filed: Bool = false) 
   }
 
   <dialog.AlertDialog aria-label={@title} class="family-form" on.close={screen.close_form()}>
+    <UnsavedWarning/>
     <form on.submit={submit()} on.input={@problem = none}>
       <h2>{@title}</h2>
       if id is none and desk.is_sample {

@@ -13,6 +13,7 @@ import ../screen
 import ./card { Standing }
 import ./deeds
 import ./governs { Governs }
+import ./keeping { UnsavedWarning }
 import ./words
 
 pub view FamilySheet(card: Card) {
@@ -22,9 +23,10 @@ pub view FamilySheet(card: Card) {
     aria-label={card.family.name}
     on.close={screen.close_family()}
   >
+    <UnsavedWarning/>
     <header>
       <h2>{card.family.name}</h2>
-      <button class="icon ghost" aria-label="Close" on.click={screen.close_family()}>
+      <button class="icon ghost" aria-label="Close" autofocus on.click={screen.close_family()}>
         <Icon name={icons.x}/>
       </button>
     </header>

@@ -9,6 +9,7 @@ import ../rules/eligibility
 import ../rules/families { Family, FamilyId, Opening }
 import ../screen
 import ./deeds
+import ./keeping { UnsavedWarning }
 import ./words
 
 pub view FilingForm(id: FamilyId, family: Family) {
@@ -37,9 +38,10 @@ pub view FilingForm(id: FamilyId, family: Family) {
   }
 
   <dialog.AlertDialog aria-label="Record a filing" on.close={screen.close_form()}>
+    <UnsavedWarning/>
     <form on.submit={save()}>
       <h2>"Record a filing for {family.name}"</h2>
-      <label>"Filed on" <input type="date" value={edit @date}/></label>
+      <label>"Filed on" <input type="date" autofocus value={edit @date}/></label>
       if not @openings.is_empty() {
         <fieldset>
           <legend>"Queue"</legend>

@@ -37,16 +37,21 @@ pub view Keeping() {
   </section>
 }
 
-// Says when what's on the screen isn't the person's own saved work.
-pub view Notice() {
+// Stays at the top of whatever scrolls it. A dialog shuts off the page behind it, so each sheet and
+// form begins with one of its own.
+pub view UnsavedWarning() {
   if desk.has_save_failed {
-    <p class="alert danger notice" role="alert">
+    <p class="alert danger notice unsaved" role="alert">
       <span>
         "This browser couldn't save your latest changes, and they'll go when the page does."
       </span>
       <button class="small" on.click={download(desk.backup())}>"Download them"</button>
     </p>
   }
+}
+
+// Says when what's on the screen isn't the person's own saved work.
+pub view Notice() {
   if desk.has_unreadable_text {
     <p class="alert danger notice" role="alert">
       <span>

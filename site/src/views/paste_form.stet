@@ -6,6 +6,7 @@ import ../rules/months
 import ../rules/pasted_history { Pasted, Problem, Target }
 import ../screen
 import ./deeds
+import ./keeping { UnsavedWarning }
 import ./words
 
 type Reading = cutoffs(List<Pasted>) | mistake(Text)
@@ -24,6 +25,7 @@ pub view PasteForm() {
     class="paste-form"
     on.close={screen.close_form()}
   >
+    <UnsavedWarning/>
     <form on.submit={if save(@pasted, @target) { screen.close_form() }}>
       <h2>"Paste past cutoffs"</h2>
       <p class="muted">

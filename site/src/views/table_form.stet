@@ -11,6 +11,7 @@ import ../rules/months
 import ../rules/row_draft { RowDraft }
 import ../screen
 import ./deeds
+import ./keeping { UnsavedWarning }
 import ./movement { MovementTag }
 import ./words
 
@@ -46,6 +47,7 @@ pub view TableForm(month: YearMonth) {
     class="table-form"
     on.close={screen.close_form()}
   >
+    <UnsavedWarning/>
     <form on.submit={submit()} on.input={@problem = none}>
       <h2>"Cutoffs for {words.month(month)}"</h2>
       <p class="muted">
