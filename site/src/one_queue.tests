@@ -321,3 +321,28 @@ test "a long queue's name doesn't push Show off a phone" {
   expect shown(tab) == [name, "Showing 4 of 5 families"]
   expect not tab.overflows_horizontally(css("html"))
 }
+
+test "a filing is recorded in the queue that's shown, unless another is picked" {
+  set_time_limit(120s)
+  (show, pick, filed) = each(
+    ("EB-3", "", "EB-3"),
+    ("EB-3", "EB-2, cutoff Jan 1, 2022", "EB-2"),
+    ("All queues", "", "EB-2"),
+  )
+  tab = open_on(show)
+  tab.click("Record filing for Ahn")
+  expect tab.count(css("dialog [type=radio]")) == 2
+  if not pick.is_empty() { tab.click(pick) }
+  tab.click("Mark as filed")
+  expect standing(tab, "Ahn")[0] == "Filed Jan 9, 2027 in {filed}"
+}
+
+test "the filing form starts on an open queue if the one that's shown is shut" {
+  set_time_limit(120s)
+  tab = open_on("EB-3")
+  tab.click("Edit January")
+  tab.type("EB-3: Final action", "U")
+  tab.click("Save cutoffs")
+  tab.click("Record filing for Ahn")
+  expect tab.count(css("dialog [type=radio]")) == 1 and tab.is_checked("EB-2, cutoff Jan 1, 2022")
+}
