@@ -1,7 +1,7 @@
 // The owner's cases for showing one queue at a time. Today is January 9, 2027.
 import clock { FakeClock }
 import test_tabs { BrowserTab, css, open_tab, wait }
-import ./rules/fixtures { day, place }
+import ./rules/fixtures { day, month, place, table_of }
 import ./scene { eb2, eb3, january_9_ms, january_office, lanes, standing }
 
 with test_tabs
@@ -345,4 +345,36 @@ test "the filing form starts on an open queue if the one that's shown is shut" {
   tab.click("Save cutoffs")
   tab.click("Record filing for Ahn")
   expect tab.count(css("dialog [type=radio]")) == 1 and tab.is_checked("EB-2, cutoff Jan 1, 2022")
+}
+
+test "on any date the form is on the pick, else the Board's queue, else the first that it offers" {
+  set_time_limit(5m)
+  var office = january_office()
+  office.enter_table(month("2026-11"), table_of([(eb2, :current), (eb3, :unavailable)]))
+  tab = scene.open_with(office)
+  (show, tab_name) = (each("All queues", "EB-2", "EB-3"), each("Board", "Waits"))
+  tab.type("Show", show)
+  tab.click(tab_name)
+  tab.click(css(":is(.lane, td) button", text: "Ahn"))
+  tab.click("Record filing")
+
+  var wanted: List<Text> = if tab_name == "Board" { [show] } else { [] }
+  for pick in ["", "EB-2", "EB-3"] {
+    if not pick.is_empty() {
+      // A press counts even on the only queue on offer, which the form is on already.
+      tab.type("Filed on", if pick == "EB-2" { "2026-11-10" } else { "2026-03-10" })
+      tab.click(css("dialog [type=radio]"))
+      wanted = [pick]
+    }
+
+    for (date, offered) in [
+      ("2027-01-09", "EB-2 EB-3"), ("2026-11-10", "EB-2"), ("2026-03-10", "EB-3"),
+      ("2026-12-10", "EB-2 EB-3"),
+    ] {
+      tab.type("Filed on", date)
+      queue = wanted.first_where(name => offered.contains(name)) else offered[..4]
+      expect tab.texts(css("fieldset label")).map(label => label[..4]).join(" ") == offered
+      expect tab.texts(css("fieldset label:has(:checked)")).map(label => label[..4]) == [queue]
+    }
+  }
 }
