@@ -89,6 +89,9 @@ count only the families with a place in it, in their usual order. Everything els
 - **An eligible card always names a queue that makes it so.** That's the chosen queue alone, if it's
   open to the family. If it isn't, the card stays in Eligible and names the queues that are, since
   leaving them out would break the brief's rule.
+- **On the Board, the filing form starts on the chosen queue,** whenever it offers that queue for the
+  date. A queue that you pick comes first, on any date that offers it. Otherwise, and when it's opened
+  from another tab, the form starts on the first that it offers.
 - **The choice lasts until its queue goes,** or until a reload, a restored backup, the sample or a new
   board. It doesn't come back with its queue.
 - **Undo, Redo or another tab may swap in a different board.** The choice then lasts only if its queue
@@ -266,8 +269,8 @@ tables, since they may have been corrected since.
 
 The queues' paces, the order of cards, reading typed and pasted cutoffs, stepping between months,
 following the clock and the time zone, saving, Undo, backups, offering unreadable text and leaving
-none of it behind, two tabs at once, how long a choice under Show lasts, and everything that's drawn,
-the graph's estimate and the counts included.
+none of it behind, two tabs at once, how long a choice under Show lasts, which queue the filing form
+starts on, and everything that's drawn, the graph's estimate and the counts included.
 
 One test compares the page with a plain model (site/src/model.tests) on 40 random boards, most with
 both charts and many switches. It reads the columns, the lines that say why each card is where it is,

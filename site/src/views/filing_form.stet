@@ -25,10 +25,12 @@ pub view FilingForm(id: FamilyId, family: Family) {
   live openings =
     @opened_by_table.filter(opening => @date is some(day) and opening.place.date <= day)
 
+  // The other tabs cover every queue, whichever one the board is narrowed to.
+  live shown = if screen.tab is :board { screen.only_queue } else { none }
+
   // A queue that was picked for one date may be shut on another.
-  live chosen = @openings.first_where(
-    opening => @picked is some(queue) and opening.place.queue == queue
-  ) else @openings.first()
+  live chosen =
+    opening_in(@picked, @openings) else opening_in(@shown, @openings) else @openings.first()
   live missing = desk.office.firm.missing_papers(family.paperwork)
   live problem = problem_with(family, @date, @opened_by_table, @openings)
 
@@ -47,11 +49,13 @@ pub view FilingForm(id: FamilyId, family: Family) {
           <legend>"Queue"</legend>
           for opening in @openings key opening.place.queue {
             <label>
+              // A press on the queue that the form is on already sends no change, but is a pick.
               <input
                 type="radio"
                 name="queue"
                 checked={@chosen?.place.queue == opening.place.queue}
                 on.change={@picked = opening.place.queue}
+                on.click={@picked = opening.place.queue}
               />
               "{words.with_chart(desk.office.queue_name(opening.place.queue), opening.chart)}, cutoff {words.cutoff(opening.cutoff)}"
             </label>
@@ -70,6 +74,10 @@ pub view FilingForm(id: FamilyId, family: Family) {
       </footer>
     </form>
   </dialog.AlertDialog>
+}
+
+fn opening_in(queue: QueueId?, openings: [Opening]) -> Opening? {
+  openings.first_where(opening => queue == opening.place.queue)
 }
 
 fn record(id: FamilyId, name: Str, queue: QueueId, date: Date) -> Bool {
