@@ -3,7 +3,7 @@
 import json
 import test_tabs { BrowserTab, css, open_tab }
 import time { Date }
-import ./model { Cell, Pair, World, april, march, queue_names }
+import ./model { Cell, Pair, Story, World, april, march, queue_names }
 import ./rules/cutoffs { Chart, Row }
 import ./rules/months
 import ./rules/families { Place }
@@ -15,7 +15,11 @@ import ./scene { Stored }
 with test_tabs
 
 // Opening a page is slow, so each story has many families and there are few stories.
-const story_count = 40
+const story_count = 52
+
+fn story_for(seed: Int) -> Story {
+  if seed < 40 { model.draw(u64(seed)) } else { model.draw_half_entered(u64(seed)) }
+}
 
 fn date_of(days: Int) -> Date {
   day("2020-01-01").plus_days(days) else panic("it's in range")
@@ -159,7 +163,7 @@ fn paste_march(
 test "the board agrees with a plain model, as tables are typed and pasted and queues are chosen" {
   set_time_limit(10m)
   seed = each(0..story_count)
-  story = model.draw(u64(seed))
+  story = story_for(seed)
   var world = copy story.start
   tab = scene.open_with(office_of(world))
   expect_each_choice(tab, edit world)
@@ -181,14 +185,15 @@ test "the board agrees with a plain model, as tables are typed and pasted and qu
   expect json.try_decode<Stored>(saved)?.office == office_of(world)
 }
 
-test "between them, the stories have every kind of line on a card, and in the list to start" {
+test "between them, the stories have every kind of line on a card, and in the to-do lists" {
   var lines = List<Text>()
   for seed in 0..story_count {
-    story = model.draw(u64(seed))
+    story = story_for(seed)
     var world = copy story.start
     for row in [world.cells[april], story.april] {
       world.cells[april] = row
       lines.extend(world.people.flat_map(person => world.lines(person)))
+      lines.extend(world.people.filter_map(person => world.warning(person)))
       lines.extend(world.people.filter_map(person => world.reason_to_start(person)))
     }
   }
@@ -203,6 +208,9 @@ test "between them, the stories have every kind of line on a card, and in the li
     "Not yet confirmed",
     "(dates for filing)",
     "A switch to final action",
+    "days would close Spouses. Skilled will be closed",
+    "action would close Spouses. Skilled will be closed",
+    "would close Skilled. Spouses will be closed",
     "retreated",
     "switched to final action",
     "switched to dates for filing",

@@ -73,6 +73,25 @@ pub fn draw(seed: u64) -> Story {
   }
 }
 
+// April closes one queue and leaves the other blank, and many families are open in both.
+pub fn draw_half_entered(seed: u64) -> Story {
+  var story = draw(seed), rng = random.new(seed)
+  closing = rng.below(2)
+  story.april = [Pair {}, Pair {}]
+  story.april[closing].final_action = if rng.below(2) == 0 { :unavailable } else { :dated(190) }
+  story.start.cells[march] = List.filled_by(2, _ => Pair {
+    final_action: :dated(240),
+    for_filing: :dated(290),
+    is_switched: rng.below(3) > 0,
+  })
+  for edit person in story.start.people {
+    person.spots = List.filled_by(2, queue => Spot { queue, day: 180 + 10 * rng.below(12) })
+  }
+
+  story.new_march[closing] = story.start.cells[march][closing]
+  story
+}
+
 fn draw_row(edit rng: random.Rng, levels: [Int], gaps: [Int]) -> List<Pair> {
   List.filled_by(levels.size, queue => {
     final_action = draw_cell(edit rng, levels[queue])
@@ -194,10 +213,6 @@ fn World.approval(self, spot: Spot) -> Text {
   }
 }
 
-fn World.open_names(self, person: Person) -> Text {
-  @open_spots(person, march).map(spot => queue_names[spot.queue]).join(" and ")
-}
-
 fn World.flag(self, person: Person) -> Text {
   if @is_eligible(person, april) {
     is_in_named = @open_spots(person, april).any(spot => @named_spots(person).has(spot))
@@ -242,13 +257,27 @@ fn World.fatal_retreat(self, person: Person) -> Int? {
 
 // What the list of those about to lose their opening says of this person.
 pub fn World.warning(self, person: Person) -> Text? {
-  days = @fatal_retreat(person)
-    else return "A switch to final action would close {try @closed_by_switch(person)}."
-  if days == 0 {
-    return "{@open_names(person)} will be closed to them in April."
+  var undecided = List<Text>(), closed = List<Text>()
+  for spot in @open_spots(person, march) {
+    cell = @cells[april][spot.queue].governing()
+    if cell is :blank {
+      undecided.push(queue_names[spot.queue])
+    } else if not lets_through(cell, spot.day) {
+      closed.push(queue_names[spot.queue])
+    }
   }
 
-  "A retreat of {days.with_noun("day", "days")} would close {@open_names(person)}."
+  var sentences = List<Text>()
+  match @fatal_retreat(person) {
+    some(0) => {}
+    some(days) => sentences.push(
+      "A retreat of {days.with_noun("day", "days")} would close {undecided.join(" and ")}."
+    )
+    none => sentences.push("A switch to final action would close {try @closed_by_switch(person)}.")
+  }
+
+  if not closed.is_empty() { sentences.push("{closed.join(" and ")} will be closed to them in April.") }
+  sentences.join(" ")
 }
 
 // What the list of paperwork to start says of this person.
