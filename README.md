@@ -119,6 +119,8 @@ These two hold with or without a choice.
 - **"About to lose their opening"** means that next month's table shuts the family out. Until that's
   entered, it means that the family clears its cutoff by no more than the firm's thin margin, or that a
   switch to Final action would shut it out.
+- **A row about a retreat or a switch** names only the open queues whose governing cutoff for next month
+  is blank. If the family has other open queues, it goes on to say that they "will be closed".
 - **"Closes after"** is shown once next month's cutoffs are entered for the family's open queues, even
   if a blank one might yet let it through. That's the safer warning.
 - **"Pulled back"** means that last month's table let the family through, this month's doesn't, and
@@ -213,8 +215,10 @@ returns.
 - The preview says "Shuts out" of nobody whom the table lets through. Whom it "Opens for" is only
   tested.
 - "About to lose their opening" has exactly the cards that are closing, have a thin margin or are
-  warned of a switch. Which queues a row names isn't proved, and a thin margin's row can name one too
-  many (REVIEWS.md, bug 2).
+  warned of a switch.
+- Each open queue of a family on that list is found either to be blank next month, or to be closed to
+  them by next month's table, whichever is so. Putting those two groups into a row's sentences is only
+  tested.
 - "Start paperwork now" has exactly the unfiled families with nothing started whose turn has come or is
   near. Near means that by either chart, one of their queues opens next month, is marked "cleared the
   last one", or is estimated to open within the firm's lead time. Who gets that mark or an estimate is
@@ -272,11 +276,11 @@ following the clock and the time zone, saving, Undo, backups, offering unreadabl
 none of it behind, two tabs at once, how long a choice under Show lasts, which queue the filing form
 starts on, and everything that's drawn, the graph's estimate and the counts included.
 
-One test compares the page with a plain model (site/src/model.tests) on 40 random boards, most with
-both charts and many switches. It reads the columns, the lines that say why each card is where it is,
-and both to-do lists, with all queues shown and with each one chosen. It then types next month's table
-and types or pastes over this month's, and reads them again each time. It also checks the form's
-preview, and what was saved.
+One test compares the page with a plain model (site/src/model.tests) on 52 random boards, most with
+both charts and many switches, and some with next month half entered. It reads the columns, the lines
+that say why each card is where it is, and both to-do lists, with all queues shown and with each one
+chosen. It then types next month's table and types or pastes over this month's, and reads them again
+each time. It also checks the form's preview, and what was saved.
 
 site/src/unsaved.tests scrolls each tab, sheet and form in three sizes of window, and finds the warning
 about unsaved changes in view. It also checks that the warning and the browser's question come exactly

@@ -84,6 +84,7 @@ pub fn draw_half_entered(seed: u64) -> Story {
     for_filing: :dated(290),
     is_switched: rng.below(3) > 0,
   })
+
   for edit person in story.start.people {
     person.spots = List.filled_by(2, queue => Spot { queue, day: 180 + 10 * rng.below(12) })
   }
@@ -276,7 +277,10 @@ pub fn World.warning(self, person: Person) -> Text? {
     none => sentences.push("A switch to final action would close {try @closed_by_switch(person)}.")
   }
 
-  if not closed.is_empty() { sentences.push("{closed.join(" and ")} will be closed to them in April.") }
+  if not closed.is_empty() {
+    sentences.push("{closed.join(" and ")} will be closed to them in April.")
+  }
+
   sentences.join(" ")
 }
 

@@ -1,7 +1,7 @@
 // What the board shows for one month: a card for each family, and the lists that are made of them.
 import time { YearMonth }
 import ./approval { Approval, is_approval_of }
-import ./cutoffs { Chart, Cutoff, QueueId }
+import ./cutoffs { Chart, Cutoff, QueueId, Tables }
 import ./eligibility { Stage, has_way_through, is_through }
 import ./families { Family, FamilyId, Place }
 import ./firm { Firm }
@@ -333,6 +333,67 @@ pub fn at_risk(cards: [Card]) -> List<Card> {
   )
 
   by_urgency(cards.filter(card => card.risk is some(:closing | :thin(_) | :switch)))
+}
+
+// The open queues that next month's table is known to close to the family.
+pub fn Card.closing_routes(self, tables: Tables, next: YearMonth) -> List<Route> {
+  @open_routes().filter(
+    route => tables.cutoff(next, route.place.queue) is some(cutoff)
+      and not cutoff.admits(route.place.date)
+  )
+}
+
+// The open queues that have no governing cutoff for next month yet.
+pub fn Card.undecided_routes(self, tables: Tables, next: YearMonth) -> List<Route> {
+  @open_routes().filter(route => tables.cutoff(next, route.place.queue) is none)
+}
+
+// A row on the at-risk list accounts for each of the family's open queues, and never lets one
+// that's known to close pass for one that might stay open.
+pub proof fn at_risk_rows_say_what_closes(
+  office: Office,
+  month: YearMonth,
+  next: YearMonth,
+  card: Card,
+) {
+  require month.plus_months(1) == next
+  require deal(office, month).has(card) and card.risk is some(:closing | :thin(_) | :switch)
+
+  spec closing = card.closing_routes(office.tables, next)
+  spec undecided = card.undecided_routes(office.tables, next)
+  claim every route in card.routes {
+    is_open = is_through(route.place, office.tables, month)
+    is_blank = office.tables.cutoff(next, route.place.queue) is none
+    undecided.has(route) == (is_open and is_blank)
+      and closing.has(route) == (is_open and not is_blank)
+  }
+
+  claim every route in closing { not is_through(route.place, office.tables, next) }
+
+  // No sentence is left without a queue to name.
+  claim if card.risk is some(:closing) {
+    undecided.is_empty() and not closing.is_empty()
+  } else {
+    not undecided.is_empty()
+  }
+
+  prove is_true_to(card, office, month) and has_true_flags(card, office, month)
+  prove months.after(month) == next
+  prove is_risk_of(card.risk, card.family, office.tables, month, office.firm.thin_margin_days)
+  prove card.routes.size == card.family.places.size
+  prove every i in 0..card.routes.size { card.routes[i].place == card.family.places[i] }
+  prove any route in card.routes { route.is_open }
+  prove (card.risk is some(:closing)) == every i in 0..card.routes.size {
+    if is_through(card.family.places[i], office.tables, month) {
+      office.tables.cutoff(next, card.family.places[i].queue) is not none
+    }
+  }
+
+  prove (card.risk is some(:closing)) == every route in card.routes {
+    if route.is_open { office.tables.cutoff(next, route.place.queue) is not none }
+  }
+
+  prove (card.risk is some(:closing)) == undecided.is_empty()
 }
 
 // A turn is known to be near, or is estimated within the firm's lead time.

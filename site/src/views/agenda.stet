@@ -4,7 +4,7 @@ import locale
 import time
 import ../calendar
 import ../desk
-import ../rules/cards { Card, Reason }
+import ../rules/cards { Card, Reason, Route }
 import ../rules/months
 import ./deeds
 import ./family_link { FamilyLink }
@@ -60,21 +60,25 @@ view AtRisk(card: Card) {
 }
 
 fn warning(card: Card) -> Text {
-  queues = locale.list(card.open_queues())
-  if card.risk is some(:thin(days)) {
-    return "A retreat of {words.days(days)} would close {queues}."
-  }
-
   next = months.after(calendar.month)
-  if card.risk is some(:switch) {
-    // A queue that's already known to close has nothing to switch.
-    exposed =
-      card.open_routes().filter(route => desk.office.tables.cutoff(next, route.place.queue) is none)
-    return "A switch to final action would close {locale.list(exposed.map(route => route.queue_name))}."
+  undecided = names_of(card.undecided_routes(desk.office.tables, next))
+  closing = card.closing_routes(desk.office.tables, next)
+
+  var sentences = List<Text>()
+  if card.risk is some(:thin(days)) {
+    sentences.push("A retreat of {words.days(days)} would close {undecided}.")
+  } else if card.risk is some(:switch) {
+    sentences.push("A switch to final action would close {undecided}.")
   }
 
-  "{queues} will be closed to them in {words.month_name(next)}."
+  if not closing.is_empty() {
+    sentences.push("{names_of(closing)} will be closed to them in {words.month_name(next)}.")
+  }
+
+  sentences.join(" ")
 }
+
+fn names_of(routes: [Route]) -> Text { locale.list(routes.map(route => route.queue_name)) }
 
 // Today counts, since there's still time to file.
 fn time_left() -> Text {
