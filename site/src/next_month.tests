@@ -2,6 +2,8 @@
 // 2027.
 import clock { FakeClock }
 import test_tabs { BrowserTab, css }
+import ./rules/fixtures { before, month, place, table_of }
+import ./rules/office { Office }
 import ./scene { january_9_ms, january_office, standing }
 
 with test_tabs
@@ -39,4 +41,37 @@ test "a row about a retreat or a switch says which queue is known to close" {
     "Ahn",
     "A switch to final action would close EB-3. EB-2 will be closed to them in February.",
   ]
+}
+
+const one_blank = "1 queue is blank, and a blank lets nobody through."
+
+fn preview(tab: BrowserTab) -> List<Text> { tab.texts(css(".preview p")) }
+
+test "a correction's preview names the family that next month's table then shuts out" {
+  set_time_limit(120s)
+  tab = open()
+  tab.click("Edit January")
+  tab.type("EB-3: Final action", "01MAY21")
+  expect preview(tab) == ["Shuts out Dar.", "February's table then shuts out Ahn.", one_blank]
+  tab.click("Save cutoffs")
+  expect standing(tab, "Ahn") == ["Eligible through EB-2", "Closes after Jan 31"]
+
+  tab.click("Edit January")
+  expect preview(tab) == ["No card moves so far.", one_blank]
+}
+
+test "filling in last month previews the family that it marks as pulled back" {
+  set_time_limit(120s)
+  var office = Office()
+  queue = office.add_queue("EB-2")
+  office.enter_table(month("2026-11"), table_of([(queue, before("2022-01-01"))]))
+  office.enter_table(month("2027-01"), table_of([(queue, before("2021-01-01"))]))
+  _ = office.add_family("Gil", [place(queue, "2021-06-01")])
+  tab = scene.open_with(office)
+  for step in ["Previous month", "Enter December"] { tab.click(step) }
+  tab.type("EB-2: Final action", "01JAN22")
+  expect preview(tab) == ["January's table then shuts out Gil."]
+
+  for step in ["Save cutoffs", "Back to this month"] { tab.click(step) }
+  expect standing(tab, "Gil")[1] == "Pulled back: EB-2 retreated"
 }
