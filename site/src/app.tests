@@ -185,7 +185,7 @@ test "the board agrees with a plain model, as tables are typed and pasted and qu
   expect json.try_decode<Stored>(saved)?.office == office_of(world)
 }
 
-test "between them, the stories have every kind of line on a card, and in the to-do lists" {
+test "between them, the stories have every kind of line on a card, in the lists and in a preview" {
   var lines = List<Text>()
   for seed in 0..story_count {
     story = story_for(seed)
@@ -196,6 +196,8 @@ test "between them, the stories have every kind of line on a card, and in the to
       lines.extend(world.people.filter_map(person => world.warning(person)))
       lines.extend(world.people.filter_map(person => world.reason_to_start(person)))
     }
+
+    if seed % 2 == 1 { lines.extend(world.preview(march, story.new_march)) }
   }
 
   for words in [
@@ -211,6 +213,7 @@ test "between them, the stories have every kind of line on a card, and in the to
     "days would close Spouses. Skilled will be closed",
     "action would close Spouses. Skilled will be closed",
     "would close Skilled. Spouses will be closed",
+    "April's table then shuts out",
     "retreated",
     "switched to final action",
     "switched to dates for filing",

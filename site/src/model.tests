@@ -322,7 +322,24 @@ pub fn World.preview(self, month: Int, row: List<Pair>) -> List<Text> {
         else => lets_through(@cells[month][spot.queue].governing(), spot.day)
       })
   )
-  [sentence("Shuts out", shut_out), sentence("Opens for", let_in)].filter_map(line => line)
+
+  // No table follows April's.
+  shut_out_next = @people.filter(
+    person => month == march
+      and proposed.is_eligible(person, march)
+      and ((proposed.fatal_retreat(person) == 0 and @fatal_retreat(person) != 0)
+        or (proposed.is_pulled_back_in_april(person) and not @is_pulled_back_in_april(person)))
+  )
+  [
+    sentence("Shuts out", shut_out),
+    sentence("Opens for", let_in),
+    sentence("April's table then shuts out", shut_out_next),
+  ].filter_map(line => line)
+}
+
+fn World.is_pulled_back_in_april(self, person: Person) -> Bool {
+  not @is_eligible(person, april)
+    and @open_spots(person, march).any(spot => @cells[april][spot.queue].governing() is not :blank)
 }
 
 fn sentence(start: Str, people: [Person]) -> Text? {

@@ -23,14 +23,28 @@ fn with_table(tables: Tables, month: YearMonth, table: Table) -> Tables {
   proposed
 }
 
+spec fn is_newly_closing(family: Family, was: Tables, now: Tables, month: YearMonth) -> Bool {
+  is_risk_of(some(:closing), family, now, month, 0)
+    and not is_risk_of(some(:closing), family, was, month, 0)
+}
+
+spec fn is_newly_pulled_back(family: Family, was: Tables, now: Tables, month: YearMonth) -> Bool {
+  is_loss_of(none, family, was, month) and not is_loss_of(none, family, now, month)
+}
+
 // The family would stop being eligible in this month, or get a "Pulled back" in it, or get a
 // "Closes after" in the month before.
 spec fn gets_bad_news(family: Family, was: Tables, now: Tables, month: YearMonth) -> Bool {
-  last = months.before(month)
   (has_way_through(family, was, month) and not has_way_through(family, now, month))
-    or (is_loss_of(none, family, was, month) and not is_loss_of(none, family, now, month))
-    or (is_risk_of(some(:closing), family, now, last, 0)
-      and not is_risk_of(some(:closing), family, was, last, 0))
+    or is_newly_pulled_back(family, was, now, month)
+    or is_newly_closing(family, was, now, months.before(month))
+}
+
+// It would get a "Closes after" in this month, or a "Pulled back" in the next. Each mark goes by
+// two months' tables, so with `gets_bad_news` these are all that one table can bring about.
+spec fn gets_later_bad_news(family: Family, was: Tables, now: Tables, month: YearMonth) -> Bool {
+  is_newly_closing(family, was, now, month)
+    or is_newly_pulled_back(family, was, now, months.after(month))
 }
 
 // A correction opens for those whom the saved table didn't, and a new table for those whom the
@@ -39,6 +53,12 @@ pub fn of(office: Office, month: YearMonth, table: Table) -> Impact {
   spec saved = with_table(office.tables, month, table)
   claim every _, family in office.families {
     if family.filing is none and gets_bad_news(family, office.tables, saved, month) {
+      result.shuts_out.has(family.name)
+    }
+  }
+
+  claim every _, family in office.families {
+    if family.filing is none and gets_later_bad_news(family, office.tables, saved, month) {
       result.shuts_out.has(family.name)
     }
   }
