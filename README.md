@@ -127,6 +127,10 @@ These two hold with or without a choice.
   the queue has an entered cutoff. It goes by last month's table and not by what the card did. So it's
   shown for a family that wasn't in line last month, and not for one that was let in this month and
   then shut out by a revision of this month's table.
+- **"February's table then shuts out Ahn"** follows "Shuts out" and "Opens for" in January's preview. It
+  names each unfiled family that the typed table lets through, and that saving would newly mark "Closes
+  after" in that month or "Pulled back" in the next. "No card moves so far" appears only if none of the
+  three lines does.
 - **Families may be added to the sample.** They're judged by its invented cutoffs, and the form warns
   of that.
 - **A name has to be visible,** whether it's a queue's, a family's or a paper's. A saved queue whose
@@ -208,10 +212,9 @@ returns.
   in the queue that it filed in.
 - A queue is marked "Opens in" exactly when next month's governing cutoff for that same queue lets the
   place through.
-- A table's preview should name every unfiled family that saving it would make ineligible in that
-  month, or newly mark as "Closes after" or "Pulled back". That's proved just for families that the
-  table itself shuts out. It can miss one that the table lets through and next month's shuts out
-  (REVIEWS.md, bug 1).
+- A table's preview names every unfiled family that saving it would make ineligible in that month, or
+  newly mark "Closes after" in that month or the one before, or "Pulled back" in that month or the next.
+- The preview's line about the next month's table names just those that its rule above says.
 - The preview says "Shuts out" of nobody whom the table lets through. Whom it "Opens for" is only
   tested.
 - "About to lose their opening" has exactly the cards that are closing, have a thin margin or are

@@ -7,7 +7,12 @@ import ./months
 import ./office { Office }
 import ./risk { is_loss_of, is_risk_of }
 
-pub data Impact { opens_for: List<Text> = [], shuts_out: List<Text> = [] }
+pub data Impact {
+  opens_for: List<Text> = [],
+  shuts_out: List<Text> = [],
+  // The table lets these through, and the next month's then shuts them out.
+  next_shuts_out: List<Text> = [],
+}
 
 spec fn differ_only_in(month: YearMonth, was: Tables, now: Tables) -> Bool {
   every other: YearMonth {
@@ -59,7 +64,16 @@ pub fn of(office: Office, month: YearMonth, table: Table) -> Impact {
 
   claim every _, family in office.families {
     if family.filing is none and gets_later_bad_news(family, office.tables, saved, month) {
-      result.shuts_out.has(family.name)
+      result.next_shuts_out.has(family.name)
+    }
+  }
+
+  claim every name in result.next_shuts_out {
+    any _, family in office.families {
+      family.name == name
+        and family.filing is none
+        and has_way_through(family, saved, month)
+        and gets_later_bad_news(family, office.tables, saved, month)
     }
   }
 
@@ -76,9 +90,11 @@ pub fn of(office: Office, month: YearMonth, table: Table) -> Impact {
   let_in =
     unfiled.filter(family => is_open(family, now, month) and not is_open(family, was, baseline))
   shut_out = unfiled.filter(family => is_shut_out(family, was, now, month))
+  shut_out_next = unfiled.filter(family => is_shut_out_next(family, was, now, month))
   Impact {
     opens_for: let_in.map(family => family.name),
     shuts_out: shut_out.map(family => family.name),
+    next_shuts_out: shut_out_next.map(family => family.name),
   }
 }
 
@@ -103,4 +119,18 @@ fn is_shut_out(family: Family, was: Tables, now: Tables, month: YearMonth) -> Bo
       opening => was.cutoff(month, opening.place.queue) is none
         and now.cutoff(month, opening.place.queue) is not none
     )
+}
+
+fn is_shut_out_next(family: Family, was: Tables, now: Tables, month: YearMonth) -> Bool {
+  claim result == gets_later_bad_news(family, was, now, month)
+  claim if result { has_way_through(family, now, month) }
+
+  next = months.after(month)
+  (is_closing(family, now, month) and not is_closing(family, was, month))
+    or (risk.lost_opening(family, now, next) is not none and risk.lost_opening(family, was, next) is none)
+}
+
+// The firm's thin margin has no say in this.
+fn is_closing(family: Family, tables: Tables, month: YearMonth) -> Bool {
+  risk.risk(family, tables, month, 0) is some(:closing)
 }

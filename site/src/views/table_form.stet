@@ -6,7 +6,7 @@ import widgets/dialog
 import ../desk
 import ../rules/bulletin_text
 import ../rules/cutoffs { Chart, Cutoff, QueueId, Row, Table }
-import ../rules/impact
+import ../rules/impact { Impact }
 import ../rules/months
 import ../rules/row_draft { RowDraft }
 import ../screen
@@ -219,9 +219,11 @@ view Preview(month: YearMonth, table: Table, drafts: Map<QueueId, RowDraft>) {
     if not @effect.opens_for.is_empty() {
       <p class="success">"Opens for {locale.list(@effect.opens_for)}."</p>
     }
-    if @effect.shuts_out.is_empty() and @effect.opens_for.is_empty() {
-      <p>"No card moves so far."</p>
+    if not @effect.next_shuts_out.is_empty() {
+      next = words.month_name(months.after(month))
+      <p class="danger">"{next}'s table then shuts out {locale.list(@effect.next_shuts_out)}."</p>
     }
+    if @effect == Impact {} { <p>"No card moves so far."</p> }
     if @blanks > 0 {
       <p>"{@blanks.with_noun("queue is", "queues are")} blank, and a blank lets nobody through."</p>
     }
