@@ -406,7 +406,14 @@ fn World.estimate(self, spot: Spot, column: [Cell], dated: [(Int, Int)]) -> Outl
 
   middle = paces[paces.size / 4..paces.size - paces.size / 4]
   newest = dated[dated.size - 1]
-  soonest = months_until(spot, column, newest, middle[middle.size - 1])
+  var faster = middle[middle.size - 1]
+  if faster <= 0
+      and dated.last_where(from => newest.0 - from.0 >= 3) is some(from)
+      and newest.1 > from.1 {
+    faster = (newest.1 - from.1) * 12 / (newest.0 - from.0)
+  }
+
+  soonest = months_until(spot, column, newest, faster)
     else return Outlook { order: (3, 0, 0), text: "No estimate: the queue isn't gaining" }
   typical = months_until(spot, column, newest, paces[paces.size / 2]) else 1_000_000
   Outlook {

@@ -77,3 +77,37 @@ test "a later place never gets a sooner estimate" (steps: List<u8>, first: u16, 
   tables = tables_ending_now(steps[..min(steps.size, 30)].map(step => Int(step)))
   expect wait_in(tables, first).rank() <= wait_in(tables, Int(first) + gap).rank()
 }
+
+type Move = blank | closed | current | holds | gains(days: u8) | loses(days: u8)
+
+test "a queue isn't said to be stalled while its newest stretch gains" (
+  moves: List<Move>,
+  is_next_entered: Bool,
+  is_history_short: Bool,
+) {
+  history = if is_history_short { 6 } else { 24 }
+
+  // The moves come after two years at a standstill.
+  all = List.filled(24, Move.holds) + moves[..min(moves.size, 8)]
+  var tables = Tables {}, level = 0, dated = List<(Int, Int)>()
+  for i, move in all {
+    at = i - all.size + if is_next_entered { 2 } else { 1 }
+    if move is :gains(days) { level += days }
+    if move is :loses(days) { level -= days }
+    cutoff: Cutoff = match move {
+      :blank => continue
+      :closed => :unavailable
+      :current => :current
+      else => :before(day_number(level))
+    }
+
+    tables.by_month[months.after(month("2027-01"), at)] = table_of([(queue, cutoff)])
+    if cutoff is :before(_) and at >= -history { dated.push((at, level)) }
+  }
+
+  newest = dated.last() else return
+  from = dated.last_where(reading => 3 <= newest.0 - reading.0 <= 12) else return
+  if newest.1 > from.1 {
+    expect wait_in(tables, 5000, history_months: history) is not :stalled
+  }
+}

@@ -127,7 +127,8 @@ fn is_shut_out_next(family: Family, was: Tables, now: Tables, month: YearMonth) 
 
   next = months.after(month)
   (is_closing(family, now, month) and not is_closing(family, was, month))
-    or (risk.lost_opening(family, now, next) is not none and risk.lost_opening(family, was, next) is none)
+    or (risk.lost_opening(family, now, next) is not none
+      and risk.lost_opening(family, was, next) is none)
 }
 
 // The firm's thin margin has no say in this.
