@@ -146,6 +146,14 @@ These two hold with or without a choice.
   window, retreats included, and carries the middle half of those paces forward from the newest dated
   cutoff. It needs three such stretches, and C and U give none. It's a guide, not a probability, and
   hasn't been checked against real bulletins.
+- **If a chart's faster pace gains nothing, but its newest stretch gained,** that stretch's pace becomes
+  the faster pace, on the cards, the list to start, Waits and Cutoffs. The newest stretch is the shortest
+  one of 3 to 12 months, within the history window, that ends at the newest dated cutoff. The typical
+  and slower paces stay, and so does the need for three stretches.
+- **That rule looks at one stretch only.** A queue still "isn't gaining" if it moved and has then stood
+  still for that stretch, or if no stretch ends at its newest cutoff. While it applies, a single leap
+  sets the faster pace, and the range reads "or more". It puts nobody on the list to start at a firm
+  that plans by the typical estimate.
 - **A month of U never counts as progress.** Each one that's entered after the newest dated cutoff, up
   to next month, adds a month to the soonest, likely and latest wait, and the graph's estimate starts
   that much later. A month that's left blank is taken to have moved at the usual pace.

@@ -41,7 +41,7 @@ pub type Wait =
   | next_month  // This isn't a guess, since next month's table says so.
   | on_return   // It cleared the last cutoff on offer, and there's been only U or nothing since.
   | within(Range)
-  | stalled  // Even the faster stretches gained no ground.
+  | stalled  // Neither the faster stretches nor the newest gained any ground.
   | unknown  // There are too few dated cutoffs to go by.
 
 pub fn trend(series: Series, month: YearMonth, history_months: Int) -> Trend {
@@ -66,24 +66,35 @@ pub fn trend(series: Series, month: YearMonth, history_months: Int) -> Trend {
 }
 
 // Measures every stretch between two readings, and takes the quartiles. So retreats count as much
-// as advances do, and no single leap sets the pace.
+// as advances do, and no single leap sets the pace of a queue that's gaining anyway.
 fn pace(readings: [Reading]) -> Pace? {
   var rates = List<Int>()
   for from in readings {
     for to in readings {
-      if not (shortest_stretch <= to.at - from.at <= longest_stretch) { continue }
-      rates.push(time.days_between(from.date, to.date) * 12 / (to.at - from.at))
+      if rate_over(from, to) is some(rate) { rates.push(rate) }
     }
   }
 
   if rates.size < fewest_stretches { return none }
   rates.sort()
   quarter = rates.size / 4
-  Pace {
-    slow: rates[quarter],
-    typical: rates[rates.size / 2],
-    fast: rates[rates.size - 1 - quarter],
-  }
+  var fast = rates[rates.size - 1 - quarter]
+
+  // A long standstill would otherwise hide that the queue has begun to move.
+  if fast <= 0 and newest_rate(readings) is some(rate) and rate > 0 { fast = rate }
+  Pace { slow: rates[quarter], typical: rates[rates.size / 2], fast }
+}
+
+// The days gained in a year. It's none unless the two readings are a stretch apart.
+fn rate_over(from: Reading, to: Reading) -> Int? {
+  if not (shortest_stretch <= to.at - from.at <= longest_stretch) { return none }
+  time.days_between(from.date, to.date) * 12 / (to.at - from.at)
+}
+
+// The rate over the shortest stretch that ends at the newest reading. Readings come oldest first.
+fn newest_rate(readings: [Reading]) -> Int? {
+  newest = try readings.last()
+  readings.filter_map(from => rate_over(from, newest)).last()
 }
 
 pub fn Trend.wait_for(self, date: Date) -> Wait {

@@ -111,3 +111,26 @@ test "a queue isn't said to be stalled while its newest stretch gains" (
     expect wait_in(tables, 5000, history_months: history) is not :stalled
   }
 }
+
+fn pace_after_standstill(newest: [(Int, Int)]) -> Pace? {
+  pace((List.filled_by(24, at => (at, 0)) + newest).map(((at, days)) => Reading {
+    at,
+    date: day_number(days),
+  }))
+}
+
+test "the newest stretch is the shortest of 3 to 12 months, and changes only the faster pace" {
+  expect pace_after_standstill([(24, 10), (25, 20), (26, 30), (27, 100)])
+    == Pace { slow: 0, typical: 0, fast: 360 }
+  expect pace_after_standstill([(27, 100), (28, 100)])?.fast == 240
+  expect pace_after_standstill([(35, 100)])?.fast == 100
+  expect pace_after_standstill([(36, 100)])?.fast == 0
+}
+
+test "the newest stretch replaces a faster pace that loses ground, but only if it gained" {
+  falling = List.filled_by(20, i => -30 * i)
+  for (last, fast) in [(-500, 40), (-510, -360), (-520, -360)] {
+    tables = tables_ending_now(falling + [last])
+    expect trend(tables.series(queue, :final_action), month("2027-01"), 24).pace?.fast == fast
+  }
+}

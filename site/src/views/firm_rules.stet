@@ -94,7 +94,8 @@ pub view FirmRules() {
       </label>
       <small id="history-hint">
         "Every stretch of {forecast.shortest_stretch} to {forecast.longest_stretch} months in that time gives a pace. "
-        "A range covers the middle half of them."
+        "A range covers the middle half of them. "
+        "If none of that half gains but the newest stretch did, it sets the faster pace."
       </small>
     </div>
   </section>
