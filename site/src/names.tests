@@ -1,7 +1,9 @@
 // Every card has a name, and names its queues. Today is January 9, 2027.
 import clock { FakeClock }
+import json
 import test_tabs { BrowserTab, css, open_tab }
-import ./scene { january_9_ms, january_office, lanes, standing }
+import ./rules/office { Office }
+import ./scene { Stored, eb2, eb3, january_9_ms, january_office, lanes, standing }
 
 with test_tabs
 with Clock = FakeClock { ms: january_9_ms }
@@ -34,4 +36,41 @@ test "a saved queue and family that have no visible name are called by their num
   tab = load(text, each(false, true))
   expect lanes(tab) == ["Cruz Bose", "", "Dar Unnamed family 10", "Eze"]
   expect standing(tab, "Unnamed family 10")[0] == "Eligible through Unnamed queue 1 and EB-3"
+}
+
+// The office that the page holds once it has opened this text.
+fn as_loaded(text: Str) -> Office? {
+  tab = scene.open_saved(text)
+  if tab.count(css(".notice")) > 0 { return none }
+  for step in ["Rules", "Download a backup"] { tab.click(step) }
+  json.try_decode<Stored>(tab.downloads()[0].text())?.office
+}
+
+test "whatever draws nothing in a saved name, the board loads with a name there and all else kept" {
+  set_time_limit(5m)
+  mark = each(blank_braille, "\u{200e}", "\u{ad}", "\u{3164}", "\u{fe0f}", "\u{1}")
+  unseen = each(mark, " {mark}\u{a0}{blank_braille}")
+  var office = january_office()
+  eze = office.families.keys()[4]
+  office.tick_paper(eze, "Passports", true)
+  office.correct_family(eze, unseen, copy office.families[eze].places, "Call first")
+  _ = office.add_family(" ", copy office.families[eze].places)
+  loaded = as_loaded(scene.saved_text(office).replace(`"EB-3"`, json.encode(unseen)))
+
+  office.rename_queue(eb3, "Unnamed queue 2")
+  for id in [eze, eze + 1] {
+    family = copy office.families[id]
+    office.correct_family(id, "Unnamed family {id}", family.places, family.notes)
+  }
+
+  expect loaded == office
+}
+
+test "a board still loads if another queue has the name that a nameless one would get" {
+  set_time_limit(120s)
+  var office = january_office()
+  office.rename_queue(eb3, "unnamed  queue 1")
+  loaded = as_loaded(scene.saved_text(office).replace("EB-2", each(blank_braille, "\u{200e}")))
+  office.rename_queue(eb2, "Unnamed queue 1 (2)")
+  expect loaded == office
 }

@@ -65,12 +65,12 @@ test "a saved office is refused if a queue has no name, or has another's" {
 
 test "a queue's name has to draw something, in any script" {
   var office = small_office()
-  for name in ["", " ", "\u{200e}", "\u{ad} \u{202a}", "\u{3164}", "\u{1}"] {
+  for name in ["", " ", "\u{200e}", "\u{ad} \u{202a}", "\u{3164}", "\u{1}", "\u{2800}"] {
     expect office.add_queue(name) fails Refusal.bad_name
     expect office.rename_queue(spouses, name) fails Refusal.bad_name
   }
 
-  for name in ["4", "*", "配偶", "\u{200f}أزواج", "SPOUSES"] {
+  for name in ["4", "*", "\u{2801}", "配偶", "\u{200f}أزواج", "SPOUSES"] {
     expect office.rename_queue(spouses, name) succeeds
   }
 }
@@ -102,7 +102,7 @@ test "a new queue doesn't inherit a stray cutoff that was saved under its id" {
 }
 
 type Gap = space | no_break | thin | tab
-type Mark = left_to_right | soft_hyphen | zero_width
+type Mark = left_to_right | soft_hyphen | zero_width | blank_braille
 
 // A page draws any run of gaps as one space, and draws no mark at all.
 fn respelled(gap: Gap, more_gaps: [Gap], marks: [Mark]) -> Text {
@@ -118,6 +118,7 @@ fn respelled(gap: Gap, more_gaps: [Gap], marks: [Mark]) -> Text {
       :left_to_right => "\u{200e}"
       :soft_hyphen => "\u{ad}"
       :zero_width => "\u{200b}"
+      :blank_braille => "\u{2800}"
     })
     .join("")
   "{unseen}f2a{spaces.join(unseen)}Mex{unseen}ico{unseen}"
