@@ -134,7 +134,13 @@ These two hold with or without a choice.
 - **Families may be added to the sample.** They're judged by its invented cutoffs, and the form warns
   of that.
 - **A name has to be visible,** whether it's a queue's, a family's or a paper's. A saved queue whose
-  name has only invisible marks is loaded as "Unnamed queue" and its number.
+  name has only invisible marks is loaded as "Unnamed queue" and its number, with "(2)" after it if that
+  name is taken. A saved family with no visible name is loaded as "Unnamed family" and its number, with
+  all else kept.
+- **What counts as invisible is a fixed list.** The invisible marks are those that Unicode calls
+  default-ignorable, and U+2800, the blank Braille cell. Spaces, control characters, and private or
+  unassigned ones don't make a name visible either. Anything else does, even if a font draws it as
+  nothing, as some do U+FFFC or U+1D159.
 - **Names that differ only in capitals, spacing or invisible marks are the same,** for queues and
   papers. A saved board that has two queues which differ only in spacing or marks still loads.
 - **A form may drop what's typed.** Escape, Cancel and a reload all do, without asking.
@@ -283,9 +289,10 @@ tables, since they may have been corrected since.
 ### Only tested
 
 The queues' paces, the order of cards, reading typed and pasted cutoffs, stepping between months,
-following the clock and the time zone, saving, Undo, backups, offering unreadable text and leaving
-none of it behind, two tabs at once, how long a choice under Show lasts, which queue the filing form
-starts on, and everything that's drawn, the graph's estimate and the counts included.
+following the clock and the time zone, saving, Undo, backups, naming a saved queue or family that has
+no visible name, offering unreadable text and leaving none of it behind, two tabs at once, how long a
+choice under Show lasts, which queue the filing form starts on, and everything that's drawn, the graph's
+estimate and the counts included.
 
 One test compares the page with a plain model (site/src/model.tests) on 52 random boards, most with
 both charts and many switches, and some with next month half entered. It reads the columns, the lines

@@ -55,17 +55,30 @@ fn sample_for_today() -> Saved {
   Saved { office: sample.office(calendar.today), is_sample: true }
 }
 
-// The first release let a queue have a name that draws nothing. Such a board is somebody's work, so
-// the queue is given a name and the board isn't refused.
 fn read_saved(text: Str) -> Saved? {
   var saved = try json.try_decode<Saved>(text)
   if not saved.office.has_room() { return none }
-  for queue, name in copy saved.office.queues {
-    if is_legible(name) { continue }
-    saved.office.rename_queue(queue, "Unnamed queue {queue}") catch _ { return none }
+  name_the_unnamed(edit saved.office) catch _ { return none }
+  saved
+}
+
+// An earlier release or an edit by hand may have left a name that draws nothing. Such a board is
+// somebody's work, so the queue or family is given a name and the board isn't refused.
+fn name_the_unnamed(edit office: Office) {
+  for queue in office.queues.keys() {
+    if is_legible(office.queues[queue]) { continue }
+    var name = "Unnamed queue {queue}", count = 1
+    while office.queue_named(name) is not none {
+      count += 1
+      name = "Unnamed queue {queue} ({count})"
+    }
+
+    office.rename_queue(queue, name)
   }
 
-  saved
+  for id in office.families.keys() {
+    if not is_legible(office.families[id].name) { office.rename_family(id, "Unnamed family {id}") }
+  }
 }
 
 pub fn card(id: FamilyId) -> Card? { @cards.first_where(card => card.id == id) }

@@ -89,18 +89,21 @@ pub fn looks_alike(one: Str, other: Str) -> Bool {
   is_same_name(one, other) or is_same_name(as_drawn(one), as_drawn(other))
 }
 
+// Unicode counts the blank Braille cell as a symbol, though it has no dots to draw.
+fn is_invisible_mark(char: Char) -> Bool {
+  unicode.is_default_ignorable(char) or char == '\u{2800}'
+}
+
 // A page draws any run of spaces as one, and some marks not at all.
 fn as_drawn(name: Str) -> Text {
-  unicode.words(unicode.split_where(name, unicode.is_default_ignorable).join("")).join(" ")
+  unicode.words(unicode.split_where(name, is_invisible_mark).join("")).join(" ")
 }
 
 // Some text isn't blank and yet draws nothing, such as a direction mark that was copied by mistake.
 pub fn is_legible(name: Str) -> Bool {
   not name.is_blank()
     and name.chars.list().any(
-      char => unicode.is_printable(char)
-        and not char.is_space()
-        and not unicode.is_default_ignorable(char)
+      char => unicode.is_printable(char) and not char.is_space() and not is_invisible_mark(char)
     )
 }
 
@@ -300,6 +303,18 @@ pub fn Office.correct_family(edit self, id: FamilyId, name: Str, places: List<Pl
   family.name = name
   family.places = places
   family.notes = notes
+}
+
+pub fn Office.rename_family(edit self, id: FamilyId, name: Str) {
+  claim succeeds == (old @families).has(id)
+  claim if (old @families).get(id) is some(family) {
+    @families.get(id) == Family { ..family, name }
+  }
+
+  claim changes_only(id, old self, self)
+
+  edit family = @families.get(id) else fail Refusal.no_such_family
+  family.name = name
 }
 
 pub fn Office.remove_family(edit self, id: FamilyId) {
