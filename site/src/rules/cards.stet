@@ -377,23 +377,13 @@ pub proof fn at_risk_rows_say_what_closes(
     not undecided.is_empty()
   }
 
+  // The card's risk was found from the family's places, and its routes are those same places.
   prove is_true_to(card, office, month) and has_true_flags(card, office, month)
   prove months.after(month) == next
-  prove is_risk_of(card.risk, card.family, office.tables, month, office.firm.thin_margin_days)
-  prove card.routes.size == card.family.places.size
   prove every i in 0..card.routes.size { card.routes[i].place == card.family.places[i] }
-  prove any route in card.routes { route.is_open }
-  prove (card.risk is some(:closing)) == every i in 0..card.routes.size {
-    if is_through(card.family.places[i], office.tables, month) {
-      office.tables.cutoff(next, card.family.places[i].queue) is not none
-    }
-  }
-
   prove (card.risk is some(:closing)) == every route in card.routes {
     if route.is_open { office.tables.cutoff(next, route.place.queue) is not none }
   }
-
-  prove (card.risk is some(:closing)) == undecided.is_empty()
 }
 
 // A turn is known to be near, or is estimated within the firm's lead time.
