@@ -31,9 +31,10 @@ Undo takes back the last 50 changes, until the page is reloaded or another tab s
 
 If a save fails, a warning and **Download them** stay at the top of the window, and of any open sheet
 or form, and the browser asks before a reload or leaving. A yes-or-no question leaves them in view
-behind it. That lasts until a later change is saved, or the unsaved ones are undone. Freeing the storage
-doesn't save by itself. If another tab saves meanwhile, this one neither shows that save nor writes over
-it, so download the changes and reload. A phone's browser may close a tab without asking.
+behind it. That lasts until a later change is saved, or Undo brings back the board that was last saved.
+Freeing the storage doesn't save by itself. If another tab saves meanwhile, this one neither shows that
+save nor writes over it, so download the changes and reload. A phone's browser may close a tab without
+asking.
 
 If a saved board can't be read, the page offers its text for download, through any change, reload,
 restore or new board. Only **Discard it** and **Erase everything** remove that text, each after a yes,

@@ -1,5 +1,8 @@
 # Reviews
 
+Bugs 1 to 4 below have since been fixed, and the answer to question 1 is yes. For the other questions,
+the owner has kept the behavior that's described.
+
 ## January 9, 2027, at 7d0f899
 
 I drove the built site in Chromium with a real mouse and keys. I tried 150 random two-chart boards
