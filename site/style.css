@@ -10,6 +10,7 @@
   --page-margin: clamp(0.8rem, 2.5vw, 2rem);
   --paper: light-dark(#f8f5ee, #110f0c);
   --lane: light-dark(#eee9dd, #1b1814);
+  --alarm: light-dark(#b3261e, #8c1d18);
   --card: light-dark(#fff, #25221d);
 }
 
