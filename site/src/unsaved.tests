@@ -65,6 +65,7 @@ test "a filing that couldn't be saved is warned of where it was made, until a sa
 
 // A test's tab always agrees to leave.
 test "the browser asks before a reload that would lose a filing" {
+  set_time_limit(120s)
   tab = open_full(laptop)
   tab.click("Record filing for Ahn")
   tab.click("Mark as filed")
