@@ -11,6 +11,7 @@ import ./rules/firm { Firm }
 import ./rules/fixtures { day, month, small_office }
 import ./rules/office { Office }
 import ./scene { Stored }
+import ./steps { paste }
 
 with test_tabs
 
@@ -145,11 +146,8 @@ fn paste_march(
   is_ticked: Bool,
 ) {
   row = pairs.map(pair => pair.cell(is_for_filing))
-  tab.click("Cutoffs")
-  tab.click("Paste history")
-  tab.type("Chart to fill", chart_of(is_for_filing).label)
-  if is_ticked { tab.click("These govern filing") }
-  tab.type("Rows", "Month,Skilled,Spouses\nMar 2027,{text_of(row[1])},{text_of(row[0])}")
+  text = "Month,Skilled,Spouses\nMar 2027,{text_of(row[1])},{text_of(row[0])}"
+  paste(tab, text, chart_of(is_for_filing), is_ticked)
   tab.click(if row.any(cell => cell is not :blank) { "Save cutoffs" } else { "Cancel" })
   tab.click("Board")
   for queue, cell in row {

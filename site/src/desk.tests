@@ -1,6 +1,7 @@
 import test_tabs { BrowserTab, open_tab }
 import ./rules/fixtures { day, spouses }
 import ./scene { lanes }
+import ./steps { click_all }
 
 with test_tabs
 
@@ -36,7 +37,7 @@ test "whatever a tab does next, and however far behind it is, another tab's fili
   // This leaves one change to undo, and one to redo.
   tab = scene.open()
   tab.set_storage_full(lag is :failed_to_save)
-  for step in ["Start paperwork for Cruz", "Start paperwork for Abara", "Undo"] { tab.click(step) }
+  click_all(tab, ["Start paperwork for Cruz", "Start paperwork for Abara", "Undo"])
   tab.set_storage_full(false)
 
   var theirs = scene.office()

@@ -4,6 +4,7 @@ import json
 import test_tabs { BrowserTab, css, open_tab }
 import ./rules/office { Office }
 import ./scene { Stored, eb2, eb3, january_9_ms, january_office, lanes, standing }
+import ./steps { backup_of, upload }
 
 with test_tabs
 with Clock = FakeClock { ms: january_9_ms }
@@ -23,7 +24,7 @@ test "the blank Braille cell neither names a queue nor sets one apart" {
 fn load(text: Str, is_backup: Bool) -> BrowserTab {
   if not is_backup { return scene.open_saved(text) }
   tab = open_tab("/")
-  scene.upload(tab, text)
+  upload(tab, text)
   tab
 }
 
@@ -42,8 +43,7 @@ test "a saved queue and family that have no visible name are called by their num
 fn as_loaded(text: Str) -> Office? {
   tab = scene.open_saved(text)
   if tab.count(css(".notice")) > 0 { return none }
-  for step in ["Rules", "Download a backup"] { tab.click(step) }
-  json.try_decode<Stored>(tab.downloads()[0].text())?.office
+  json.try_decode<Stored>(backup_of(tab))?.office
 }
 
 test "whatever draws nothing in a saved name, the board loads with a name there and all else kept" {

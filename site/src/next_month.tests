@@ -5,6 +5,7 @@ import test_tabs { BrowserTab, css }
 import ./rules/fixtures { before, month, place, table_of }
 import ./rules/office { Office }
 import ./scene { january_9_ms, january_office, standing }
+import ./steps { click_all }
 
 with test_tabs
 with Clock = FakeClock { ms: january_9_ms }
@@ -68,10 +69,10 @@ test "filling in last month previews the family that it marks as pulled back" {
   office.enter_table(month("2027-01"), table_of([(queue, before("2021-01-01"))]))
   _ = office.add_family("Gil", [place(queue, "2021-06-01")])
   tab = scene.open_with(office)
-  for step in ["Previous month", "Enter December"] { tab.click(step) }
+  click_all(tab, ["Previous month", "Enter December"])
   tab.type("EB-2: Final action", "01JAN22")
   expect preview(tab) == ["January's table then shuts out Gil."]
 
-  for step in ["Save cutoffs", "Back to this month"] { tab.click(step) }
+  click_all(tab, ["Save cutoffs", "Back to this month"])
   expect standing(tab, "Gil")[1] == "Pulled back: EB-2 retreated"
 }

@@ -2,6 +2,7 @@
 import clock { FakeClock }
 import test_tabs { BrowserTab, css, open_tab }
 import ./scene { january_9_ms, lanes, standing }
+import ./steps { click_all, upload }
 
 with test_tabs
 with Clock = FakeClock { ms: january_9_ms }
@@ -42,14 +43,14 @@ fn expect_as_before(tab: BrowserTab) {
 test "an old board opens as Final action, and is still the same once it has been saved again" {
   tab = scene.open_saved(old_text)
   expect_as_before(tab)
-  for step in ["Edit January", "Save cutoffs"] { tab.click(step) }
+  click_all(tab, ["Edit January", "Save cutoffs"])
   tab.reload()
   expect_as_before(tab)
 }
 
 test "an old backup is restored as Final action" {
   tab = open_tab("/")
-  scene.upload(tab, old_text)
+  upload(tab, old_text)
   expect_as_before(tab)
   tab.reload()
   expect_as_before(tab)
@@ -62,7 +63,7 @@ test "a queue that has only Final action shows no second chart, until that's cho
     expect not tab.screen().lower_ascii().contains("dates for filing")
   }
 
-  for step in ["Edit January", "Dates for filing govern", "Save cutoffs"] { tab.click(step) }
+  click_all(tab, ["Edit January", "Dates for filing govern", "Save cutoffs"])
   expect tab.screen().lower_ascii().contains("dates for filing")
   expect tab.texts(css(".tile .label")) == ["Final action", "Dates for filing Governs"]
 }

@@ -3,6 +3,7 @@ import clock { FakeClock }
 import test_tabs { BrowserTab, css, open_tab, wait }
 import ./rules/fixtures { day, month, place, table_of }
 import ./scene { eb2, eb3, january_9_ms, january_office, lanes, standing }
+import ./steps { backup_of, drag, upload }
 
 with test_tabs
 with Clock = FakeClock { ms: january_9_ms }
@@ -111,10 +112,6 @@ test "the other tabs cover every queue, and the choice outlasts a visit to them"
 
   tab.click("Board")
   expect tab.value("Show") == "{eb3}" and shown(tab) == ["EB-3", "Showing 4 of 5 families"]
-}
-
-fn drag(tab: BrowserTab, name: Str, lane: Str) {
-  tab.drag(test_tabs.in_row(name, css(".standing")), css("[data-lane={lane}] .cards"))
 }
 
 test "the choice lasts through a drag, Undo and the month arrows, but not a reload" {
@@ -258,13 +255,11 @@ test "the choice goes when Undo takes its queue away, and doesn't pass to the ne
 test "restoring a backup returns to all queues, and a file that's refused doesn't" {
   set_time_limit(120s)
   tab = open_on("EB-3")
-  scene.upload(tab, "half a board")
+  upload(tab, "half a board")
   tab.click("Board")
   expect shown(tab) == ["EB-3", "Showing 4 of 5 families"]
 
-  tab.click("Rules")
-  tab.click("Download a backup")
-  scene.upload(tab, tab.downloads()[0].text())
+  upload(tab, backup_of(tab))
   expect_first_board(tab)
 }
 

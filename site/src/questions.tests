@@ -2,6 +2,7 @@
 // its buttons, and a claim in app.stet keeps a new one from being asked anywhere else.
 import test_tabs { BrowserTab, css, open_tab }
 import ./scene
+import ./steps { pick_backup }
 
 with test_tabs
 
@@ -59,8 +60,7 @@ test "replacing the board says that all of it goes, and not that unreadable text
   expect asked(tab) == "Replace this board with the sample? {board_goes} Cancel Replace"
   tab.click("Cancel")
 
-  tab.add_file("backup.json", "application/json", scene.saved_text(scene.office()).bytes)
-  tab.type(css("input[type=file]"), "backup.json")
+  pick_backup(tab, scene.saved_text(scene.office()))
   expect asked(tab) == "Replace this board with backup.json? {board_goes} Cancel Replace"
 }
 

@@ -35,7 +35,7 @@ fn add_families(edit office: Office) {
   office.record_filing(faro, skilled, day("2027-02-10"), day("2027-02-10"))
 }
 
-// The ids that `january_office` gives its first two queues.
+// EB-2 is the first queue of any test's board that has it, and EB-3 is the second.
 pub const eb2 = 1
 pub const eb3 = 2
 
@@ -79,14 +79,6 @@ pub fn open_saved(text: Str) -> BrowserTab {
 pub fn open_with(office: Office) -> BrowserTab { open_saved(saved_text(office)) }
 
 pub fn open() -> BrowserTab { open_with(office()) }
-
-// Restores a backup that has this text.
-pub fn upload(tab: BrowserTab, text: Str) {
-  tab.click("Rules")
-  tab.add_file("backup.json", "application/json", text.bytes)
-  tab.type(css("input[type=file]"), "backup.json")
-  tab.click("Replace")
-}
 
 // The names in Waiting, Preparing, Eligible and Filed.
 pub fn lanes(tab: BrowserTab) -> List<Text> {

@@ -4,6 +4,7 @@ import test_tabs { BrowserTab, css }
 import ./rules/fixtures { month, place }
 import ./rules/months
 import ./scene { january_9_ms, january_office, standing }
+import ./steps { click_all, paste }
 
 with test_tabs
 with Clock = FakeClock { ms: january_9_ms }
@@ -20,9 +21,8 @@ fn open(newest: [Str]) -> BrowserTab {
   )
 
   tab = scene.open_with(office)
-  for step in ["Cutoffs", "Paste history"] { tab.click(step) }
-  tab.paste("Rows", "Month,F4\n{rows.join("\n")}")
-  for step in ["Save cutoffs", "Board"] { tab.click(step) }
+  paste(tab, "Month,F4\n{rows.join("\n")}")
+  click_all(tab, ["Save cutoffs", "Board"])
   tab
 }
 

@@ -6,12 +6,11 @@ import ./rules/cutoffs { Row }
 import ./rules/fixtures { month, place, row, table_with }
 import ./rules/months
 import ./rules/office { Office }
-import ./scene { Stored, january_9_ms, lanes, standing }
+import ./scene { Stored, eb2, january_9_ms, lanes, standing }
+import ./steps { backup_of, click_all, paste, upload }
 
 with test_tabs
 with Clock = FakeClock { ms: january_9_ms }
-
-const eb2 = 1
 
 // Final action gains a month each month, to Jan 1, 2022, and governs. Dates for filing are a year
 // later.
@@ -170,7 +169,7 @@ test "the heading, the sheet and Month by month give both cutoffs, and mark the 
     "Jan 2027 Now Final action 01JAN22 Forward 31 days Dates for filing Governs 01JAN23 Forward 31 days",
   ]
 
-  for step in ["Board", "Open Dar"] { tab.click(step) }
+  click_all(tab, ["Board", "Open Dar"])
   expect tab.texts(css(".route :is(dt, dd)"))[2..] == [
     "January cutoffs", "Final action: Jan 1, 2022", "Dates for filing: Jan 1, 2023 Governs",
     "February cutoffs", "Final action: Feb 1, 2022 Governs", "Dates for filing: Apr 1, 2023",
@@ -251,9 +250,9 @@ test "a filing keeps its chart through a change of choice, a reload and a backup
   tab.reload()
   expect standing(tab, "Bose") == lines
 
-  for step in ["Rules", "Download a backup"] { tab.click(step) }
+  backup = backup_of(tab)
   other = open_tab("/", browser: "other")
-  scene.upload(other, tab.downloads()[0].text())
+  upload(other, backup)
   expect standing(other, "Bose") == lines
   other.click("Open Bose")
   expect other.texts(css(".record"))
@@ -281,11 +280,8 @@ test "a filed card follows the shown month's Final action, and stays in Filed" {
 }
 
 fn paste_january(tab: BrowserTab, is_ticked: Bool) {
-  for step in ["Cutoffs", "Paste history"] { tab.click(step) }
-  tab.type("Chart to fill", "Dates for filing")
-  tab.type("Rows", "Month,EB-2\nJanuary 2027,01FEB23")
-  if is_ticked { tab.click("These govern filing") }
-  for step in ["Save cutoffs", "Board"] { tab.click(step) }
+  paste(tab, "Month,EB-2\nJanuary 2027,01FEB23", :dates_for_filing, is_ticked)
+  click_all(tab, ["Save cutoffs", "Board"])
 }
 
 test "pasted Dates for filing govern only if they're ticked, and only where they're pasted" {

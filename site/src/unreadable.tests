@@ -3,7 +3,8 @@
 import random
 import test_tabs { BrowserTab, TabStorageArea, css, open_tab }
 import ./rules/fixtures { place, small_office, spouses }
-import ./scene { lanes, upload }
+import ./scene { lanes }
+import ./steps { click_all, download, upload }
 
 with test_tabs
 
@@ -18,18 +19,7 @@ fn cut_short(name: Str) -> Text {
   text.first_bytes(text.size - 20)
 }
 
-fn open_damaged() -> BrowserTab {
-  tab = open_tab("/")
-  tab.store(:unsent, "office", cut_short("Rao"))
-  tab.reload()
-  tab
-}
-
-fn download(tab: BrowserTab, button: Str) -> Text {
-  count = tab.downloads().size
-  tab.click(button)
-  tab.downloads()[count].text()
-}
+fn open_damaged() -> BrowserTab { scene.open_saved(cut_short("Rao")) }
 
 fn offered(tab: BrowserTab) -> Text? {
   if not tab.is_visible("Download the saved text") { return none }
@@ -40,10 +30,6 @@ fn is_stored(tab: BrowserTab, text: Str) -> Bool {
   TabStorageArea.all.any(
     area => tab.stored_keys(area).any(key => (tab.stored(area, key) else "").contains(text))
   )
-}
-
-fn click_all(tab: BrowserTab, buttons: [Str]) {
-  for button in buttons { tab.click(button) }
 }
 
 test "the text is offered through a change, a reload and a new board, until it's discarded" {
@@ -93,9 +79,7 @@ test "a copy that an earlier version put aside is offered, and of several, the n
 
 // Stet keeps a copy of a saved board that has a field which this version would drop.
 test "erasing everything leaves no copy of a board that a later version saved" {
-  tab = open_tab("/")
-  tab.store(:unsent, "office", board_with("Rao").replace(`"is_sample"`, `"color":1,"is_sample"`))
-  tab.reload()
+  tab = scene.open_saved(board_with("Rao").replace(`"is_sample"`, `"color":1,"is_sample"`))
   click_all(tab, ["Rules", "Erase everything", "Start empty"])
   expect not is_stored(tab, "Rao")
 }

@@ -3,6 +3,7 @@ import clock { FakeClock }
 import test_tabs { BrowserTab, css, open_tab, wait }
 import ./rules/office { Office }
 import ./scene { january_9_ms, january_office, lanes }
+import ./steps { download, upload }
 
 with test_tabs
 with Clock = FakeClock { ms: january_9_ms }
@@ -46,9 +47,9 @@ test "a filing that couldn't be saved is warned of where it was made, until a sa
   wait(1m)
   expect_in_view(tab, window)
 
-  tab.click("Download them")
+  changes = download(tab, "Download them")
   other = open_tab("/", browser: "other")
-  scene.upload(other, tab.downloads()[0].text())
+  upload(other, changes)
   expect lanes(other)[3] == "Ahn Eze"
 
   tab.click(css(".lane button", text: "Dar"))

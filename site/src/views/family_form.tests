@@ -1,5 +1,6 @@
 import test_tabs { css, open_tab }
 import ../scene { lanes, standing }
+import ../steps { click_all }
 
 with test_tabs
 
@@ -113,7 +114,7 @@ test "adding a family to the sample is warned of but allowed, and one's own boar
   tab.reload()
   expect standing(tab, "Gill")[0] == "Eligible through F2A Worldwide"
 
-  for step in ["Start my own board", "Start empty", "Add queues"] { tab.click(step) }
+  click_all(tab, ["Start my own board", "Start empty", "Add queues"])
   tab.type("New queue", "EB-4")
   tab.click("Add queue")
   tab.click("Add family")

@@ -1,6 +1,7 @@
 import test_tabs { css, open_tab }
 import ../rules/fixtures { before, month, spouses, table_of }
 import ../scene { lanes, standing }
+import ../steps { click_all }
 
 with test_tabs
 
@@ -75,7 +76,7 @@ test "a yes can't take a filing that another tab recorded while the question was
   tab.click("Open Faro")
   tab.click(button)
 
-  for step in ["Open Faro", "Withdraw filing", "Withdraw", "Record filing"] { other.click(step) }
+  click_all(other, ["Open Faro", "Withdraw filing", "Withdraw", "Record filing"])
   other.type("Filed on", "2027-02-11")
   other.click("Mark as filed")
   other.click("Close")
@@ -102,6 +103,6 @@ test "a sheet whose family was removed elsewhere doesn't open again by itself" {
   other = open_tab("/")
   tab.click("Open Diaz")
   expect tab.count(css(".family-sheet")) == 1
-  for step in ["Open Diaz", "Remove", "Remove family", "Undo"] { other.click(step) }
+  click_all(other, ["Open Diaz", "Remove", "Remove family", "Undo"])
   expect lanes(tab)[0] == "Cruz Diaz" and tab.count(css(".family-sheet")) == 0
 }

@@ -1,8 +1,9 @@
 import test_tabs { css, open_tab }
 import ../rules/firm { Firm }
-import ../rules/fixtures { day, month, place, skilled, spouses, table_of }
+import ../rules/fixtures { day, month, place, skilled, small_office, spouses, table_of }
 import ../rules/office { Office }
 import ../scene { lanes, standing }
+import ../steps { click_all, upload }
 
 with test_tabs
 
@@ -51,15 +52,12 @@ test "a filing from another tab isn't recorded twice" {
   expect tab.texts(css("dialog [role=alert]")) == ["This family has already filed."]
 }
 
-const eb4 = 1
-const eb2 = 2
 const too_early = "A filing can't be dated before the place-in-line date."
 
 fn current_in_january_and_june() -> Office {
-  var office = Office()
-  for name in ["EB-4", "EB-2"] { _ = office.add_queue(name) }
+  var office = small_office()
   for name in ["2026-01", "2026-06"] {
-    office.enter_table(month(name), table_of([(eb4, :current), (eb2, :current)]))
+    office.enter_table(month(name), table_of([(spouses, :current), (skilled, :current)]))
   }
 
   office
@@ -67,7 +65,7 @@ fn current_in_january_and_june() -> Office {
 
 test "a filing can be dated on the day that the family joined the line, and no earlier" {
   var office = current_in_january_and_june()
-  _ = office.add_family("Diaz", [place(eb4, "2026-06-15")])
+  _ = office.add_family("Diaz", [place(spouses, "2026-06-15")])
   tab = scene.open_with(office)
   tab.click(css(".lane button", text: "Diaz"))
   tab.click("Record filing")
@@ -84,37 +82,37 @@ test "a filing can be dated on the day that the family joined the line, and no e
   tab.type("Filed on", "2026-06-15")
   tab.click("Mark as filed")
   tab.click("Close")
-  expect standing(tab, "Diaz") == ["Filed Jun 15, 2026 in EB-4", "Final action: not entered"]
+  expect standing(tab, "Diaz") == ["Filed Jun 15, 2026 in Spouses", "Final action: not entered"]
 }
 
 test "a queue that the family hadn't yet joined isn't offered, even if it was picked" {
   var office = current_in_january_and_june()
-  _ = office.add_family("Ito", [place(eb4, "2026-06-15"), place(eb2, "2020-03-01")])
+  _ = office.add_family("Ito", [place(spouses, "2026-06-15"), place(skilled, "2020-03-01")])
   tab = scene.open_with(office)
   tab.click(css(".lane button", text: "Ito"))
   tab.click("Record filing")
   tab.type("Filed on", "2026-06-15")
-  tab.click("EB-2, cutoff Current")
-  tab.click("EB-4, cutoff Current")
+  tab.click("Skilled, cutoff Current")
+  tab.click("Spouses, cutoff Current")
   tab.type("Filed on", "2026-06-14")
-  expect tab.texts(css("dialog fieldset label")) == ["EB-2, cutoff Current"]
+  expect tab.texts(css("dialog fieldset label")) == ["Skilled, cutoff Current"]
   tab.click("Mark as filed")
   tab.click("Close")
-  expect standing(tab, "Ito") == ["Filed Jun 14, 2026 in EB-2", "Final action: not entered"]
+  expect standing(tab, "Ito") == ["Filed Jun 14, 2026 in Skilled", "Final action: not entered"]
 }
 
 test "an early filing that's already in a backup is restored, and kept through later saves" {
   var office = current_in_january_and_june()
-  diaz = office.add_family("Diaz", [place(eb4, "2026-06-15")])
-  office.record_filing(diaz, eb4, day("2026-06-20"), day("2026-06-20"))
+  diaz = office.add_family("Diaz", [place(spouses, "2026-06-15")])
+  office.record_filing(diaz, spouses, day("2026-06-20"), day("2026-06-20"))
   tab = open_tab("/")
-  scene.upload(tab, scene.saved_text(office).replace("2026-06-20", "2026-01-05"))
-  expect standing(tab, "Diaz") == ["Filed Jan 5, 2026 in EB-4", "Final action: not entered"]
+  upload(tab, scene.saved_text(office).replace("2026-06-20", "2026-01-05"))
+  expect standing(tab, "Diaz") == ["Filed Jan 5, 2026 in Spouses", "Final action: not entered"]
 
-  for step in ["Open Diaz", "Edit"] { tab.click(step) }
+  click_all(tab, ["Open Diaz", "Edit"])
   tab.type("Notes", "Check the date.")
   tab.click("Save family")
   tab.reload()
-  expect tab.has_text(css(".family"), "Filed Jan 5, 2026 in EB-4")
+  expect tab.has_text(css(".family"), "Filed Jan 5, 2026 in Spouses")
   expect (tab.stored(:unsent, "office") else "").contains("Check the date.")
 }

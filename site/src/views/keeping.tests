@@ -1,5 +1,6 @@
 import test_tabs { BrowserTab, css, open_tab }
-import ../scene { lanes, standing, upload }
+import ../scene { lanes, standing }
+import ../steps { backup_of, click_all, upload }
 
 with test_tabs
 
@@ -9,7 +10,7 @@ test "a board can be built from nothing" {
   tab.click("Start my own board")
   tab.click("Start empty")
   expect tab.count(css(".sample")) == 0 and tab.is_disabled("Add family")
-  for name in ["Waits", "Cutoffs", "Board"] { tab.click(name) }
+  click_all(tab, ["Waits", "Cutoffs", "Board"])
 
   tab.click("Add queues")
   tab.type("New queue", "F3 Mexico")
@@ -27,12 +28,6 @@ test "a board can be built from nothing" {
   tab.click("Save family")
   tab.reload()
   expect standing(tab, "Luna") == ["Eligible through F3 Mexico", "Not yet confirmed for April"]
-}
-
-fn backup_of(tab: BrowserTab) -> Text {
-  tab.click("Rules")
-  tab.click("Download a backup")
-  tab.downloads()[0].text()
 }
 
 test "a backup restores the board in another browser, and that can be undone" {
@@ -54,11 +49,8 @@ test "a file that isn't a backup, or has a filing that no cutoff allowed, change
 }
 
 test "saved text that can't be read is reported, and can be downloaded" {
-  tab = open_tab("/")
-  tab.store(:unsent, "office", "half a board")
-  tab.reload()
-  tab.click("Download the saved text")
-  expect tab.downloads()[0].text() == "half a board"
+  tab = scene.open_saved("half a board")
+  expect steps.download(tab, "Download the saved text") == "half a board"
 }
 
 test "a save that fails isn't reported as done" {
@@ -77,8 +69,7 @@ fn expect_refused(forged: Str) {
 
   tab.store(:unsent, "office", forged)
   tab.reload()
-  tab.click("Download the saved text")
-  expect tab.downloads()[0].text() == forged
+  expect steps.download(tab, "Download the saved text") == forged
 }
 
 test "a board with a nameless queue isn't loaded" {
@@ -104,19 +95,16 @@ test "a board with a filing in a queue that doesn't exist isn't loaded" {
 }
 
 test "changes that couldn't be saved can be downloaded, even over a board that can't be read" {
-  tab = open_tab("/")
-  tab.store(:unsent, "office", "half a board")
-  tab.reload()
+  tab = scene.open_saved("half a board")
   tab.set_storage_full(true)
   upload(tab, scene.saved_text(scene.office()))
   tab.click("Record filing for Abara")
   tab.click("Mark as filed")
-  tab.click("Download them")
-  tab.click("Download the saved text")
-  expect tab.downloads()[1].text() == "half a board"
+  changes = steps.download(tab, "Download them")
+  expect steps.download(tab, "Download the saved text") == "half a board"
 
   other = open_tab("/", browser: "other")
-  upload(other, tab.downloads()[0].text())
+  upload(other, changes)
   expect lanes(other)[3] == "Abara Faro"
 }
 
@@ -131,10 +119,10 @@ test "after a failed save, each way to download gives the board that's on the sc
   tab.click(css("#to-start li:first-child > button"))
   (shown, to_start) = (lanes(tab), tab.texts(css("#to-start b")))
   tab.click("Rules")
-  tab.click(button)
+  changes = steps.download(tab, button)
 
   other = open_tab("/", browser: "other")
-  upload(other, tab.downloads()[0].text())
+  upload(other, changes)
   expect lanes(other) == shown and other.texts(css("#to-start b")) == to_start
 }
 
@@ -151,7 +139,7 @@ test "a board with a month, a date or a count at its very limit is refused, or e
   tab = scene.open()
   upload(tab, scene.saved_text(scene.office()).replace(was, now))
   was_refused = tab.is_disabled("Undo")
-  for name in ["Board", "Waits", "Cutoffs", "Rules"] { tab.click(name) }
+  click_all(tab, ["Board", "Waits", "Cutoffs", "Rules"])
   tab.type("New queue", "Siblings")
   tab.click("Add queue")
   expect tab.is_visible("Remove Siblings") and was_refused == is_refused

@@ -1,5 +1,6 @@
 import test_tabs { BrowserTab, css, in_row, open_tab, wait }
 import ../scene { lanes, standing }
+import ../steps { drag }
 
 with test_tabs
 
@@ -26,10 +27,6 @@ test "a board that's left open doesn't carry March's cutoffs into April" {
 
 test "the first visit has a sample with a card in every column" {
   expect lanes(open_tab("/")).all(names => not names.is_empty())
-}
-
-fn drag(tab: BrowserTab, name: Str, lane: Str) {
-  tab.drag(in_row(name, css(".standing")), css("[data-lane={lane}] .cards"))
 }
 
 test "a card can be dragged between Waiting and Preparing" {

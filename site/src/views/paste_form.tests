@@ -1,13 +1,13 @@
 import test_tabs { css }
 import ../rules/fixtures { month, table_of }
 import ../scene
+import ../steps { open_paste_form }
 
 with test_tabs
 
 test "pasted months are checked, counted, saved and undone as one" {
   tab = scene.open()
-  tab.click("Cutoffs")
-  tab.click("Paste history")
+  open_paste_form(tab)
   tab.type("Rows", "Month, Spouses\nOct 2026, soon")
   expect tab.is_visible("Spouses, October 2026: That isn't a date, C or U.")
   expect tab.is_disabled("Save cutoffs")
@@ -26,8 +26,7 @@ test "pasted months are checked, counted, saved and undone as one" {
 
 test "a top row with only the queues' names doesn't give one queue's cutoff to the next" {
   tab = scene.open()
-  tab.click("Cutoffs")
-  tab.click("Paste history")
+  open_paste_form(tab)
   tab.type("Rows", "Spouses, Skilled\nMar 2027, 30MAY20, ")
   expect tab.is_disabled("Save cutoffs")
   expect tab.is_visible("Start the top row with “Month”, since “Spouses” is now above the months.")
@@ -37,8 +36,7 @@ test "a name that was copied with a no-break space still finds its queue" {
   var office = scene.office()
   office.rename_queue(1, "F2A Mexico")
   tab = scene.open_with(office)
-  tab.click("Cutoffs")
-  tab.click("Paste history")
+  open_paste_form(tab)
   tab.type("Rows", "Month, F2A\u{a0}Mexico\nOct 2026, C")
   expect tab.is_visible("Found 1 cutoff in 1 month.")
 }
@@ -48,8 +46,7 @@ test "months may be spelled out, and a spreadsheet's empty last column is ignore
   office.rename_queue(1, "EB-4")
   office.enter_table(month("2026-11"), table_of([]))
   tab = scene.open_with(office)
-  tab.click("Cutoffs")
-  tab.click("Paste history")
+  open_paste_form(tab)
   for (rows, message) in [
     (
       "October 2026,01JAN22,\nNOVEMBER 2026,U,01FEB22",
@@ -70,8 +67,7 @@ test "months may be spelled out, and a spreadsheet's empty last column is ignore
 
 test "a tick that's left behind on the way back to Final action changes no choice" {
   tab = scene.open()
-  tab.click("Cutoffs")
-  tab.click("Paste history")
+  open_paste_form(tab)
   expect tab.value("Chart to fill") == "final_action" and not tab.is_visible("These govern filing")
   tab.type("Chart to fill", "Dates for filing")
   tab.click("These govern filing")
