@@ -1,5 +1,5 @@
-// A small office for page tests, whose answers can be worked out by hand. In a test, today is
-// March 1, 2027.
+// Small offices for page tests, whose answers can be worked out by hand, and ways to open and read
+// them. Unless a test sets its own clock, today is March 1, 2027.
 import json { Json }
 import test_tabs { BrowserTab, css, open_tab }
 import ./rules/fixtures { before, day, month, place, skilled, small_office, spouses, table_of }
@@ -39,8 +39,8 @@ fn add_families(edit office: Office) {
 pub const eb2 = 1
 pub const eb3 = 2
 
-// The board that the owner's cases begin with, on January 9. EB-2 gains a month each month, to
-// Jan 1, 2022, and EB-3 is a year later. F4 is empty.
+// The board for tests that are set on January 9. EB-2 gains a month each month, to Jan 1, 2022, and
+// EB-3 is a year later. F4 is empty.
 pub fn january_office() -> Office {
   var office = Office()
   for name in ["EB-2", "EB-3", "F4"] { _ = office.add_queue(name) }
@@ -60,6 +60,13 @@ pub fn january_office() -> Office {
   _ = office.add_family("Dar", [place(eb3, "2022-12-15")])
   eze = office.add_family("Eze", [place(eb2, "2021-05-01"), place(eb3, "2021-05-01")])
   office.record_filing(eze, eb3, day("2027-01-05"), day("2027-01-09"))
+  office
+}
+
+// February has only EB-2, which shuts Ahn out of that queue.
+pub fn half_entered_office() -> Office {
+  var office = january_office()
+  office.enter_table(month("2027-02"), table_of([(eb2, before("2021-01-01"))]))
   office
 }
 

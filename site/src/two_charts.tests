@@ -1,4 +1,4 @@
-// The owner's cases for a queue that has both charts. Today is January 9, 2027.
+// A queue that has both charts. Today is January 9, 2027.
 import clock { FakeClock }
 import json
 import test_tabs { BrowserTab, css, open_tab, wait }
@@ -44,7 +44,7 @@ fn enter(tab: BrowserTab, button: Str, fields: [(Str, Str)]) -> ignorable List<T
   preview
 }
 
-// This is the board after the owner's second case.
+// Dates for filing govern January, which lets Bose in.
 fn open_with_january_switched() -> BrowserTab {
   tab = scene.open_with(first_office())
   expect enter(tab, "Edit January", [("Governs filing", "Dates for filing")]) == ["Opens for Bose."]
@@ -138,7 +138,7 @@ test "a governing cutoff that's blank lets nobody through, and pulls nobody back
   expect tab.is_disabled("Mark as filed")
 }
 
-// This is the board after the owner's fourth case.
+// February goes back to Final action, which shuts Bose out again.
 fn open_with_february_entered() -> BrowserTab {
   tab = open_with_january_switched()
   tab.click("Enter February")

@@ -1,8 +1,9 @@
+import clock { FakeClock }
 import test_tabs { css, open_tab }
 import ../rules/firm { Firm }
 import ../rules/fixtures { day, month, place, skilled, small_office, spouses, table_of }
 import ../rules/office { Office }
-import ../scene { lanes, standing }
+import ../scene { eb2, eb3, january_9_ms, january_office, lanes, standing }
 import ../steps { click_all, upload }
 
 with test_tabs
@@ -115,4 +116,69 @@ test "an early filing that's already in a backup is restored, and kept through l
   tab.reload()
   expect tab.has_text(css(".family"), "Filed Jan 5, 2026 in Spouses")
   expect (tab.stored(:unsent, "office") else "").contains("Check the date.")
+}
+
+test "a filing is recorded in the queue that's shown, unless another is picked" {
+  set_time_limit(120s)
+  with Clock = FakeClock { ms: january_9_ms } {
+    (show, pick, filed) = each(
+      ("EB-3", "", "EB-3"),
+      ("EB-3", "EB-2, cutoff Jan 1, 2022", "EB-2"),
+      ("All queues", "", "EB-2"),
+    )
+    tab = scene.open_with(january_office())
+    tab.type("Show", show)
+    tab.click("Record filing for Ahn")
+    expect tab.count(css("dialog [type=radio]")) == 2
+    if not pick.is_empty() { tab.click(pick) }
+    tab.click("Mark as filed")
+    expect standing(tab, "Ahn")[0] == "Filed Jan 9, 2027 in {filed}"
+  }
+}
+
+test "the filing form starts on an open queue if the one that's shown is shut" {
+  set_time_limit(120s)
+  with Clock = FakeClock { ms: january_9_ms } {
+    tab = scene.open_with(january_office())
+    tab.type("Show", "EB-3")
+    tab.click("Edit January")
+    tab.type("EB-3: Final action", "U")
+    tab.click("Save cutoffs")
+    tab.click("Record filing for Ahn")
+    expect tab.count(css("dialog [type=radio]")) == 1 and tab.is_checked("EB-2, cutoff Jan 1, 2022")
+  }
+}
+
+test "on any date the form is on the pick, else the Board's queue, else the first that it offers" {
+  set_time_limit(5m)
+  with Clock = FakeClock { ms: january_9_ms } {
+    var office = january_office()
+    office.enter_table(month("2026-11"), table_of([(eb2, :current), (eb3, :unavailable)]))
+    tab = scene.open_with(office)
+    (show, tab_name) = (each("All queues", "EB-2", "EB-3"), each("Board", "Waits"))
+    tab.type("Show", show)
+    tab.click(tab_name)
+    tab.click(css(":is(.lane, td) button", text: "Ahn"))
+    tab.click("Record filing")
+
+    var wanted: List<Text> = if tab_name == "Board" { [show] } else { [] }
+    for pick in ["", "EB-2", "EB-3"] {
+      if not pick.is_empty() {
+        // A press counts even on the only queue on offer, which the form is on already.
+        tab.type("Filed on", if pick == "EB-2" { "2026-11-10" } else { "2026-03-10" })
+        tab.click(css("dialog [type=radio]"))
+        wanted = [pick]
+      }
+
+      for (date, offered) in [
+        ("2027-01-09", "EB-2 EB-3"), ("2026-11-10", "EB-2"), ("2026-03-10", "EB-3"),
+        ("2026-12-10", "EB-2 EB-3"),
+      ] {
+        tab.type("Filed on", date)
+        queue = wanted.first_where(name => offered.contains(name)) else offered[..4]
+        expect tab.texts(css("fieldset label")).map(label => label[..4]).join(" ") == offered
+        expect tab.texts(css("fieldset label:has(:checked)")).map(label => label[..4]) == [queue]
+      }
+    }
+  }
 }

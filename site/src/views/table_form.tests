@@ -1,21 +1,26 @@
-import test_tabs { css }
-import ../rules/fixtures { before, month, row, skilled, spouses, table_with }
-import ../scene { lanes, standing }
+import clock { FakeClock }
+import test_tabs { BrowserTab, css }
+import ../rules/fixtures { before, month, place, row, skilled, spouses, table_with }
+import ../rules/office { Office }
+import ../scene { half_entered_office, january_9_ms, lanes, standing }
+import ../steps { click_all }
 
 with test_tabs
+
+fn preview(tab: BrowserTab) -> List<Text> { tab.texts(css(".preview p")) }
 
 test "a new month starts blank, and says whom it will affect before it's saved" {
   tab = scene.open()
   tab.click("Enter April")
   expect tab.value("Spouses: Final action") == "" and tab.is_disabled("Save cutoffs")
-  expect tab.texts(css(".preview p"))
+  expect preview(tab)
     == ["No card moves so far.", "2 queues are blank, and a blank lets nobody through."]
 
   tab.type("Spouses: Final action", "16jun20")
   tab.type("Skilled: Final action", "u")
   expect tab.texts(css(".reading > span"))
     == ["Jun 16, 2020", "Forward 47 days", "Unavailable", "Retreated"]
-  expect tab.texts(css(".preview p")) == ["Shuts out Baek.", "Opens for Cruz."]
+  expect preview(tab) == ["Shuts out Baek.", "Opens for Cruz."]
 
   tab.click("Save cutoffs")
   expect lanes(tab) == ["Cruz Diaz", "Ekwe", "Baek Abara", "Faro"]
@@ -32,7 +37,7 @@ test "a retreat in this month's table pulls back the unfiled, and touches no fil
   expect tab.value("Spouses: Final action") == "30APR20"
   tab.type("Spouses: Final action", "U")
   tab.type("Skilled: Final action", "01JAN14")
-  expect tab.texts(css(".preview p")) == ["Shuts out Baek."]
+  expect preview(tab) == ["Shuts out Baek."]
   tab.click("Save cutoffs")
   expect lanes(tab)[2..] == ["", "Abara Faro"]
   expect standing(tab, "Baek")[1] == "Pulled back: Skilled retreated"
@@ -57,7 +62,7 @@ test "clearing every cutoff removes the month's table" {
   tab.click("Edit March")
   tab.type("Spouses: Final action", "")
   tab.type("Skilled: Final action", "")
-  expect tab.texts(css(".preview p"))[0] == "Shuts out Abara and Baek."
+  expect preview(tab)[0] == "Shuts out Abara and Baek."
   tab.click("Save cutoffs")
   expect tab.texts(css("h1")) == ["No cutoffs are entered for March"]
 }
@@ -82,7 +87,7 @@ test "filling in the rest of a half-entered month says whom that shuts out" {
   tab = scene.open_with(office)
   tab.click("Edit April")
   tab.type("Skilled: Final action", "U")
-  expect tab.texts(css(".preview p")) == ["Shuts out Baek."]
+  expect preview(tab) == ["Shuts out Baek."]
   tab.click("Save cutoffs")
   expect standing(tab, "Baek")[1] == "Closes after Mar 31"
 }
@@ -92,7 +97,7 @@ test "one press chooses for every queue, in that month alone, and a choice needs
   tab.click("Edit March")
   tab.click("Dates for filing govern")
   tab.type("Spouses: Dates for filing", "16JUN20")
-  expect tab.texts(css(".preview p")) == [
+  expect preview(tab) == [
     "Shuts out Baek.",
     "Opens for Cruz.",
     "1 queue has a cutoff only in the chart that doesn't govern, which lets nobody through.",
@@ -148,4 +153,39 @@ test "the form opens on its first cutoff, so that Enter can't change every choic
   tab = scene.open()
   tab.click("Edit March")
   expect tab.is_focused("Spouses: Final action")
+}
+
+const one_blank = "1 queue is blank, and a blank lets nobody through."
+
+test "a correction's preview names the family that next month's table then shuts out" {
+  set_time_limit(120s)
+  with Clock = FakeClock { ms: january_9_ms } {
+    tab = scene.open_with(half_entered_office())
+    tab.click("Edit January")
+    tab.type("EB-3: Final action", "01MAY21")
+    expect preview(tab) == ["Shuts out Dar.", "February's table then shuts out Ahn.", one_blank]
+    tab.click("Save cutoffs")
+    expect standing(tab, "Ahn") == ["Eligible through EB-2", "Closes after Jan 31"]
+
+    tab.click("Edit January")
+    expect preview(tab) == ["No card moves so far.", one_blank]
+  }
+}
+
+test "filling in last month previews the family that it marks as pulled back" {
+  set_time_limit(120s)
+  with Clock = FakeClock { ms: january_9_ms } {
+    var office = Office()
+    queue = office.add_queue("EB-2")
+    office.enter_table(month("2026-11"), fixtures.table_of([(queue, before("2022-01-01"))]))
+    office.enter_table(month("2027-01"), fixtures.table_of([(queue, before("2021-01-01"))]))
+    _ = office.add_family("Gil", [place(queue, "2021-06-01")])
+    tab = scene.open_with(office)
+    click_all(tab, ["Previous month", "Enter December"])
+    tab.type("EB-2: Final action", "01JAN22")
+    expect preview(tab) == ["January's table then shuts out Gil."]
+
+    click_all(tab, ["Save cutoffs", "Back to this month"])
+    expect standing(tab, "Gil")[1] == "Pulled back: EB-2 retreated"
+  }
 }

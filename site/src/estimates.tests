@@ -1,17 +1,19 @@
-// A month of U never counts as progress, wherever the page gives an estimate.
+// The estimates that the page gives for a queue that has been closed, or has stood still. Today is
+// January 9, 2027.
 import clock { FakeClock }
 import test_tabs { BrowserTab, css }
 import ./rules/fixtures { month, place, table_of }
 import ./rules/months
 import ./rules/office { Office }
-import ./scene { january_9_ms, standing }
+import ./scene { january_9_ms, january_office, standing }
+import ./steps { click_all, paste }
 
 with test_tabs
 with Clock = FakeClock { ms: january_9_ms }
 
 // EB-4 gains a month each month, to Jan 1, 2022 in January 2026, and is then U for a while. Rao is
 // ten months behind that cutoff, and Sen cleared it.
-fn open_after(closed_months: Int) -> BrowserTab {
+fn open_after_closure(closed_months: Int) -> BrowserTab {
   var office = Office()
   queue = office.add_queue("EB-4")
   for i in 0..12 {
@@ -35,7 +37,7 @@ test "the card, the list to start, the sheet and Waits all add each month of U t
     (6, "Estimate: about 4 months", "Sen Rao"),
     (0, "Estimate: about 1 month", "Sen Rao"),
   )
-  tab = open_after(closed_months)
+  tab = open_after_closure(closed_months)
   expect standing(tab, "Rao") == [estimate]
   expect standing(tab, "Sen") == ["No cutoff to go by, but cleared the last one"]
   expect tab.texts(css("#to-start b")).join(" ") == to_start
@@ -47,7 +49,7 @@ test "the card, the list to start, the sheet and Waits all add each month of U t
 }
 
 test "a U for next month adds to the wait too" {
-  tab = open_after(12)
+  tab = open_after_closure(12)
   tab.click("Enter February")
   tab.type("EB-4: Final action", "U")
   tab.click("Save cutoffs")
@@ -60,11 +62,51 @@ fn number(tab: BrowserTab, selector: Str, attribute: Str) -> F64 {
 
 test "the chart's estimate reaches a family's date in the month that its card gives" {
   (closed_months, wait) = each((12, 10.0), (6, 4.0))
-  tab = open_after(closed_months)
+  tab = open_after_closure(closed_months)
   tab.click("Cutoffs")
   (x1, x2) = (number(tab, ".typical", "x1"), number(tab, ".typical", "x2"))
   (y1, y2) = (number(tab, ".typical", "y1"), number(tab, ".typical", "y2"))
   level = number(tab, ".waiter + .waiter .level", "y1")
   crossing = x1 + (x2 - x1) * (level - y1) / (y2 - y1)
   expect ((crossing - number(tab, ".now", "x")) / number(tab, ".now", "width")).ceil() == wait
+}
+
+// F4 stands at 01JAN04 for 21 months, and then has these cutoffs from October to January.
+fn open_after_standstill(newest: [Str]) -> BrowserTab {
+  var office = january_office()
+  f4 = office.queue_named("F4") else panic("it's on the board")
+  _ = office.add_family("Fox", [place(f4, "2004-09-05")])
+  _ = office.add_family("Hale", [place(f4, "2005-09-01")])
+  rows = List.filled_by(
+    25,
+    i => "{months.after(month("2025-01"), i)},{if i < 21 { "01JAN04" } else { newest[i - 21] }}",
+  )
+
+  tab = scene.open_with(office)
+  paste(tab, "Month,F4\n{rows.join("\n")}")
+  click_all(tab, ["Save cutoffs", "Board"])
+  tab
+}
+
+test "a queue that has begun to move gives an estimate, by its newest stretch" {
+  set_time_limit(120s)
+  tab = open_after_standstill(["01MAR04", "01MAY04", "01JUL04", "01SEP04"])
+  expect standing(tab, "Fox") == ["Estimate: 1 month or more"]
+  expect standing(tab, "Hale") == ["Estimate: 6 months or more"]
+  expect tab.texts(css("#to-start b")) == ["Dar", "Ahn", "Fox", "Cruz"]
+
+  tab.click("Chart F4")
+  expect tab.texts(css("#pace")) == [
+    "F4 typically gains 0 days a year. In its slower stretches it gains 0 days a year, and in its faster ones it gains 736 days.",
+  ]
+  tab.click("Waits")
+  expect tab.has_text(css("tr", showing: "Fox"), "Estimate: 1 month or more")
+}
+
+test "a queue that moved once and has stood still for a stretch since isn't gaining" {
+  set_time_limit(120s)
+  tab = open_after_standstill(["01MAR04"; 4])
+  for name in ["Fox", "Hale"] {
+    expect standing(tab, name) == ["No estimate: the queue isn't gaining"]
+  }
 }
