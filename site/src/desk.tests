@@ -1,23 +1,33 @@
-import test_tabs { BrowserTab, open_tab }
+// Saving and Undo, in one tab and in two. Saves that fail are in unsaved.tests.
+import test_tabs { BrowserTab, css, open_tab }
 import ./rules/fixtures { day, spouses }
 import ./scene { lanes }
 import ./steps { click_all }
 
 with test_tabs
 
-test "undoing a change that couldn't be saved doesn't erase another tab's filing" {
-  set_time_limit(120s)
+test "starting paperwork moves a card, is saved, and can be undone and redone" {
+  tab = scene.open()
+  tab.click("Start paperwork for Cruz")
+  expect lanes(tab)[..2] == ["Diaz", "Ekwe Cruz"]
+  expect tab.texts(css("#to-start b")) == ["Abara", "Baek"]
+
+  tab.press("ctrl+z")
+  expect tab.is_visible("Undone: Started the paperwork for Cruz")
+  expect lanes(tab)[..2] == ["Cruz Diaz", "Ekwe"] and tab.is_disabled("Undo")
+
+  tab.click("Redo")
+  tab.reload()
+  expect lanes(tab)[..2] == ["Diaz", "Ekwe Cruz"]
+}
+
+test "two tabs keep each other's changes, and Undo can't erase the other's" {
   tab = scene.open()
   other = open_tab("/")
-  tab.set_storage_full(true)
   tab.click("Start paperwork for Cruz")
-  tab.set_storage_full(false)
-  other.click("Record filing for Baek")
-  other.click("Mark as filed")
-
-  tab.click("Undo")
-  other.reload()
-  expect lanes(other)[3] == "Baek Faro"
+  other.click("Start paperwork for Abara")
+  expect tab.texts(css("#to-start b")) == ["Baek"] and other.texts(css("#to-start b")) == ["Baek"]
+  expect tab.is_disabled("Undo")
 }
 
 // How a tab stands when another one saves.
@@ -48,17 +58,4 @@ test "whatever a tab does next, and however far behind it is, another tab's fili
   take_step(tab, second)
   tab.reload()
   expect lanes(tab)[3] == "Abara Faro"
-}
-
-test "a change that couldn't be saved can be undone, and a Redo is saved once there's room" {
-  tab = scene.open()
-  tab.set_storage_full(true)
-  tab.click("Start paperwork for Cruz")
-  tab.click("Undo")
-  expect lanes(tab)[1] == "Ekwe"
-
-  tab.set_storage_full(false)
-  tab.click("Redo")
-  tab.reload()
-  expect lanes(tab)[1] == "Ekwe Cruz"
 }

@@ -39,6 +39,19 @@ test "a saved queue and family that have no visible name are called by their num
   expect standing(tab, "Unnamed family 10")[0] == "Eligible through Unnamed queue 1 and EB-3"
 }
 
+test "a queue that was saved with an invisible name is given one that can be read" {
+  text = scene.saved_text(january_office()).replace("EB-2", "\u{200e}")
+  tab = open_tab("/")
+  upload(tab, text)
+  expect standing(tab, "Ahn")[0] == "Eligible through Unnamed queue 1 and EB-3"
+
+  tab.store(:unsent, "office", text)
+  tab.reload()
+  tab.click("Start paperwork for Cruz")
+  expect standing(tab, "Ahn")[0] == "Eligible through Unnamed queue 1 and EB-3"
+  expect lanes(tab) == ["Bose", "Cruz", "Dar Ahn", "Eze"]
+}
+
 // The office that the page holds once it has opened this text.
 fn as_loaded(text: Str) -> Office? {
   tab = scene.open_saved(text)

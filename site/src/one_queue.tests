@@ -1,7 +1,7 @@
 // Showing one queue at a time. Today is January 9, 2027.
 import clock { FakeClock }
 import test_tabs { BrowserTab, css, open_tab, wait }
-import ./rules/fixtures { day, month, place, table_of }
+import ./rules/fixtures { place }
 import ./scene { eb2, eb3, january_9_ms, january_office, lanes, standing }
 import ./steps { backup_of, drag, upload }
 

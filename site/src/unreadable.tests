@@ -32,6 +32,11 @@ fn is_stored(tab: BrowserTab, text: Str) -> Bool {
   )
 }
 
+test "saved text that can't be read is reported, and can be downloaded" {
+  tab = scene.open_saved("half a board")
+  expect download(tab, "Download the saved text") == "half a board"
+}
+
 test "the text is offered through a change, a reload and a new board, until it's discarded" {
   set_time_limit(120s)
   tab = open_damaged()

@@ -1,4 +1,5 @@
-// While a change is unsaved, the case manager can see that. Today is January 9, 2027.
+// When a save fails, the case manager can see that, and can still keep the change. Today is
+// January 9, 2027.
 import clock { FakeClock }
 import test_tabs { BrowserTab, css, open_tab, wait }
 import ./rules/office { Office }
@@ -123,4 +124,73 @@ test "the page warns, and the browser asks, exactly when a reload would lose som
   tab.reload()
   is_lost = tab.texts(css("#to-start b")) != shown
   expect was_warned == is_lost and tab.browser_messages().has("Leave site?") == is_lost
+}
+
+test "a save that fails isn't reported as done" {
+  tab = scene.open_with(january_office())
+  tab.set_storage_full(true)
+  tab.click("Start paperwork for Cruz")
+  expect tab.has_text(css(".notice"), "couldn't save your latest changes")
+  expect not tab.is_visible("Started the paperwork for Cruz")
+}
+
+test "a change that couldn't be saved can be undone, and a Redo is saved once there's room" {
+  tab = scene.open_with(january_office())
+  tab.set_storage_full(true)
+  tab.click("Start paperwork for Cruz")
+  expect lanes(tab)[1] == "Cruz"
+  tab.click("Undo")
+  expect lanes(tab)[1] == ""
+
+  tab.set_storage_full(false)
+  tab.click("Redo")
+  tab.reload()
+  expect lanes(tab)[1] == "Cruz"
+}
+
+test "undoing a change that couldn't be saved doesn't erase another tab's filing" {
+  set_time_limit(120s)
+  tab = scene.open_with(january_office())
+  other = open_tab("/")
+  tab.set_storage_full(true)
+  tab.click("Start paperwork for Cruz")
+  tab.set_storage_full(false)
+  other.click("Record filing for Ahn")
+  other.click("Mark as filed")
+
+  tab.click("Undo")
+  other.reload()
+  expect lanes(other)[3] == "Ahn Eze"
+}
+
+test "changes that couldn't be saved can be downloaded, even over a board that can't be read" {
+  tab = scene.open_saved("half a board")
+  tab.set_storage_full(true)
+  upload(tab, scene.saved_text(january_office()))
+  tab.click("Record filing for Ahn")
+  tab.click("Mark as filed")
+  changes = download(tab, "Download them")
+  expect download(tab, "Download the saved text") == "half a board"
+
+  other = open_tab("/", browser: "other")
+  upload(other, changes)
+  expect lanes(other)[3] == "Ahn Eze"
+}
+
+test "after a failed save, each way to download gives the board that's on the screen" {
+  set_time_limit(120s)
+  saved: Text? = each(none, some("half a board"), some(scene.saved_text(january_office())))
+  button = each("Download them", "Download a backup")
+  tab = open_tab("/")
+  tab.store(:unsent, "office", saved)
+  tab.reload()
+  tab.set_storage_full(true)
+  tab.click(css("#to-start li:first-child > button"))
+  (shown, to_start) = (lanes(tab), tab.texts(css("#to-start b")))
+  tab.click("Rules")
+  changes = download(tab, button)
+
+  other = open_tab("/", browser: "other")
+  upload(other, changes)
+  expect lanes(other) == shown and other.texts(css("#to-start b")) == to_start
 }

@@ -1,7 +1,7 @@
 import clock { FakeClock }
-import test_tabs { css, open_tab, wait }
+import test_tabs { css, wait }
 import ../rules/fixtures { month, place, skilled, spouses, table_of }
-import ../scene { half_entered_office, january_9_ms, january_office, lanes, standing }
+import ../scene { half_entered_office, january_9_ms, january_office, standing }
 
 with test_tabs
 
@@ -20,30 +20,6 @@ test "the lists say who is at risk and whose paperwork is due" {
 
   wait(30 * 24h)
   expect tab.texts(css("#at-risk .badge")) == ["Last day"]
-}
-
-test "starting paperwork moves a card, is saved, and can be undone and redone" {
-  tab = scene.open()
-  tab.click("Start paperwork for Cruz")
-  expect lanes(tab)[..2] == ["Diaz", "Ekwe Cruz"]
-  expect tab.texts(css("#to-start b")) == ["Abara", "Baek"]
-
-  tab.press("ctrl+z")
-  expect tab.is_visible("Undone: Started the paperwork for Cruz")
-  expect lanes(tab)[..2] == ["Cruz Diaz", "Ekwe"] and tab.is_disabled("Undo")
-
-  tab.click("Redo")
-  tab.reload()
-  expect lanes(tab)[..2] == ["Diaz", "Ekwe Cruz"]
-}
-
-test "two tabs keep each other's changes, and Undo can't erase the other's" {
-  tab = scene.open()
-  other = open_tab("/")
-  tab.click("Start paperwork for Cruz")
-  other.click("Start paperwork for Abara")
-  expect tab.texts(css("#to-start b")) == ["Baek"] and other.texts(css("#to-start b")) == ["Baek"]
-  expect tab.is_disabled("Undo")
 }
 
 test "the list owns up to the families that it can't judge" {

@@ -1,4 +1,4 @@
-import test_tabs { BrowserTab, css, in_row, open_tab, wait }
+import test_tabs { css, in_row, open_tab, wait }
 import ../scene { lanes, standing }
 import ../steps { drag }
 

@@ -1,6 +1,6 @@
 import clock { FakeClock }
 import test_tabs { BrowserTab, css }
-import ../rules/fixtures { before, month, place, row, skilled, spouses, table_with }
+import ../rules/fixtures { before, month, place, row, spouses, table_with }
 import ../rules/office { Office }
 import ../scene { half_entered_office, january_9_ms, lanes, standing }
 import ../steps { click_all }
