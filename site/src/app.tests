@@ -2,13 +2,12 @@
 // with the rules, so it covers the views and the browser's build of the rules, as no proof does.
 import json
 import test_tabs { BrowserTab, css, open_tab }
-import time { Date }
 import ./model { Cell, Pair, Story, World, april, march, queue_names }
 import ./rules/cutoffs { Chart, Row }
 import ./rules/months
 import ./rules/families { Place }
 import ./rules/firm { Firm }
-import ./rules/fixtures { day, month, small_office }
+import ./rules/fixtures { day, month, nth_day, small_office }
 import ./rules/office { Office }
 import ./scene { Stored }
 import ./steps { paste }
@@ -22,16 +21,12 @@ fn story_for(seed: Int) -> Story {
   if seed < 40 { model.draw(u64(seed)) } else { model.draw_half_entered(u64(seed)) }
 }
 
-fn date_of(days: Int) -> Date {
-  day("2020-01-01").plus_days(days) else panic("it's in range")
-}
-
 fn text_of(cell: Cell) -> Text {
   match cell {
     :blank => ""
     :unavailable => "U"
     :current => "C"
-    :dated(days) => "{date_of(days)}"
+    :dated(days) => "{nth_day(days)}"
   }
 }
 
@@ -56,7 +51,7 @@ fn office_of(world: World) -> Office {
   }
 
   for person in world.people {
-    places = person.spots.map(spot => Place { queue: spot.queue + 1, date: date_of(spot.day) })
+    places = person.spots.map(spot => Place { queue: spot.queue + 1, date: nth_day(spot.day) })
     id = office.add_family(person.name, places)
     office.set_started(id, person.is_started)
     filed = day("2026-07-15")

@@ -2,7 +2,7 @@
 // them. Unless a test sets its own clock, today is March 1, 2027.
 import json { Json }
 import test_tabs { BrowserTab, css, open_tab }
-import ./rules/fixtures { before, day, month, place, skilled, small_office, spouses, table_of }
+import ./rules/fixtures { before, day, month, nth_day, place, skilled, small_office, spouses, table_of }
 import ./rules/months
 import ./rules/office { Office }
 
@@ -14,9 +14,8 @@ pub const january_9_ms = 1_799_485_200_000
 pub fn office() -> Office {
   var office = small_office()
   for i in 0..5 {
-    steady = day("2020-01-01").plus_days(30 * i) else panic("it's in range")
     skilled_cutoff = before(if i < 4 { "2015-06-01" } else { "2015-01-01" })
-    table = table_of([(spouses, :before(steady)), (skilled, skilled_cutoff)])
+    table = table_of([(spouses, :before(nth_day(30 * i))), (skilled, skilled_cutoff)])
     office.enter_table(months.after(month("2026-11"), i), table)
   }
 

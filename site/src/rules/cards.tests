@@ -1,4 +1,4 @@
-import ./fixtures { before, day, month, place, skilled, small_office, spouses, table_of }
+import ./fixtures { before, day, month, nth_day, place, skilled, small_office, spouses, table_of }
 import ./months
 
 fn names(cards: [Card]) -> List<Text> { cards.map(card => card.family.name) }
@@ -7,8 +7,7 @@ fn names(cards: [Card]) -> List<Text> { cards.map(card => card.family.name) }
 fn steady_office() -> Office {
   var office = small_office()
   for i in 0..5 {
-    cutoff = day("2020-01-01").plus_days(30 * i) else panic("it's in range")
-    table = table_of([(spouses, :before(cutoff)), (skilled, before("2015-01-01"))])
+    table = table_of([(spouses, :before(nth_day(30 * i))), (skilled, before("2015-01-01"))])
     office.enter_table(months.after(month("2026-09"), i), table)
   }
 

@@ -1,26 +1,16 @@
 import ./cutoffs { Tables }
-import ./fixtures { day, month, table_of }
+import ./fixtures { month, nth_day, table_of, tables_ending }
 
 const queue = 1
 
 // Enters one cutoff a month, each given as days after 2020-01-01, with the last in January 2027.
 fn tables_ending_now(days: [Int]) -> Tables {
-  var tables = Tables {}
-  for i, count in days {
-    at = months.after(month("2027-01"), i + 1 - days.size)
-    tables.by_month[at] = table_of([(queue, :before(day_number(count)))])
-  }
-
-  tables
-}
-
-fn day_number(count: Int) -> Date {
-  day("2020-01-01").plus_days(count) else panic("it's in range")
+  tables_ending("2027-01", days.map(count => table_of([(queue, :before(nth_day(count)))])))
 }
 
 fn wait_in(tables: Tables, days: Int, history_months: Int = 24) -> Wait {
   trend(tables.series(queue, :final_action), month("2027-01"), history_months)
-    .wait_for(day_number(days))
+    .wait_for(nth_day(days))
 }
 
 fn exactly(count: Int) -> Wait {
@@ -57,14 +47,14 @@ test "too little history gives no estimate, and older history than the firm allo
 }
 
 test "cutoffs that are over a year apart aren't compared" {
-  readings = [0, 13, 26, 39].map(at => Reading { at, date: day_number(30 * at) })
+  readings = [0, 13, 26, 39].map(at => Reading { at, date: nth_day(30 * at) })
   expect pace(readings) is none
-  expect pace([0, 12, 24, 36].map(at => Reading { at, date: day_number(30 * at) }))?.typical == 360
+  expect pace([0, 12, 24, 36].map(at => Reading { at, date: nth_day(30 * at) }))?.typical == 360
 }
 
 test "next month's table is a fact, and is where an estimate starts from" {
   var tables = tables_ending_now([0, 30, 60, 90, 120])
-  tables.by_month[month("2027-02")] = table_of([(queue, :before(day_number(150)))])
+  tables.by_month[month("2027-02")] = table_of([(queue, :before(nth_day(150)))])
   expect wait_in(tables, 149) == :next_month
   expect wait_in(tables, 150) == exactly(2)
 
@@ -98,7 +88,7 @@ test "a queue isn't said to be stalled while its newest stretch gains" (
       :blank => continue
       :closed => :unavailable
       :current => :current
-      else => :before(day_number(level))
+      else => :before(nth_day(level))
     }
 
     tables.by_month[months.after(month("2027-01"), at)] = table_of([(queue, cutoff)])
@@ -115,7 +105,7 @@ test "a queue isn't said to be stalled while its newest stretch gains" (
 fn pace_after_standstill(newest: [(Int, Int)]) -> Pace? {
   pace((List.filled_by(24, at => (at, 0)) + newest).map(((at, days)) => Reading {
     at,
-    date: day_number(days),
+    date: nth_day(days),
   }))
 }
 

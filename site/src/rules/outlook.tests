@@ -1,17 +1,11 @@
-import ./cutoffs { Cutoff, Row }
-import ./fixtures { day, month, row, table_with }
+import ./cutoffs { Row }
+import ./fixtures { Cell, cutoff_in, month, row, table_with, tables_ending }
 
 const queue = 1
 
 // The last row is for February 2027, which is next month.
 fn tables_of(rows: [Row]) -> Tables {
-  var tables = Tables {}
-  for i, each_row in rows {
-    tables.by_month[months.after(month("2027-02"), i + 1 - rows.size)] =
-      table_with([(queue, each_row)])
-  }
-
-  tables
+  tables_ending("2027-02", rows.map(each_row => table_with([(queue, each_row)])))
 }
 
 test "the chart that's shown is the last to govern an entered cutoff, however long ago, up to next month" {
@@ -28,18 +22,7 @@ test "the chart that's shown is the last to govern an entered cutoff, however lo
   expect of(tables_of([row("C", "C"), switched]), queue, month("2026-12"), 6).chart == :final_action
 }
 
-type Cell = blank | current | unavailable | dated(u8) | dated_later(u8)
 type Months = List<(Cell, Cell, Chart)> where 5 <= it.size <= 14
-
-fn cutoff_in(cell: Cell) -> Cutoff? {
-  match cell {
-    :blank => none
-    :current => :current
-    :unavailable => :unavailable
-    :dated(days) => :before(try day("2020-01-01").plus_days(days))
-    :dated_later(days) => :before(try day("2021-01-01").plus_days(days))
-  }
-}
 
 test "each chart's trend is the one that it would have if it were the only chart" (cells: Months) {
   rows = cells.map(((one, other, governing)) => Row {

@@ -1,4 +1,6 @@
-import ./fixtures { before, day, month, row, skilled, small_office, spouses, table_of, table_with }
+import ./fixtures {
+  Cell, before, cutoff_in, month, row, skilled, small_office, spouses, table_of, table_with,
+}
 
 fn read_small(text: Str) -> List<Pasted> { read(text, small_office(), month("2027-02")) }
 
@@ -51,17 +53,7 @@ test "no text makes it panic" (text: Text) {
   _ = read_small("Month,Spouses\n{text}") catch _ { return }
 }
 
-type Cell = blank | current | unavailable | dated(u8)
 type Sheet = List<(Cell, Cell)> where 1 <= it.size <= 12
-
-fn cutoff_in(cell: Cell) -> Cutoff? {
-  match cell {
-    :blank => none
-    :current => :current
-    :unavailable => :unavailable
-    :dated(days) => :before(try day("2020-01-01").plus_days(days))
-  }
-}
 
 fn text_of(cell: Cell) -> Text { cutoff_in(cell).map(bulletin_text.write) else "" }
 
