@@ -1,7 +1,8 @@
 // Saving and Undo, in one tab and in two. Saves that fail are in unsaved.tests.
+import clock { FakeClock }
 import test_tabs { BrowserTab, css, open_tab }
 import ./rules/fixtures { day, spouses }
-import ./scene { lanes }
+import ./scene { january_9_ms, january_office, lanes }
 import ./steps { click_all }
 
 with test_tabs
@@ -58,4 +59,25 @@ test "whatever a tab does next, and however far behind it is, another tab's fili
   take_step(tab, second)
   tab.reload()
   expect lanes(tab)[3] == "Abara Faro"
+}
+
+test "Undo goes back 50 changes, and the keys for Redo bring one back" {
+  set_time_limit(5m)
+  with Clock = FakeClock { ms: january_9_ms } {
+    tab = scene.open_with(january_office())
+    tab.click("Rules")
+    first_five = tab.texts(css(".paper"))
+    for number in 1..=51 {
+      tab.paste("New paper", "Paper {number}")
+      tab.press("enter")
+    }
+
+    for _ in 0..50 { tab.click("Undo") }
+    expect first_five.size == 5 and tab.texts(css(".paper")) == first_five + ["Paper 1"]
+    expect tab.is_disabled("Undo")
+
+    tab.press("ctrl+shift+z")
+    expect tab.texts(css(".paper")) == first_five + ["Paper 1", "Paper 2"]
+    expect tab.is_visible("Redone: Added Paper 2 to the checklist")
+  }
 }

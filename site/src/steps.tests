@@ -10,6 +10,13 @@ pub fn drag(tab: BrowserTab, name: Str, lane: Str) {
   tab.drag(in_row(name, css(".standing")), css("[data-lane={lane}] .cards"))
 }
 
+// Picks up a row or a card by the keys, and drops it this many places higher.
+pub fn move_up(tab: BrowserTab, name: Str, places: Int) {
+  tab.press_in("Move {name}", "space")
+  for _ in 0..places { tab.press("up") }
+  tab.press("space")
+}
+
 pub fn open_paste_form(tab: BrowserTab) { click_all(tab, ["Cutoffs", "Paste history"]) }
 
 // Opens the paste form and fills it in, but doesn't save it.

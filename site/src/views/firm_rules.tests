@@ -1,6 +1,8 @@
+import clock { FakeClock }
 import test_tabs { BrowserTab, css }
 import ../rules/fixtures { before, month, place, spouses, table_of }
-import ../scene { lanes }
+import ../scene { january_9_ms, january_office, lanes }
+import ../steps { move_up }
 
 with test_tabs
 
@@ -85,5 +87,19 @@ test "each number's limits can be set, and one beyond them is told what they are
     }
 
     expect tab.screen().contains("{label} ({low} to {high}): This isn't valid.")
+  }
+}
+
+test "the checklist's order is saved, and is the order in which a filing form asks" {
+  set_time_limit(120s)
+  with Clock = FakeClock { ms: january_9_ms } {
+    tab = scene.open_with(january_office())
+    tab.click("Rules")
+    move_up(tab, "Medical exam", 2)
+    tab.reload()
+    tab.click("Record filing for Ahn")
+    expect tab.texts(css("dialog .alert")) == [
+      "Not yet gathered: Medical exam, Passports, Birth and marriage records, Proof of support, and Signed forms and fees.",
+    ]
   }
 }

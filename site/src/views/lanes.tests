@@ -1,6 +1,7 @@
+import clock { FakeClock }
 import test_tabs { css, in_row, open_tab, wait }
-import ../scene { lanes, standing }
-import ../steps { drag }
+import ../scene { january_9_ms, january_office, lanes, standing }
+import ../steps { drag, move_up }
 
 with test_tabs
 
@@ -62,4 +63,14 @@ test "a late filing can be recorded, by the table of the month that it was made 
   tab.type("Filed on", "2027-02-28")
   tab.click("Mark as filed")
   expect standing(tab, "Ekwe") == ["Filed Feb 28, 2027 in Skilled", "Final action: 60 days short"]
+}
+
+test "a move within a column changes nothing, and says why" {
+  set_time_limit(120s)
+  with Clock = FakeClock { ms: january_9_ms } {
+    tab = scene.open_with(january_office())
+    move_up(tab, "Bose", 1)
+    expect tab.is_visible("Cards keep their own order, with the most urgent first.")
+    expect lanes(tab)[0] == "Cruz Bose" and tab.is_disabled("Undo")
+  }
 }

@@ -1,6 +1,7 @@
+import clock { FakeClock }
 import test_tabs { css }
 import ../rules/fixtures { month, table_of }
-import ../scene
+import ../scene { january_9_ms, january_office }
 import ../steps { open_paste_form }
 
 with test_tabs
@@ -76,4 +77,25 @@ test "a tick that's left behind on the way back to Final action changes no choic
   tab.click("Save cutoffs")
   tab.click("Board")
   expect scene.standing(tab, "Diaz")[0] == "Eligible through Spouses"
+}
+
+test "a paste that can't be read says why, and can't be saved" {
+  set_time_limit(120s)
+  with Clock = FakeClock { ms: january_9_ms } {
+    tab = scene.open_with(january_office())
+    open_paste_form(tab)
+    for (rows, message) in [
+      ("Month,F4", "It needs a row of queue names, and at least one month below that."),
+      ("Month,F3\n2026-12,C", "No queue is named “F3”. Add it under Rules first."),
+      (
+        "Month,F4\n2027-03,C",
+        "“2027-03” has to be a month such as 2026-01, and no later than next month.",
+      ),
+      ("Month,F4\n2026-12,C,U", "December 2026 has more cutoffs than there are queue names."),
+      ("Month,F4\n2026-12,1949-12-31", "F4, December 2026: That's before 1950."),
+    ] {
+      tab.type("Rows", rows)
+      expect tab.texts(css("dialog [role=status]")) == [message] and tab.is_disabled("Save cutoffs")
+    }
+  }
 }

@@ -1,6 +1,8 @@
+import clock { FakeClock }
 import test_tabs { BrowserTab, css }
 import ../rules/fixtures { before, month, place, spouses, table_of }
-import ../scene
+import ../scene { eb2, january_9_ms, january_office }
+import ../steps { click_all, paste }
 
 with test_tabs
 
@@ -53,4 +55,39 @@ test "the estimate fans out from next month's cutoff, between the slower and the
   days = corners.split(' ').list().map(corner => to_day(corner.cut(',').1, 622.0))
   expect days == ["180", "592", "510"]
   expect to_day(tab.attribute(css("svg .typical"), "y2"), 622.0) == "576"
+}
+
+test "a queue that has only just opened up has a graph with no estimate" {
+  set_time_limit(120s)
+  with Clock = FakeClock { ms: january_9_ms } {
+    tab = scene.open_with(january_office())
+    paste(tab, "Month,F4\n2026-12,U\n2027-01,01JAN04")
+    click_all(tab, ["Save cutoffs", "Board"])
+    expect tab.texts(css(".tile:has([aria-label='Chart F4']) .movement")) == ["Opened up"]
+
+    tab.click("Chart F4")
+    expect tab.texts(css("#pace"))
+      == ["F4 has too few dated cutoffs to estimate from. Five months in a row are enough."]
+    expect tab.count(css("svg .step")) == 1 and tab.count(css("svg :is(.fan, .typical)")) == 0
+  }
+}
+
+test "a graph shortens a long name, and labels its families' lines only up to 20 of them" {
+  set_time_limit(120s)
+  with Clock = FakeClock { ms: january_9_ms } {
+    var office = january_office()
+    office.rename_family(office.families.keys()[1], "Bose-Wolfeschlegelsteinhausen")
+    tab = scene.open_with(office)
+    tab.click("Chart EB-2")
+    expect tab.texts(css("svg .waiter text")) == ["Ahn", "Bose-Wolfeschlegelst…"]
+    expect tab.texts(css("#off-chart")) == ["Off the chart: Cruz (Mar 2023)."]
+
+    for number in 1..=19 {
+      _ = office.add_family("July {number}", [place(eb2, "2021-07-{number.zero_pad(2)}")])
+      if number < 18 { continue }
+      tab.store(:unsent, "office", scene.saved_text(office))
+      expect (tab.count(css("svg .waiter")), tab.count(css("svg .waiter text")))
+        == if number == 18 { (20, 20) } else { (21, 0) }
+    }
+  }
 }
