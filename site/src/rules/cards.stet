@@ -89,37 +89,11 @@ spec fn goes_by(route: Route, known: Outlook) -> Bool {
     and route.other_wait == known.other.wait_for(route.place.date)
 }
 
-// A card that's eligible now and won't be next month has to be marked as closing, once next month's
-// cutoffs for its queues are entered.
-spec fn gives_warning(card: Card, office: Office, month: YearMonth) -> Bool {
-  next = months.after(month)
-  is_decided = every place in card.family.places {
-    office.tables.cutoff(next, place.queue) is not none
-  }
-
-  if card.stage == :eligible
-      and is_decided
-      and not has_way_through(card.family, office.tables, next) {
-    card.risk is some(:closing)
-  }
-}
-
 pub fn deal(office: Office, month: YearMonth) -> List<Card> {
   claim result.map(card => card.id) == office.families.keys()
   claim every card in result { is_true_to(card, office, month) }
   claim every card in result { has_true_flags(card, office, month) }
   claim every card in result { has_own_estimates(card, office, month) }
-  claim every card in result { gives_warning(card, office, month) }
-
-  // Nobody is hurried into filing who can still file next month, or told that they can when they
-  // can't.
-  claim every card in result {
-    if has_way_through(card.family, office.tables, months.after(month)) {
-      card.risk is none or card.risk is some(:holds)
-    } else {
-      card.risk is not some(:holds)
-    }
-  }
 
   outlooks = Map.of(office.queues.keys(), queue => (queue, outlook_in(office, queue, month)))
   office.families.keys().map(id => card_for(office, id, month, outlooks))
@@ -138,7 +112,6 @@ fn card_for(office: Office, id: FamilyId, month: YearMonth, outlooks: Map<Int, O
 
   claim result.id == id and is_true_to(result, office, month)
   claim has_true_flags(result, office, month) and has_own_estimates(result, office, month)
-  claim gives_warning(result, office, month)
 
   (family, tables) = (office.families[id], office.tables)
   is_filed = family.filing is not none
@@ -174,33 +147,19 @@ fn route_for(office: Office, place: Place, month: YearMonth, known: Outlook) -> 
   }
 }
 
-// The queues that this month's table opens to the family.
-pub fn Card.open_routes(self) -> List<Route> { @routes.filter(route => route.is_open) }
-
-pub fn Card.open_queues(self) -> List<Text> { @open_routes().map(route => route.queue_name) }
-
-// From the office to the names that are printed: an eligible card has at least one, each is the
-// name of a queue that this month's table opens to the family, and no such queue is left out.
-pub proof fn eligible_cards_name_their_queues(office: Office, month: YearMonth, card: Card) {
+// Nobody is hurried into filing who can still file next month, or told that they can when they
+// can't. The rule is `is_risk_of`, and this would catch a slip made both there and in the code.
+pub proof fn no_warning_misleads(office: Office, month: YearMonth, card: Card) {
   require deal(office, month).has(card)
-  claim if card.stage == :eligible { not card.open_queues().is_empty() }
-  claim every name in card.open_queues() {
-    not name.is_blank() and any place in card.family.places {
-      is_through(place, office.tables, month) and office.queues.get(place.queue) == name
-    }
-  }
-
-  claim every place in card.family.places {
-    if is_through(place, office.tables, month) {
-      card.open_queues().has(office.queues[place.queue])
-    }
-  }
-
-  // The chart that's named beside a queue is the one that governs it.
-  claim every route in card.open_routes() {
-    route.chart == office.tables.row(month, route.place.queue).governing
+  claim if has_way_through(card.family, office.tables, months.after(month)) {
+    card.risk is none or card.risk is some(:holds)
+  } else {
+    card.risk is not some(:holds)
   }
 }
+
+// The queues that this month's table opens to the family.
+pub fn Card.open_routes(self) -> List<Route> { @routes.filter(route => route.is_open) }
 
 // The queues that get a row on the card. Here and below, `only` is the queue that the board is
 // narrowed to, if any.
@@ -246,25 +205,50 @@ pub fn Card.shown_wait(self, only: QueueId?) -> Wait {
   @shown_routes(only).first()?.wait else panic("a card is shown only in its own queues")
 }
 
-// Whichever queue is chosen, an eligible card sends nobody to file in a queue that's shut, this
-// month or next.
-pub proof fn no_choice_misleads(office: Office, month: YearMonth, card: Card, only: QueueId?) {
+// From the office to the names that a card prints, whichever queue is chosen.
+pub proof fn eligible_cards_name_their_queues(
+  office: Office,
+  month: YearMonth,
+  card: Card,
+  only: QueueId?,
+) {
   require deal(office, month).has(card)
 
   spec named = card.named_routes(only)
   claim if card.stage == :eligible { not named.is_empty() }
+
+  // Each is a queue that this month's table opens to the family, with the chart that governs it.
   claim every route in named {
     card.family.places.has(route.place)
       and is_through(route.place, office.tables, month)
       and office.queues.get(route.place.queue) == route.queue_name
+      and not route.queue_name.is_blank()
       and route.chart == office.tables.row(month, route.place.queue).governing
   }
 
+  // No such queue is left out, unless another is chosen.
+  claim every place in card.family.places {
+    if is_through(place, office.tables, month) and (only is none or only == place.queue) {
+      any route in named { route.place == place }
+    }
+  }
+}
+
+// A card never lets "Still eligible" pass for news about a queue that's shut next month.
+pub proof fn still_eligible_cards_say_where(
+  office: Office,
+  month: YearMonth,
+  card: Card,
+  only: QueueId?,
+) {
+  require deal(office, month).has(card)
   claim if month.plus_months(1) is some(next) {
     card.holds_elsewhere(only)
       == (card.stage == :eligible
         and has_way_through(card.family, office.tables, next)
-        and every route in named { not is_through(route.place, office.tables, next) })
+        and every route in card.named_routes(only) {
+          not is_through(route.place, office.tables, next)
+        })
   }
 }
 
@@ -323,10 +307,6 @@ pub fn narrow(take cards: List<Card>, only: QueueId?) -> List<Card> {
 // The families who are about to lose their opening, or could from a small retreat or a switch of
 // charts.
 pub fn at_risk(cards: [Card]) -> List<Card> {
-  claim every card in cards {
-    if card.risk is some(:closing) { result.has(card) }
-  }
-
   claim is_permutation(
     result,
     cards.filter(card => card.risk is some(:closing | :thin(_) | :switch)),
@@ -445,20 +425,17 @@ pub fn Card.reason_to_start(self, firm: Firm) -> Reason? {
 // The families whose paperwork should start now.
 pub fn to_start(cards: [Card], firm: Firm) -> List<Card> {
   claim is_permutation(result, cards.filter(card => should_start(card, firm)))
-  claim every card in result {
-    card.family.filing is none and not card.family.paperwork.is_started
-  }
-
-  // Whatever the firm's rules, nobody whose turn has come, or comes next month, is overlooked.
-  claim every card in cards {
-    if card.family.filing is none
-        and not card.family.paperwork.is_started
-        and card.routes.any(route => route.is_open or route.wait == :next_month) {
-      result.has(card)
-    }
-  }
 
   by_urgency(cards.filter(card => card.reason_to_start(firm) is not none))
+}
+
+// Whatever the firm's rules, nobody whose turn has come, or comes next month, is overlooked. The
+// rule is `should_start`, and this would catch a slip made both there and in the code.
+pub proof fn no_turn_is_overlooked(cards: [Card], firm: Firm, card: Card) {
+  require cards.has(card) and card.family.filing is none and not card.family.paperwork.is_started
+  claim if card.routes.any(route => route.is_open or route.wait is :next_month) {
+    to_start(cards, firm).has(card)
+  }
 }
 
 // How many families might belong on that list, if there were enough history to tell.

@@ -3,6 +3,8 @@ import ./months
 
 fn names(cards: [Card]) -> List<Text> { cards.map(card => card.family.name) }
 
+fn queue_names(routes: [Route]) -> List<Text> { routes.map(route => route.queue_name) }
+
 // Spouses has gained 30 days a month and stands at 2020-04-30. Skilled has always been at 2015.
 fn steady_office() -> Office {
   var office = small_office()
@@ -49,7 +51,7 @@ test "a card names every queue that's open to it, and no other" {
   var office = steady_office()
   _ = office.add_family("Both", [place(spouses, "2020-01-01"), place(skilled, "2014-01-01")])
   _ = office.add_family("Second", [place(spouses, "2021-01-01"), place(skilled, "2014-01-01")])
-  expect deal(office, month("2027-01")).map(card => card.open_queues())
+  expect deal(office, month("2027-01")).map(card => queue_names(card.named_routes(none)))
     == [["Spouses", "Skilled"], ["Skilled"]]
 }
 
@@ -67,6 +69,6 @@ test "a card names the chosen queue alone if that's open, and otherwise all that
   places = [place(blank, "2010-01-01"), place(spouses, "2020-01-01"), place(skilled, "2014-01-01")]
   _ = office.add_family("Three", places)
   card = deal(office, month("2027-01"))[0]
-  expect card.named_routes(skilled).map(route => route.queue_name) == ["Skilled"]
-  expect card.named_routes(blank).map(route => route.queue_name) == ["Spouses", "Skilled"]
+  expect queue_names(card.named_routes(skilled)) == ["Skilled"]
+  expect queue_names(card.named_routes(blank)) == ["Spouses", "Skilled"]
 }

@@ -86,18 +86,6 @@ spec fn is_least_retreat(days: Int, family: Family, tables: Tables, month: YearM
 
 // It's none for a family that has no opening this month.
 pub fn risk(family: Family, tables: Tables, month: YearMonth, thin_days: Int) -> Risk? {
-  spec next_month = months.after(month)
-  spec is_open = has_way_through(family, tables, month)
-  spec stays_open = has_way_through(family, tables, next_month)
-  claim (result is none) == not is_open
-  claim (result == some(:holds)) == (is_open and stays_open)
-
-  // Nobody loses an opening without a warning, once next month's cutoffs for it are entered.
-  claim (result == some(:closing))
-    == (is_open and not stays_open and every place in family.places {
-      if is_through(place, tables, month) { tables.cutoff(next_month, place.queue) is not none }
-    })
-
   claim is_risk_of(result, family, tables, month, thin_days)
 
   next = months.after(month)

@@ -1,10 +1,9 @@
 // The two lists that say what to do today.
 import icons { Icon }
-import locale
 import time
 import ../calendar
 import ../desk
-import ../rules/cards { Card, Reason, Route }
+import ../rules/cards { Card, Reason }
 import ../rules/months
 import ./deeds
 import ./family_link { FamilyLink }
@@ -61,7 +60,7 @@ view AtRisk(card: Card) {
 
 fn warning(card: Card) -> Text {
   next = months.after(calendar.month)
-  undecided = names_of(card.undecided_routes(desk.office.tables, next))
+  undecided = words.queues(card.undecided_routes(desk.office.tables, next))
   closing = card.closing_routes(desk.office.tables, next)
 
   var sentences = List<Text>()
@@ -72,13 +71,11 @@ fn warning(card: Card) -> Text {
   }
 
   if not closing.is_empty() {
-    sentences.push("{names_of(closing)} will be closed to them in {words.month_name(next)}.")
+    sentences.push("{words.queues(closing)} will be closed to them in {words.month_name(next)}.")
   }
 
   sentences.join(" ")
 }
-
-fn names_of(routes: [Route]) -> Text { locale.list(routes.map(route => route.queue_name)) }
 
 // Today counts, since there's still time to file.
 fn time_left() -> Text {

@@ -1,5 +1,4 @@
 // The board's four columns, and what it means to drop a card in one.
-import locale
 import extra/sortable
 import widgets/toasts
 import ../calendar
@@ -56,7 +55,8 @@ fn drop(card: Card, to: Stage) {
     (:filed, _) =>
       refuse("A filing stays on record. If it was a mistake, open {name} and withdraw it.")
     (_, :filed) => screen.open_form(:filing(card.id))
-    (:eligible, _) => refuse("{name} stays eligible through {locale.list(card.open_queues())}.")
+    (:eligible, _) =>
+      refuse("{name} stays eligible through {words.queues(card.named_routes(none))}.")
     (_, :eligible) => refuse(words.shut_out(name, card.family, desk.office.tables, calendar.month))
     else => deeds.set_started(card, to == :preparing)
   }

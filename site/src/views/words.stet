@@ -31,6 +31,8 @@ pub fn days(count: Int) -> Text { count.with_noun("day", "days") }
 
 pub fn families(count: Int) -> Text { count.with_noun("family", "families") }
 
+pub fn queues(routes: [Route]) -> Text { locale.list(routes.map(route => route.queue_name)) }
+
 pub fn cutoff(cutoff: Cutoff?) -> Text {
   match cutoff {
     some(:before(limit)) => date(limit)
