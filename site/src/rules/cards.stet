@@ -1,7 +1,7 @@
 // What the board shows for one month: a card for each family, and the lists that are made of them.
 import time { YearMonth }
 import ./approval { Approval, is_approval_of }
-import ./cutoffs { Chart, Cutoff, QueueId, Tables }
+import ./cutoffs { Chart, Cutoff, QueueId }
 import ./eligibility { Stage, has_way_through, is_through }
 import ./families { Family, FamilyId, Place }
 import ./firm { Firm }
@@ -11,6 +11,9 @@ import ./office { Office }
 import ./outlook { Outlook, knows_next }
 import ./risk { Loss, Risk, is_loss_of, is_risk_of }
 
+// What next month's governing cutoff does to a place. It's blank until that cutoff is entered.
+pub type NextMonth = blank | open | closed
+
 // One of the queues that a family stands in. `chart` and `cutoff` are those that govern it this
 // month.
 pub data Route {
@@ -19,6 +22,7 @@ pub data Route {
   chart: Chart,
   cutoff: Cutoff?,
   is_open: Bool,
+  next_month: NextMonth,
   // The wait that's shown is by `wait_chart`, and `other_wait` is by the other chart.
   wait_chart: Chart,
   wait: Wait,
@@ -59,7 +63,9 @@ spec fn is_true_route(route: Route, office: Office, month: YearMonth) -> Bool {
     and route.cutoff == office.tables.cutoff(month, route.place.queue)
     and route.is_open == is_through(route.place, office.tables, month)
     and if month.plus_months(1) is some(next) {
-      (route.wait is :next_month) == is_through(route.place, office.tables, next)
+      (route.next_month is :open) == is_through(route.place, office.tables, next)
+        and (route.next_month is :blank) == (office.tables.cutoff(next, route.place.queue) is none)
+        and (route.wait is :next_month) == (route.next_month is :open)
     }
 }
 
@@ -135,12 +141,18 @@ fn route_for(office: Office, place: Place, month: YearMonth, known: Outlook) -> 
   claim result.place == place and is_true_route(result, office, month)
   claim goes_by(result, known)
 
+  row = office.tables.row(month, place.queue)
   Route {
     place,
     queue_name: office.queue_name(place.queue),
-    chart: office.tables.row(month, place.queue).governing,
-    cutoff: office.tables.cutoff(month, place.queue),
+    chart: row.governing,
+    cutoff: row.cutoff(),
     is_open: eligibility.opening_for(place, office.tables, month) is not none,
+    next_month: match office.tables.cutoff(months.after(month), place.queue) {
+      none => :blank
+      some(cutoff) if cutoff.admits(place.date) => :open
+      some(_) => :closed
+    },
     wait_chart: known.chart,
     wait: known.wait_for(place.date),
     other_wait: known.other.wait_for(place.date),
@@ -190,7 +202,7 @@ pub fn Card.named_routes(self, only: QueueId?) -> List<Route> {
 
 // Whether the family can still file next month, but in none of the queues that its card names.
 pub fn Card.holds_elsewhere(self, only: QueueId?) -> Bool {
-  @risk is some(:holds) and not @named_routes(only).any(route => route.wait is :next_month)
+  @risk is some(:holds) and not @named_routes(only).any(route => route.next_month is :open)
 }
 
 // The wait on a card that's in Waiting or Preparing.
@@ -316,16 +328,13 @@ pub fn at_risk(cards: [Card]) -> List<Card> {
 }
 
 // The open queues that next month's table is known to close to the family.
-pub fn Card.closing_routes(self, tables: Tables, next: YearMonth) -> List<Route> {
-  @open_routes().filter(
-    route => tables.cutoff(next, route.place.queue) is some(cutoff)
-      and not cutoff.admits(route.place.date)
-  )
+pub fn Card.closing_routes(self) -> List<Route> {
+  @open_routes().filter(route => route.next_month is :closed)
 }
 
 // The open queues that have no governing cutoff for next month yet.
-pub fn Card.undecided_routes(self, tables: Tables, next: YearMonth) -> List<Route> {
-  @open_routes().filter(route => tables.cutoff(next, route.place.queue) is none)
+pub fn Card.undecided_routes(self) -> List<Route> {
+  @open_routes().filter(route => route.next_month is :blank)
 }
 
 // A row on the at-risk list accounts for each of the family's open queues, and never lets one
@@ -339,8 +348,8 @@ pub proof fn at_risk_rows_say_what_closes(
   require month.plus_months(1) == next
   require deal(office, month).has(card) and card.risk is some(:closing | :thin(_) | :switch)
 
-  spec closing = card.closing_routes(office.tables, next)
-  spec undecided = card.undecided_routes(office.tables, next)
+  spec closing = card.closing_routes()
+  spec undecided = card.undecided_routes()
   claim every route in card.routes {
     is_open = is_through(route.place, office.tables, month)
     is_blank = office.tables.cutoff(next, route.place.queue) is none

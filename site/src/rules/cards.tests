@@ -1,4 +1,6 @@
-import ./fixtures { before, day, month, nth_day, place, skilled, small_office, spouses, table_of }
+import ./fixtures {
+  before, day, month, nth_day, place, row, skilled, small_office, spouses, table_of, table_with,
+}
 import ./months
 
 fn names(cards: [Card]) -> List<Text> { cards.map(card => card.family.name) }
@@ -71,4 +73,21 @@ test "a card names the chosen queue alone if that's open, and otherwise all that
   card = deal(office, month("2027-01"))[0]
   expect queue_names(card.named_routes(skilled)) == ["Skilled"]
   expect queue_names(card.named_routes(blank)) == ["Spouses", "Skilled"]
+}
+
+test "a route says what next month's governing cutoff does to it, whether or not it's open now" {
+  date = each("2020-01-01", "2021-01-01")
+  var office = steady_office()
+  _ = office.add_family("Gill", [place(spouses, date)])
+  for (february, expected) in [
+    (row("C"), NextMonth.open),
+    (row("U", "C", :dates_for_filing), NextMonth.open),
+    (row(date, "C"), NextMonth.closed),
+    (row("U"), NextMonth.closed),
+    (row(""), NextMonth.blank),
+    (row("C", "", :dates_for_filing), NextMonth.blank),
+  ] {
+    office.enter_table(month("2027-02"), table_with([(spouses, february)]))
+    expect deal(office, month("2027-01"))[0].routes[0].next_month == expected
+  }
 }

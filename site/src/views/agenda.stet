@@ -60,8 +60,8 @@ view AtRisk(card: Card) {
 
 fn warning(card: Card) -> Text {
   next = months.after(calendar.month)
-  undecided = words.queues(card.undecided_routes(desk.office.tables, next))
-  closing = card.closing_routes(desk.office.tables, next)
+  undecided = words.queues(card.undecided_routes())
+  closing = card.closing_routes()
 
   var sentences = List<Text>()
   if card.risk is some(:thin(days)) {

@@ -152,8 +152,7 @@ view Cutoffs(month: YearMonth, queue: QueueId, has_two_charts: Bool) {
 fn outlook(route: Route) -> (Text, Text)? {
   wait = words.wait(route.wait, calendar.month)
   if not route.is_open { return ("Wait", wait) }
-  next = try desk.office.tables.cutoff(months.after(calendar.month), route.place.queue)
-  if next.admits(route.place.date) { none } else { ("If they miss it", wait) }
+  if route.next_month is :closed { ("If they miss it", wait) } else { none }
 }
 
 view Papers(card: Card) {

@@ -23,6 +23,14 @@ test "a family that's about to be shut out is told how long the wait would be" {
   expect tab.texts(css(".route dd")).last() == "Estimate: about 2 months"
 }
 
+test "an open queue that stays open next month has no wait" {
+  var office = scene.office()
+  office.enter_table(month("2027-04"), table_of([(spouses, before("2020-05-30"))]))
+  tab = scene.open_with(office)
+  tab.click(css(".lane button", text: "Abara"))
+  expect tab.texts(css(".route dt")) == ["In line since", "March cutoff", "April cutoff"]
+}
+
 test "ticking a paper starts the paperwork, and the card counts it" {
   tab = scene.open()
   tab.click("Open Diaz")
