@@ -1,10 +1,9 @@
-// What the board shows for one month: a card for each family, and the lists that are made of them.
+// Deals a card for each family, which has all that the board says of it in one month.
 import time { YearMonth }
 import ./approval { Approval, is_approval_of }
 import ./cutoffs { Chart, Cutoff, QueueId }
 import ./eligibility { Stage, has_way_through, is_through }
 import ./families { Family, FamilyId, Place }
-import ./firm { Firm }
 import ./forecast { Wait }
 import ./months
 import ./office { Office }
@@ -43,7 +42,7 @@ pub data Card {
 
 // A card may be in Eligible only with a named queue that this month's own table opens, and the
 // other way around.
-spec fn is_true_to(card: Card, office: Office, month: YearMonth) -> Bool {
+pub spec fn is_true_to(card: Card, office: Office, month: YearMonth) -> Bool {
   office.families.get(card.id) == card.family
     and (card.stage == :filed) == (card.family.filing is not none)
     and (card.stage == :eligible)
@@ -71,7 +70,7 @@ spec fn is_true_route(route: Route, office: Office, month: YearMonth) -> Bool {
 
 // "Closes after", a thin margin, "Pulled back" and "Final action reached" are shown just when
 // they're so.
-spec fn has_true_flags(card: Card, office: Office, month: YearMonth) -> Bool {
+pub spec fn has_true_flags(card: Card, office: Office, month: YearMonth) -> Bool {
   if card.family.filing is some(filing) {
     return card.risk is none
       and card.lost is none
@@ -173,98 +172,8 @@ pub proof fn no_warning_misleads(office: Office, month: YearMonth, card: Card) {
 // The queues that this month's table opens to the family.
 pub fn Card.open_routes(self) -> List<Route> { @routes.filter(route => route.is_open) }
 
-// The queues that get a row on the card. Here and below, `only` is the queue that the board is
-// narrowed to, if any.
-pub fn Card.shown_routes(self, only: QueueId?) -> List<Route> {
-  claim if only is some(queue) {
-    result == @routes.filter(route => route.place.queue == queue)
-  } else {
-    result == @routes
-  }
-
-  @routes.filter(route => only is none or only == route.place.queue)
-}
-
-// The queues after "Eligible through". An eligible card has to name one that makes it so, and so
-// keeps the others if the chosen queue is shut.
-pub fn Card.named_routes(self, only: QueueId?) -> List<Route> {
-  claim if only is some(queue)
-      and @routes.any(route => route.is_open and route.place.queue == queue) {
-    not result.is_empty()
-      and every route in result { @open_routes().has(route) and route.place.queue == queue }
-  } else {
-    result == @open_routes()
-  }
-
-  named = @shown_routes(only).filter(route => route.is_open)
-  if named.is_empty() { @open_routes() } else { named }
-}
-
-// Whether the family can still file next month, but in none of the queues that its card names.
-pub fn Card.holds_elsewhere(self, only: QueueId?) -> Bool {
-  @risk is some(:holds) and not @named_routes(only).any(route => route.next_month is :open)
-}
-
-// The wait on a card that's in Waiting or Preparing.
-pub fn Card.shown_wait(self, only: QueueId?) -> Wait {
-  claim if only is some(queue) {
-    any route in @routes { route.place.queue == queue and route.wait == result }
-  } else {
-    result == @best_route().wait
-  }
-
-  if only is none { return @best_route().wait }
-  @shown_routes(only).first()?.wait else panic("a card is shown only in its own queues")
-}
-
-// From the office to the names that a card prints, whichever queue is chosen.
-pub proof fn eligible_cards_name_their_queues(
-  office: Office,
-  month: YearMonth,
-  card: Card,
-  only: QueueId?,
-) {
-  require deal(office, month).has(card)
-
-  spec named = card.named_routes(only)
-  claim if card.stage == :eligible { not named.is_empty() }
-
-  // Each is a queue that this month's table opens to the family, with the chart that governs it.
-  claim every route in named {
-    card.family.places.has(route.place)
-      and is_through(route.place, office.tables, month)
-      and office.queues.get(route.place.queue) == route.queue_name
-      and not route.queue_name.is_blank()
-      and route.chart == office.tables.row(month, route.place.queue).governing
-  }
-
-  // No such queue is left out, unless another is chosen.
-  claim every place in card.family.places {
-    if is_through(place, office.tables, month) and (only is none or only == place.queue) {
-      any route in named { route.place == place }
-    }
-  }
-}
-
-// A card never lets "Still eligible" pass for news about a queue that's shut next month.
-pub proof fn still_eligible_cards_say_where(
-  office: Office,
-  month: YearMonth,
-  card: Card,
-  only: QueueId?,
-) {
-  require deal(office, month).has(card)
-  claim if month.plus_months(1) is some(next) {
-    card.holds_elsewhere(only)
-      == (card.stage == :eligible
-        and has_way_through(card.family, office.tables, next)
-        and every route in card.named_routes(only) {
-          not is_through(route.place, office.tables, next)
-        })
-  }
-}
-
-fn Route.rank(self) -> (Bool, (Int, Int, Int)) { (not @is_open, @wait.rank()) }
+// Sorts the open routes first, and then those that could open soonest.
+pub fn Route.rank(self) -> (Bool, (Int, Int, Int)) { (not @is_open, @wait.rank()) }
 
 // The route that's open, or else the one that could open first.
 pub fn Card.best_route(self) -> Route {
@@ -275,183 +184,4 @@ pub fn Card.best_route(self) -> Route {
   }
 
   @routes.min_by(route => route.rank()) else panic("every family has a place")
-}
-
-// Sorts the cards that need attention first, and the newest filings.
-fn Card.urgency(self) -> (Int, Int, Int) {
-  if @family.filing is some(filing) { return (-filing.date.day_number(), 0, 0) }
-  match @risk {
-    some(:closing) => (-5, 0, 0)
-    some(:thin(days)) => (-4, days, 0)
-    some(:switch) => (-3, 0, 0)
-    some(:unconfirmed) => (-2, 0, 0)
-    some(:holds) => (-1, 0, 0)
-    none => @best_route().wait.rank()
-  }
-}
-
-pub fn by_urgency(cards: [Card]) -> List<Card> {
-  claim is_permutation(result, cards)
-
-  cards.sorted_by(card => (card.urgency(), card.id))
-}
-
-// A card that has just been pulled back goes to the top, where it will be noticed.
-pub fn lane(cards: [Card], stage: Stage) -> List<Card> {
-  claim is_permutation(result, cards.filter(card => card.stage == stage))
-
-  by_urgency(cards.filter(card => card.stage == stage)).sorted_by(card => card.lost is none)
-}
-
-// The cards that have a place in the chosen queue, or all of them if none is chosen.
-pub fn narrow(take cards: List<Card>, only: QueueId?) -> List<Card> {
-  // Each card that stays is as it was, and in the same order.
-  claim if only is some(queue) {
-    result == cards.filter(card => any place in card.family.places { place.queue == queue })
-  } else {
-    result == cards
-  }
-
-  queue = only else return cards
-  cards.filter(card => card.family.is_in(queue))
-}
-
-// The families who are about to lose their opening, or could from a small retreat or a switch of
-// charts.
-pub fn at_risk(cards: [Card]) -> List<Card> {
-  claim is_permutation(
-    result,
-    cards.filter(card => card.risk is some(:closing | :thin(_) | :switch)),
-  )
-
-  by_urgency(cards.filter(card => card.risk is some(:closing | :thin(_) | :switch)))
-}
-
-// The open queues that next month's table is known to close to the family.
-pub fn Card.closing_routes(self) -> List<Route> {
-  @open_routes().filter(route => route.next_month is :closed)
-}
-
-// The open queues that have no governing cutoff for next month yet.
-pub fn Card.undecided_routes(self) -> List<Route> {
-  @open_routes().filter(route => route.next_month is :blank)
-}
-
-// A row on the at-risk list accounts for each of the family's open queues, and never lets one
-// that's known to close pass for one that might stay open.
-pub proof fn at_risk_rows_say_what_closes(
-  office: Office,
-  month: YearMonth,
-  next: YearMonth,
-  card: Card,
-) {
-  require month.plus_months(1) == next
-  require deal(office, month).has(card) and card.risk is some(:closing | :thin(_) | :switch)
-
-  spec closing = card.closing_routes()
-  spec undecided = card.undecided_routes()
-  claim every route in card.routes {
-    is_open = is_through(route.place, office.tables, month)
-    is_blank = office.tables.cutoff(next, route.place.queue) is none
-    undecided.has(route) == (is_open and is_blank)
-      and closing.has(route) == (is_open and not is_blank)
-  }
-
-  claim every route in closing { not is_through(route.place, office.tables, next) }
-
-  // No sentence is left without a queue to name.
-  claim if card.risk is some(:closing) {
-    undecided.is_empty() and not closing.is_empty()
-  } else {
-    not undecided.is_empty()
-  }
-
-  // The card's risk was found from the family's places, and its routes are those same places.
-  prove is_true_to(card, office, month) and has_true_flags(card, office, month)
-  prove months.after(month) == next
-  prove every i in 0..card.routes.size { card.routes[i].place == card.family.places[i] }
-  prove (card.risk is some(:closing)) == every route in card.routes {
-    if route.is_open { office.tables.cutoff(next, route.place.queue) is not none }
-  }
-}
-
-// A turn is known to be near, or is estimated within the firm's lead time.
-spec fn calls_for_paperwork(wait: Wait, firm: Firm) -> Bool {
-  if wait is :next_month | :on_return { return true }
-  :within(range) = wait else return false
-  planned = if firm.planning is :likely { range.likely } else { some(range.soonest) }
-  planned is some(count) and count <= firm.lead_months
-}
-
-spec fn is_due_as_shown(route: Route, firm: Firm) -> Bool {
-  route.is_open or calls_for_paperwork(route.wait, firm)
-}
-
-spec fn should_start(card: Card, firm: Firm) -> Bool {
-  card.family.filing is none and not card.family.paperwork.is_started and any route in card.routes {
-    is_due_as_shown(route, firm) or calls_for_paperwork(route.other_wait, firm)
-  }
-}
-
-fn is_due(wait: Wait, firm: Firm) -> Bool {
-  match wait {
-    :next_month | :on_return => true
-    :within(range) => match firm.planning {
-      :soonest => range.soonest <= firm.lead_months
-      :likely => range.likely is some(likely) and likely <= firm.lead_months
-    }
-    :stalled | :unknown => false
-  }
-}
-
-// `if_governs` is given only if nothing but the chart that the card doesn't show calls for
-// paperwork.
-pub data Reason { route: Route, if_governs: Chart? = none }
-
-// Why this family's paperwork should begin, if it hasn't yet.
-pub fn Card.reason_to_start(self, firm: Firm) -> Reason? {
-  claim (result is not none) == should_start(self, firm)
-  claim if result is some(reason) { @routes.has(reason.route) }
-  claim if result is some(reason) {
-    if reason.if_governs is some(chart) {
-      chart != reason.route.wait_chart
-        and calls_for_paperwork(reason.route.other_wait, firm)
-        and every route in @routes { not is_due_as_shown(route, firm) }
-    } else {
-      is_due_as_shown(reason.route, firm)
-    }
-  }
-
-  if @family.filing is not none or @family.paperwork.is_started { return none }
-  due = @routes.filter(route => route.is_open or is_due(route.wait, firm))
-  if due.min_by(route => route.rank()) is some(route) { return Reason { route } }
-
-  due_by_other = @routes.filter(route => is_due(route.other_wait, firm))
-  nearest = try due_by_other.min_by(route => route.other_wait.rank())
-  Reason { route: nearest, if_governs: nearest.wait_chart.other() }
-}
-
-// The families whose paperwork should start now.
-pub fn to_start(cards: [Card], firm: Firm) -> List<Card> {
-  claim is_permutation(result, cards.filter(card => should_start(card, firm)))
-
-  by_urgency(cards.filter(card => card.reason_to_start(firm) is not none))
-}
-
-// Whatever the firm's rules, nobody whose turn has come, or comes next month, is overlooked. The
-// rule is `should_start`, and this would catch a slip made both there and in the code.
-pub proof fn no_turn_is_overlooked(cards: [Card], firm: Firm, card: Card) {
-  require cards.has(card) and card.family.filing is none and not card.family.paperwork.is_started
-  claim if card.routes.any(route => route.is_open or route.wait is :next_month) {
-    to_start(cards, firm).has(card)
-  }
-}
-
-// How many families might belong on that list, if there were enough history to tell.
-pub fn count_unjudged(cards: [Card], firm: Firm) -> Int {
-  cards.count(
-    card => card.stage == :waiting
-      and card.reason_to_start(firm) is none
-      and card.routes.any(route => route.wait is :unknown)
-  )
 }

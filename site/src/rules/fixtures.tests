@@ -68,3 +68,14 @@ pub fn cutoff_in(cell: Cell) -> Cutoff? {
     :dated_later(days) => :before(nth_day(366 + Int(days)))
   }
 }
+
+// Spouses has gained 30 days a month and stands at 2020-04-30. Skilled has always been at 2015.
+pub fn steady_office() -> Office {
+  var office = small_office()
+  for i in 0..5 {
+    table = table_of([(spouses, :before(nth_day(30 * i))), (skilled, before("2015-01-01"))])
+    office.enter_table(months.after(month("2026-09"), i), table)
+  }
+
+  office
+}

@@ -3,16 +3,17 @@ import icons { Icon }
 import time
 import ../calendar
 import ../desk
-import ../rules/cards { Card, Reason }
+import ../rules/cards { Card }
 import ../rules/months
+import ../rules/to_do { Reason }
 import ./deeds
 import ./family_link { FamilyLink }
 import ./words
 
 pub view Agenda() {
-  live at_risk = cards.at_risk(desk.cards)
-  live to_start = cards.to_start(desk.cards, desk.office.firm)
-  live unjudged = cards.count_unjudged(desk.cards, desk.office.firm)
+  live at_risk = to_do.at_risk(desk.cards)
+  live to_start = to_do.to_start(desk.cards, desk.office.firm)
+  live unjudged = to_do.count_unjudged(desk.cards, desk.office.firm)
 
   <div class="agenda">
     <section id="at-risk" class.urgent={not @at_risk.is_empty()}>
@@ -60,8 +61,8 @@ view AtRisk(card: Card) {
 
 fn warning(card: Card) -> Text {
   next = months.after(calendar.month)
-  undecided = words.queues(card.undecided_routes())
-  closing = card.closing_routes()
+  undecided = words.queues(to_do.undecided_routes(card))
+  closing = to_do.closing_routes(card)
 
   var sentences = List<Text>()
   if card.risk is some(:thin(days)) {
@@ -84,7 +85,7 @@ fn time_left() -> Text {
 }
 
 view ToStart(card: Card) {
-  reason = card.reason_to_start(desk.office.firm) else return
+  reason = to_do.reason_to_start(card, desk.office.firm) else return
 
   <li>
     <div>

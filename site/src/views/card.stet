@@ -6,6 +6,7 @@ import ../desk
 import ../rules/cards { Card, Route }
 import ../rules/cutoffs { QueueId }
 import ../rules/months
+import ../rules/narrowing
 import ../rules/risk { Risk }
 import ../screen
 import ./family_link { FamilyLink }
@@ -17,7 +18,7 @@ pub view FamilyCard(card: Card, only: QueueId?) {
     <h3><FamilyLink id={card.id} name={card.family.name}/></h3>
     <Standing card={card} only={only}/>
     <ul class="routes">
-      for route in card.shown_routes(only) key route.place.queue {
+      for route in narrowing.shown_routes(card, only) key route.place.queue {
         <RouteLine route={route} is_filed={card.stage == :filed}/>
       }
     </ul>
@@ -43,10 +44,10 @@ pub view Standing(card: Card, only: QueueId? = none) {
     </p>
   } else if card.stage == :eligible {
     when = if calendar.is_this_month { "" } else { " in {words.short_month(calendar.month)}" }
-    queues = card.named_routes(only).map(route => words.with_chart(route.queue_name, route.chart))
+    queues = narrowing.named_routes(card, only).map(route => words.with_chart(route.queue_name, route.chart))
     <p class="standing success">"Eligible{when} through {locale.list(queues)}"</p>
   } else {
-    <p class="standing">{words.wait(card.shown_wait(only), calendar.month)}</p>
+    <p class="standing">{words.wait(narrowing.shown_wait(card, only), calendar.month)}</p>
   }
   if card.approval is some(approval) {
     <p class="flag">
@@ -54,7 +55,7 @@ pub view Standing(card: Card, only: QueueId? = none) {
     </p>
   }
   if card.risk is some(risk) {
-    <RiskFlag risk={risk} is_elsewhere={card.holds_elsewhere(only)}/>
+    <RiskFlag risk={risk} is_elsewhere={narrowing.holds_elsewhere(card, only)}/>
   }
   if card.lost is some(lost) {
     cause = lost.switched_to.map(chart => "switched to {words.chart(chart)}") else "retreated"

@@ -5,6 +5,8 @@ import ../calendar
 import ../desk
 import ../rules/cards { Card }
 import ../rules/eligibility { Stage }
+import ../rules/narrowing
+import ../rules/ordering
 import ../screen
 import ./card { FamilyCard }
 import ./deeds
@@ -12,7 +14,7 @@ import ./words
 
 pub view Lanes() {
   live lanes =
-    Stage.all.map(stage => cards.narrow(cards.lane(desk.cards, stage), screen.only_queue))
+    Stage.all.map(stage => narrowing.narrow(ordering.lane(desk.cards, stage), screen.only_queue))
   live board = sortable.board(
     @lanes,
     card => card.id,
@@ -56,7 +58,7 @@ fn drop(card: Card, to: Stage) {
       refuse("A filing stays on record. If it was a mistake, open {name} and withdraw it.")
     (_, :filed) => screen.open_form(:filing(card.id))
     (:eligible, _) =>
-      refuse("{name} stays eligible through {words.queues(card.named_routes(none))}.")
+      refuse("{name} stays eligible through {words.queues(narrowing.named_routes(card, none))}.")
     (_, :eligible) => refuse(words.shut_out(name, card.family, desk.office.tables, calendar.month))
     else => deeds.set_started(card, to == :preparing)
   }

@@ -8,6 +8,7 @@ import ../rules/cards { Card }
 import ../rules/families { FamilyId }
 import ../rules/forecast { Range }
 import ../rules/months
+import ../rules/ordering
 import ./family_link { FamilyLink }
 import ./words
 
@@ -47,8 +48,8 @@ fn row_for(card: Card) -> WaitRow {
 }
 
 pub view Waits() {
-  live unfiled = cards.by_urgency(desk.cards.filter(card => card.stage != :filed))
-  live rows = (@unfiled + cards.lane(desk.cards, :filed)).map(row_for)
+  live unfiled = ordering.by_urgency(desk.cards.filter(card => card.stage != :filed))
+  live rows = (@unfiled + ordering.lane(desk.cards, :filed)).map(row_for)
   live columns = [
     data_table.column("name", "Family", also_shows: ["notes"]),
     data_table.column("stage", "Stage", filter: true),
