@@ -1,5 +1,5 @@
 // The office as it's saved in this browser. Every change goes through `change`, and can be undone.
-import json { Json }
+import json
 import router
 import storage
 import extra/undo
@@ -8,16 +8,12 @@ import ./calendar
 import ./copies
 import ./rules/cards { Card }
 import ./rules/families { FamilyId }
-import ./rules/office { Office, Refusal, is_legible }
+import ./rules/office { Office, Refusal }
 import ./rules/sample
-
-data Saved { office: Office, is_sample: Bool }
-Saved is Json { is_saved = true }
+import ./saved_board { Saved, storage_key }
 
 // What was saved at some point, and the change that led to it.
 data Version { saved: Saved, deed: Text }
-
-const storage_key = "office"
 
 var first_visit = sample_for_today()
 var history = undo.History<Version>.new(max_steps: 50)
@@ -30,7 +26,7 @@ pub var has_unreadable_text = unreadable_text() is not none
 live store = storage.slot(
   storage_key,
   @first_visit,
-  from_text: read_saved,
+  from_text: saved_board.read,
   area: :unsent,
   shows_notice: false,
   on.outside_change: @history.clear(),
@@ -53,32 +49,6 @@ task guard_unsaved_changes {
 
 fn sample_for_today() -> Saved {
   Saved { office: sample.office(calendar.today), is_sample: true }
-}
-
-fn read_saved(text: Str) -> Saved? {
-  var saved = try json.try_decode<Saved>(text)
-  if not saved.office.has_room() { return none }
-  name_the_unnamed(edit saved.office) catch _ { return none }
-  saved
-}
-
-// An earlier release or an edit by hand may have left a name that draws nothing. Such a board is
-// somebody's work, so the queue or family is given a name and the board isn't refused.
-fn name_the_unnamed(edit office: Office) {
-  for queue in office.queues.keys() {
-    if is_legible(office.queues[queue]) { continue }
-    var name = "Unnamed queue {queue}", count = 1
-    while office.queue_named(name) is not none {
-      count += 1
-      name = "Unnamed queue {queue} ({count})"
-    }
-
-    office.rename_queue(queue, name)
-  }
-
-  for id in office.families.keys() {
-    if not is_legible(office.families[id].name) { office.rename_family(id, "Unnamed family {id}") }
-  }
 }
 
 pub fn card(id: FamilyId) -> Card? { @cards.first_where(card => card.id == id) }
@@ -147,7 +117,7 @@ pub fn load_sample() { replace_all(sample_for_today(), "Loaded the sample") }
 // This asks the storage itself, since the store may not have taken in another tab's save.
 fn unreadable_board() -> Text? {
   text = try Storage.get(:unsent, storage_key)
-  if read_saved(text) is none { text } else { none }
+  if saved_board.read(text) is none { text } else { none }
 }
 
 // The newest text that couldn't be read is given as it stands, so that it can be mended by hand.
@@ -192,7 +162,7 @@ pub fn backup() -> Text {
 
 // Returns false, and changes nothing, unless the text is a backup that keeps the office's rules.
 pub fn restore(text: Str) -> Bool {
-  replace_all(read_saved(text) else return false, "Restored a backup")
+  replace_all(saved_board.read(text) else return false, "Restored a backup")
   true
 }
 

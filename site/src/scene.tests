@@ -2,7 +2,9 @@
 // them. Unless a test sets its own clock, today is March 1, 2027.
 import json { Json }
 import test_tabs { BrowserTab, css, open_tab }
-import ./rules/fixtures { before, day, month, nth_day, place, skilled, small_office, spouses, table_of }
+import ./rules/fixtures {
+  before, day, month, nth_day, place, skilled, small_office, spouses, table_of,
+}
 import ./rules/months
 import ./rules/office { Office }
 

@@ -305,6 +305,8 @@ pub fn Office.correct_family(edit self, id: FamilyId, name: Str, places: List<Pl
   family.notes = notes
 }
 
+// This names a family that was saved without a name. `correct_family` could too, but it may change
+// a date, and so app.stet claims that only the family's form calls it.
 pub fn Office.rename_family(edit self, id: FamilyId, name: Str) {
   claim succeeds == (old @families).has(id)
   claim if (old @families).get(id) is some(family) {

@@ -44,7 +44,8 @@ pub view Standing(card: Card, only: QueueId? = none) {
     </p>
   } else if card.stage == :eligible {
     when = if calendar.is_this_month { "" } else { " in {words.short_month(calendar.month)}" }
-    queues = narrowing.named_routes(card, only).map(route => words.with_chart(route.queue_name, route.chart))
+    queues = narrowing.named_routes(card, only)
+      .map(route => words.with_chart(route.queue_name, route.chart))
     <p class="standing success">"Eligible{when} through {locale.list(queues)}"</p>
   } else {
     <p class="standing">{words.wait(narrowing.shown_wait(card, only), calendar.month)}</p>
