@@ -5,11 +5,11 @@ import widgets/tabs
 import widgets/toasts
 import widgets/tooltips
 import ./calendar
-import ./copies
 import ./desk
 import ./rules/office { Office }
 import ./rules/pasted_history
 import ./rules/sample
+import ./unreadable
 import ./views/family_form
 import ./views/filing_form
 import ./views/paste_form
@@ -54,7 +54,7 @@ claim never uses Office.new except [desk.start_empty, sample.office]
 
 // Saved text that can't be read goes only after a yes too.
 claim before desk.discard_unreadable { dialog.confirm returned true }
-claim before copies.erase { dialog.confirm returned true }
+claim before unreadable.erase_copies { dialog.confirm returned true }
 
 // The first three save through the store, which copies such text aside before it writes over it.
 claim never uses Storage.set except [
@@ -62,7 +62,7 @@ claim never uses Storage.set except [
   desk.go_to,
   desk.replace_all,
   desk.discard_unreadable,
-  copies.erase,
+  unreadable.erase_copies,
 ]
 
 // questions.tests reads every question that these ask, so add any new one there.

@@ -1,16 +1,18 @@
-// The office as it's saved in this browser. Every change goes through `change`, and can be undone.
+// The office as it's saved in this browser, and Undo. `change` saves an edit and `replace_all` a
+// whole board, and each records a step to undo. `go_to` saves the board that Undo or Redo returns
+// to. The only other save is in `discard_unreadable`, and keeps the board that's on the screen.
 import json
 import router
 import storage
 import extra/undo
 import widgets/toasts
 import ./calendar
-import ./copies
 import ./rules/cards { Card }
 import ./rules/families { FamilyId }
 import ./rules/office { Office, Refusal }
 import ./rules/sample
 import ./saved_board { Saved, storage_key }
+import ./unreadable
 
 // What was saved at some point, and the change that led to it.
 data Version { saved: Saved, deed: Text }
@@ -18,9 +20,6 @@ data Version { saved: Saved, deed: Text }
 var first_visit = sample_for_today()
 var history = undo.History<Version>.new(max_steps: 50)
 var last_deed = ""
-
-// Whether there's saved text that can't be read, in the board's own place or in a copy.
-pub var has_unreadable_text = unreadable_text() is not none
 
 // Undoing across another tab's save would erase that tab's work.
 live store = storage.slot(
@@ -31,8 +30,6 @@ live store = storage.slot(
   shows_notice: false,
   on.outside_change: @history.clear(),
 )
-
-live other_tabs = storage.watch(storage_key, on.outside_change: look_for_unreadable_text())
 
 pub live office = @store.value.office
 pub live is_sample = @store.value.is_sample
@@ -64,16 +61,8 @@ pub fn change(deed: Str, make_change: pure fn(edit Office) fails Refusal) {
   remember(before, deed)
 }
 
-// A save may come upon unreadable text that this tab hadn't heard of, and then it either copies
-// that aside or fails. Any other save is spared reading the whole board again.
-fn look_after_saving() {
-  if @store.has_failed or copies.newest_unread(storage_key) is not none {
-    look_for_unreadable_text()
-  }
-}
-
 fn remember(before: Saved, deed: Str) {
-  look_after_saving()
+  unreadable.look_after_saving(@store.has_failed)
   if before == @store.value { return }
   @history.record(Version { saved: before, deed: @last_deed })
   @last_deed = deed
@@ -103,7 +92,7 @@ fn go_to(version: Version, report: Text) {
     return
   }
 
-  look_after_saving()
+  unreadable.look_after_saving(@store.has_failed)
   @last_deed = version.deed
   toasts.show(report)
 }
@@ -114,46 +103,11 @@ pub fn start_empty() {
 
 pub fn load_sample() { replace_all(sample_for_today(), "Loaded the sample") }
 
-// This asks the storage itself, since the store may not have taken in another tab's save.
-fn unreadable_board() -> Text? {
-  text = try Storage.get(:unsent, storage_key)
-  if saved_board.read(text) is none { text } else { none }
-}
-
-// The newest text that couldn't be read is given as it stands, so that it can be mended by hand.
-pub fn unreadable_text() -> Text? { unreadable_board() else copies.newest_unread(storage_key) }
-
-// Finding a copy is quicker than reading the board.
-fn look_for_unreadable_text() {
-  @has_unreadable_text = (copies.newest_unread(storage_key) else unreadable_board()) is not none
-}
-
-// `agreed` is the text that the question was about. A yes doesn't cover any that has come since.
-pub fn discard_unreadable(agreed: Text?) {
-  look_for_unreadable_text()
-  if unreadable_text() is some(text) and agreed != text { fail Refusal.changed_meanwhile }
-  copies.erase(storage_key)
-  if unreadable_board() is not none {
-    // Unless the sample is only standing in, the board on the screen takes the text's place.
-    shown = copy @store.found
-    _ = Storage.set(:unsent, storage_key, none)
-    if shown is some(saved) { @store.set(saved) }
-  }
-
-  look_for_unreadable_text()
-}
-
-pub fn erase_everything(agreed: Text?) {
-  discard_unreadable(agreed)
-  start_empty()
-
-  // That save may have made a copy of the board that it replaced.
-  copies.erase(storage_key)
-}
-
 // While the sample only stands in for an unreadable board, it's that board that needs keeping.
 pub fn backup() -> Text {
-  if @store.is_unreadable and not @store.has_failed and unreadable_board() is some(text) {
+  if @store.is_unreadable
+      and not @store.has_failed
+      and unreadable.in_place_of_board() is some(text) {
     return text
   }
 
@@ -168,4 +122,21 @@ pub fn restore(text: Str) -> Bool {
 
 fn replace_all(saved: Saved, deed: Str) {
   remember(@store.change(it => replace(edit it, copy saved)), deed)
+}
+
+// Unless the sample is only standing in, the board on the screen takes the text's place.
+pub fn discard_unreadable(agreed: Text?) {
+  unreadable.discard(agreed, () => {
+    shown = copy @store.found
+    _ = Storage.set(:unsent, storage_key, none)
+    if shown is some(saved) { @store.set(saved) }
+  })
+}
+
+pub fn erase_everything(agreed: Text?) {
+  discard_unreadable(agreed)
+  start_empty()
+
+  // That save may have made a copy of the board that it replaced.
+  unreadable.erase_copies()
 }

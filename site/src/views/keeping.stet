@@ -7,6 +7,7 @@ import widgets/toasts
 import ../calendar
 import ../desk
 import ../screen
+import ../unreadable
 import ./words
 
 const board_goes = "Every queue, cutoff, family and filing that's here now will go."
@@ -52,12 +53,12 @@ pub view UnsavedWarning() {
 
 // Says when what's on the screen isn't the person's own saved work.
 pub view Notice() {
-  if desk.has_unreadable_text {
+  if unreadable.is_found {
     <p class="alert danger notice" role="alert">
       <span>
         "A board that was saved here can't be read. Its text is kept until you discard it."
       </span>
-      <button class="small" on.click={if desk.unreadable_text() is some(text) { download(text) }}>
+      <button class="small" on.click={if unreadable.newest_text() is some(text) { download(text) }}>
         "Download the saved text"
       </button>
       <button class="small" on.click={discard()}>"Discard it"</button>
@@ -93,7 +94,7 @@ action start_empty() {
 action erase_everything() {
   skip if running
 
-  text = desk.unreadable_text()
+  text = unreadable.newest_text()
   detail = if text is none { board_goes } else { "{board_goes} {text_goes}" }
   if not await agrees("Start an empty board?", detail, "Start empty") { return }
   desk.erase_everything(text) catch refusal {
@@ -107,7 +108,7 @@ action erase_everything() {
 action discard() {
   skip if running
 
-  text = desk.unreadable_text()
+  text = unreadable.newest_text()
   if not await agrees("Discard the saved text?", text_goes, "Discard") { return }
   desk.discard_unreadable(text) catch refusal { toasts.show(words.refusal(refusal), kind: :error) }
 }
