@@ -315,10 +315,7 @@ native tests and proofs get it right. Write `x is some(:a_case)`.
 `Tables` is saved with a version number, which only a type marked `is_saved` writes. So a test builds
 saved text by `scene.saved_text`, and not by encoding an `Office`.
 
-A new sheet or form has to begin with `<UnsavedWarning/>`, give `autofocus` to a control of its own, and
-be added to site/src/unsaved.tests.
-
-site/src/copies.stet relies on the keys that Stet's store gives its copies, and the numbered ones
+site/src/unreadable.stet relies on the keys that Stet's store gives its copies, and the numbered ones
 aren't documented. site/src/unreadable.tests fails if they change.
 
 The page uses Stet's look, sortable, data_table, undo, dialog, toasts, tabs, tooltips, shortcuts,

@@ -12,6 +12,7 @@ import ./rules/sample
 import ./unreadable
 import ./views/family_form
 import ./views/filing_form
+import ./views/frames
 import ./views/paste_form
 import ./views/table_form
 import ./views/agenda { Agenda }
@@ -80,6 +81,12 @@ claim never uses keeping.agrees except [
   keeping.load_sample,
   keeping.restore,
 ]
+
+// Apart from a yes-or-no question, each dialog is in a frame, which warns of unsaved changes.
+// Stet's Sheet is made of its Dialog.
+claim never uses dialog.AlertDialog except [frames.FormFrame, dialog.ConfirmDialog]
+claim never uses dialog.Sheet except [frames.SheetFrame]
+claim never uses dialog.Dialog except [frames.MessageFrame, dialog.Sheet]
 
 // The built site works from any folder.
 const config = site.Config { base: "./" }

@@ -1,13 +1,12 @@
 // Adds a family, or corrects one.
 import icons { Icon }
-import widgets/dialog
 import ../calendar
 import ../desk
 import ../rules/families { Family, FamilyId }
 import ../rules/family_draft { FamilyDraft, PlaceDraft, Problem }
 import ../screen
 import ./deeds
-import ./keeping { UnsavedWarning }
+import ./frames { FormFrame }
 import ./words
 
 // `id` is none for a new family. `start` follows what's saved, which another tab may change.
@@ -32,31 +31,29 @@ pub view FamilyForm(id: FamilyId?, start: FamilyDraft, has_filed: Bool = false) 
     if save(id, family) { screen.close_form() }
   }
 
-  <dialog.AlertDialog aria-label={@title} class="family-form" on.close={screen.close_form()}>
-    <UnsavedWarning/>
-    <form on.submit={submit()} on.input={@problem = none}>
-      <h2>{@title}</h2>
-      if id is none and desk.is_sample {
-        <p class="alert warning">
-          "This is the sample, and its cutoffs are invented. Start your own board for real families."
-        </p>
+  <FormFrame
+    title={@title}
+    class="family-form"
+    problem={@problem}
+    submit_label="Save family"
+    on.submit={submit()}
+    on.input={@problem = none}
+  >
+    if id is none and desk.is_sample {
+      <p class="alert warning">
+        "This is the sample, and its cutoffs are invented. Start your own board for real families."
+      </p>
+    }
+    <label>"Name" <input autofocus autocomplete="off" value={edit @draft.name}/></label>
+    <fieldset disabled={has_filed}>
+      <legend>"Every queue that they qualify for"</legend>
+      if has_filed {
+        <small>"These are locked, since the family has filed."</small>
       }
-      <label>"Name" <input autofocus autocomplete="off" value={edit @draft.name}/></label>
-      <fieldset disabled={has_filed}>
-        <legend>"Every queue that they qualify for"</legend>
-        if has_filed {
-          <small>"These are locked, since the family has filed."</small>
-        }
-        <Places places={edit @draft.places}/>
-      </fieldset>
-      <label>"Notes" <textarea value={edit @draft.notes}></textarea></label>
-      if @problem is some(message) { <p class="alert danger" role="alert">{message}</p> }
-      <footer>
-        <button type="button" on.click={screen.close_form()}>"Cancel"</button>
-        <button class="primary">"Save family"</button>
-      </footer>
-    </form>
-  </dialog.AlertDialog>
+      <Places places={edit @draft.places}/>
+    </fieldset>
+    <label>"Notes" <textarea value={edit @draft.notes}></textarea></label>
+  </FormFrame>
 }
 
 view Places(edit places: List<PlaceDraft>) {

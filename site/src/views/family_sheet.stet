@@ -12,18 +12,12 @@ import ../rules/months
 import ../screen
 import ./card { Standing }
 import ./deeds
+import ./frames { SheetFrame }
 import ./governs { Governs }
-import ./keeping { UnsavedWarning }
 import ./words
 
 pub view FamilySheet(card: Card) {
-  <dialog.Sheet
-    side={:right}
-    class="family-sheet"
-    aria-label={card.family.name}
-    on.close={screen.close_family()}
-  >
-    <UnsavedWarning/>
+  <SheetFrame class="family-sheet" aria-label={card.family.name} on.close={screen.close_family()}>
     <header>
       <h2>{card.family.name}</h2>
       <button class="icon ghost" aria-label="Close" autofocus on.click={screen.close_family()}>
@@ -39,7 +33,7 @@ pub view FamilySheet(card: Card) {
       <RouteDetails route={route} is_filed={card.stage == :filed}/>
     }
     <Papers card={card}/>
-  </dialog.Sheet>
+  </SheetFrame>
 }
 
 view Buttons(card: Card) {

@@ -1,7 +1,6 @@
 import icons { Icon }
 import locale
 import time { Date }
-import widgets/dialog
 import ../calendar
 import ../desk
 import ../rules/cutoffs { QueueId }
@@ -9,7 +8,7 @@ import ../rules/eligibility
 import ../rules/families { Family, FamilyId, Opening }
 import ../screen
 import ./deeds
-import ./keeping { UnsavedWarning }
+import ./frames { FormFrame }
 import ./words
 
 pub view FilingForm(id: FamilyId, family: Family) {
@@ -39,41 +38,39 @@ pub view FilingForm(id: FamilyId, family: Family) {
     if record(id, family.name, opening.place.queue, day) { screen.close_form() }
   }
 
-  <dialog.AlertDialog aria-label="Record a filing" on.close={screen.close_form()}>
-    <UnsavedWarning/>
-    <form on.submit={save()}>
-      <h2>"Record a filing for {family.name}"</h2>
-      <label>"Filed on" <input type="date" autofocus value={edit @date}/></label>
-      if not @openings.is_empty() {
-        <fieldset>
-          <legend>"Queue"</legend>
-          for opening in @openings key opening.place.queue {
-            <label>
-              // A press on the queue that the form is on already sends no change, but is a pick.
-              <input
-                type="radio"
-                name="queue"
-                checked={@chosen?.place.queue == opening.place.queue}
-                on.change={@picked = opening.place.queue}
-                on.click={@picked = opening.place.queue}
-              />
-              "{words.with_chart(desk.office.queue_name(opening.place.queue), opening.chart)}, cutoff {words.cutoff(opening.cutoff)}"
-            </label>
-          }
-        </fieldset>
-      }
-      if not @missing.is_empty() {
-        <p class="alert warning">
-          <Icon name={icons.files}/>"Not yet gathered: {locale.list(@missing)}."
-        </p>
-      }
-      if @problem is some(message) { <p class="alert danger" role="alert">{message}</p> }
-      <footer>
-        <button type="button" on.click={screen.close_form()}>"Cancel"</button>
-        <button class="primary" disabled={@problem is not none}>"Mark as filed"</button>
-      </footer>
-    </form>
-  </dialog.AlertDialog>
+  <FormFrame
+    title="Record a filing for {family.name}"
+    label="Record a filing"
+    problem={@problem}
+    submit_label="Mark as filed"
+    can_submit={@problem is none}
+    on.submit={save()}
+  >
+    <label>"Filed on" <input type="date" autofocus value={edit @date}/></label>
+    if not @openings.is_empty() {
+      <fieldset>
+        <legend>"Queue"</legend>
+        for opening in @openings key opening.place.queue {
+          <label>
+            // A press on the queue that the form is on already sends no change, but is a pick.
+            <input
+              type="radio"
+              name="queue"
+              checked={@chosen?.place.queue == opening.place.queue}
+              on.change={@picked = opening.place.queue}
+              on.click={@picked = opening.place.queue}
+            />
+            "{words.with_chart(desk.office.queue_name(opening.place.queue), opening.chart)}, cutoff {words.cutoff(opening.cutoff)}"
+          </label>
+        }
+      </fieldset>
+    }
+    if not @missing.is_empty() {
+      <p class="alert warning">
+        <Icon name={icons.files}/>"Not yet gathered: {locale.list(@missing)}."
+      </p>
+    }
+  </FormFrame>
 }
 
 fn opening_in(queue: QueueId?, openings: [Opening]) -> Opening? {

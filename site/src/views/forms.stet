@@ -1,10 +1,9 @@
-import widgets/dialog
 import ../desk
 import ../rules/family_draft { FamilyDraft }
 import ../screen
 import ./family_form { FamilyForm }
 import ./filing_form { FilingForm }
-import ./keeping { UnsavedWarning }
+import ./frames { MessageFrame }
 import ./paste_form { PasteForm }
 import ./table_form { TableForm }
 import ./words
@@ -37,9 +36,5 @@ pub view Forms() {
 
 // Another tab can remove a family while a form about it is open here.
 view Gone() {
-  <dialog.Dialog aria-label="Family removed" on.close={screen.close_form()}>
-    <UnsavedWarning/>
-    <p>{words.refusal(:no_such_family)}</p>
-    <button on.click={screen.close_form()}>"Close"</button>
-  </dialog.Dialog>
+  <MessageFrame label="Family removed" message={words.refusal(:no_such_family)}/>
 }

@@ -38,8 +38,7 @@ pub view Keeping() {
   </section>
 }
 
-// Stays at the top of whatever scrolls it. A dialog shuts off the page behind it, so each sheet and
-// form begins with one of its own.
+// Stays at the top of whatever scrolls it, which is the page or one of the frames in frames.stet.
 pub view UnsavedWarning() {
   if desk.has_save_failed {
     <p class="alert danger notice unsaved" role="alert">

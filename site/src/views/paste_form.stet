@@ -1,4 +1,3 @@
-import widgets/dialog
 import ../calendar
 import ../desk
 import ../rules/cutoffs { Chart }
@@ -6,7 +5,7 @@ import ../rules/months
 import ../rules/pasted_history { Pasted, Problem, Target }
 import ../screen
 import ./deeds
-import ./keeping { UnsavedWarning }
+import ./frames { FormFrame }
 import ./words
 
 type Reading = cutoffs(List<Pasted>) | mistake(Text)
@@ -20,46 +19,40 @@ pub view PasteForm() {
   live reading = if @text.is_blank() { Reading.cutoffs([]) } else { read(@text) }
   live pasted = if @reading is :cutoffs(found) { found } else { [] }
 
-  <dialog.AlertDialog
-    aria-label="Paste past cutoffs"
+  <FormFrame
+    title="Paste past cutoffs"
     class="paste-form"
-    on.close={screen.close_form()}
+    submit_label="Save cutoffs"
+    can_submit={not @pasted.is_empty()}
+    on.submit={if save(@pasted, @target) { screen.close_form() }}
   >
-    <UnsavedWarning/>
-    <form on.submit={if save(@pasted, @target) { screen.close_form() }}>
-      <h2>"Paste past cutoffs"</h2>
-      <p class="muted">
-        "Copy them from a spreadsheet, or separate them with commas. Put “Month” and then your queues' names across the top, and a month at the start of each row."
-      </p>
-      <div class="row target">
-        <label>
-          "Chart to fill"
-          <select value={edit @chart}>
-            for choice in Chart.all { <option value={choice.name}>{choice.label}</option> }
-          </select>
+    <p class="muted">
+      "Copy them from a spreadsheet, or separate them with commas. Put “Month” and then your queues' names across the top, and a month at the start of each row."
+    </p>
+    <div class="row target">
+      <label>
+        "Chart to fill"
+        <select value={edit @chart}>
+          for choice in Chart.all { <option value={choice.name}>{choice.label}</option> }
+        </select>
+      </label>
+      if @chart is :dates_for_filing {
+        <label class="governs">
+          <input type="checkbox" checked={edit @is_governing}/>"These govern filing"
         </label>
-        if @chart is :dates_for_filing {
-          <label class="governs">
-            <input type="checkbox" checked={edit @is_governing}/>"These govern filing"
-          </label>
-        }
-      </div>
-      <textarea
-        aria-label="Rows"
-        autofocus
-        spellcheck="false"
-        placeholder={example()}
-        value={edit @text}
-      ></textarea>
-      <p role="status" class.danger={@reading is :mistake(_)}>
-        if @reading is :mistake(message) { {message} } else { {summary(@pasted, @chart)} }
-      </p>
-      <footer>
-        <button type="button" on.click={screen.close_form()}>"Cancel"</button>
-        <button class="primary" disabled={@pasted.is_empty()}>"Save cutoffs"</button>
-      </footer>
-    </form>
-  </dialog.AlertDialog>
+      }
+    </div>
+    <textarea
+      aria-label="Rows"
+      autofocus
+      spellcheck="false"
+      placeholder={example()}
+      value={edit @text}
+    ></textarea>
+    <p role="status" class.danger={@reading is :mistake(_)}>
+      if @reading is :mistake(message) { {message} } else { {summary(@pasted, @chart)} }
+    </p>
+  </FormFrame>
 }
 
 // The box is shown only for Dates for filing, and a tick that's out of sight counts for nothing.

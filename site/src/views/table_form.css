@@ -1,5 +1,5 @@
 .table-form { width: min(54rem, calc(100vw - 2rem)); max-width: none }
-form { gap: 0.55rem }
+.table-form :global(form) { gap: 0.55rem }
 .for-all { --gap: 0.4rem; font-size: 0.9rem }
 .queue {
   display: grid; grid-template-columns: minmax(0, 1fr) 13.5rem 13.5rem 10rem; align-items: start; gap: 0.2rem 0.8rem;

@@ -2,7 +2,6 @@
 // before it's saved.
 import locale
 import time { YearMonth }
-import widgets/dialog
 import ../desk
 import ../rules/bulletin_text
 import ../rules/cutoffs { Chart, Cutoff, QueueId, Row, Table }
@@ -11,7 +10,7 @@ import ../rules/months
 import ../rules/row_draft { RowDraft }
 import ../screen
 import ./deeds
-import ./keeping { UnsavedWarning }
+import ./frames { FormFrame }
 import ./movement { MovementTag }
 import ./words
 
@@ -42,55 +41,43 @@ pub view TableForm(month: YearMonth) {
     }
   }
 
-  <dialog.AlertDialog
-    aria-label="Cutoffs for {words.month(month)}"
+  <FormFrame
+    title="Cutoffs for {words.month(month)}"
     class="table-form"
-    on.close={screen.close_form()}
+    problem={@problem}
+    submit_label="Save cutoffs"
+    can_submit={not @table.is_empty() or @has_mistake or desk.office.tables.by_month.has(month)}
+    on.submit={submit()}
+    on.input={@problem = none}
   >
-    <UnsavedWarning/>
-    <form on.submit={submit()} on.input={@problem = none}>
-      <h2>"Cutoffs for {words.month(month)}"</h2>
-      <p class="muted">
-        "Type a date such as 15MAR22 or 2022-03-15, C for current, or U for unavailable."
-      </p>
-      <div class="row for-all" role="group" aria-labelledby="for-all">
-        <span id="for-all">"For every queue:"</span>
-        for chart in Chart.all {
-          <button type="button" class="small" on.click={choose_for_all(chart)}>
-            {words.governs(chart)}
-          </button>
-        }
-      </div>
-      <div class="queue headings" aria-hidden="true">
-        <span></span>
-        for chart in Chart.all { <span>{chart.label}</span> }
-        <span>"Governs filing"</span>
-      </div>
-      for queue, name in desk.office.queues {
-        <QueueFields
-          name={name}
-          month={month}
-          is_first={desk.office.queues.keys().first() == queue}
-          draft={@typed.get(queue) else RowDraft {}}
-          previous={desk.office.tables.row(months.before(month), queue)}
-          on.revise={@typed[queue] = value}
-        />
-      }
-      <Preview month={month} table={@table} drafts={@drafts}/>
-      if @problem is some(message) { <p class="alert danger" role="alert">{message}</p> }
-      <footer>
-        <button type="button" on.click={screen.close_form()}>"Cancel"</button>
-        <button
-          class="primary"
-          disabled={
-            @table.is_empty() and not @has_mistake and not desk.office.tables.by_month.has(month)
-          }
-        >
-          "Save cutoffs"
+    <p class="muted">
+      "Type a date such as 15MAR22 or 2022-03-15, C for current, or U for unavailable."
+    </p>
+    <div class="row for-all" role="group" aria-labelledby="for-all">
+      <span id="for-all">"For every queue:"</span>
+      for chart in Chart.all {
+        <button type="button" class="small" on.click={choose_for_all(chart)}>
+          {words.governs(chart)}
         </button>
-      </footer>
-    </form>
-  </dialog.AlertDialog>
+      }
+    </div>
+    <div class="queue headings" aria-hidden="true">
+      <span></span>
+      for chart in Chart.all { <span>{chart.label}</span> }
+      <span>"Governs filing"</span>
+    </div>
+    for queue, name in desk.office.queues {
+      <QueueFields
+        name={name}
+        month={month}
+        is_first={desk.office.queues.keys().first() == queue}
+        draft={@typed.get(queue) else RowDraft {}}
+        previous={desk.office.tables.row(months.before(month), queue)}
+        on.revise={@typed[queue] = value}
+      />
+    }
+    <Preview month={month} table={@table} drafts={@drafts}/>
+  </FormFrame>
 }
 
 fn saved_drafts(month: YearMonth) -> Map<QueueId, RowDraft> {
