@@ -60,7 +60,7 @@ fn number(tab: BrowserTab, selector: Str, attribute: Str) -> F64 {
   tab.attribute(css(selector), attribute)?.to_float() else panic("it's a number")
 }
 
-test "the chart's estimate reaches a family's date in the month that its card gives" {
+test "the graph's estimate reaches a family's date in the month that its card gives" {
   (closed_months, wait) = each((12, 10.0), (6, 4.0))
   tab = open_after_closure(closed_months)
   tab.click("Cutoffs")

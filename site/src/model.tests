@@ -181,7 +181,7 @@ pub fn World.lines(self, person: Person) -> List<Text> {
     return ["Eligible through {names.join(" and ")}", @flag(person)]
   }
 
-  nearest = @rows(person).map(spot => @outlook(spot)).min_by(outlook => outlook.order)
+  nearest = @rows(person).map(spot => @wait(spot)).min_by(wait => wait.order)
   var lines: List<Text> = [nearest?.text else panic("every card has a row")]
   was_open = @open_spots(person, february)
   if was_open.first_where(spot => @cells[march][spot.queue].governing() is not :blank)
@@ -288,14 +288,13 @@ pub fn World.warning(self, person: Person) -> Text? {
 pub fn World.reason_to_start(self, person: Person) -> Text? {
   if person.has_filed or person.is_started { return none }
   open = @open_spots(person, march)
-  due = if open.is_empty() { person.spots.filter(spot => @outlook(spot).is_due) } else { open }
-  spot =
-    due.min_by(each_spot => @outlook(each_spot).order) else return @reason_by_other_chart(person)
-  "{queue_names[spot.queue]} · {if open.is_empty() { @outlook(spot).text } else { "Already open" }}"
+  due = if open.is_empty() { person.spots.filter(spot => @wait(spot).is_due) } else { open }
+  spot = due.min_by(each_spot => @wait(each_spot).order) else return @reason_by_other_chart(person)
+  "{queue_names[spot.queue]} · {if open.is_empty() { @wait(spot).text } else { "Already open" }}"
 }
 
 fn World.reason_by_other_chart(self, person: Person) -> Text? {
-  others = person.spots.map(spot => (spot, @outlook_by(not @shows_filing(spot), spot)))
+  others = person.spots.map(spot => (spot, @wait_by(not @shows_filing(spot), spot)))
   (spot, _) = try others.filter(other => other.1.is_due).min_by(other => other.1.order)
   condition = if @shows_filing(spot) { "final action governs" } else { "dates for filing govern" }
   "{queue_names[spot.queue]} · If {condition}"
@@ -352,8 +351,8 @@ fn sentence(start: Str, people: [Person]) -> Text? {
   }
 }
 
-// Of a person's outlooks, the one with the lowest `order` is shown.
-data Outlook { order: (Int, Int, Int), text: Text, is_due: Bool = false }
+// Of a person's waits, the one with the lowest `order` is shown.
+data Wait { order: (Int, Int, Int), text: Text, is_due: Bool = false }
 
 // Whether Dates for filing were the last chart to govern an entered cutoff.
 fn World.shows_filing(self, spot: Spot) -> Bool {
@@ -361,17 +360,17 @@ fn World.shows_filing(self, spot: Spot) -> Bool {
     else false
 }
 
-// This is the outlook that a card shows.
-fn World.outlook(self, spot: Spot) -> Outlook {
+// This is the wait that a card shows.
+fn World.wait(self, spot: Spot) -> Wait {
   if lets_through(@cells[april][spot.queue].governing(), spot.day) {
-    return Outlook { order: (0, 0, 0), text: "Opens in April", is_due: true }
+    return Wait { order: (0, 0, 0), text: "Opens in April", is_due: true }
   }
 
-  found = @outlook_by(@shows_filing(spot), spot)
-  Outlook { ..found, order: max(found.order, (1, 0, 0)) }
+  found = @wait_by(@shows_filing(spot), spot)
+  Wait { ..found, order: max(found.order, (1, 0, 0)) }
 }
 
-fn World.outlook_by(self, is_for_filing: Bool, spot: Spot) -> Outlook {
+fn World.wait_by(self, is_for_filing: Bool, spot: Spot) -> Wait {
   column = @cells.map(row => row[spot.queue].cell(is_for_filing))
   var offered = Cell.blank, dated = List<(Int, Int)>()
   for month in max(0, march - @policy.history)..=april {
@@ -382,17 +381,13 @@ fn World.outlook_by(self, is_for_filing: Bool, spot: Spot) -> Outlook {
 
   if lets_through(offered, spot.day) {
     text = "No cutoff to go by, but cleared the last one"
-    return Outlook {
-      order: (if column[april] == offered { 0 } else { 1 }, 0, 0),
-      text,
-      is_due: true,
-    }
+    return Wait { order: (if column[april] == offered { 0 } else { 1 }, 0, 0), text, is_due: true }
   }
 
   @estimate(spot, column, dated)
 }
 
-fn World.estimate(self, spot: Spot, column: [Cell], dated: [(Int, Int)]) -> Outlook {
+fn World.estimate(self, spot: Spot, column: [Cell], dated: [(Int, Int)]) -> Wait {
   paces = dated
     .flat_map(
       from => dated
@@ -401,7 +396,7 @@ fn World.estimate(self, spot: Spot, column: [Cell], dated: [(Int, Int)]) -> Outl
     )
     .sorted()
   if paces.size < 3 {
-    return Outlook { order: (4, 0, 0), text: "No estimate: too little history" }
+    return Wait { order: (4, 0, 0), text: "No estimate: too little history" }
   }
 
   middle = paces[paces.size / 4..paces.size - paces.size / 4]
@@ -414,9 +409,9 @@ fn World.estimate(self, spot: Spot, column: [Cell], dated: [(Int, Int)]) -> Outl
   }
 
   soonest = months_until(spot, column, newest, faster)
-    else return Outlook { order: (3, 0, 0), text: "No estimate: the queue isn't gaining" }
+    else return Wait { order: (3, 0, 0), text: "No estimate: the queue isn't gaining" }
   typical = months_until(spot, column, newest, paces[paces.size / 2]) else 1_000_000
-  Outlook {
+  Wait {
     order: (2, soonest, typical),
     text: "Estimate: {range_text(soonest, months_until(spot, column, newest, middle[0]))}",
     is_due: (if @policy.plans_by_typical { typical } else { soonest }) <= @policy.lead,

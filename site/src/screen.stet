@@ -21,11 +21,11 @@ pub fn open_tab(tab: Tab) {
   calendar.show(calendar.this_month)
 }
 
-// The queue whose chart was last asked for.
-pub var queue: QueueId? = none
+// The queue whose graph was last asked for.
+pub var graphed_queue: QueueId? = none
 
-pub fn open_queue(queue: QueueId) {
-  @queue = queue
+pub fn open_graph(queue: QueueId) {
+  @graphed_queue = queue
   open_tab(:cutoffs)
 }
 

@@ -37,17 +37,23 @@ spec fn is_newly_pulled_back(family: Family, was: Tables, now: Tables, month: Ye
   is_loss_of(none, family, was, month) and not is_loss_of(none, family, now, month)
 }
 
-// The family would stop being eligible in this month, or get a "Pulled back" in it, or get a
-// "Closes after" in the month before.
-spec fn gets_bad_news(family: Family, was: Tables, now: Tables, month: YearMonth) -> Bool {
+// "Shuts out" has to name a family that would stop being eligible in this month, or get a "Pulled
+// back" in it, or get a "Closes after" in the month before.
+spec fn is_for_shuts_out_line(family: Family, was: Tables, now: Tables, month: YearMonth) -> Bool {
   (has_way_through(family, was, month) and not has_way_through(family, now, month))
     or is_newly_pulled_back(family, was, now, month)
     or is_newly_closing(family, was, now, months.before(month))
 }
 
-// It would get a "Closes after" in this month, or a "Pulled back" in the next. Each mark goes by
-// two months' tables, so with `gets_bad_news` these are all that one table can bring about.
-spec fn gets_later_bad_news(family: Family, was: Tables, now: Tables, month: YearMonth) -> Bool {
+// "February's table then shuts out", in January's preview, names a family that would get a "Closes
+// after" in this month, or a "Pulled back" in the next. Each mark goes by two months' tables, so
+// the two lines have all that one table can bring about.
+spec fn is_for_next_shuts_out_line(
+  family: Family,
+  was: Tables,
+  now: Tables,
+  month: YearMonth,
+) -> Bool {
   is_newly_closing(family, was, now, month)
     or is_newly_pulled_back(family, was, now, months.after(month))
 }
@@ -57,13 +63,13 @@ spec fn gets_later_bad_news(family: Family, was: Tables, now: Tables, month: Yea
 pub fn of(office: Office, month: YearMonth, table: Table) -> Impact {
   spec saved = with_table(office.tables, month, table)
   claim every _, family in office.families {
-    if family.filing is none and gets_bad_news(family, office.tables, saved, month) {
+    if family.filing is none and is_for_shuts_out_line(family, office.tables, saved, month) {
       result.shuts_out.has(family.name)
     }
   }
 
   claim every _, family in office.families {
-    if family.filing is none and gets_later_bad_news(family, office.tables, saved, month) {
+    if family.filing is none and is_for_next_shuts_out_line(family, office.tables, saved, month) {
       result.next_shuts_out.has(family.name)
     }
   }
@@ -73,7 +79,7 @@ pub fn of(office: Office, month: YearMonth, table: Table) -> Impact {
       family.name == name
         and family.filing is none
         and has_way_through(family, saved, month)
-        and gets_later_bad_news(family, office.tables, saved, month)
+        and is_for_next_shuts_out_line(family, office.tables, saved, month)
     }
   }
 
@@ -105,7 +111,10 @@ fn is_open(family: Family, tables: Tables, month: YearMonth) -> Bool {
 // A blank isn't yet news about anybody, so a queue's first cutoff for a month is held against the
 // month before, whenever it's typed.
 fn is_shut_out(family: Family, was: Tables, now: Tables, month: YearMonth) -> Bool {
-  claim if differ_only_in(month, was, now) and gets_bad_news(family, was, now, month) { result }
+  claim if differ_only_in(month, was, now) and is_for_shuts_out_line(family, was, now, month) {
+    result
+  }
+
   claim if result { not has_way_through(family, now, month) }
 
   last = months.before(month)
@@ -122,7 +131,7 @@ fn is_shut_out(family: Family, was: Tables, now: Tables, month: YearMonth) -> Bo
 }
 
 fn is_shut_out_next(family: Family, was: Tables, now: Tables, month: YearMonth) -> Bool {
-  claim result == gets_later_bad_news(family, was, now, month)
+  claim result == is_for_next_shuts_out_line(family, was, now, month)
   claim if result { has_way_through(family, now, month) }
 
   next = months.after(month)

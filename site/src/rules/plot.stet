@@ -35,7 +35,7 @@ pub data Plot {
   high: Int,
   lines: List<Line>,
   waiters: List<Waiter>,
-  off_chart: List<Waiter>,
+  off_graph: List<Waiter>,
 }
 
 // It's none if the queue has no dated cutoff to draw.
@@ -57,7 +57,7 @@ pub fn of(office: Office, queue: QueueId, month: YearMonth) -> Plot? {
     high,
     lines,
     waiters: everyone.filter(waiter => low <= waiter.date.day_number() <= high),
-    off_chart: everyone.filter(waiter => not (low <= waiter.date.day_number() <= high)),
+    off_graph: everyone.filter(waiter => not (low <= waiter.date.day_number() <= high)),
   }
 }
 

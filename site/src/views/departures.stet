@@ -123,7 +123,7 @@ view Tile(queue: QueueId, name: Str) {
   live charts = desk.office.tables.charts_of(queue)
 
   <li class="tile">
-    <button class="plain name-link" aria-label="Chart {name}" on.click={screen.open_queue(queue)}>
+    <button class="plain name-link" aria-label="Chart {name}" on.click={screen.open_graph(queue)}>
       {name}
     </button>
     for chart in @charts key chart {

@@ -116,7 +116,7 @@ view RouteDetails(route: Route, is_filed: Bool) {
       for month in [calendar.month, months.after(calendar.month)] key month {
         <Cutoffs month={month} queue={route.place.queue} has_two_charts={@has_two_charts}/>
       }
-      if not is_filed and outlook(route) is some((term, text)) {
+      if not is_filed and wait_line(route) is some((term, text)) {
         <dt>
           {term} if @has_two_charts { ", by {words.chart(route.wait_chart)}" }
         </dt>
@@ -143,7 +143,7 @@ view Cutoffs(month: YearMonth, queue: QueueId, has_two_charts: Bool) {
 }
 
 // An open place has a wait worth telling only if next month shuts it.
-fn outlook(route: Route) -> (Text, Text)? {
+fn wait_line(route: Route) -> (Text, Text)? {
   wait = words.wait(route.wait, calendar.month)
   if not route.is_open { return ("Wait", wait) }
   if route.next_month is :closed { ("If they miss it", wait) } else { none }

@@ -25,16 +25,16 @@ pub view FilingForm(id: FamilyId, family: Family) {
     @opened_by_table.filter(opening => @date is some(day) and opening.place.date <= day)
 
   // The other tabs cover every queue, whichever one the board is narrowed to.
-  live shown = if screen.tab is :board { screen.only_queue } else { none }
+  live only_queue = if screen.tab is :board { screen.only_queue } else { none }
 
-  // A queue that was picked for one date may be shut on another.
-  live chosen =
-    opening_in(@picked, @openings) else opening_in(@shown, @openings) else @openings.first()
+  // The opening that the form is on. A queue that was picked for one date may be shut on another.
+  live selected =
+    opening_in(@picked, @openings) else opening_in(@only_queue, @openings) else @openings.first()
   live missing = desk.office.firm.missing_papers(family.paperwork)
   live problem = problem_with(family, @date, @opened_by_table, @openings)
 
   fn save() {
-    (some(day), some(opening)) = (@date, @chosen) else return
+    (some(day), some(opening)) = (@date, @selected) else return
     if record(id, family.name, opening.place.queue, day) { screen.close_form() }
   }
 
@@ -56,7 +56,7 @@ pub view FilingForm(id: FamilyId, family: Family) {
             <input
               type="radio"
               name="queue"
-              checked={@chosen?.place.queue == opening.place.queue}
+              checked={@selected?.place.queue == opening.place.queue}
               on.change={@picked = opening.place.queue}
               on.click={@picked = opening.place.queue}
             />

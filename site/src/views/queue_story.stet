@@ -11,13 +11,13 @@ import ./words
 
 pub view QueueStory() {
   live queues = desk.office.queues
-  live chosen = if screen.queue is some(queue) and @queues.has(queue) {
+  live graphed = if screen.graphed_queue is some(queue) and @queues.has(queue) {
     some(queue)
   } else {
     @queues.keys().first()
   }
 
-  queue = @chosen else return
+  queue = @graphed else return
 
   <section class="panel">
     <header>
@@ -28,7 +28,7 @@ pub view QueueStory() {
             class="small"
             class.primary={id == queue}
             aria-pressed={id == queue}
-            on.click={screen.open_queue(id)}
+            on.click={screen.open_graph(id)}
           >
             {name}
           </button>
@@ -61,11 +61,11 @@ view Story(queue: QueueId, name: Str) {
       <li class="range">"Estimate, which never makes anyone eligible"</li>
       <li class="waiter">"An unfiled family's date. The cutoff has to rise above it"</li>
     </ul>
-    if not shown.off_chart.is_empty() {
-      names = shown.off_chart.map(
+    if not shown.off_graph.is_empty() {
+      names = shown.off_graph.map(
         waiter => "{waiter.name} ({words.short_month(waiter.date.year_month())})"
       )
-      <p class="muted" id="off-chart">"Off the chart: {locale.list(names)}."</p>
+      <p class="muted" id="off-graph">"Off the chart: {locale.list(names)}."</p>
     }
   }
 }

@@ -6,7 +6,7 @@ import ../steps { click_all, paste }
 
 with test_tabs
 
-// Turns a height in Spouses' chart back into days after Jan 1, 2020. The chart starts 30 days
+// Turns a height in Spouses' graph back into days after Jan 1, 2020. The graph starts 30 days
 // before that, and ends 30 days past its fastest estimate.
 fn to_day(height: Str?, last_day: F64) -> Text {
   y = height?.to_float() else panic("it has a height")
@@ -18,7 +18,7 @@ fn day_at(tab: BrowserTab, selector: Str, attribute: Str) -> Text {
   to_day(tab.attribute(css(selector), attribute), 510.0)
 }
 
-test "the chart draws the cutoffs, the estimate and the families at their own dates" {
+test "the graph draws the cutoffs, the estimate and the families at their own dates" {
   var office = scene.office()
   _ = office.add_family("Far", [place(spouses, "2025-01-01")])
   tab = scene.open_with(office)
@@ -31,10 +31,10 @@ test "the chart draws the cutoffs, the estimate and the families at their own da
   expect day_at(tab, "svg .typical", "y2") == "480"
   expect day_at(tab, "svg .waiter.open .level", "y1") == "110"
   expect tab.texts(css("svg .waiter text")) == ["Abara", "Cruz", "Baek", "Diaz"]
-  expect tab.texts(css("#off-chart")) == ["Off the chart: Far (Jan 2025)."]
+  expect tab.texts(css("#off-graph")) == ["Off the chart: Far (Jan 2025)."]
 }
 
-test "a tile on the board opens its queue's chart, where a retreat stands out" {
+test "a tile on the board opens its queue's graph, where a retreat stands out" {
   tab = scene.open()
   tab.click("Chart Skilled")
   expect tab.texts(css("#pace")) == [
@@ -46,7 +46,7 @@ test "a tile on the board opens its queue's chart, where a retreat stands out" {
 
 test "the estimate fans out from next month's cutoff, between the slower and the faster pace" {
   // With April at day 180, the paces are 360, 432 and 450 days a year. Eleven months of those reach
-  // days 510, 576 and 592, so the chart ends at day 622.
+  // days 510, 576 and 592, so the graph ends at day 622.
   var office = scene.office()
   office.enter_table(month("2027-04"), table_of([(spouses, before("2020-06-29"))]))
   tab = scene.open_with(office)
@@ -80,7 +80,7 @@ test "a graph shortens a long name, and labels its families' lines only up to 20
     tab = scene.open_with(office)
     tab.click("Chart EB-2")
     expect tab.texts(css("svg .waiter text")) == ["Ahn", "Bose-Wolfeschlegelst…"]
-    expect tab.texts(css("#off-chart")) == ["Off the chart: Cruz (Mar 2023)."]
+    expect tab.texts(css("#off-graph")) == ["Off the chart: Cruz (Mar 2023)."]
 
     for number in 1..=19 {
       _ = office.add_family("July {number}", [place(eb2, "2021-07-{number.zero_pad(2)}")])

@@ -21,7 +21,7 @@ pub data WaitRow {
   stage: Text,
   queue: Text,
   since: Date,
-  outlook: Text,
+  wait: Text,
   notes: Text,
 }
 
@@ -29,7 +29,7 @@ pub WaitRow is fields.Fields
 
 fn row_for(card: Card) -> WaitRow {
   best = card.best_route()
-  (place, outlook) = match card.family.filing {
+  (place, wait) = match card.family.filing {
     some(filing) => (filing.opening.place, "Filed {words.date(filing.date)}")
     none if card.risk is some(:closing) => (best.place, "Open now, closed next month")
     none if best.is_open => (best.place, "Open now")
@@ -42,7 +42,7 @@ fn row_for(card: Card) -> WaitRow {
     stage: card.stage.label,
     queue: desk.office.queue_name(place.queue),
     since: place.date,
-    outlook,
+    wait,
     notes: card.family.notes,
   }
 }
@@ -55,7 +55,7 @@ pub view Waits() {
     data_table.column("stage", "Stage", filter: true),
     data_table.column("queue", "Best queue", filter: true),
     data_table.column("since", "In line since"),
-    data_table.column("outlook", "Wait", sortable: false),
+    data_table.column("wait", "Wait", sortable: false),
     data_table.column("timeline", "The next three years", cell_class: "wide-only", has_data: false),
   ]
   live table = data_table.table(@rows, row => "{row.id}", @columns)
