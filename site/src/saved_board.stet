@@ -1,6 +1,7 @@
 // A board as it's kept in the browser and in a backup, and how its text is read and repaired.
 import json { Json }
-import ./rules/office { Office, is_legible }
+import ./rules/names { is_legible }
+import ./rules/office { Office }
 
 pub const storage_key = "office"
 

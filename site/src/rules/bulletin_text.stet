@@ -2,7 +2,7 @@
 import time
 import unicode
 import ./cutoffs { Cutoff }
-import ./family_draft { earliest_year }
+import ./months { earliest_year }
 
 // Two digits stand for a year from this one on.
 const first_short_year = 1980

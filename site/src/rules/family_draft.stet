@@ -3,11 +3,8 @@ import time { Date }
 import unicode
 import ./cutoffs { QueueId }
 import ./families { Family, Place }
-import ./office { is_legible }
-
-// An earlier date is a slip, such as 1021 for 2021, and would put a family at the front of the
-// line.
-pub const earliest_year = 1950
+import ./months { earliest_year }
+import ./names { is_legible }
 
 pub data PlaceDraft { queue: QueueId? = none, date: Date? = none }
 

@@ -1,4 +1,9 @@
+// Stepping between months, and how far back the calendar goes.
 import time { YearMonth }
+
+// No place-in-line date, cutoff or pasted month may be earlier. That would be a slip, such as 1021
+// for 2021, which could put a family at the front of the line.
+pub const earliest_year = 1950
 
 // The claims about this month, the next and the last all rest on these two.
 pub fn after(month: YearMonth, count: Int = 1) -> YearMonth {

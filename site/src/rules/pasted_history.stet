@@ -5,7 +5,7 @@ import time { YearMonth }
 import unicode
 import ./bulletin_text { Entry }
 import ./cutoffs { Chart, Cutoff, QueueId, Row, Tables }
-import ./family_draft { earliest_year }
+import ./months { earliest_year }
 import ./office { Office }
 
 pub data Pasted { month: YearMonth, queue: QueueId, cutoff: Cutoff }

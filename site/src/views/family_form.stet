@@ -4,6 +4,7 @@ import ../calendar
 import ../desk
 import ../rules/families { Family, FamilyId }
 import ../rules/family_draft { FamilyDraft, PlaceDraft, Problem }
+import ../rules/months { earliest_year }
 import ../screen
 import ./deeds
 import ./frames { FormFrame }
@@ -103,7 +104,6 @@ fn explain(problem: Problem) -> Text {
     :no_queue(row) => "Choose queue {row}."
     :repeated_queue(row) => "Queue {row} is already listed. Keep just the earlier date."
     :no_date(row) => "Enter place-in-line date {row}."
-    :impossible_date(row) =>
-      "Place-in-line date {row} has to be between {family_draft.earliest_year} and today."
+    :impossible_date(row) => "Place-in-line date {row} has to be between {earliest_year} and today."
   }
 }

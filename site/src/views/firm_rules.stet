@@ -5,7 +5,7 @@ import extra/sortable { Sortable }
 import ../desk
 import ../rules/firm { Firm, HistoryMonths, LeadMonths, MarginDays, Planning }
 import ../rules/forecast
-import ../rules/office { is_legible, looks_alike }
+import ../rules/names { is_legible, looks_alike }
 import ./deeds
 
 fn change_firm(deed: Str, make_change: pure fn(edit Firm)) {

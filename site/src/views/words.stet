@@ -3,12 +3,11 @@ import locale
 import time { Date, YearMonth }
 import ../rules/approval { Approval }
 import ../rules/bulletin_text { Entry }
-import ../rules/family_draft { earliest_year }
 import ../rules/cards { Route }
 import ../rules/cutoffs { Chart, Cutoff, Movement, Tables }
 import ../rules/families { Family }
 import ../rules/forecast { Range, Wait }
-import ../rules/months
+import ../rules/months { earliest_year }
 import ../rules/office { Refusal }
 
 pub const changed_elsewhere =
