@@ -40,6 +40,8 @@ spec fn is_newly_pulled_back(family: Family, was: Tables, now: Tables, month: Ye
 // "Shuts out" has to name a family that would stop being eligible in this month, or get a "Pulled
 // back" in it, or get a "Closes after" in the month before.
 spec fn is_for_shuts_out_line(family: Family, was: Tables, now: Tables, month: YearMonth) -> Bool {
+  opaque
+
   (has_way_through(family, was, month) and not has_way_through(family, now, month))
     or is_newly_pulled_back(family, was, now, month)
     or is_newly_closing(family, was, now, months.before(month))
@@ -54,6 +56,8 @@ spec fn is_for_next_shuts_out_line(
   now: Tables,
   month: YearMonth,
 ) -> Bool {
+  opaque
+
   is_newly_closing(family, was, now, month)
     or is_newly_pulled_back(family, was, now, months.after(month))
 }
@@ -97,6 +101,24 @@ pub fn of(office: Office, month: YearMonth, table: Table) -> Impact {
     unfiled.filter(family => is_open(family, now, month) and not is_open(family, was, baseline))
   shut_out = unfiled.filter(family => is_shut_out(family, was, now, month))
   shut_out_next = unfiled.filter(family => is_shut_out_next(family, was, now, month))
+
+  // The lists are drawn from just the unfiled families, by the tables that the claims are about.
+  prove identical(now, saved) and differ_only_in(month, was, now)
+  prove every _, family in office.families { family.filing is not none or unfiled.has(family) }
+  prove every family in unfiled {
+    family.filing is none and any _, other in office.families { other == family }
+  }
+
+  prove every family in shut_out {
+    unfiled.has(family) and not has_way_through(family, now, month)
+  }
+
+  prove every family in shut_out_next {
+    unfiled.has(family)
+      and has_way_through(family, now, month)
+      and is_for_next_shuts_out_line(family, was, now, month)
+  }
+
   Impact {
     opens_for: let_in.map(family => family.name),
     shuts_out: shut_out.map(family => family.name),
